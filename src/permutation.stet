@@ -1,0 +1,67 @@
+// Permutations of up to sixteen points, each held in one 16-byte vector.
+
+pub const max_points = 16
+
+// How many points a problem has.
+pub type Degree = Int where 1 <= it <= max_points
+
+// Points count from 0 here, and from 1 in all that a user reads or writes.
+pub type Point = u8 where it < max_points
+
+// Item k is where point k goes. The points past a problem's degree stay where they are.
+pub type Permutation = [Point; max_points]
+
+pub const identity: Permutation = [0, 1, 2, 3, 4, 5, 6, 7, 8, 9, 10, 11, 12, 13, 14, 15]
+
+// Why a list of numbers isn't a permutation.
+pub type Flaw = no_such_point(Int) | repeated(Int) | omitted(Int)
+
+// Applies `first`, and then `second`. Inside a `simd fn`, this is one byte shuffle.
+pub inline fn compose(first: Permutation, second: Permutation) -> Permutation {
+  claim every point in 0..max_points { result[point] == second[first[point]] }
+
+  var product = identity
+  for point in 0..max_points { product[point] = second[Int(first[point])] }
+  product
+}
+
+pub fn inverse(permutation: Permutation) -> Permutation {
+  var sources = identity
+  for point, image in permutation { sources[Int(image)] = u8(point) }
+  sources
+}
+
+pub spec fn lists_each_point_once(images: [Int], degree: Int) -> Bool {
+  images.all(image => 1 <= image <= degree)
+    and images.all_distinct(image => image)
+    and every point in 1..=degree { images.has(point) }
+}
+
+// Makes the permutation that sends point 1 to the first image, point 2 to the second, and so on.
+pub fn from_images(images: [Int], degree: Degree) -> Permutation {
+  claim succeeds == lists_each_point_once(images, degree)
+  claim if succeeds {
+    images.size == degree and every at, image in images { result[at] + 1 == image }
+  }
+
+  var permutation = identity, is_listed = [false; max_points]
+  for at, image in images {
+    invariant at <= max_points
+    invariant every point in 1..=max_points { is_listed[point - 1] == images[..at].has(point) }
+    invariant every k in 0..at { 1 <= images[k] <= degree and permutation[k] + 1 == images[k] }
+    invariant images[..at].all_distinct(each => each)
+
+    if not (1 <= image <= degree) { fail Flaw.no_such_point(image) }
+    if is_listed[image - 1] { fail Flaw.repeated(image) }
+    is_listed[image - 1] = true
+    permutation[at] = u8(image - 1)
+  }
+
+  for point in 1..=degree {
+    if not is_listed[point - 1] { fail Flaw.omitted(point) }
+  }
+
+  proof pigeonhole_in_range(images, image => image, 1, degree + 1)
+  proof pigeonhole(range_list(1, degree + 1), point => point, images)
+  permutation
+}
