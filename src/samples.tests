@@ -11,3 +11,68 @@ pub fn shuffles(seed: u64, degree: Degree, count: Size) -> List<Permutation> {
     images
   })
 }
+
+// Few enough points for `search`.
+pub type SmallDegree = Int where 1 <= it <= 6
+
+// Returns up to four generators. Each is a few swaps, since full shuffles seldom make a small
+// group.
+pub fn generators(seed: u64, degree: Degree) -> List<Permutation> {
+  var rng = random.new(seed)
+  List.filled_by(rng.below(5), _ => {
+    var images = identity
+    for _ in 0..rng.below(degree + 1) { images.swap(rng.below(degree), rng.below(degree)) }
+    images
+  })
+}
+
+// The plain model: it finds all that's reachable by trying every generator on every arrangement.
+pub fn search(starts: [Permutation]) -> Set<Permutation> {
+  var found = Set.of([identity]), waiting: List<Permutation> = [identity]
+  while waiting.pop() is some(current) {
+    for start in starts {
+      var next = current
+      for edit image in next { image = start[Int(image)] }
+      if not found.has(next) {
+        found.add(next)
+        waiting.push(next)
+      }
+    }
+  }
+
+  found
+}
+
+// Makes a permutation from disjoint cycles of points that count from 1.
+fn cycles(all: [List<u8>]) -> Permutation {
+  var images = identity
+  for cycle in all {
+    for at, point in cycle { images[Int(point) - 1] = cycle[(at + 1) % cycle.size] - 1 }
+  }
+
+  images
+}
+
+fn rotation(first: Int, last: Int) -> Permutation {
+  cycles([List.filled_by(last - first + 1, at => u8(first + at))])
+}
+
+pub fn alternating_16() -> List<Permutation> { [rotation(1, 3), rotation(2, 16)] }
+
+// Generators, each with the order of their group.
+pub fn known_groups() -> List<(List<Permutation>, Int)> {
+  mathieu_11: List<Permutation> = [rotation(1, 11), cycles([[3, 7, 11, 8], [4, 10, 5, 6]])]
+  mathieu_12 = mathieu_11 + [cycles([[1, 12], [2, 11], [3, 6], [4, 8], [5, 9], [7, 10]])]
+  mirror = cycles(List.filled_by(8, at => [u8(at + 1), u8(16 - at)]))
+  [
+    ([], 1),
+    ([identity], 1),
+    ([cycles([[1, 2, 3, 4], [5, 6, 7, 8, 9], [10, 11, 12, 13, 14, 15, 16]])], 4 * 5 * 7),
+    ([rotation(1, 16), mirror], 32),
+    (mathieu_11, 7920),
+    (mathieu_12, 95_040),
+    ([rotation(1, 2), rotation(1, 8), mirror], 2 * 40_320 * 40_320),
+    (alternating_16(), 10_461_394_944_000),
+    ([rotation(1, 2), rotation(1, 16)], 20_922_789_888_000),
+  ]
+}
