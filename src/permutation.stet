@@ -16,6 +16,14 @@ pub const identity: Permutation = [0, 1, 2, 3, 4, 5, 6, 7, 8, 9, 10, 11, 12, 13,
 // Why a list of numbers isn't a permutation.
 pub type Flaw = no_such_point(Int) | repeated(Int) | omitted(Int)
 
+pub fn Flaw.message(self) -> Text {
+  match self {
+    :no_such_point(number) => "there is no point {number}"
+    :repeated(point) => "point {point} is repeated"
+    :omitted(point) => "point {point} is omitted"
+  }
+}
+
 // Applies `first`, and then `second`. Inside a `simd fn`, this is one byte shuffle.
 pub inline fn compose(first: Permutation, second: Permutation) -> Permutation {
   claim every point in 0..max_points { result[point] == second[first[point]] }
