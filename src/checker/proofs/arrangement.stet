@@ -1,0 +1,81 @@
+// Arrangements form a group, and the reachable ones form a subgroup.
+part of arrangement
+
+pub proof fn then_is_associative(a: Arrangement, b: Arrangement, c: Arrangement) {
+  claim a.then(b).then(c) == a.then(b.then(c))
+}
+
+pub proof fn unmoved_is_neutral(a: Arrangement) { claim a.then(unmoved) == a, unmoved.then(a) == a }
+
+pub proof fn inverse_cancels(a: Arrangement, b: Arrangement) {
+  claim a.then(b).then(b.inverse()) == a, a.then(b.inverse()).then(b) == a
+}
+
+pub proof fn unmoved_is_reachable(generators: [Arrangement]) {
+  claim is_reachable(generators, unmoved)
+
+  prove leads_to(generators, Route { moves: [] }, unmoved)
+}
+
+pub proof fn move_is_reachable(generators: [Arrangement], move: Arrangement) {
+  require generators.has(move) or generators.has(move.inverse())
+  claim is_reachable(generators, move)
+
+  unmoved_is_neutral(move)
+  prove leads_to(generators, Route { moves: [move] }, move)
+}
+
+proof fn outcome_of_joined(first: [Arrangement], second: [Arrangement]) {
+  claim outcome(first + second) == outcome(first).then(outcome(second))
+
+  if second.last() is some(last) {
+    earlier = second[..second.size - 1]
+    outcome_of_joined(first, earlier)
+    prove (first + second)[..first.size + second.size - 1] == first + earlier
+    then_is_associative(outcome(first), outcome(earlier), last)
+  } else {
+    unmoved_is_neutral(outcome(first))
+  }
+}
+
+pub proof fn product_is_reachable(generators: [Arrangement], a: Arrangement, b: Arrangement) {
+  require is_reachable(generators, a), is_reachable(generators, b)
+  claim is_reachable(generators, a.then(b))
+
+  prove every first: Route {
+    every second: Route {
+      if leads_to(generators, first, a) and leads_to(generators, second, b) {
+        is_reachable(generators, a.then(b))
+      }
+    }
+  } by {
+    outcome_of_joined(first.moves, second.moves)
+    prove leads_to(generators, Route { moves: first.moves + second.moves }, a.then(b))
+  }
+}
+
+proof fn moves_can_be_undone(generators: [Arrangement], moves: [Arrangement]) {
+  require every move in moves { generators.has(move) or generators.has(move.inverse()) }
+  claim is_reachable(generators, outcome(moves).inverse())
+
+  if moves.last() is some(last) {
+    earlier = moves[..moves.size - 1]
+    moves_can_be_undone(generators, earlier)
+    move_is_reachable(generators, last.inverse())
+    product_is_reachable(generators, last.inverse(), outcome(earlier).inverse())
+    prove outcome(earlier).then(last).inverse() == last.inverse().then(outcome(earlier).inverse())
+  } else {
+    unmoved_is_reachable(generators)
+  }
+}
+
+pub proof fn inverse_is_reachable(generators: [Arrangement], a: Arrangement) {
+  require is_reachable(generators, a)
+  claim is_reachable(generators, a.inverse())
+
+  prove every route: Route {
+    if leads_to(generators, route, a) { is_reachable(generators, a.inverse()) }
+  } by {
+    moves_can_be_undone(generators, route.moves)
+  }
+}
