@@ -77,3 +77,29 @@ pub spec fn leads_to(generators: [Arrangement], route: Route, target: Arrangemen
 pub spec fn is_reachable(generators: [Arrangement], target: Arrangement) -> Bool {
   any route: Route { leads_to(generators, route, target) }
 }
+
+// A list of arrangements, of any length.
+pub spec data Roster { members: List<Arrangement> }
+
+// The roster has each reachable arrangement once, and nothing else.
+pub spec fn lists_reachable(generators: [Arrangement], roster: Roster) -> Bool {
+  roster.members.all_distinct(member => member) and every target: Arrangement {
+    roster.members.has(target) == is_reachable(generators, target)
+  }
+}
+
+pub spec fn reaches_exactly(generators: [Arrangement], count: Int) -> Bool {
+  any roster: Roster {
+    lists_reachable(generators, roster) and roster.members.size == count
+  }
+}
+
+// The same generators have the same count, in any order and with any repeats.
+pub proof fn count_ignores_order(a: [Arrangement], a_count: Int, b: [Arrangement], b_count: Int) {
+  require every generator: Arrangement { a.has(generator) == b.has(generator) }
+  require reaches_exactly(a, a_count), reaches_exactly(b, b_count)
+  claim a_count == b_count
+
+  more_generators_reach_more(a, a_count, b, b_count)
+  more_generators_reach_more(b, b_count, a, a_count)
+}

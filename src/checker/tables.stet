@@ -1,8 +1,11 @@
 // The checker's copy of a stabilizer chain. It searches for nothing: it replays the recipes that
 // it's given, and tests whether the tables that they make are complete.
-part proofs/tables
+part proofs/sifting, proofs/counting
 
-import ./arrangement { Arrangement, Route, is_reachable, leads_to, outcome, point_count, unmoved }
+import ./arrangement {
+  Arrangement, Roster, Route, is_reachable, leads_to, lists_reachable, outcome, point_count,
+  reaches_exactly, unmoved,
+}
 
 // A position among the generators, or among the entries.
 pub type Name = generator(Int) | entry(Int)
@@ -184,4 +187,18 @@ pub fn Group.contains(self, target: Arrangement) -> Bool {
 
   proof sifting_decides(self, target)
   @tables.sifts(0, target)
+}
+
+pub fn Group.count(self) -> Int {
+  claim reaches_exactly(@tables.generators, result)
+
+  var count = 1
+  for level in reverse 0..point_count {
+    invariant count == members_from(@tables.levels, level).size
+
+    count *= @tables.levels[level].size
+  }
+
+  proof members_are_the_reachable(self)
+  count
 }

@@ -17,6 +17,7 @@ test "complete tables decide what's reachable" {
   group = Group.of(tables_with([arranged([2, 3, 1])], [[0], [0, 0]])) else panic("incomplete")
   expect group.contains(arranged([3, 1, 2])) and group.contains(unmoved)
   expect not group.contains(arranged([2, 1, 3]))
+  expect group.count() == 3
 }
 
 test "tables that lack an entry aren't complete" {

@@ -79,3 +79,33 @@ pub proof fn inverse_is_reachable(generators: [Arrangement], a: Arrangement) {
     moves_can_be_undone(generators, route.moves)
   }
 }
+
+proof fn stays_reachable(few: [Arrangement], many: [Arrangement], target: Arrangement) {
+  require every generator in few { many.has(generator) }
+  require is_reachable(few, target)
+  claim is_reachable(many, target)
+
+  prove every route: Route {
+    if leads_to(few, route, target) { leads_to(many, route, target) }
+  }
+}
+
+proof fn more_generators_reach_more(few: [Arrangement], low: Int, many: [Arrangement], high: Int) {
+  require every generator in few { many.has(generator) }
+  require reaches_exactly(few, low), reaches_exactly(many, high)
+  claim low <= high
+
+  prove every short: Roster {
+    every long: Roster {
+      if lists_reachable(few, short) and lists_reachable(many, long) {
+        short.members.size <= long.members.size
+      }
+    }
+  } by {
+    prove every member in short.members { long.members.has(member) } by {
+      stays_reachable(few, many, member)
+    }
+
+    pigeonhole(short.members, member => member, long.members)
+  }
+}
