@@ -3,6 +3,8 @@ import cli
 import io
 import system
 import ./chain { Chain }
+import ./checker/checker { Checker }
+import ./checker/statement { Objection }
 import ./input
 import ./permutation { Degree, Flaw, Permutation }
 
@@ -10,6 +12,7 @@ import ./permutation { Degree, Flaw, Permutation }
 type Command =
   | count(generators: cli.File)  // print how many arrangements are reachable
   | test(generators: cli.File, targets: cli.FileOrDash)  // say whether each target is reachable
+  | check(certificate: cli.FileOrDash)  // replay a certificate with the plain checker
 
 Command is cli.Cli
 
@@ -21,19 +24,20 @@ data Problem { degree: Degree, generators: List<Permutation> }
 // This many targets fit in the processor's fastest cache.
 const batch_size = 1024
 
-// Passes on each line that says something, and adds the line's place to any failure.
-fn each_line(path: Path?, handle: fn([u8]) fails input.SyntaxError | Flaw) {
+// Passes on each line, and adds the line's place to any failure.
+fn each_line(path: Path?, handle: fn([u8]) fails input.SyntaxError | Flaw | Objection) {
   reader = io.reader_or_stdin(path) catch e { fail Failure.read_failed("{e}") }
   name = reader.name
   var line_number = 0
   reader.each_line(line => {
     line_number += 1
-    if input.content(line) is some(text) { handle(text) }
+    handle(line)
   }) catch e {
     message: Text = match e {
       io.Error(error) => fail Failure.read_failed("{error}")
       input.SyntaxError(error) => error.message
       Flaw(flaw) => flaw.message()
+      Objection(objection) => objection.message
     }
 
     fail Failure.rejected("{name}:{line_number}: {message}")
@@ -43,10 +47,11 @@ fn each_line(path: Path?, handle: fn([u8]) fails input.SyntaxError | Flaw) {
 fn read_problem(file: cli.File) -> Problem {
   var problem: Problem? = none
   each_line(file.path(), line => {
+    text = input.content(line) else return
     if edit problem is some(started) {
-      started.generators.push(input.parse_permutation(line, started.degree))
+      started.generators.push(input.parse_permutation(text, started.degree))
     } else {
-      problem = Problem { degree: input.parse_header(line), generators: [] }
+      problem = Problem { degree: input.parse_header(text), generators: [] }
     }
   })
 
@@ -56,7 +61,8 @@ fn read_problem(file: cli.File) -> Problem {
 fn each_batch(targets: cli.FileOrDash, degree: Degree, handle: fn([Permutation])) {
   var batch = List<Permutation>()
   each_line(targets.path(), line => {
-    batch.push(input.parse_permutation(line, degree))
+    text = input.content(line) else return
+    batch.push(input.parse_permutation(text, degree))
     if batch.size == batch_size {
       handle(batch)
       batch.clear()
@@ -84,10 +90,26 @@ fn print_answers(problem: Problem, targets: cli.FileOrDash) {
   )
 }
 
+fn check_certificate(file: cli.FileOrDash) {
+  var checker = Checker()
+  each_line(file.path(), line => checker.read(line))
+  summary = checker.finish() catch e { fail Failure.rejected("{file.text()}: {e.message}") }
+  report = """
+    valid certificate
+    points: {summary.degree}
+    generators: {summary.generators}
+    arrangements: {summary.arrangements}
+    reachable targets: {summary.reachable}
+    unreachable targets: {summary.unreachable}
+    """
+  print(add => add("{report}\n"))
+}
+
 fn run(command: Command) {
   match command {
     :count(generators) => print_count(read_problem(generators))
     :test(generators, targets) => print_answers(read_problem(generators), targets)
+    :check(certificate) => check_certificate(certificate)
   }
 }
 

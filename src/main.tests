@@ -74,6 +74,18 @@ test "the generators begin with their number of points" with scenarios {
   })
 }
 
+test "check sums up a certificate, or names its first wrong line" with scenarios {
+  with_tool(() => {
+    start = "permproof certificate 1\npoints 2\nchain\n"
+    expect run_on("check", "{start}count 1\nunreachable 2 1\nend\n") == printed(
+      "valid certificate\npoints: 2\ngenerators: 0\narrangements: 1\n"
+        + "reachable targets: 0\nunreachable targets: 1\n"
+    )
+    expect run_on("check", "{start}count 2\nend\n") == rejected("in:4: the count is wrong")
+    expect run_on("check", start) == rejected("in: the certificate stops before its \"end\" line")
+  })
+}
+
 test "a missing file or a wrong command line exits with 2" with scenarios {
   with_tool(() => {
     expect run_command("count x")

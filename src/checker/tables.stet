@@ -16,7 +16,7 @@ type Levels = [List<Arrangement>; point_count]
 
 pub type Tables {
   pub readonly generators: List<Arrangement>,
-  entries: List<Arrangement>,
+  pub readonly entries: List<Arrangement>,
   levels: Levels,
 }
   claim all_reachable(@generators, @entries)
