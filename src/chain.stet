@@ -98,3 +98,24 @@ pub simd fn Chain.test_batch(self, targets: [Permutation], edit answers: List<Bo
     }
   }
 }
+
+// At most one entry from each level. A sift finds the last one first, so this fills from the end.
+pub type Recipe { positions: [u8; max_points], start: Size } where start <= max_points
+
+// The positions of the entries, in the order that they're applied.
+pub fn Recipe.entries(self) -> [u8] { @positions[@start..] }
+
+// Returns none if the target is unreachable.
+pub simd fn Chain.recipe_for(self, target: Permutation) -> Recipe? {
+  var rest = target, positions = [u8(0); max_points], start = max_points
+  for level in 0..max_points {
+    image = Int(rest[level])
+    if image == level { continue }
+
+    start -= 1
+    positions[start] = try @positions[level][image]
+    rest = compose(rest, @undo[level][image])
+  }
+
+  Recipe { positions, start }
+}

@@ -2,7 +2,7 @@
 import cli
 import io
 import system
-import ./chain { Chain }
+import ./certificate { Certified }
 import ./checker/checker { Checker }
 import ./checker/statement { Objection }
 import ./input
@@ -12,6 +12,7 @@ import ./permutation { Degree, Flaw, Permutation }
 type Command =
   | count(generators: cli.File)  // print how many arrangements are reachable
   | test(generators: cli.File, targets: cli.FileOrDash)  // say whether each target is reachable
+  | certify(generators: cli.File, targets: cli.FileOrDash)  // print a certificate of both
   | check(certificate: cli.FileOrDash)  // replay a certificate with the plain checker
 
 Command is cli.Cli
@@ -44,7 +45,7 @@ fn each_line(path: Path?, handle: fn([u8]) fails input.SyntaxError | Flaw | Obje
   }
 }
 
-fn read_problem(file: cli.File) -> Problem {
+fn read_group(file: cli.File) -> Certified {
   var problem: Problem? = none
   each_line(file.path(), line => {
     text = input.content(line) else return
@@ -55,7 +56,8 @@ fn read_problem(file: cli.File) -> Problem {
     }
   })
 
-  problem else fail Failure.rejected("{file.text()}: {input.SyntaxError.no_header.message}")
+  whole = problem else fail Failure.rejected("{file.text()}: {input.SyntaxError.no_header.message}")
+  Certified(whole.degree, whole.generators)
 }
 
 fn each_batch(targets: cli.FileOrDash, degree: Degree, handle: fn([Permutation])) {
@@ -76,18 +78,23 @@ fn print(fill: fn(fn([u8]) fails io.Error) fails io.Error) {
   io.with_stdout(fill) catch e { fail Failure.write_failed("the output is incomplete: {e}") }
 }
 
-fn print_count(problem: Problem) { print(add => add("{Chain(problem.generators).count()}\n")) }
+fn print_count(group: Certified) { print(add => add("{group.chain.count()}\n")) }
 
 // Every target is read before any answer is printed, so a rejected file prints nothing.
-fn print_answers(problem: Problem, targets: cli.FileOrDash) {
-  chain = Chain(problem.generators)
+fn print_answers(group: Certified, targets: cli.FileOrDash) {
   var answers = List<Bool>()
-  each_batch(targets, problem.degree, batch => chain.test_batch(batch, edit answers))
+  each_batch(targets, group.degree, batch => group.chain.test_batch(batch, edit answers))
   print(
     add => for is_reachable in answers {
       add(if is_reachable { "reachable\n" } else { "unreachable\n" })
     }
   )
+}
+
+fn print_certificate(group: Certified, file: cli.FileOrDash) {
+  var targets = List<Permutation>()
+  each_batch(file, group.degree, batch => targets.extend(batch))
+  print(add => group.write(targets, add))
 }
 
 fn check_certificate(file: cli.FileOrDash) {
@@ -107,8 +114,9 @@ fn check_certificate(file: cli.FileOrDash) {
 
 fn run(command: Command) {
   match command {
-    :count(generators) => print_count(read_problem(generators))
-    :test(generators, targets) => print_answers(read_problem(generators), targets)
+    :count(generators) => print_count(read_group(generators))
+    :test(generators, targets) => print_answers(read_group(generators), targets)
+    :certify(generators, targets) => print_certificate(read_group(generators), targets)
     :check(certificate) => check_certificate(certificate)
   }
 }

@@ -45,6 +45,22 @@ test "test answers each target in order" with scenarios {
   })
 }
 
+test "certify prints a certificate that check accepts" with scenarios {
+  with_tool(() => {
+    certificate = run_command("certify square targets").stdout
+    expect certificate.contains("\ngenerator g1: 2 3 4 1\ngenerator g2: 4 3 2 1\nchain\n")
+    expect certificate.lines().last_items(6).map(line => line.cut('=').0.trim()) == [
+      "count 8",
+      "reachable 3 4 1 2",
+      "unreachable 2 1 3 4",
+      "reachable 2 1 4 3",
+      "reachable 1 2 3 4",
+      "end",
+    ]
+    expect run_command("check -", input: certificate).exit_code == 0
+  })
+}
+
 table BadLine | text: Str                    | message: Str {
   repeats     | "1 2 2 4"                    | "point 2 is repeated"
   too_long    | "1 2 3 4 1"                  | "point 1 is repeated"
@@ -60,7 +76,9 @@ table BadLine | text: Str                    | message: Str {
 test "one bad line rejects its whole file, and nothing is printed" (bad: BadLine) with scenarios {
   with_tool(() => {
     expect run_on("count", "points 4\n\n{bad.text}\n") == rejected("in:3: {bad.message}")
-    expect run_on("test square", "1 2 3 4\n{bad.text}") == rejected("in:2: {bad.message}")
+    for command in ["test square", "certify square"] {
+      expect run_on(command, "1 2 3 4\n{bad.text}") == rejected("in:2: {bad.message}")
+    }
   })
 }
 

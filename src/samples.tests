@@ -26,13 +26,27 @@ pub fn generators(seed: u64, degree: Degree) -> List<Permutation> {
   })
 }
 
+fn followed_by(first: Permutation, second: Permutation) -> Permutation {
+  var product = first
+  for edit image in product { image = second[Int(image)] }
+  product
+}
+
+// Returns the arrangements along a random walk, which are all reachable.
+pub fn walk(seed: u64, starts: [Permutation], count: Size) -> List<Permutation> {
+  var rng = random.new(seed), current = identity
+  List.filled_by(count, _ => {
+    if rng.choice(starts) is some(start) { current = followed_by(current, start) }
+    current
+  })
+}
+
 // The plain model: it finds all that's reachable by trying every generator on every arrangement.
 pub fn search(starts: [Permutation]) -> Set<Permutation> {
   var found = Set.of([identity]), waiting: List<Permutation> = [identity]
   while waiting.pop() is some(current) {
     for start in starts {
-      var next = current
-      for edit image in next { image = start[Int(image)] }
+      next = followed_by(current, start)
       if not found.has(next) {
         found.add(next)
         waiting.push(next)

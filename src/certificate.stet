@@ -1,0 +1,81 @@
+// Writes certificates. README.md gives the format.
+import ./chain { Chain, Factor }
+import ./checker/checker { Checker }
+import ./permutation { Degree, Permutation }
+
+// A chain that the plain checker has accepted, with the part of a certificate that describes it.
+pub type Certified { pub readonly degree: Degree, pub readonly chain: Chain, head: List<u8> }
+
+// The search for a chain isn't proved, so no answer is taken from one that hasn't been checked.
+pub fn Certified.new(degree: Degree, generators: [Permutation]) -> Certified {
+  chain = Chain(generators)
+  head = describe(degree, generators, chain)
+  var checker = Checker()
+  for line in head.lines() {
+    checker.read(line) catch e { panic("the chain failed its check: {e.message}") }
+  }
+
+  Certified { degree, chain, head }
+}
+
+fn describe(degree: Degree, generators: [Permutation], chain: Chain) -> List<u8> {
+  var out = concat(["permproof certificate 1\npoints {degree}\n"])
+  for position, generator in generators {
+    out.extend("generator g{position + 1}:")
+    add_images(edit out, generator, degree)
+    out.push('\n')
+  }
+
+  out.extend("chain\n")
+  for position, entry in chain.entries {
+    out.extend("entry e{position + 1}:")
+    add_images(edit out, entry.permutation, degree)
+    out.extend(" =")
+    for factor in entry.recipe { out.extend(factor_text(factor)) }
+    out.push('\n')
+  }
+
+  out.extend("count {chain.count()}\n")
+  out
+}
+
+fn factor_text(factor: Factor) -> Text {
+  match factor {
+    :generator(position) => " g{position + 1}"
+    :entry(position) => " e{position + 1}"
+    :inverse_entry(position) => " e{position + 1}'"
+  }
+}
+
+fn add_images(edit out: List<u8>, permutation: Permutation, degree: Degree) {
+  for image in permutation[..degree] { out.extend(" {image + 1}") }
+}
+
+const targets_per_piece = 512
+
+// Passes the whole certificate to `add`, a piece at a time.
+pub fn Certified.write<E>(self, targets: [Permutation], add: fn([u8]) fails E) {
+  add(@head)
+  var piece = List<u8>()
+  for batch in targets.chunks(targets_per_piece) {
+    piece.clear()
+    for target in batch { @add_verdict(edit piece, target) }
+    add(piece)
+  }
+
+  add("end\n")
+}
+
+fn Certified.add_verdict(self, edit out: List<u8>, target: Permutation) {
+  if @chain.recipe_for(target) is some(recipe) {
+    out.extend("reachable")
+    add_images(edit out, target, @degree)
+    out.extend(" =")
+    for position in recipe.entries() { out.extend(factor_text(:entry(position))) }
+  } else {
+    out.extend("unreachable")
+    add_images(edit out, target, @degree)
+  }
+
+  out.push('\n')
+}

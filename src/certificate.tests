@@ -1,0 +1,39 @@
+import ./checker/checker { Summary }
+import ./samples { SmallDegree }
+
+// Writes a certificate, and returns what the plain checker makes of it.
+fn checked(degree: Degree, generators: [Permutation], targets: [Permutation]) -> Summary {
+  var checker = Checker()
+  Certified(degree, generators)
+    .write(targets, piece => for line in piece.lines() { checker.read(line) })
+  checker.finish()
+}
+
+test "a certificate agrees with an exhaustive search" (seed: u64, degree: SmallDegree) {
+  generators = samples.generators(seed, degree)
+  reachable = samples.search(generators)
+  others = samples.shuffles(seed, degree, 20).filter(target => not reachable.has(target))
+  expect checked(degree, generators, reachable.keys() + others) == Summary {
+    degree,
+    generators: generators.size,
+    arrangements: reachable.size,
+    reachable: reachable.size,
+    unreachable: others.size,
+  }
+}
+
+test "the checker accepts every recipe, and agrees with a batch test" (seed: u64, degree: Degree) {
+  generators = samples.generators(seed, degree)
+  targets = samples.walk(seed, generators, 20) + samples.generators(seed ^ 1, degree)
+  chain = Chain(generators)
+  var answers = List<Bool>()
+  chain.test_batch(targets, edit answers)
+  expect answers == targets.map(target => chain.recipe_for(target) is not none)
+  expect checked(degree, generators, targets).reachable == answers.count(answer => answer)
+}
+
+test "well-known groups are certified" {
+  (generators, order) = each(samples.known_groups())
+  summary = checked(16, generators, samples.walk(1, generators, 50))
+  expect summary.arrangements == order and summary.reachable == 50
+}
