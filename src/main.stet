@@ -25,15 +25,20 @@ data Problem { degree: Degree, generators: List<Permutation> }
 // This many targets fit in the processor's fastest cache.
 const batch_size = 1024
 
-// Passes on each line, and adds the line's place to any failure.
-fn each_line(path: Path?, handle: fn([u8]) fails input.SyntaxError | Flaw | Objection) {
-  reader = io.reader_or_stdin(path) catch e { fail Failure.read_failed("{e}") }
-  name = reader.name
+// Calls `read_line` until the input ends, and adds the line's place to any failure. Each call has
+// to take one line from the reader.
+fn each_line(
+  path: Path?,
+  read_line: fn(edit io.Reader) fails io.Error | input.SyntaxError | Flaw | Objection,
+) {
+  var reader = io.reader_or_stdin(path) catch e { fail Failure.read_failed("{e}") }
   var line_number = 0
-  reader.each_line(line => {
-    line_number += 1
-    handle(line)
-  }) catch e {
+  {
+    while reader.fill(input.lookahead) > 0 {
+      line_number += 1
+      read_line(edit reader)
+    }
+  } catch e {
     message: Text = match e {
       io.Error(error) => fail Failure.read_failed("{error}")
       input.SyntaxError(error) => error.message
@@ -41,13 +46,14 @@ fn each_line(path: Path?, handle: fn([u8]) fails input.SyntaxError | Flaw | Obje
       Objection(objection) => objection.message
     }
 
-    fail Failure.rejected("{name}:{line_number}: {message}")
+    fail Failure.rejected("{reader.name}:{line_number}: {message}")
   }
 }
 
 fn read_group(file: cli.File) -> Certified {
   var problem: Problem? = none
-  each_line(file.path(), line => {
+  each_line(file.path(), (edit reader) => {
+    line = reader.read_line() else return
     text = input.content(line) else return
     if edit problem is some(started) {
       started.generators.push(input.parse_permutation(text, started.degree))
@@ -60,11 +66,22 @@ fn read_group(file: cli.File) -> Certified {
   Certified(whole.degree, whole.generators)
 }
 
+// Takes one line. Returns none if it says nothing.
+fn read_target(edit reader: io.Reader, degree: Degree) -> Permutation? {
+  if input.parse_tidy(reader.buffered(), degree) is some(target) {
+    reader.skip(input.tidy_size(degree))
+    return target
+  }
+
+  line = try reader.read_line()
+  input.parse_permutation(try input.content(line), degree)
+}
+
 fn each_batch(targets: cli.FileOrDash, degree: Degree, handle: fn([Permutation])) {
   var batch = List<Permutation>()
-  each_line(targets.path(), line => {
-    text = input.content(line) else return
-    batch.push(input.parse_permutation(text, degree))
+  each_line(targets.path(), (edit reader) => {
+    target = read_target(edit reader, degree) else return
+    batch.push(target)
     if batch.size == batch_size {
       handle(batch)
       batch.clear()
@@ -99,7 +116,7 @@ fn print_certificate(group: Certified, file: cli.FileOrDash) {
 
 fn check_certificate(file: cli.FileOrDash) {
   var checker = Checker()
-  each_line(file.path(), line => checker.read(line))
+  each_line(file.path(), (edit reader) => checker.read(reader.read_line() else return))
   summary = checker.finish() catch e { fail Failure.rejected("{file.text()}: {e.message}") }
   report = """
     valid certificate

@@ -82,6 +82,18 @@ test "one bad line rejects its whole file, and nothing is printed" (bad: BadLine
   })
 }
 
+test "tidy and untidy lines mix, and are counted alike" with scenarios {
+  with_tool(() => {
+    tidy = "2 3 4 1\n".repeat(20)
+    mixed = "{tidy}2 1 3 4\r\n\n# a note\n{tidy}"
+    answers = "reachable\n".repeat(20)
+    expect run_on("test square", mixed) == printed("{answers}unreachable\n{answers}")
+    for bad in BadLine.all {
+      expect run_on("test square", "{mixed}{bad.text}\n{tidy}") == rejected("in:44: {bad.message}")
+    }
+  })
+}
+
 test "the generators begin with their number of points" with scenarios {
   with_tool(() => {
     message = "expected \"points N\", with N from 1 to 16"
