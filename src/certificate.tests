@@ -1,4 +1,5 @@
 import ./checker/checker { Summary }
+import ./permutation { compose }
 import ./samples { SmallDegree }
 
 // Writes a certificate, and returns what the plain checker makes of it.
@@ -36,4 +37,20 @@ test "well-known groups are certified" {
   (generators, order) = each(samples.known_groups())
   summary = checked(16, generators, samples.walk(1, generators, 50))
   expect summary.arrangements == order and summary.reachable == 50
+}
+
+test "a whole piece of the longest lines fits" {
+  (generators, _) = samples.known_groups().max_by(group => group.1) else panic("no samples")
+  chain = Chain(generators)
+  expect chain.entries.size == max_entries
+
+  // The latest entry of each level has the longest name.
+  var target = identity
+  for level in reverse 0..max_points - 1 {
+    entry = chain.entries.last_where(each => each.level == level) else panic("an empty level")
+    target = compose(target, entry.permutation)
+  }
+
+  count = targets_per_piece + 1
+  expect checked(16, generators, List.filled(count, target)).reachable == count
 }

@@ -5,6 +5,8 @@
 // back. The reachable permutations are those that sift down to the identity.
 import ./permutation { Permutation, Point, compose, identity, inverse, max_points }
 
+pub const max_entries = max_points * (max_points - 1) / 2
+
 // One term of a recipe. It holds a position among the generators, or among the chain's entries.
 pub type Factor = generator(Size) | entry(Size) | inverse_entry(Size)
 
@@ -24,7 +26,7 @@ pub simd fn Chain.new(generators: [Permutation]) -> Chain {
   var chain = Chain {}
   for position, generator in generators { chain.include(generator, [:generator(position)]) }
 
-  // The chain is complete once products of its entries add nothing. It has room for 120 entries.
+  // The chain is complete once products of its entries add nothing.
   var newer: Size = 0
   while newer < chain.entries.size {
     for older in 0..=newer {
