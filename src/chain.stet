@@ -7,6 +7,11 @@ import ./permutation { Permutation, Point, compose, identity, inverse, max_point
 
 pub const max_entries = max_points * (max_points - 1) / 2
 
+type EntryPosition = u8 where it < max_entries
+
+// Stands for a missing position. Unwrapping an optional one would put a branch in each sift.
+const no_entry: u8 = 255
+
 // One term of a recipe. It holds a position among the generators, or among the chain's entries.
 pub type Factor = generator(Size) | entry(Size) | inverse_entry(Size)
 
@@ -18,8 +23,19 @@ pub type Chain {
 
   // By level and then by the image of that level's point: the entry's position, and its inverse.
   // With no entry, `undo` holds the identity, so that a sift needs no branches.
-  positions: [[u8?; max_points]; max_points] = [[none; max_points]; max_points],
+  positions: [[u8; max_points]; max_points] = [[no_entry; max_points]; max_points],
   undo: [[Permutation; max_points]; max_points] = [[identity; max_points]; max_points],
+}
+  claim every level in 0..max_points {
+    every image in 0..max_points {
+      undoes(@undo[level][image], @entries, @positions[level][image])
+    }
+  }
+
+spec fn undoes(undo: Permutation, entries: [Entry], position: u8) -> Bool {
+  if position == no_entry { return undo == identity }
+  position < entries.size
+    and every point in 0..max_points { entries[position].permutation[undo[point]] == point }
 }
 
 pub simd fn Chain.new(generators: [Permutation]) -> Chain {
@@ -54,8 +70,9 @@ simd fn Chain.include(edit self, permutation: Permutation, factors: [Factor]) {
     image = Int(rest[level])
     if image == level { continue }
 
-    position = @positions[level][image] else {
-      @positions[level][image] = u8(@entries.size)
+    position = @positions[level][image]
+    if position == no_entry {
+      @positions[level][image] = EntryPosition(@entries.size)
       @undo[level][image] = inverse(rest)
       @entries.push(Entry { permutation: rest, level: u8(level), recipe })
       return
@@ -68,7 +85,7 @@ simd fn Chain.include(edit self, permutation: Permutation, factors: [Factor]) {
 
 // The number of places that a level's point can reach, including its own.
 fn Chain.orbit_size(self, level: Int) -> Int {
-  1 + @positions[level].count(position => position is not none)
+  1 + @positions[level].count(position => position != no_entry)
 }
 
 // The number of reachable permutations. It's at most 16!, which takes 45 bits.
@@ -107,17 +124,38 @@ pub type Recipe { positions: [u8; max_points], start: Size } where start <= max_
 // The positions of the entries, in the order that they're applied.
 pub fn Recipe.entries(self) -> [u8] { @positions[@start..] }
 
+// Where a point ends up after the entries at these positions, or none if one of them doesn't exist.
+spec fn follow(entries: [Entry], positions: [u8], point: Point) -> Point? {
+  position = positions.first() else return point
+  entry = entries.get(position) else return none
+  follow(entries, positions[1..], entry.permutation[point])
+}
+
 // Returns none if the target is unreachable.
 pub simd fn Chain.recipe_for(self, target: Permutation) -> Recipe? {
+  // The recipe takes every point to where the target has it.
+  claim if result is some(recipe) {
+    every point in 0..max_points {
+      follow(@entries, recipe.entries(), u8(point)) == target[point]
+    }
+  }
+
   var rest = target, positions = [u8(0); max_points], start = max_points
   for level in 0..max_points {
-    image = Int(rest[level])
-    if image == level { continue }
+    invariant max_points - level <= start <= max_points
+    invariant every point in 0..max_points {
+      follow(@entries, positions[start..], rest[point]) == target[point]
+    }
 
-    start -= 1
-    positions[start] = try @positions[level][image]
+    // To avoid a branch, this always writes a position, and keeps it only if there's an entry.
+    image = Int(rest[level])
+    position = @positions[level][image]
+    spec later = positions[start..]
+    positions[start - 1] = position
+    prove positions[start..] == later and positions[start - 1..][1..] == later
+    start -= Int(position != no_entry)
     rest = compose(rest, @undo[level][image])
   }
 
-  Recipe { positions, start }
+  if rest == identity { Recipe { positions, start } } else { none }
 }

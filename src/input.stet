@@ -1,7 +1,8 @@
 // The lines of a generators file and a targets file.
 import masks
 import ./permutation {
-  Degree, Permutation, Point, from_images, identity, lists_each_point_once, max_points,
+  Degree, Permutation, Point, from_images, has_every_point, identity, lists_each_point_once,
+  max_points,
 }
 
 pub table SyntaxError | message: Str {
@@ -90,22 +91,4 @@ inline fn misspelled_bits(word: u32, point: Point, ending: u8) -> u32 {
   } else {
     (word & 0xff_ffff) ^ (0x30_31 + (u32(point - 9) << 8)) ^ (u32(ending) << 16)  // "10" to "16"
   }
-}
-
-inline fn has_every_point(images: [Point; max_points]) -> Bool {
-  claim result == every point in 0..max_points {
-    any at in 0..max_points { images[at] == point }
-  }
-
-  var seen: u32 = 0
-  for at in 0..max_points {
-    invariant seen <= 0xffff
-    invariant every point in 0..max_points {
-      ((seen >> point) & 1 == 1) == any k in 0..at { images[k] == point }
-    }
-
-    seen |= u32(1) << images[at]
-  }
-
-  seen == 0xffff
 }

@@ -33,9 +33,35 @@ pub inline fn compose(first: Permutation, second: Permutation) -> Permutation {
   product
 }
 
+pub inline fn has_every_point(images: [Point; max_points]) -> Bool {
+  claim result == every point in 0..max_points {
+    any at in 0..max_points { images[at] == point }
+  }
+
+  var seen: u32 = 0
+  for at in 0..max_points {
+    invariant seen <= 0xffff
+    invariant every point in 0..max_points {
+      ((seen >> point) & 1 == 1) == any k in 0..at { images[k] == point }
+    }
+
+    seen |= u32(1) << images[at]
+  }
+
+  seen == 0xffff
+}
+
 pub fn inverse(permutation: Permutation) -> Permutation {
+  require has_every_point(permutation)
+  claim every point in 0..max_points { permutation[result[point]] == point }
+
   var sources = identity
-  for point, image in permutation { sources[Int(image)] = u8(point) }
+  for point, image in permutation {
+    invariant every k in 0..point { permutation[sources[permutation[k]]] == permutation[k] }
+
+    sources[Int(image)] = u8(point)
+  }
+
   sources
 }
 
