@@ -1,0 +1,38 @@
+#!/bin/sh
+# Runs a million lines of 16 points through each command of the built program, $PROGRAM.
+set -eu
+
+# The generators make the even permutations, so counting each shuffle's swaps gives its answer.
+cat > even <<END
+points 16
+2 3 1 4 5 6 7 8 9 10 11 12 13 14 15 16
+1 3 4 5 6 7 8 9 10 11 12 13 14 15 16 2
+END
+python3 - <<'END'
+import random
+
+random.seed(1)
+images, swaps, targets, answers = [str(point) for point in range(1, 17)], 0, [], []
+for _ in range(100_000):
+    for _ in range(random.randint(1, 4)):
+        a, b = random.sample(range(16), 2)
+        images[a], images[b] = images[b], images[a]
+        swaps += 1
+    targets.append(" ".join(images) + "\n")
+    answers.append("unreachable\n" if swaps % 2 else "reachable\n")
+for path, lines in ("targets", targets), ("expected", answers):
+    with open(path, "w") as file:
+        file.writelines(lines * 10)
+END
+
+"$PROGRAM" test even targets > answers
+cmp expected answers
+
+cat targets | "$PROGRAM" certify even - > certificate
+"$PROGRAM" check certificate > summary
+grep -qx 'arrangements: 10461394944000' summary
+grep -qx "reachable targets: $(grep -cx reachable expected)" summary
+grep -qx "unreachable targets: $(grep -cx unreachable expected)" summary
+
+cat even targets > many
+test "$("$PROGRAM" count many)" = 20922789888000
