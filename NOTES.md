@@ -16,3 +16,10 @@
 5. The checker accepts no certificate that says something false.
 
 ## Other rules
+- One bad line rejects its whole file. The message names that line, and nothing goes to standard
+  output. So `test` holds a byte for each target until the input ends, and `certify` holds 16.
+- Answers come in the order of the targets, with one for each repeat.
+- Generators may repeat or move nothing. With none, only the unmoved arrangement is reachable.
+- A target's recipe has at most 15 entries, and needn't be the shortest. Entries and recipes may
+  change with the order of the generators.
+- A certificate has no blank lines or comments, and one without its `end` line is rejected.
