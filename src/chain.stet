@@ -142,7 +142,6 @@ pub simd fn Chain.recipe_for(self, target: Permutation) -> Recipe? {
 
   var rest = target, positions = [u8(0); max_points], start = max_points
   for level in 0..max_points {
-    invariant max_points - level <= start <= max_points
     invariant every point in 0..max_points {
       follow(@entries, positions[start..], rest[point]) == target[point]
     }
@@ -150,9 +149,7 @@ pub simd fn Chain.recipe_for(self, target: Permutation) -> Recipe? {
     // To avoid a branch, this always writes a position, and keeps it only if there's an entry.
     image = Int(rest[level])
     position = @positions[level][image]
-    spec later = positions[start..]
     positions[start - 1] = position
-    prove positions[start..] == later and positions[start - 1..][1..] == later
     start -= Int(position != no_entry)
     rest = compose(rest, @undo[level][image])
   }

@@ -80,9 +80,7 @@ pub fn from_images(images: [Int], degree: Degree) -> Permutation {
 
   var permutation = identity, is_listed = [false; max_points]
   for at, image in images {
-    invariant at <= max_points
     invariant every point in 1..=max_points { is_listed[point - 1] == images[..at].has(point) }
-    invariant every k in 0..at { 1 <= images[k] <= degree and permutation[k] + 1 == images[k] }
     invariant images[..at].all_distinct(each => each)
 
     if not (1 <= image <= degree) { fail Flaw.no_such_point(image) }

@@ -53,11 +53,8 @@ pub fn Tables.new(take generators: List<Arrangement>) -> Tables {
 pub fn Tables.replay(self, recipe: [Term]) -> Arrangement? {
   claim if result is some(made) { is_reachable(@generators, made) }
 
-  proof arrangement.unmoved_is_reachable(@generators)
   var product = unmoved
   for term in recipe {
-    invariant is_reachable(@generators, product)
-
     factor = try @value_of(term)
     proof arrangement.product_is_reachable(@generators, product, factor)
     product = product.then(factor)
@@ -86,8 +83,6 @@ pub fn Tables.add(edit self, entry: Arrangement) -> Bool {
   claim @generators == old @generators
 
   for level in 0..point_count {
-    invariant fixes_before(entry, level)
-
     if entry.images[level] == level { continue }
     if matching_entry(@levels, level, entry) is not none { return false }
     @levels[level].push(entry)

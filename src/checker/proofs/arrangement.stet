@@ -21,7 +21,6 @@ pub proof fn move_is_reachable(generators: [Arrangement], move: Arrangement) {
   require generators.has(move) or generators.has(move.inverse())
   claim is_reachable(generators, move)
 
-  unmoved_is_neutral(move)
   prove leads_to(generators, Route { moves: [move] }, move)
 }
 
@@ -32,9 +31,6 @@ proof fn outcome_of_joined(first: [Arrangement], second: [Arrangement]) {
     earlier = second[..second.size - 1]
     outcome_of_joined(first, earlier)
     prove (first + second)[..first.size + second.size - 1] == first + earlier
-    then_is_associative(outcome(first), outcome(earlier), last)
-  } else {
-    unmoved_is_neutral(outcome(first))
   }
 }
 
@@ -50,7 +46,6 @@ pub proof fn product_is_reachable(generators: [Arrangement], a: Arrangement, b: 
     }
   } by {
     outcome_of_joined(first.moves, second.moves)
-    prove leads_to(generators, Route { moves: first.moves + second.moves }, a.then(b))
   }
 }
 
@@ -63,9 +58,6 @@ proof fn moves_can_be_undone(generators: [Arrangement], moves: [Arrangement]) {
     moves_can_be_undone(generators, earlier)
     move_is_reachable(generators, last.inverse())
     product_is_reachable(generators, last.inverse(), outcome(earlier).inverse())
-    prove outcome(earlier).then(last).inverse() == last.inverse().then(outcome(earlier).inverse())
-  } else {
-    unmoved_is_reachable(generators)
   }
 }
 
@@ -77,16 +69,6 @@ pub proof fn inverse_is_reachable(generators: [Arrangement], a: Arrangement) {
     if leads_to(generators, route, a) { is_reachable(generators, a.inverse()) }
   } by {
     moves_can_be_undone(generators, route.moves)
-  }
-}
-
-proof fn stays_reachable(few: [Arrangement], many: [Arrangement], target: Arrangement) {
-  require every generator in few { many.has(generator) }
-  require is_reachable(few, target)
-  claim is_reachable(many, target)
-
-  prove every route: Route {
-    if leads_to(few, route, target) { leads_to(many, route, target) }
   }
 }
 
@@ -102,10 +84,6 @@ proof fn more_generators_reach_more(few: [Arrangement], low: Int, many: [Arrange
       }
     }
   } by {
-    prove every member in short.members { long.members.has(member) } by {
-      stays_reachable(few, many, member)
-    }
-
     pigeonhole(short.members, member => member, long.members)
   }
 }

@@ -28,20 +28,11 @@ spec fn lists_sifting(levels: Levels, level: Int, members: [Arrangement]) -> Boo
 
 proof fn coset_has(rests: [Arrangement], entry: Arrangement, target: Arrangement) {
   claim coset(rests, entry).has(target) == rests.has(target.then(entry.inverse()))
-
-  arrangement.inverse_cancels(target, entry)
-  prove every k, rest in rests { coset(rests, entry)[k].then(entry.inverse()) == rest } by {
-    arrangement.inverse_cancels(rest, entry)
-  }
 }
 
 proof fn coset_is_distinct(rests: [Arrangement], entry: Arrangement) {
   require rests.all_distinct(rest => rest)
   claim coset(rests, entry).all_distinct(member => member)
-
-  prove every k, rest in rests { coset(rests, entry)[k].then(entry.inverse()) == rest } by {
-    arrangement.inverse_cancels(rest, entry)
-  }
 }
 
 proof fn products_have(rests: [Arrangement], entries: [Arrangement], target: Arrangement) {

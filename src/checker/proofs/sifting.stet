@@ -24,18 +24,6 @@ proof fn entry_extends(levels: Levels, level: Int, rest: Arrangement, entry: Arr
   arrangement.inverse_cancels(rest, entry)
 }
 
-proof fn unmoved_sifts(levels: Levels, level: Int) {
-  require is_chain(levels), 0 <= level <= point_count
-  decreases point_count - level
-  claim sifts_from(levels, level, unmoved)
-
-  if level < point_count {
-    unmoved_sifts(levels, level + 1)
-    entry_extends(levels, level, unmoved, unmoved)
-    arrangement.unmoved_is_neutral(unmoved)
-  }
-}
-
 // The heart of the method: if products of entries sift, so does any product of what sifts.
 proof fn product_sifts(levels: Levels, level: Int, a: Arrangement, deeper: Int, b: Arrangement) {
   require is_chain(levels), is_closed(levels), 0 <= level <= deeper <= point_count
@@ -56,14 +44,12 @@ proof fn product_sifts(levels: Levels, level: Int, a: Arrangement, deeper: Int, 
       // c is c_rest c_entry, so a b is c_rest d, where d is a product of two entries.
       c_rest = c.then(c_entry.inverse())
       d = c_entry.then(b_entry)
-      arrangement.inverse_cancels(c, c_entry)
       arrangement.then_is_associative(c_rest, c_entry, b_entry)
-      prove is_closed_at(levels, level, deeper)
       prove sifts_from(levels, level, d)
       if matching_entry(levels, level, d) is some(d_entry) {
-        // d is d_rest d_entry, and c_rest d_rest sifts from the next level.
         d_rest = d.then(d_entry.inverse())
-        arrangement.inverse_cancels(d, d_entry)
+
+        // So a b is (c_rest d_rest) d_entry, whose first part sifts from the next level.
         arrangement.then_is_associative(c_rest, d_rest, d_entry)
         product_sifts(levels, level + 1, c_rest, level + 1, d_rest)
         entry_extends(levels, level, c_rest.then(d_rest), d_entry)
@@ -80,8 +66,6 @@ proof fn outcome_sifts(levels: Levels, moves: [Arrangement]) {
     earlier = moves[..moves.size - 1]
     outcome_sifts(levels, earlier)
     product_sifts(levels, 0, outcome(earlier), 0, last)
-  } else {
-    unmoved_sifts(levels, 0)
   }
 }
 
@@ -90,9 +74,7 @@ proof fn sifted_is_reachable(tables: Tables, level: Int, target: Arrangement) {
   decreases point_count - level
   claim is_reachable(tables.generators, target)
 
-  if level == point_count {
-    arrangement.unmoved_is_reachable(tables.generators)
-  } else if matching_entry(tables.levels, level, target) is some(entry) {
+  if level < point_count and matching_entry(tables.levels, level, target) is some(entry) {
     rest = target.then(entry.inverse())
     sifted_is_reachable(tables, level + 1, rest)
     arrangement.product_is_reachable(tables.generators, rest, entry)
@@ -108,7 +90,6 @@ proof fn sifting_decides(group: Group, target: Arrangement) {
   prove every route: Route {
     if leads_to(tables.generators, route, target) { sifts_from(tables.levels, 0, target) }
   } by {
-    prove every move in route.moves { move.inverse().inverse() == move }
     outcome_sifts(tables.levels, route.moves)
   }
 }
