@@ -1,5 +1,4 @@
 // Writes certificates. README.md gives the format.
-import arrays
 import ./chain { Chain, Factor, max_entries }
 import ./checker/checker { Checker }
 import ./permutation { Degree, Permutation, identity, max_points }
@@ -61,7 +60,7 @@ fn token(text: Str) -> Token {
   Token { bytes: text.bytes.load_le64_padded(), size: u8(text.size) }
 }
 
-const point_tokens = arrays.map(identity, point => token(" {point + 1}"))
+const point_tokens = identity.map(point => token(" {point + 1}"))
 const entry_tokens = List.filled_by(max_entries, position => token(factor_text(:entry(position))))
 
 // This writes past the token's end, where the next one will go.
