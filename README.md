@@ -83,5 +83,5 @@ answers, the checker has to accept the chain and its count.
 - That the fast reader agrees with the plain one, and so accepts no line that the plain one rejects.
 - The answers of `test`, and that `certify` finds a recipe for every reachable target. They're
   compared with exhaustive search and with both checkers. `check` confirms them for a certificate.
-- Writing and parsing a certificate's text, the command line, and that `check` accepts true
-  certificates.
+- That `check` accepts true certificates, and rejects a wrong recipe for a target that is reachable.
+- Writing and parsing a certificate's text, and the command line.
