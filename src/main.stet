@@ -7,6 +7,7 @@ import ./checker/checker { Checker }
 import ./checker/statement { Objection }
 import ./input
 import ./permutation { Degree, Flaw, Permutation }
+import ./targets { BadLine, TargetReader }
 
 // Decides which rearrangements of up to sixteen points some starting permutations can produce.
 type Command =
@@ -22,8 +23,8 @@ type Failure = rejected(Text) | read_failed(Text) | write_failed(Text)
 
 data Problem { degree: Degree, generators: List<Permutation> }
 
-// This many targets fit in the processor's fastest cache.
-const batch_size = 1024
+// This much text fits in the processor's fastest cache.
+const batch_bytes = 16 * 1024
 
 // Calls `read_line` until the input ends, and adds the line's place to any failure. Each call has
 // to take one line from the reader.
@@ -34,7 +35,7 @@ fn each_line(
   var reader = io.reader_or_stdin(path) catch e { fail Failure.read_failed("{e}") }
   var line_number = 0
   {
-    while reader.fill(input.lookahead) > 0 {
+    while reader.fill(1) > 0 {
       line_number += 1
       read_line(edit reader)
     }
@@ -66,29 +67,23 @@ fn read_group(file: cli.File) -> Certified {
   Certified(whole.degree, whole.generators)
 }
 
-// Takes one line. Returns none if it says nothing.
-fn read_target(edit reader: io.Reader, degree: Degree) -> Permutation? {
-  if input.parse_tidy(reader.buffered(), degree) is some(target) {
-    reader.skip(input.tidy_size(degree))
-    return target
-  }
-
-  line = try reader.read_line()
-  input.parse_permutation(try input.content(line), degree)
-}
-
-fn each_batch(targets: cli.FileOrDash, degree: Degree, handle: fn([Permutation])) {
-  var batch = List<Permutation>()
-  each_line(targets.path(), (edit reader) => {
-    target = read_target(edit reader, degree) else return
-    batch.push(target)
-    if batch.size == batch_size {
-      handle(batch)
-      batch.clear()
+fn each_batch(file: cli.FileOrDash, degree: Degree, handle: fn([Permutation])) {
+  var reader = io.reader_or_stdin(file.path()) catch e { fail Failure.read_failed("{e}") }
+  var lines = TargetReader(degree)
+  {
+    while reader.read_line() is some(first) {
+      _ = reader.fill(batch_bytes)
+      more = reader.buffered().first_items(batch_bytes)
+      size = (more.find_last('\n') else -1) + 1
+      lines.read(concat([first, "\n", more[..size]]), handle)
+      reader.skip(size)
     }
-  })
-
-  handle(batch)
+  } catch e {
+    match e {
+      io.Error(error) => fail Failure.read_failed("{error}")
+      BadLine(line) => fail Failure.rejected("{reader.name}:{line.number}: {line.message}")
+    }
+  }
 }
 
 fn print(fill: fn(fn([u8]) fails io.Error) fails io.Error) {

@@ -61,19 +61,19 @@ test "certify prints a certificate that check accepts" with scenarios {
   })
 }
 
-table BadLine | text: Str                    | message: Str {
-  repeats     | "1 2 2 4"                    | "point 2 is repeated"
-  too_long    | "1 2 3 4 1"                  | "point 1 is repeated"
-  omits       | "2 1 3"                      | "point 4 is omitted"
-  commented   | "2 1 # 3 4"                  | "point 3 is omitted"
-  from_zero   | "0 1 2 3"                    | "there is no point 0"
-  too_high    | "1 2 3 260"                  | "there is no point 260"
-  negative    | "1 2 3 -4"                   | "expected point numbers, with spaces between them"
-  huge        | "1 2 3 18446744073709551620" | "expected point numbers, with spaces between them"
-  cycle       | "(1 2 3 4)"                  | "expected point numbers, with spaces between them"
+table BadTarget | text: Str                    | message: Str {
+  repeats       | "1 2 2 4"                    | "point 2 is repeated"
+  too_long      | "1 2 3 4 1"                  | "point 1 is repeated"
+  omits         | "2 1 3"                      | "point 4 is omitted"
+  commented     | "2 1 # 3 4"                  | "point 3 is omitted"
+  from_zero     | "0 1 2 3"                    | "there is no point 0"
+  too_high      | "1 2 3 260"                  | "there is no point 260"
+  negative      | "1 2 3 -4"                   | "expected point numbers, with spaces between them"
+  huge          | "1 2 3 18446744073709551620" | "expected point numbers, with spaces between them"
+  cycle         | "(1 2 3 4)"                  | "expected point numbers, with spaces between them"
 }
 
-test "one bad line rejects its whole file, and nothing is printed" (bad: BadLine) with scenarios {
+test "one bad line rejects its whole file, and nothing is printed" (bad: BadTarget) with scenarios {
   with_tool(() => {
     expect run_on("count", "points 4\n\n{bad.text}\n") == rejected("in:3: {bad.message}")
     for command in ["test square", "certify square"] {
@@ -88,7 +88,7 @@ test "tidy and untidy lines mix, and are counted alike" with scenarios {
     mixed = "{tidy}2 1 3 4\r\n\n# a note\n{tidy}"
     answers = "reachable\n".repeat(20)
     expect run_on("test square", mixed) == printed("{answers}unreachable\n{answers}")
-    for bad in BadLine.all {
+    for bad in BadTarget.all {
       expect run_on("test square", "{mixed}{bad.text}\n{tidy}") == rejected("in:44: {bad.message}")
     }
   })

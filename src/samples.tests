@@ -90,3 +90,29 @@ pub fn known_groups() -> List<(List<Permutation>, Int)> {
     ([rotation(1, 2), rotation(1, 16)], 20_922_789_888_000),
   ]
 }
+
+// A line for each target, with single spaces.
+pub fn tidy_text(targets: [Permutation], degree: Degree) -> List<u8> {
+  lines = targets.map(target => target[..degree].map(image => "{image + 1}").join(" ") + "\n")
+  lines.join("").into_bytes()
+}
+
+// The same, with any spacing, blank lines, and some numbers padded with a zero.
+pub fn untidy_text(seed: u64, targets: [Permutation], degree: Degree) -> List<u8> {
+  var rng = random.new(seed), text = ""
+  for target in targets {
+    for at, image in target[..degree] {
+      if at > 0 {
+        text.push(if rng.below(8) == 0 { '\t' } else { ' ' })
+      }
+
+      text.add(" ".repeat(rng.below(if rng.below(30) == 0 { 150 } else { 2 })))
+      text.add(Int(image + 1).zero_pad(1 + rng.below(2)))
+    }
+
+    endings: [Str; 4] = ["\n", "\r\n", " \n", "\n\n \r\n"]
+    text.add(endings[rng.below(4)])
+  }
+
+  text.into_bytes()
+}

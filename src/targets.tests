@@ -1,0 +1,17 @@
+import ./samples
+
+fn read_all(text: [u8], degree: Degree) -> List<Permutation> {
+  var reader = TargetReader(degree), all = List<Permutation>()
+  reader.read(text, batch => all.extend(batch))
+  expect reader.line_feeds == text.count(byte => byte == '\n')
+  all
+}
+
+test "comments and long numbers don't change the targets" (seed: u64, degree: Degree) {
+  targets = samples.shuffles(seed, degree, 9)
+  text = samples.untidy_text(seed, targets, degree)
+  expect read_all(text.replace("\r", "# 1 2 # é"), degree) == targets
+  expect read_all(text.replace(" 0", " 000"), degree) == targets
+}
+
+expect read_all("1 2\n\n# 3\n2 2\n1\n", 2) fails BadLine { number: 4, .. }
