@@ -27,8 +27,7 @@ test "the checker accepts every recipe, and agrees with a batch test" (seed: u64
   generators = samples.generators(seed, degree)
   targets = samples.walk(seed, generators, 20) + samples.generators(seed ^ 1, degree)
   chain = Chain(generators)
-  var answers = List<Bool>()
-  chain.test_batch(targets, edit answers)
+  answers = samples.verdicts(chain, targets)
   expect answers == targets.map(target => chain.recipe_for(target) is not none)
   expect checked(degree, generators, targets).reachable == answers.count(answer => answer)
 }

@@ -24,7 +24,7 @@ pub type Chain {
   // By level and then by the image of that level's point: the entry's position, and its inverse.
   // With no entry, `undo` holds the identity, so that a sift needs no branches.
   positions: [[u8; max_points]; max_points] = [[no_entry; max_points]; max_points],
-  undo: [[Permutation; max_points]; max_points] = [[identity; max_points]; max_points],
+  pub readonly undo: [[Permutation; max_points]; max_points] = [[identity; max_points]; max_points],
 }
   claim every level in 0..max_points {
     every image in 0..max_points {
@@ -84,7 +84,7 @@ simd fn Chain.include(edit self, permutation: Permutation, factors: [Factor]) {
 }
 
 // The number of places that a level's point can reach, including its own.
-fn Chain.orbit_size(self, level: Int) -> Int {
+pub fn Chain.orbit_size(self, level: Int) -> Int {
   1 + @positions[level].count(position => position != no_entry)
 }
 
@@ -93,29 +93,6 @@ pub fn Chain.count(self) -> Int {
   var count = 1
   for level in 0..max_points { count *= @orbit_size(level) }
   count
-}
-
-// A sift waits on each shuffle to find the next, so several run side by side.
-const side_by_side = 8
-
-// Adds one answer for each target: whether it's reachable.
-pub simd fn Chain.test_batch(self, targets: [Permutation], edit answers: List<Bool>) {
-  for group in targets.chunks(side_by_side) {
-    var rests = [identity; side_by_side]
-    for k in 0..side_by_side {
-      if k < group.size { rests[k] = group[k] }
-    }
-
-    for level in 0..max_points - 1 {
-      for k in 0..side_by_side {
-        rests[k] = compose(rests[k], @undo[level][Int(rests[k][level])])
-      }
-    }
-
-    for k in 0..side_by_side {
-      if k < group.size { answers.push(rests[k] == identity) }
-    }
-  }
 }
 
 // At most one entry from each level. A sift finds the last one first, so this fills from the end.

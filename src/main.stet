@@ -2,11 +2,14 @@
 import cli
 import io
 import system
+import ./answers { Answers }
 import ./certificate { Certified }
 import ./checker/checker { Checker }
 import ./checker/statement { Objection }
 import ./input
+import ./output { Output }
 import ./permutation { Degree, Flaw, Permutation }
+import ./sieve { Sieve }
 import ./targets { BadLine, TargetReader }
 
 // Decides which rearrangements of up to sixteen points some starting permutations can produce.
@@ -94,11 +97,19 @@ fn print_count(group: Certified) { print(add => add("{group.chain.count()}\n")) 
 
 // Every target is read before any answer is printed, so a rejected file prints nothing.
 fn print_answers(group: Certified, targets: cli.FileOrDash) {
-  var answers = List<Bool>()
-  each_batch(targets, group.degree, batch => group.chain.test_batch(batch, edit answers))
+  sieve = Sieve(group.chain)
+  var batches = List<Answers>(), output = Output()
+  each_batch(targets, group.degree, batch => {
+    var answers = Answers()
+    sieve.test_batch(batch, edit answers)
+    batches.push(answers)
+  })
+
   print(
-    add => for is_reachable in answers {
-      add(if is_reachable { "reachable\n" } else { "unreachable\n" })
+    add => for answers in batches {
+      output.clear()
+      answers.write(edit output)
+      add(output.bytes())
     }
   )
 }

@@ -1,6 +1,10 @@
 // Permutations for the tests of several modules.
 import random
+import ./answers { Answers }
+import ./chain { Chain }
+import ./output { Output }
 import ./permutation { Degree, Permutation, identity }
+import ./sieve { Sieve }
 
 // Returns permutations drawn evenly from all those of `degree` points.
 pub fn shuffles(seed: u64, degree: Degree, count: Size) -> List<Permutation> {
@@ -115,4 +119,12 @@ pub fn untidy_text(seed: u64, targets: [Permutation], degree: Degree) -> List<u8
   }
 
   text.into_bytes()
+}
+
+// What a batch test prints for each target.
+pub fn verdicts(chain: Chain, targets: [Permutation]) -> List<Bool> {
+  var answers = Answers(), output = Output()
+  Sieve(chain).test_batch(targets, edit answers)
+  answers.write(edit output)
+  output.bytes().lines().map(line => line == "reachable")
 }

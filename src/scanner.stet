@@ -35,11 +35,11 @@ pub fn Scanner.scan(edit self, text: [u8], degree: Degree) -> Int? {
   number_count = pack_slots(@slots[..text.size.round_up(block_size) / 2], edit @numbers)
   if progress.strays != 0 or number_count % degree != 0 { return none }
 
-  // The last few targets share a vector with lines that move nothing.
+  // The last target is repeated, to fill its block.
   @count = number_count / degree
   padded_count = @count.round_up(per_block)
-  for at in number_count..padded_count * degree {
-    @numbers[at] = identity[at % degree] + if at % degree == 0 { line_mark + 1 } else { 1 }
+  for line in @count..padded_count {
+    @numbers.copy_items(number_count - degree, line * degree, degree)
   }
 
   @permutations.grow_to(padded_count, identity)

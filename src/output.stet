@@ -1,0 +1,21 @@
+// Text that's waiting to be printed. Fast code writes it with wide stores, which run past its end.
+pub type Output { buffer: List<u8> = [], size: Size = 0 } where size <= buffer.size
+
+pub fn Output.new() -> Output { Output {} }
+
+pub fn Output.bytes(self) -> [u8] { @buffer[..@size] }
+
+pub fn Output.clear(edit self) { @size = 0 }
+
+// Lets `fill` use `room` more bytes, and keeps as many as it returns.
+pub inline fn Output.write(edit self, room: Size, fill: fn(edit [u8]) -> Size) {
+  @buffer.grow_to(@size + room, 0)
+  @size += fill(edit @buffer[@size..][..room])
+}
+
+pub fn Output.add(edit self, text: [u8]) {
+  @write(text.size, (edit out) => {
+    out.copy_from(text)
+    text.size
+  })
+}
