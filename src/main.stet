@@ -9,8 +9,9 @@ import ./checker/statement { Objection }
 import ./input
 import ./output { Output }
 import ./permutation { Degree, Flaw, Permutation }
+import ./pieces { Input }
 import ./sieve { Sieve }
-import ./targets { BadLine, TargetReader }
+import ./targets { BadLine }
 
 // Decides which rearrangements of up to sixteen points some starting permutations can produce.
 type Command =
@@ -25,9 +26,6 @@ Command is cli.Cli
 type Failure = rejected(Text) | read_failed(Text) | write_failed(Text)
 
 data Problem { degree: Degree, generators: List<Permutation> }
-
-// This much text fits in the processor's fastest cache.
-const batch_bytes = 16 * 1024
 
 // Calls `read_line` until the input ends, and adds the line's place to any failure. Each call has
 // to take one line from the reader.
@@ -70,21 +68,19 @@ fn read_group(file: cli.File) -> Certified {
   Certified(whole.degree, whole.generators)
 }
 
-fn each_batch(file: cli.FileOrDash, degree: Degree, handle: fn([Permutation])) {
-  var reader = io.reader_or_stdin(file.path()) catch e { fail Failure.read_failed("{e}") }
-  var lines = TargetReader(degree)
-  {
-    while reader.read_line() is some(first) {
-      _ = reader.fill(batch_bytes)
-      more = reader.buffered().first_items(batch_bytes)
-      size = (more.find_last('\n') else -1) + 1
-      lines.read(concat([first, "\n", more[..size]]), handle)
-      reader.skip(size)
-    }
-  } catch e {
+// Passes an open input to `use`, and words any failure for the user.
+fn with_input<R: Owned>(
+  file: cli.FileOrDash,
+  use: fn(Input, take io.Reader) -> R fails io.Error | BadLine | Failure,
+) -> R {
+  source = Input.open(file.path()) catch e { fail Failure.read_failed("{e}") }
+  reader = source.reader()
+  name = copy reader.name
+  use(source, reader) catch e {
     match e {
       io.Error(error) => fail Failure.read_failed("{error}")
-      BadLine(line) => fail Failure.rejected("{reader.name}:{line.number}: {line.message}")
+      BadLine(line) => fail Failure.rejected("{name}:{line.number}: {line.message}")
+      Failure(failure) => fail failure
     }
   }
 }
@@ -96,17 +92,21 @@ fn print(fill: fn(fn([u8]) fails io.Error) fails io.Error) {
 fn print_count(group: Certified) { print(add => add("{group.chain.count()}\n")) }
 
 // Every target is read before any answer is printed, so a rejected file prints nothing.
-fn print_answers(group: Certified, targets: cli.FileOrDash) {
+fn print_answers(group: Certified, file: cli.FileOrDash) {
   sieve = Sieve(group.chain)
-  var batches = List<Answers>(), output = Output()
-  each_batch(targets, group.degree, batch => {
-    var answers = Answers()
-    sieve.test_batch(batch, edit answers)
-    batches.push(answers)
+  parts = with_input(file, (source, take reader) => {
+    targets.gather(
+      source,
+      reader,
+      group.degree,
+      Answers(),
+      (edit answers, batch) => sieve.test_batch(batch, edit answers),
+    )
   })
 
+  var output = Output()
   print(
-    add => for answers in batches {
+    add => for answers in parts {
       output.clear()
       answers.write(edit output)
       add(output.bytes())
@@ -115,9 +115,17 @@ fn print_answers(group: Certified, targets: cli.FileOrDash) {
 }
 
 fn print_certificate(group: Certified, file: cli.FileOrDash) {
-  var targets = List<Permutation>()
-  each_batch(file, group.degree, batch => targets.extend(batch))
-  print(add => group.write(targets, add))
+  parts = with_input(file, (source, take reader) => {
+    targets.gather(
+      source,
+      reader,
+      group.degree,
+      List<Permutation>(),
+      (edit all, batch) => all.extend(batch),
+    )
+  })
+
+  print(add => group.write(parts.flatten(), add))
 }
 
 fn check_certificate(file: cli.FileOrDash) {
@@ -138,8 +146,8 @@ fn check_certificate(file: cli.FileOrDash) {
 fn run(command: Command) {
   match command {
     :count(generators) => print_count(read_group(generators))
-    :test(generators, targets) => print_answers(read_group(generators), targets)
-    :certify(generators, targets) => print_certificate(read_group(generators), targets)
+    :test(generators, file) => print_answers(read_group(generators), file)
+    :certify(generators, file) => print_certificate(read_group(generators), file)
     :check(certificate) => check_certificate(certificate)
   }
 }

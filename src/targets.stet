@@ -1,10 +1,56 @@
 // Turns the text of a targets file into batches of permutations.
+import io
 import ./input
 import ./permutation { Degree, Flaw, Permutation }
+import ./pieces { Input }
 import ./scanner { Scanner }
 
 // A line that rejects its file. The first line that its reader was given is number 1.
 pub data BadLine { number: Int, message: Text }
+
+// What one core made of its piece. A bad line's number counts from the start of the piece.
+type Outcome<R> = read(R, line_feeds: Int) | rejected(BadLine)
+
+const byte_order_mark = "\u{feff}"
+
+// Reads all the targets, on all cores. Each piece of the input has its batches added to a copy of
+// `empty`, and those are returned in order.
+pub inline fn gather<R: Copy + Owned>(
+  source: Input,
+  take reader: io.Reader,
+  degree: Degree,
+  empty: R,
+  add: concurrent fn(edit R, [Permutation]),
+) -> List<R> {
+  _ = reader.fill(byte_order_mark.size)
+  if reader.buffered().starts_with(byte_order_mark) { reader.skip(byte_order_mark.size) }
+
+  (parts, _) = source.fold(
+    reader,
+    pieces.long_span,
+    (List<R>(), 0),
+    (take piece) => {
+      var lines = TargetReader(degree), part = copy empty
+      source.each_batch(
+        piece,
+        text => lines.read(text, batch => add(edit part, batch)),
+      ) catch BadLine(line) {
+        return Outcome<R>.rejected(line)
+      }
+
+      Outcome<R>.read(part, lines.line_feeds)
+    },
+    (edit so_far, take outcome) => match take outcome {
+      :read(part, line_feeds) => {
+        so_far.0.push(part)
+        so_far.1 += line_feeds
+      }
+      :rejected(line) => fail BadLine { ..line, number: so_far.1 + line.number }
+    },
+  )
+
+  parts
+}
 
 pub type TargetReader { degree: Degree, scanner: Scanner, pub readonly line_feeds: Int = 0 }
 

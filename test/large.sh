@@ -27,6 +27,15 @@ END
 
 "$PROGRAM" test even targets > answers
 cmp expected answers
+sed 's/ /  /; s/$/\r/' targets | "$PROGRAM" test even - | cmp expected -
+
+# The first bad line is named, whichever core finds one first.
+sed '700001s/^/1 /; 760000s/^/x/' targets > bad
+for command in test certify; do
+  if "$PROGRAM" $command even bad > out 2> err; then exit 1; fi
+  test ! -s out
+  grep -qx 'permproof: bad:700001: point 1 is repeated' err
+done
 
 cat targets | "$PROGRAM" certify even - > certificate
 "$PROGRAM" check certificate > summary
