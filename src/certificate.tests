@@ -1,12 +1,18 @@
+import ./chain { max_entries }
 import ./checker/checker { Summary }
-import ./permutation { compose }
+import ./output { Output }
+import ./permutation { compose, identity, max_points }
 import ./samples { SmallDegree }
+import ./verdicts { VerdictWriter }
 
 // Writes a certificate, and returns what the plain checker makes of it.
 fn checked(degree: Degree, generators: [Permutation], targets: [Permutation]) -> Summary {
-  var checker = Checker()
-  Certified(degree, generators)
-    .write(targets, piece => for line in piece.lines() { checker.read(line) })
+  group = Certified(degree, generators)
+  var checker = Checker(), output = Output()
+  output.add(group.head)
+  VerdictWriter(group.chain, degree).write(targets, edit output)
+  output.add(last_line)
+  for line in output.bytes().lines() { checker.read(line) }
   checker.finish()
 }
 
@@ -38,7 +44,7 @@ test "well-known groups are certified" {
   expect summary.arrangements == order and summary.reachable == 50
 }
 
-test "a whole piece of the longest lines fits" {
+test "a whole batch of the longest lines fits" {
   (generators, _) = samples.known_groups().max_by(group => group.1) else panic("no samples")
   chain = Chain(generators)
   expect chain.entries.size == max_entries
@@ -50,6 +56,6 @@ test "a whole piece of the longest lines fits" {
     target = compose(target, entry.permutation)
   }
 
-  count = targets_per_piece + 1
+  count = 513
   expect checked(16, generators, List.filled(count, target)).reachable == count
 }

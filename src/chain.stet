@@ -83,6 +83,12 @@ simd fn Chain.include(edit self, permutation: Permutation, factors: [Factor]) {
   }
 }
 
+// The position of the entry that sends a level's point to this image.
+pub fn Chain.entry_for(self, level: Point, image: Point) -> u8? {
+  position = @positions[Int(level)][Int(image)]
+  if position == no_entry { none } else { position }
+}
+
 // The number of places that a level's point can reach, including its own.
 pub fn Chain.orbit_size(self, level: Int) -> Int {
   1 + @positions[level].count(position => position != no_entry)
@@ -108,8 +114,8 @@ spec fn follow(entries: [Entry], positions: [u8], point: Point) -> Point? {
   follow(entries, positions[1..], entry.permutation[point])
 }
 
-// Returns none if the target is unreachable.
-pub simd fn Chain.recipe_for(self, target: Permutation) -> Recipe? {
+// The plain sift, which the batches are compared with. Returns none if the target is unreachable.
+pub fn Chain.recipe_for(self, target: Permutation) -> Recipe? {
   // The recipe takes every point to where the target has it.
   claim if result is some(recipe) {
     every point in 0..max_points {

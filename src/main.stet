@@ -1,5 +1,6 @@
 // The command line. Only this module reads files or prints.
 import cli
+import cores
 import io
 import system
 import ./answers { Answers }
@@ -7,11 +8,13 @@ import ./certificate { Certified }
 import ./checker/checker { Checker }
 import ./checker/statement { Objection }
 import ./input
-import ./output { Output }
+import ./output { Output, SpareOutputs, Spares }
+import ./packed { Packed }
 import ./permutation { Degree, Flaw, Permutation }
 import ./pieces { Input }
 import ./sieve { Sieve }
 import ./targets { BadLine }
+import ./verdicts { VerdictWriter }
 
 // Decides which rearrangements of up to sixteen points some starting permutations can produce.
 type Command =
@@ -89,7 +92,9 @@ fn print(fill: fn(fn([u8]) fails io.Error) fails io.Error) {
   io.with_stdout(fill) catch e { fail Failure.write_failed("the output is incomplete: {e}") }
 }
 
-fn print_count(group: Certified) { print(add => add("{group.chain.count()}\n")) }
+fn print_bytes(bytes: [u8]) { print(add => add(bytes)) }
+
+fn print_count(group: Certified) { print_bytes("{group.chain.count()}\n") }
 
 // Every target is read before any answer is printed, so a rejected file prints nothing.
 fn print_answers(group: Certified, file: cli.FileOrDash) {
@@ -99,7 +104,7 @@ fn print_answers(group: Certified, file: cli.FileOrDash) {
       source,
       reader,
       group.degree,
-      Answers(),
+      Answers.new,
       (edit answers, batch) => sieve.test_batch(batch, edit answers),
     )
   })
@@ -115,17 +120,56 @@ fn print_answers(group: Certified, file: cli.FileOrDash) {
 }
 
 fn print_certificate(group: Certified, file: cli.FileOrDash) {
-  parts = with_input(file, (source, take reader) => {
-    targets.gather(
-      source,
-      reader,
-      group.degree,
-      List<Permutation>(),
-      (edit all, batch) => all.extend(batch),
-    )
-  })
+  with Spares = SpareOutputs() {
+    with_input(file, (source, take reader) => {
+      if source.file is some(opened) and reader.size() is some(size) and size > pieces.short_span {
+        certify_file(group, source, reader, opened.reader(max_bytes: size))
+      } else {
+        certify_stream(group, source, reader)
+      }
+    })
+  }
 
-  print(add => group.write(parts.flatten(), add))
+  print_bytes(certificate.last_line)
+}
+
+// Reads the targets twice, to look for a bad line and then to answer, and so keeps none of them.
+fn certify_file(group: Certified, source: Input, take first: io.Reader, take second: io.Reader) {
+  _ = targets.gather(source, first, group.degree, () => (), (edit _, _) => {})
+  print_bytes(group.head)
+  writer = VerdictWriter(group.chain, group.degree)
+  targets.fold(
+    source,
+    second,
+    pieces.short_span,
+    group.degree,
+    () => Spares.take_one(),
+    (edit lines, batch) => writer.write(batch, edit lines),
+    (),
+    (edit _, take lines) => print_and_reuse(lines),
+  )
+}
+
+fn certify_stream(group: Certified, source: Input, take reader: io.Reader) {
+  parts = targets.gather(source, reader, group.degree, Packed.new, Packed.extend)
+  print_bytes(group.head)
+  writer = VerdictWriter(group.chain, group.degree)
+  cores.fold(
+    parts,
+    :in_order,
+    (),
+    part => {
+      var lines = Spares.take_one()
+      part.each_batch(batch => writer.write(batch, edit lines))
+      lines
+    },
+    (edit _, take lines) => print_and_reuse(lines),
+  )
+}
+
+fn print_and_reuse(take lines: Output) {
+  print_bytes(lines.bytes())
+  Spares.give_back(lines)
 }
 
 fn check_certificate(file: cli.FileOrDash) {
@@ -148,7 +192,7 @@ fn run(command: Command) {
     :count(generators) => print_count(read_group(generators))
     :test(generators, file) => print_answers(read_group(generators), file)
     :certify(generators, file) => print_certificate(read_group(generators), file)
-    :check(certificate) => check_certificate(certificate)
+    :check(file) => check_certificate(file)
   }
 }
 

@@ -19,3 +19,17 @@ pub fn Output.add(edit self, text: [u8]) {
     text.size
   })
 }
+
+// Outputs that have been printed. Any core can reuse one, which saves zeroing and growing its own.
+pub locked port Spares = SpareOutputs { take_one, give_back }
+
+pub type SpareOutputs { outputs: List<Output> = [] }
+
+pub fn SpareOutputs.new() -> SpareOutputs { SpareOutputs {} }
+
+pub fn SpareOutputs.take_one(edit self) -> Output { @outputs.pop() else Output() }
+
+pub fn SpareOutputs.give_back(edit self, take output: Output) {
+  output.clear()
+  @outputs.push(output)
+}

@@ -7,7 +7,7 @@ import io
 pub type Piece = span(start: Size, end: Size) | held(List<u8>)
 
 // `file` is none for standard input, unless that's redirected from a file.
-pub type Input { file: io.File? }
+pub type Input { pub readonly file: io.File? }
 
 pub fn Input.open(path: Path?) -> Input {
   Input { file: if path is some(named) { io.open(named) } else { io.open_stdin() } }
@@ -20,6 +20,9 @@ pub fn Input.reader(self) -> io.Reader {
 
 // A span this long takes far more time to work on than to hand out.
 pub const long_span = 2 * 1024 * 1024
+
+// This suits work whose results are as large as its input.
+pub const short_span = 250 * 1024
 
 // Runs `work` on each piece that the reader has left, and passes the results to `add` in order.
 pub inline fn Input.fold<S: Owned, R: Copy + Owned, E: Copy>(

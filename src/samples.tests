@@ -45,6 +45,13 @@ pub fn walk(seed: u64, starts: [Permutation], count: Size) -> List<Permutation> 
   })
 }
 
+// Returns targets that are each from a walk or a shuffle, in no pattern.
+pub fn mixed(seed: u64, degree: Degree, starts: [Permutation], count: Size) -> List<Permutation> {
+  var rng = random.new(seed)
+  kinds = [walk(seed, starts, count), shuffles(seed, degree, count)]
+  List.filled_by(count, at => kinds[rng.below(2)][at])
+}
+
 // The plain model: it finds all that's reachable by trying every generator on every arrangement.
 pub fn search(starts: [Permutation]) -> Set<Permutation> {
   var found = Set.of([identity]), waiting: List<Permutation> = [identity]

@@ -13,27 +13,30 @@ type Outcome<R> = read(R, line_feeds: Int) | rejected(BadLine)
 
 const byte_order_mark = "\u{feff}"
 
-// Reads all the targets, on all cores. Each piece of the input has its batches added to a copy of
-// `empty`, and those are returned in order.
-pub inline fn gather<R: Copy + Owned>(
+// Reads all the targets, on all cores. Each piece of the input has its batches added to a new
+// part, and the parts are passed to `add_part` in order.
+pub inline fn fold<R: Copy + Owned, S: Owned, E: Copy>(
   source: Input,
   take reader: io.Reader,
+  span_size: Size,
   degree: Degree,
-  empty: R,
-  add: concurrent fn(edit R, [Permutation]),
-) -> List<R> {
+  new_part: concurrent fn() -> R,
+  add_batch: concurrent fn(edit R, [Permutation]),
+  take initial: S,
+  add_part: concurrent fn(edit S, take R) fails E,
+) -> S {
   _ = reader.fill(byte_order_mark.size)
   if reader.buffered().starts_with(byte_order_mark) { reader.skip(byte_order_mark.size) }
 
-  (parts, _) = source.fold(
+  (total, _) = source.fold(
     reader,
-    pieces.long_span,
-    (List<R>(), 0),
+    span_size,
+    (initial, 0),
     (take piece) => {
-      var lines = TargetReader(degree), part = copy empty
+      var lines = TargetReader(degree), part = new_part()
       source.each_batch(
         piece,
-        text => lines.read(text, batch => add(edit part, batch)),
+        text => lines.read(text, batch => add_batch(edit part, batch)),
       ) catch BadLine(line) {
         return Outcome<R>.rejected(line)
       }
@@ -42,14 +45,34 @@ pub inline fn gather<R: Copy + Owned>(
     },
     (edit so_far, take outcome) => match take outcome {
       :read(part, line_feeds) => {
-        so_far.0.push(part)
+        add_part(edit so_far.0, part)
         so_far.1 += line_feeds
       }
       :rejected(line) => fail BadLine { ..line, number: so_far.1 + line.number }
     },
   )
 
-  parts
+  total
+}
+
+// The same, but it returns all the parts.
+pub inline fn gather<R: Copy + Owned>(
+  source: Input,
+  take reader: io.Reader,
+  degree: Degree,
+  new_part: concurrent fn() -> R,
+  add_batch: concurrent fn(edit R, [Permutation]),
+) -> List<R> {
+  fold(
+    source,
+    reader,
+    pieces.long_span,
+    degree,
+    new_part,
+    add_batch,
+    List<R>(),
+    (edit parts, take part) => parts.push(part),
+  )
 }
 
 pub type TargetReader { degree: Degree, scanner: Scanner, pub readonly line_feeds: Int = 0 }

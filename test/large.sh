@@ -38,6 +38,8 @@ for command in test certify; do
 done
 
 cat targets | "$PROGRAM" certify even - > certificate
+"$PROGRAM" certify even targets | cmp certificate -
+"$PROGRAM" certify even - < targets | cmp certificate -
 "$PROGRAM" check certificate > summary
 grep -qx 'arrangements: 10461394944000' summary
 grep -qx "reachable targets: $(grep -cx reachable expected)" summary
