@@ -1,9 +1,24 @@
 // The lines of a generators file and a targets file.
-import ./permutation { Degree, Permutation, from_images, lists_each_point_once }
+import ./permutation { Degree, Flaw, Permutation, from_images, lists_each_point_once }
+
+// A line that rejects its file. The first line that its reader was given is number 1.
+pub data BadLine { number: Int, message: Text }
 
 pub table SyntaxError | message: Str {
   no_header           | "expected \"points N\", with N from 1 to 16"
   not_a_point         | "expected point numbers, with spaces between them"
+}
+
+// Calls `parse`, and blames any failure on the line with this number.
+pub fn on_line<R>(number: Int, parse: fn() -> R fails SyntaxError | Flaw) -> R {
+  parse() catch e {
+    message: Text = match e {
+      SyntaxError(error) => error.message
+      Flaw(flaw) => flaw.message()
+    }
+
+    fail BadLine { number, message }
+  }
 }
 
 // Returns what a line says without its comment, or none if it says nothing.

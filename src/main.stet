@@ -5,15 +5,14 @@ import io
 import system
 import ./answers { Answers }
 import ./certificate { Certified }
-import ./checker/checker { Checker }
-import ./checker/statement { Objection }
-import ./input
+import ./checking
+import ./input { BadLine }
 import ./output { Output, SpareOutputs, Spares }
 import ./packed { Packed }
-import ./permutation { Degree, Flaw, Permutation }
+import ./permutation { Degree, Permutation }
 import ./pieces { Input }
 import ./sieve { Sieve }
-import ./targets { BadLine }
+import ./targets
 import ./verdicts { VerdictWriter }
 
 // Decides which rearrangements of up to sixteen points some starting permutations can produce.
@@ -30,42 +29,17 @@ type Failure = rejected(Text) | read_failed(Text) | write_failed(Text)
 
 data Problem { degree: Degree, generators: List<Permutation> }
 
-// Calls `read_line` until the input ends, and adds the line's place to any failure. Each call has
-// to take one line from the reader.
-fn each_line(
-  path: Path?,
-  read_line: fn(edit io.Reader) fails io.Error | input.SyntaxError | Flaw | Objection,
-) {
-  var reader = io.reader_or_stdin(path) catch e { fail Failure.read_failed("{e}") }
-  var line_number = 0
-  {
-    while reader.fill(1) > 0 {
-      line_number += 1
-      read_line(edit reader)
-    }
-  } catch e {
-    message: Text = match e {
-      io.Error(error) => fail Failure.read_failed("{error}")
-      input.SyntaxError(error) => error.message
-      Flaw(flaw) => flaw.message()
-      Objection(objection) => objection.message
-    }
-
-    fail Failure.rejected("{reader.name}:{line_number}: {message}")
-  }
-}
-
 fn read_group(file: cli.File) -> Certified {
-  var problem: Problem? = none
-  each_line(file.path(), (edit reader) => {
-    line = reader.read_line() else return
+  var problem: Problem? = none, number = 0
+  with_input(file.path(), (_, take reader) => reader.each_line(line => {
+    number += 1
     text = input.content(line) else return
-    if edit problem is some(started) {
+    input.on_line(number, () => if edit problem is some(started) {
       started.generators.push(input.parse_permutation(text, started.degree))
     } else {
       problem = Problem { degree: input.parse_header(text), generators: [] }
-    }
-  })
+    })
+  }))
 
   whole = problem else fail Failure.rejected("{file.text()}: {input.SyntaxError.no_header.message}")
   Certified(whole.degree, whole.generators)
@@ -73,10 +47,10 @@ fn read_group(file: cli.File) -> Certified {
 
 // Passes an open input to `use`, and words any failure for the user.
 fn with_input<R: Owned>(
-  file: cli.FileOrDash,
+  path: Path?,
   use: fn(Input, take io.Reader) -> R fails io.Error | BadLine | Failure,
 ) -> R {
-  source = Input.open(file.path()) catch e { fail Failure.read_failed("{e}") }
+  source = Input.open(path) catch e { fail Failure.read_failed("{e}") }
   reader = source.reader()
   name = copy reader.name
   use(source, reader) catch e {
@@ -99,7 +73,7 @@ fn print_count(group: Certified) { print_bytes("{group.chain.count()}\n") }
 // Every target is read before any answer is printed, so a rejected file prints nothing.
 fn print_answers(group: Certified, file: cli.FileOrDash) {
   sieve = Sieve(group.chain)
-  parts = with_input(file, (source, take reader) => {
+  parts = with_input(file.path(), (source, take reader) => {
     targets.gather(
       source,
       reader,
@@ -121,7 +95,7 @@ fn print_answers(group: Certified, file: cli.FileOrDash) {
 
 fn print_certificate(group: Certified, file: cli.FileOrDash) {
   with Spares = SpareOutputs() {
-    with_input(file, (source, take reader) => {
+    with_input(file.path(), (source, take reader) => {
       if source.file is some(opened) and reader.size() is some(size) and size > pieces.short_span {
         certify_file(group, source, reader, opened.reader(max_bytes: size))
       } else {
@@ -173,8 +147,10 @@ fn print_and_reuse(take lines: Output) {
 }
 
 fn check_certificate(file: cli.FileOrDash) {
-  var checker = Checker()
-  each_line(file.path(), (edit reader) => checker.read(reader.read_line() else return))
+  checker = with_input(
+    file.path(),
+    (source, take reader) => checking.read_certificate(source, reader, pieces.long_span),
+  )
   summary = checker.finish() catch e { fail Failure.rejected("{file.text()}: {e.message}") }
   report = """
     valid certificate

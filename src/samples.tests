@@ -1,6 +1,7 @@
 // Permutations for the tests of several modules.
 import random
 import ./answers { Answers }
+import ./certificate as format { Certified }
 import ./chain { Chain }
 import ./output { Output }
 import ./permutation { Degree, Permutation, identity }
@@ -134,4 +135,12 @@ pub fn verdicts(chain: Chain, targets: [Permutation]) -> List<Bool> {
   Sieve(chain).test_batch(targets, edit answers)
   answers.write(edit output)
   output.bytes().lines().map(line => line == "reachable")
+}
+
+// A true certificate, from the plain writer.
+pub fn certificate(seed: u64, degree: Degree, count: Size) -> List<u8> {
+  starts = generators(seed, degree)
+  group = Certified(degree, starts)
+  lines = format.plain_verdicts(group.chain, degree, mixed(seed, degree, starts, count))
+  concat([group.head, lines, format.last_line])
 }

@@ -1,12 +1,9 @@
 // Turns the text of a targets file into batches of permutations.
 import io
-import ./input
-import ./permutation { Degree, Flaw, Permutation }
+import ./input { BadLine }
+import ./permutation { Degree, Permutation }
 import ./pieces { Input }
 import ./scanner { Scanner }
-
-// A line that rejects its file. The first line that its reader was given is number 1.
-pub data BadLine { number: Int, message: Text }
 
 // What one core made of its piece. A bad line's number counts from the start of the piece.
 type Outcome<R> = read(R, line_feeds: Int) | rejected(BadLine)
@@ -109,16 +106,7 @@ fn TargetReader.read_plainly(self, text: [u8]) -> List<Permutation> {
   for line in text.split('\n') {
     number += 1
     content = input.content(line) else continue
-    target = input.parse_permutation(content, @degree) catch e {
-      message: Text = match e {
-        input.SyntaxError(error) => error.message
-        Flaw(flaw) => flaw.message()
-      }
-
-      fail BadLine { number, message }
-    }
-
-    targets.push(target)
+    targets.push(input.on_line(number, () => input.parse_permutation(content, @degree)))
   }
 
   targets

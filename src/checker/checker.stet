@@ -2,6 +2,7 @@
 import ./arrangement { Arrangement, is_reachable, reaches_exactly }
 import ./statement { Objection, Statement, parse }
 import ./tables { Group, Tables, Term }
+import ./target_checker { Tally, TargetChecker }
 
 type Stage =
   | before_title
@@ -35,6 +36,18 @@ pub fn Checker.read(edit self, line: [u8]) {
     :unreachable(_) => @summary.unreachable += 1
     :title | :chain | :entry(_, _, _) | :end => {}
   }
+}
+
+// Returns none unless lines about targets may come next.
+pub fn Checker.for_targets(self) -> TargetChecker? {
+  if @stage is :in_targets(group) { TargetChecker(group, @summary.degree) } else { none }
+}
+
+// Counts the next lines, which the checker from `for_targets` has accepted.
+pub fn Checker.add(edit self, tally: Tally) {
+  if tally != Tally {} and @stage is not :in_targets(_) { fail Objection.out_of_order }
+  @summary.reachable += tally.reachable
+  @summary.unreachable += tally.unreachable
 }
 
 pub fn Checker.finish(self) -> Summary {

@@ -1,0 +1,49 @@
+import system { FakeDisk }
+import ./checker/checker { Summary }
+import ./samples
+
+with Fs, Disk, FileInfo, FileControl = FakeDisk.new()
+
+type Verdict = valid(Summary) | cut_short | rejected(BadLine)
+
+fn verdict_of(checker: Checker) -> Verdict {
+  Verdict.valid(checker.finish()) catch _ { :cut_short }
+}
+
+fn line_by_line(text: [u8]) -> Verdict {
+  var checker = Checker()
+  for at, line in text.lines() {
+    checker.read(line) catch e {
+      return :rejected(BadLine { number: at + 1, message: e.message })
+    }
+  }
+
+  verdict_of(checker)
+}
+
+fn in_pieces(text: [u8], span_size: Size) -> Verdict {
+  Fs.files["in"] = text
+  source = Input.open("in")
+  verdict_of(read_certificate(source, source.reader(), span_size)) catch BadLine(line) {
+    :rejected(line)
+  }
+}
+
+test "a certificate with a line inserted anywhere gets the same verdict in pieces" {
+  lines = samples.certificate(3, 4, 8).split_inclusive('\n').map(line => copy line)
+  extra = each("", "\n", "end\n", "reachable 1 2 3 4 = g1 g1'\r\n", "unreachable 1 2 3 4\n")
+  span_size = each(0, 50, pieces.long_span)
+  for at in lines.size - 10..=lines.size {
+    text = concat([lines[..at].flatten(), extra, lines[at..].flatten()])
+    expect in_pieces(text, span_size) == line_by_line(text)
+  }
+}
+
+test "so does one that's cut short or has a damaged byte" (seed: u64, position: u16, byte: u8) {
+  var text = samples.certificate(seed, 5, 20)
+  expect in_pieces(text, 100) is :valid(_)
+  at = Int(position) % text.size
+  expect in_pieces(text[..at], 100) == line_by_line(text[..at])
+  text[at] = byte
+  expect in_pieces(text, 100) == line_by_line(text)
+}
