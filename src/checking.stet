@@ -2,6 +2,7 @@
 import io
 import ./checker/checker { Checker }
 import ./checker/target_checker { Stretch }
+import ./checker/tidy { TidyLines }
 import ./input { BadLine }
 import ./pieces { Input }
 
@@ -26,8 +27,8 @@ pub fn read_certificate(source: Input, take reader: io.Reader, span_size: Size) 
     progress.read(line)
     targets = progress.checker.for_targets() else continue
     return source.fold(reader, span_size, progress, (take piece) => {
-      var stretch = Stretch()
-      source.each_batch(piece, text => targets.read(text, edit stretch))
+      var stretch = Stretch(), scratch = TidyLines()
+      source.each_batch(piece, text => targets.read(text, edit stretch, edit scratch))
       stretch
     }, Progress.add).checker
   }

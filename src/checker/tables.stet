@@ -12,12 +12,12 @@ pub type Name = generator(Int) | entry(Int)
 
 pub data Term { name: Name, is_inverted: Bool }
 
-type Levels = [List<Arrangement>; point_count]
+pub type Levels = [List<Arrangement>; point_count]
 
 pub type Tables {
   pub readonly generators: List<Arrangement>,
   pub readonly entries: List<Arrangement>,
-  levels: Levels,
+  pub readonly levels: Levels,
 }
   claim all_reachable(@generators, @entries)
   claim every level in 0..point_count { all_reachable(@generators, @levels[level]) }

@@ -1,0 +1,78 @@
+import ../certificate { Certified, plain_verdicts }
+import ../permutation { Degree, Permutation }
+import ../samples
+import ./checker { Checker }
+
+fn checker_for(group: Certified) -> TargetChecker {
+  var whole = Checker()
+  for line in group.head.lines() { whole.read(line) }
+  whole.for_targets() else panic("the head has no count")
+}
+
+fn TargetChecker.accepts_batch(self, text: [u8]) -> Bool {
+  var tally = Tally {}, scratch = TidyLines()
+  is_accepted = @read_all(text, edit tally, edit scratch)
+  if is_accepted { expect @plain_reading(text, Tally {}) == (text.size, tally) }
+  is_accepted
+}
+
+test "what certify writes is accepted as a batch" (seed: u64, degree: Degree, count: u8) {
+  generators = samples.generators(seed, degree)
+  group = Certified(degree, generators)
+  targets = samples.mixed(seed, degree, generators, 1 + count % 40)
+  expect checker_for(group).accepts_batch(plain_verdicts(group.chain, degree, targets))
+}
+
+test "a batch is never accepted with a reachable target that's called unreachable" {
+  (generators, _) = each(samples.known_groups())
+  group = Certified(16, generators)
+  targets = checker_for(group)
+  honest = plain_verdicts(group.chain, 16, samples.mixed(1, 16, generators, 20))
+  expect targets.accepts_batch(honest)
+  for target in samples.walk(2, generators, 30) {
+    expect not targets.accepts_batch(concat([
+      honest,
+      "unreachable ",
+      samples.tidy_text([target], 16),
+    ]))
+  }
+}
+
+// A checker for the even permutations, and a true line of each kind.
+fn even_sample() -> (TargetChecker, List<u8>) {
+  group = Certified(16, samples.alternating_16())
+  targets = samples.shuffles(1, 16, 20).sorted_by(target => group.chain.recipe_for(target) is none)
+  (checker_for(group), plain_verdicts(group.chain, 16, [targets[0], targets[19]]))
+}
+
+test "a batch with a byte changed, added or removed is accepted only if each line is" {
+  (targets, text) = even_sample()
+  for at in 0..text.size {
+    _ = targets.accepts_batch(concat([text[..at], text[at + 1..]]))
+    for byte in "0123456789 \n\r\te=g'/:ru°\u{0}".bytes {
+      _ = targets.accepts_batch(concat([text[..at], [byte], text[at + 1..]]))
+      _ = targets.accepts_batch(concat([text[..at], [byte], text[at..]]))
+    }
+  }
+}
+
+test "recipes of up to sixteen names are read, whatever their widths" {
+  group = Certified(16, samples.alternating_16())
+  targets = checker_for(group)
+  for count in 0..=40 {
+    for narrow in 0..=min(count, 8) {
+      numbers = List.filled_by(count, at => if at < narrow { 7 + at } else { 100 + at % 20 })
+      var product = permutation.identity
+      for number in numbers {
+        product = permutation.compose(product, group.chain.entries[number - 1].permutation)
+      }
+
+      names = numbers.map(number => " e{number}").join("")
+      line = concat(["reachable ", samples.tidy_text([product], 16).trim(), " =", names])
+      expect targets.accepts_batch(concat([line, "\n"])) == (count <= 16)
+      for extra in [" e0\n", " e1\n", " e120\n", " e256\n", " e1000\n"] {
+        expect not targets.accepts_batch(concat([line, extra]))
+      }
+    }
+  }
+}
