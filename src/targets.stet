@@ -68,7 +68,7 @@ pub inline fn gather<R: Copy + Owned>(
     new_part,
     add_batch,
     List<R>(),
-    (edit parts, take part) => parts.push(part),
+    (edit parts, take part) => parts.push(copy part),  // A copy has no spare capacity.
   )
 }
 

@@ -93,7 +93,7 @@ inline fn VerdictWriter.write_recipe(
   out[..2].copy_from(" =")
   var size = 0
   for step in reverse 0..max_steps {
-    invariant 0 <= size <= 10 * (max_steps - 1 - step)
+    invariant 0 <= size <= 10 * (max_steps - step)
 
     if step < @sieve.step_count() {
       cell = trails.cell(step, position)

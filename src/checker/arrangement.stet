@@ -42,7 +42,7 @@ pub fn Arrangement.from_labels(labels: [Int]) -> Arrangement? {
 }
 
 // Applies this arrangement, and then the next.
-pub fn Arrangement.then(self, next: Arrangement) -> Arrangement {
+pub inline fn Arrangement.then(self, next: Arrangement) -> Arrangement {
   claim never panics
   claim every k in 0..point_count { result.images[k] == next.images[@images[k]] }
   claim every k in 0..point_count { result.sources[k] == @sources[next.sources[k]] }

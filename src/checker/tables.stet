@@ -109,7 +109,7 @@ spec fn sifts_from(levels: Levels, level: Int, target: Arrangement) -> Bool {
   sifts_from(levels, level + 1, target.then(entry.inverse()))
 }
 
-fn Tables.sifts(self, first_level: Int, target: Arrangement) -> Bool {
+simd fn Tables.sifts(self, first_level: Int, target: Arrangement) -> Bool {
   require 0 <= first_level < point_count
   claim result == sifts_from(@levels, first_level, target)
 
