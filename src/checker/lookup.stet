@@ -1,7 +1,9 @@
 // A group's tables as flat arrays, for checking many targets. The method is the same: a recipe is
 // replayed one name at a time, and a target is sifted one level at a time.
-import ./arrangement { Arrangement, Point, point_count, unmoved }
-import ./tables { Group, Term }
+part proofs/lookup
+
+import ./arrangement { Arrangement, Point, is_reachable, point_count, unmoved }
+import ./tables { Group }
 
 // Where each point goes. Nothing says that each point is listed once.
 pub type Images = [Point; point_count]
@@ -12,26 +14,62 @@ pub type ShortRecipe = [u8; 16]
 pub type Lookup {
   pub readonly group: Group,
   named: [Images; 256],  // By an entry's number.
+  levels: List<Level>,
+}
+  claim every number in 0..256 { @named[number] == entry_named(@group, number).images }
+  claim @levels.size == point_count
+  claim every point in 0..point_count {
+    is_copy(@levels[point], point, @group.tables.levels[point])
+  }
 
-  // By level and then by the image of its point: that entry's inverse, if there is one.
-  undo: [[Images; point_count]; point_count],
-  busy_levels: List<Point>,  // Those that have an entry which moves something.
+// `undo` has each entry's inverse, by the image of the level's point. The rest move nothing.
+data Level { is_empty: Bool, undo: [Images; point_count] }
+
+fn entry_named(group: Group, number: Int) -> Arrangement {
+  group.tables.entries.get(number - 1) else unmoved
+}
+
+spec fn is_copy(level: Level, point: Int, entries: [Arrangement]) -> Bool {
+  require 0 <= point < point_count
+
+  every entry in entries {
+    level.undo[entry.images[point]] == entry.sources and if level.is_empty { entry == unmoved }
+  }
+}
+
+fn Level.new(point: Int, entries: [Arrangement]) -> Level {
+  require 0 <= point < point_count
+  proved require entries.all_distinct(entry => entry.images[point])
+  claim is_copy(result, point, entries)
+
+  var undo = [unmoved.images; point_count]
+  for at, entry in entries {
+    invariant every k in 0..at { undo[entries[k].images[point]] == entries[k].sources }
+
+    undo[Int(entry.images[point])] = entry.sources
+  }
+
+  Level { is_empty: entries.all(entry => entry == unmoved), undo }
 }
 
 pub fn Lookup.new(take group: Group) -> Lookup {
-  var named = [unmoved.images; 256], undo = [[unmoved.images; point_count]; point_count]
-  for position, entry in group.tables.entries { named[position + 1] = entry.images }
-  for level in 0..point_count {
-    for entry in group.tables.levels[level] {
-      undo[level][Int(entry.images[level])] = entry.sources
-    }
-  }
+  claim result.group.tables.generators == (old group).tables.generators
 
-  busy_levels = unmoved.images.filter(level => group.tables.levels[Int(level)].size > 1)
-  Lookup { group, named, undo, busy_levels }
+  var named = [unmoved.images; 256], levels = List<Level>()
+  for number in 0..256 { named[number] = entry_named(group, number).images }
+  for point in 0..point_count { levels.push(Level(point, group.tables.levels[point])) }
+  Lookup { group, named, levels }
+}
+
+spec fn Lookup.reaches(self, target: Images) -> Bool {
+  any made: Arrangement {
+    made.images == target and is_reachable(@group.tables.generators, made)
+  }
 }
 
 inline fn followed_by(first: Images, next: Images) -> Images {
+  claim every k in 0..point_count { result[k] == next[first[k]] }
+
   var product = first
   for k in 0..point_count { product[k] = next[Int(first[k])] }
   product
@@ -40,6 +78,9 @@ inline fn followed_by(first: Images, next: Images) -> Images {
 // Whether each recipe's names are defined, and produce its target.
 pub simd fn Lookup.produces_all(self, recipes: [ShortRecipe], targets: [Images]) -> Bool {
   require recipes.size == targets.size
+  claim if result {
+    every target in targets { @reaches(target) }
+  }
 
   var highest = [u8(0); 16]
   for recipe in recipes {
@@ -49,9 +90,15 @@ pub simd fn Lookup.produces_all(self, recipes: [ShortRecipe], targets: [Images])
   if highest.any(number => number > @group.tables.entries.size) { return false }
   length = (highest.find_last_where(number => number > 0) else -1) + 1
   for at, recipe in recipes {
+    invariant every earlier in 0..at { @reaches(targets[earlier]) }
+
     var product = unmoved.images
+    proof arrangement.unmoved_is_reachable(@group.tables.generators)
     for k in 0..16 {
+      invariant @reaches(product)
+
       if k % 2 == 0 and k >= length { break }
+      proof name_keeps_reachable(self, product, recipe[k])
       product = followed_by(product, @named[Int(recipe[k])])
     }
 
@@ -63,16 +110,36 @@ pub simd fn Lookup.produces_all(self, recipes: [ShortRecipe], targets: [Images])
 
 // Whether each target lists every point once, and fails to sift. This uses up the targets.
 pub simd fn Lookup.excludes_all(self, edit targets: [Images]) -> Bool {
+  claim if result {
+    every target in old targets { not @reaches(target) }
+  }
+
   for target in targets {
     var seen: u32 = 0
     for k in 0..point_count { seen |= u32(1) << target[k] }
     if seen != 0xffff { return false }
   }
 
-  for level in @busy_levels {
-    undo = @undo[Int(level)]
-    for edit rest in targets { rest = followed_by(rest, undo[Int(rest[Int(level)])]) }
+  for point, level in @levels {
+    invariant every at in 0..targets.size {
+      @sifts_from(point, targets[at]) == @sifts_from(0, (old targets)[at])
+    }
+
+    if not level.is_empty { level.undo_each(point, edit targets) }
+  }
+
+  prove every target in old targets {
+    if @reaches(target) { @sifts_from(0, target) }
+  } by {
+    reachable_sifts(self, target)
   }
 
   not targets.has(unmoved.images)
+}
+
+inline fn Level.undo_each(self, point: Int, edit rests: [Images]) {
+  require 0 <= point < point_count
+  claim every at, rest in old rests { rests[at] == followed_by(rest, @undo[rest[point]]) }
+
+  for edit rest in rests { rest = followed_by(rest, @undo[Int(rest[point])]) }
 }

@@ -82,7 +82,7 @@ proof fn sifted_is_reachable(tables: Tables, level: Int, target: Arrangement) {
   }
 }
 
-proof fn sifting_decides(group: Group, target: Arrangement) {
+internal proof fn sifting_decides(group: Group, target: Arrangement) {
   claim sifts_from(group.tables.levels, 0, target) == is_reachable(group.tables.generators, target)
 
   tables = group.tables
