@@ -93,6 +93,7 @@ inline fn VerdictWriter.write_recipe(
   out[..2].copy_from(" =")
   var size = 0
   for step in reverse 0..max_steps {
+    // Each step adds at most ten bytes, so every store fits.
     invariant 0 <= size <= 10 * (max_steps - step)
 
     if step < @sieve.step_count() {

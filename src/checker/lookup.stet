@@ -43,11 +43,7 @@ fn Level.new(point: Int, entries: [Arrangement]) -> Level {
   claim is_copy(result, point, entries)
 
   var undo = [unmoved.images; point_count]
-  for at, entry in entries {
-    invariant every k in 0..at { undo[entries[k].images[point]] == entries[k].sources }
-
-    undo[Int(entry.images[point])] = entry.sources
-  }
+  for entry in entries { undo[Int(entry.images[point])] = entry.sources }
 
   Level { is_empty: entries.all(entry => entry == unmoved), undo }
 }
@@ -90,14 +86,11 @@ pub simd fn Lookup.produces_all(self, recipes: [ShortRecipe], targets: [Images])
   if highest.any(number => number > @group.tables.entries.size) { return false }
   length = (highest.find_last_where(number => number > 0) else -1) + 1
   for at, recipe in recipes {
-    invariant every earlier in 0..at { @reaches(targets[earlier]) }
-
     var product = unmoved.images
-    proof arrangement.unmoved_is_reachable(@group.tables.generators)
     for k in 0..16 {
-      invariant @reaches(product)
+      invariant @reaches(product)  // It's a product of entries.
 
-      if k % 2 == 0 and k >= length { break }
+      if k % 2 == 0 and k >= length { break }  // Replaying a 0 is as cheap as testing for it.
       proof name_keeps_reachable(self, product, recipe[k])
       product = followed_by(product, @named[Int(recipe[k])])
     }

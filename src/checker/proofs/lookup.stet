@@ -18,14 +18,12 @@ proof fn name_keeps_reachable(lookup: Lookup, product: Images, number: u8) {
 
   generators = lookup.group.tables.generators
   entry = entry_named(lookup.group, number)
-  arrangement.unmoved_is_reachable(generators)
   prove every made: Arrangement {
     if made.images == product and is_reachable(generators, made) {
       lookup.reaches(followed_by(product, entry.images))
     }
   } by {
     arrangement.product_is_reachable(generators, made, entry)
-    prove made.then(entry).images == followed_by(product, entry.images)
   }
 }
 
