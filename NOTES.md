@@ -7,6 +7,9 @@
 - **Should a recipe be one flat word in the starting permutations?** Such a word can be
   astronomically long. So a recipe names entries of the chain, and the certificate makes each entry
   from the starting permutations and earlier entries.
+- **How plain must the plain checker be?** Here it means that the checker searches for nothing,
+  replays each recipe one name at a time, and shares no code with what wrote the certificate. For
+  speed, it does use vector instructions and several cores. test/independent.py uses neither.
 
 ## Rules that must always hold
 1. Every recipe, replayed by a plain checker, produces its target exactly.
@@ -17,7 +20,10 @@
 
 ## Other rules
 - One bad line rejects its whole file. The message names that line, and nothing goes to standard
-  output. So `test` holds a byte for each target until the input ends, and `certify` holds 16.
+  output. So `test` holds a bit for each target until the input ends. `certify` reads a large file
+  twice, and holds 8 bytes for each target of any other input.
+- If a file is overwritten between those two readings, the certificate is about the second. A bad
+  line there still rejects the file, and leaves a certificate with no `end` line.
 - Answers come in the order of the targets, with one for each repeat.
 - Generators may repeat or move nothing. With none, only the unmoved arrangement is reachable.
 - A target's recipe has at most 15 entries, and needn't be the shortest. Entries and recipes may

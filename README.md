@@ -24,8 +24,19 @@ blank lines and `#` comments. For the targets or a certificate, `-` means standa
 The exit code is 0 for success, even if targets are unreachable, 1 for rejected input or a false
 certificate, 2 for a wrong command line or an unreadable file, and 3 if output was lost.
 
-On one core, five million targets of 16 points take about 0.2 s to test, 0.8 s to certify and 2.5 s
-to check. Lines with comments, extra spaces or CR LF take about 0.6 s more to read.
+It uses every core, unless `STET_CORES` sets a limit. These times are for 50 million targets in a
+cached file, on four cores with AVX-512, with the output discarded. With only AVX2 they about double.
+
+| Targets                          | `test` | `certify` | `check` |
+|----------------------------------|--------|-----------|---------|
+| 16 points                        | 0.22 s | 0.48 s    | 0.50 s  |
+| 16 points, in columns with CR LF | 0.29 s | 0.63 s    | 0.50 s  |
+| 12 points                        | 0.16 s | 0.37 s    | 0.37 s  |
+| Peak memory                      | 13 MB  | 12 MB     | 5 MB    |
+
+Files and pipes add their own time: saving the 3.8 GB certificate brings `certify` to about 2 s.
+If its targets come from a pipe, it also needs about 9 bytes of memory for each. slow/load.py makes
+these batches, and times them with the output saved.
 
 ## Certificates
 
@@ -62,6 +73,8 @@ are the ones you mean. To check the rest without this program:
 7. Each unreachable target has to fail to sift.
 
 src/checker/ does this, and shares no code with the rest. So does `check` in test/independent.py.
+The first takes lines about targets a batch at a time, if they're spelled as `certify` writes them.
+It reads any other batch line by line, which is about twenty times slower.
 
 ## What's proved, and what's tested
 
@@ -69,19 +82,24 @@ src/checker/ does this, and shares no code with the rest. So does `check` in tes
 src/checker/arrangement.stet, says nothing of chains.
 
 **Proved,** for calls that return:
-- The entries in a target's recipe, applied in order, produce that target exactly.
+- The entries in the recipe that the plain sift finds for a target, applied in order, produce that
+  target exactly.
 - If the checker accepts a count, exactly that many arrangements are reachable. Such a count is the
   same for any order of the generators.
-- If the checker accepts a target as reachable, it is, and if as unreachable, it isn't.
+- A target that passes the checker's replay is reachable, and one that fails to sift there isn't,
+  whether it's checked alone or in a batch.
 - The plain reader accepts a permutation's line just when it lists each point once, and returns
-  those images. The fast reader for targets returns only true permutations.
+  those images.
 
 **Checked on every run:** the search for a chain isn't proved. Before `count`, `test` or `certify`
 answers, the checker has to accept the chain and its count.
 
 **Only tested:**
 - That the fast reader agrees with the plain one, and so accepts no line that the plain one rejects.
+- That `certify`, which sifts two levels at a time, writes the recipes that the plain sift finds.
 - The answers of `test`, and that `certify` finds a recipe for every reachable target. They're
   compared with exhaustive search and with both checkers. `check` confirms them for a certificate.
 - That `check` accepts true certificates, and rejects a wrong recipe for a target that is reachable.
-- Writing and parsing a certificate's text, and the command line.
+- That `check` accepts a batch only if it would accept each of its lines.
+- Writing and parsing a certificate's text, sharing the lines among cores and adding up their
+  results, and the command line.

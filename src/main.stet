@@ -1,4 +1,4 @@
-// The command line. Only this module reads files or prints.
+// The command line. Only this module prints, and it reads files through pieces.stet.
 import cli
 import cores
 import io
