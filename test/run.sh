@@ -36,3 +36,25 @@ expect_text err 'no such file or folder'
 
 expect_exit 0 "$PROGRAM" --help
 expect_text out usage
+
+# Every write to /dev/full fails, as on a full disk. certify reads the large file twice.
+"$PROGRAM" certify square targets > certificate
+yes '3 4 1 2' | head -n 100000 > large
+to_full_disk() { "$PROGRAM" "$@" > /dev/full; }
+if [ -c /dev/full ]; then
+  for command in 'count square' 'check certificate' 'test square targets' 'test square large' \
+      'certify square targets' 'certify square large'; do
+    expect_exit 3 to_full_disk $command
+    expect_text err 'permproof: the output is incomplete'
+  done
+fi
+
+# Here the output is lost partway, at a limit on the file's size, while all the cores are at work.
+to_small_file() { (trap '' XFSZ; ulimit -f 600; exec "$PROGRAM" "$@"); }
+from_pipe() { cat large | "$@"; }
+for command in 'to_small_file test square large' 'to_small_file certify square large' \
+    'from_pipe to_small_file certify square -'; do
+  expect_exit 3 $command
+  expect_text err 'permproof: the output is incomplete'
+  expect_text out reachable
+done
