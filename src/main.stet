@@ -96,8 +96,8 @@ fn print_answers(group: Certified, file: cli.FileOrDash) {
 fn print_certificate(group: Certified, file: cli.FileOrDash) {
   with Spares = SpareOutputs() {
     with_input(file.path(), (source, take reader) => {
-      if source.file is some(opened) and reader.size() is some(size) and size > pieces.short_span {
-        certify_file(group, source, reader, opened.reader(max_bytes: size))
+      if source.file is not none and reader.size() is some(size) and size > pieces.short_span {
+        certify_file(group, source, reader)
       } else {
         certify_stream(group, source, reader)
       }
@@ -108,13 +108,13 @@ fn print_certificate(group: Certified, file: cli.FileOrDash) {
 }
 
 // Reads the targets twice, to look for a bad line and then to answer, and so keeps none of them.
-fn certify_file(group: Certified, source: Input, take first: io.Reader, take second: io.Reader) {
+fn certify_file(group: Certified, source: Input, take first: io.Reader) {
   _ = targets.gather(source, first, group.degree, () => (), (edit _, _) => {})
   print_bytes(group.head)
   writer = VerdictWriter(group.chain, group.degree)
   targets.fold(
     source,
-    second,
+    source.reader(),  // It's made only now, since the file's size may have changed.
     pieces.short_span,
     group.degree,
     () => Spares.take_one(),
