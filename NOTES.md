@@ -28,4 +28,5 @@
 - Generators may repeat or move nothing. With none, only the unmoved arrangement is reachable.
 - A target's recipe has at most 15 entries, and needn't be the shortest. Entries and recipes may
   change with the order of the generators.
+- A name has one spelling, so `e01` isn't `e1`. A certificate's other numbers may have leading zeros.
 - A certificate has no blank lines or comments, and one without its `end` line is rejected.

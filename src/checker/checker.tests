@@ -30,6 +30,9 @@ table Forgery       | from: Str                             | to: Str           
   version           | "certificate 1"                       | "certificate 2"                    | :malformed
   too_many_points   | "points 4"                            | "points 17"                        | :malformed
   no_recipe         | " = g2 e2"                            | ""                                 | :malformed
+  needless_recipe   | "2 1 3 4"                             | "2 1 3 4 = junk"                   | :malformed
+  padded_name       | "= g2 e2"                             | "= g2 e02"                         | :malformed
+  padded_label      | "g2:"                                 | "g02:"                             | :malformed
   repeated_point    | "g2: 4 3 2 1"                         | "g2: 4 3 2 2"                      | :not_a_permutation
   omitted_point     | "2 1 3 4"                             | "2 1 3"                            | :not_a_permutation
   renamed_generator | "g2:"                                 | "g3:"                              | :out_of_order

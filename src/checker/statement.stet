@@ -64,8 +64,9 @@ fn parse_images(words: [[u8]], degree: Int) -> Arrangement {
   Arrangement.from_labels(words.map(parse_number)) else fail Objection.not_a_permutation
 }
 
-// Reads "g1" or "e12".
+// Reads "g1" or "e12". A name has just one spelling, since other checkers compare names as text.
 fn parse_name(word: [u8]) -> Name {
+  if word.get(1) == '0' { fail Objection.malformed }
   if word.strip_prefix("g") is some(digits) { return :generator(parse_number(digits) - 1) }
   if word.strip_prefix("e") is some(digits) { return :entry(parse_number(digits) - 1) }
   fail Objection.malformed
