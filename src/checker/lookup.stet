@@ -3,13 +3,21 @@
 part proofs/lookup
 
 import ./arrangement { Arrangement, Point, is_reachable, point_count, unmoved }
-import ./tables { Group }
+import ./tables { Group, Term, product_of }
 
 // Where each point goes. Nothing says that each point is listed once.
 pub type Images = [Point; point_count]
 
 // The numbers of a recipe's entries, such as 4 for e4. A 0 fills a place that has no name.
 pub type ShortRecipe = [u8; 16]
+
+pub spec fn terms_of(numbers: [u8]) -> [Term] {
+  numbers.filter(number => number != 0).map(number => entry_term(number))
+}
+
+pub spec fn entry_term(number: u8) -> Term {
+  Term { name: :entry(Int(number) - 1), is_inverted: false }
+}
 
 pub type Lookup {
   pub readonly group: Group,
@@ -49,7 +57,7 @@ fn Level.new(point: Int, entries: [Arrangement]) -> Level {
 }
 
 pub fn Lookup.new(take group: Group) -> Lookup {
-  claim result.group.tables.generators == (old group).tables.generators
+  claim result.group == old group
 
   var named = [unmoved.images; 256], levels = List<Level>()
   for number in 0..256 { named[number] = entry_named(group, number).images }
@@ -60,6 +68,18 @@ pub fn Lookup.new(take group: Group) -> Lookup {
 spec fn Lookup.reaches(self, target: Images) -> Bool {
   any made: Arrangement {
     made.images == target and is_reachable(@group.tables.generators, made)
+  }
+}
+
+// The recipe's names are all defined, and applied from left to right they give these images.
+pub spec fn Lookup.produces(self, recipe: [u8], target: Images) -> Bool {
+  product_of(@group.tables.generators, @group.tables.entries, terms_of(recipe)) is some(made)
+    and made.images == target
+}
+
+pub spec fn has_every_point(images: Images) -> Bool {
+  every point in 0..point_count {
+    any k in 0..point_count { images[k] == point }
   }
 }
 
@@ -75,42 +95,60 @@ inline fn followed_by(first: Images, next: Images) -> Images {
 pub simd fn Lookup.produces_all(self, recipes: [ShortRecipe], targets: [Images]) -> Bool {
   require recipes.size == targets.size
   claim if result {
-    every target in targets { @reaches(target) }
+    every at, target in targets { @produces(recipes[at], target) and @reaches(target) }
   }
 
   var highest = [u8(0); 16]
-  for recipe in recipes {
+  for at, recipe in recipes {
+    invariant every earlier in 0..at {
+      every k in 0..16 { recipes[earlier][k] <= highest[k] }
+    }
+
     for k in 0..16 { highest[k] = max(highest[k], recipe[k]) }
   }
 
   if highest.any(number => number > @group.tables.entries.size) { return false }
   length = (highest.find_last_where(number => number > 0) else -1) + 1
   for at, recipe in recipes {
-    var product = unmoved.images
-    for k in 0..16 {
-      invariant @reaches(product)  // It's a product of entries.
-
-      if k % 2 == 0 and k >= length { break }  // Replaying a 0 is as cheap as testing for it.
-      proof name_keeps_reachable(self, product, recipe[k])
-      product = followed_by(product, @named[Int(recipe[k])])
-    }
-
-    if product != targets[at] { return false }
+    if @replay(recipe, length) != targets[at] { return false }
+    proof tables.recipe_makes_reachable(@group.tables, terms_of(recipe))
   }
 
   true
 }
 
+inline fn Lookup.replay(self, recipe: ShortRecipe, length: Int) -> Images {
+  proved require every k in 0..16 {
+    recipe[k] <= @group.tables.entries.size and (k < length or recipe[k] == 0)
+  }
+
+  claim @produces(recipe, result)
+
+  var product = unmoved.images
+  for k in 0..16 {
+    invariant @produces(recipe[..k], product)
+
+    // Replaying a 0 is as cheap as testing for it.
+    if k % 2 == 0 and k >= length {
+      proof zeros_name_nothing(recipe, k)
+      break
+    }
+
+    proof one_more_name(self, recipe, k, product)
+    product = followed_by(product, @named[Int(recipe[k])])
+  }
+
+  product
+}
+
 // Whether each target lists every point once, and fails to sift. This uses up the targets.
 pub simd fn Lookup.excludes_all(self, edit targets: [Images]) -> Bool {
   claim if result {
-    every target in old targets { not @reaches(target) }
+    every target in old targets { has_every_point(target) and not @reaches(target) }
   }
 
   for target in targets {
-    var seen: u32 = 0
-    for k in 0..point_count { seen |= u32(1) << target[k] }
-    if seen != 0xffff { return false }
+    if not lists_every_point(target) { return false }
   }
 
   for point, level in @levels {
@@ -128,6 +166,22 @@ pub simd fn Lookup.excludes_all(self, edit targets: [Images]) -> Bool {
   }
 
   not targets.has(unmoved.images)
+}
+
+inline fn lists_every_point(images: Images) -> Bool {
+  claim result == has_every_point(images)
+
+  var seen: u32 = 0
+  for k in 0..point_count {
+    invariant seen <= 0xffff
+    invariant every point in 0..point_count {
+      ((seen >> point) & 1 == 1) == any earlier in 0..k { images[earlier] == point }
+    }
+
+    seen |= u32(1) << images[k]
+  }
+
+  seen == 0xffff
 }
 
 inline fn Level.undo_each(self, point: Int, edit rests: [Images]) {

@@ -12,6 +12,34 @@ pub type Name = generator(Int) | entry(Int)
 
 pub data Term { name: Name, is_inverted: Bool }
 
+// What a term stands for, or none if its name isn't defined.
+pub spec fn factor_of(
+  generators: [Arrangement],
+  entries: [Arrangement],
+  term: Term,
+) -> Arrangement? {
+  named = try match term.name {
+    :generator(position) => generators.get(position)
+    :entry(position) => entries.get(position)
+  }
+
+  if term.is_inverted { named.inverse() } else { named }
+}
+
+// What a recipe makes: its terms, applied from left to right.
+pub spec fn product_of(
+  generators: [Arrangement],
+  entries: [Arrangement],
+  recipe: [Term],
+) -> Arrangement? {
+  claim (result is not none)
+    == every term in recipe { factor_of(generators, entries, term) is not none }
+
+  last = recipe.last() else return unmoved
+  earlier = try product_of(generators, entries, recipe[..recipe.size - 1])
+  earlier.then(try factor_of(generators, entries, last))
+}
+
 pub type Levels = [List<Arrangement>; point_count]
 
 pub type Tables {
@@ -51,28 +79,28 @@ pub fn Tables.new(take generators: List<Arrangement>) -> Tables {
 
 // Multiplies out a recipe. Returns none if it uses a name that isn't defined.
 pub fn Tables.replay(self, recipe: [Term]) -> Arrangement? {
+  claim result == product_of(@generators, @entries, recipe)
   claim if result is some(made) { is_reachable(@generators, made) }
 
   var product = unmoved
-  for term in recipe {
-    factor = try @value_of(term)
-    proof arrangement.product_is_reachable(@generators, product, factor)
-    product = product.then(factor)
+  for at, term in recipe {
+    invariant product_of(@generators, @entries, recipe[..at]) == product
+
+    product = product.then(try @value_of(term))
   }
 
+  proof recipe_makes_reachable(self, recipe)
   product
 }
 
 fn Tables.value_of(self, term: Term) -> Arrangement? {
-  claim if result is some(value) { is_reachable(@generators, value) }
+  claim result == factor_of(@generators, @entries, term)
 
   named = match term.name {
     :generator(position) => try @generators.get(position)
     :entry(position) => try @entries.get(position)
   }
 
-  proof if term.name is :generator(_) { arrangement.move_is_reachable(@generators, named) }
-  proof arrangement.inverse_is_reachable(@generators, named)
   if term.is_inverted { named.inverse() } else { named }
 }
 
@@ -81,6 +109,7 @@ fn Tables.value_of(self, term: Term) -> Arrangement? {
 pub fn Tables.add(edit self, entry: Arrangement) -> Bool {
   proved require is_reachable(@generators, entry)
   claim @generators == old @generators
+  claim @entries == if result { old @entries + [entry] } else { old @entries }
 
   for level in 0..point_count {
     if entry.images[level] == level { continue }
@@ -170,7 +199,7 @@ pub type Group { pub readonly tables: Tables }
 
 // Returns none if the tables lack an entry.
 pub fn Group.of(take tables: Tables) -> Group? {
-  claim if result is some(group) { group.tables.generators == (old tables).generators }
+  claim if result is some(group) { group.tables == old tables }
 
   moves_sift =
     tables.generators.all(move => tables.sifts(0, move) and tables.sifts(0, move.inverse()))

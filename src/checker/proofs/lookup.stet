@@ -12,19 +12,30 @@ spec fn Lookup.sifts_from(self, point: Int, rest: Images) -> Bool {
   )
 }
 
-proof fn name_keeps_reachable(lookup: Lookup, product: Images, number: u8) {
-  require lookup.reaches(product)
-  claim lookup.reaches(followed_by(product, lookup.named[number]))
+proof fn one_more_name(lookup: Lookup, recipe: [u8], at: Int, product: Images) {
+  require 0 <= at < recipe.size, recipe[at] <= lookup.group.tables.entries.size
+  require lookup.produces(recipe[..at], product)
+  claim lookup.produces(recipe[..at + 1], followed_by(product, lookup.named[recipe[at]]))
 
-  generators = lookup.group.tables.generators
-  entry = entry_named(lookup.group, number)
-  prove every made: Arrangement {
-    if made.images == product and is_reachable(generators, made) {
-      lookup.reaches(followed_by(product, entry.images))
-    }
-  } by {
-    arrangement.product_is_reachable(generators, made, entry)
+  (shorter, longer) = (terms_of(recipe[..at]), terms_of(recipe[..at + 1]))
+  prove recipe[..at + 1] == recipe[..at] + [recipe[at]]
+  if recipe[at] == 0 {
+    prove longer == shorter
+    prove followed_by(product, unmoved.images) == product
+  } else {
+    prove longer == shorter + [entry_term(recipe[at])]
+    prove longer[..longer.size - 1] == shorter
   }
+}
+
+proof fn zeros_name_nothing(recipe: [u8], at: Int) {
+  require 0 <= at <= recipe.size, every k in at..recipe.size { recipe[k] == 0 }
+  claim terms_of(recipe) == terms_of(recipe[..at])
+
+  prove recipe == recipe[..at] + recipe[at..]
+
+  filter_join(recipe[..at], recipe[at..], number => number != 0)
+  filter_none(recipe[at..], number => number != 0)
 }
 
 proof fn sifts_alike(lookup: Lookup, point: Int, rest: Arrangement) {

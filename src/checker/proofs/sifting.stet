@@ -69,6 +69,27 @@ proof fn outcome_sifts(levels: Levels, moves: [Arrangement]) {
   }
 }
 
+internal proof fn recipe_makes_reachable(tables: Tables, recipe: [Term]) {
+  claim if product_of(tables.generators, tables.entries, recipe) is some(made) {
+    is_reachable(tables.generators, made)
+  }
+
+  (generators, entries) = (tables.generators, tables.entries)
+  arrangement.unmoved_is_reachable(generators)
+  if recipe.last() is some(last)
+      and product_of(generators, entries, recipe[..recipe.size - 1]) is some(earlier)
+      and factor_of(generators, entries, last) is some(factor) {
+    recipe_makes_reachable(tables, recipe[..recipe.size - 1])
+    if last.name is :generator(_) {
+      arrangement.move_is_reachable(generators, factor)
+    } else if last.is_inverted {
+      arrangement.inverse_is_reachable(generators, factor.inverse())
+    }
+
+    arrangement.product_is_reachable(generators, earlier, factor)
+  }
+}
+
 proof fn sifted_is_reachable(tables: Tables, level: Int, target: Arrangement) {
   require 0 <= level <= point_count, sifts_from(tables.levels, level, target)
   decreases point_count - level
