@@ -19,19 +19,47 @@ const in_order: [Point; point_count] = [0, 1, 2, 3, 4, 5, 6, 7, 8, 9, 10, 11, 12
 
 pub const unmoved = Arrangement { images: in_order, sources: in_order }
 
+pub spec fn Arrangement.has_labels(self, labels: [Int]) -> Bool {
+  labels.size <= point_count
+    and every k in 0..point_count { @images[k] + 1 == (labels.get(k) else (k + 1)) }
+}
+
 // Takes the images of the first few points, counting from 1, and leaves the other points fixed.
 // Returns none unless each of those first points appears once.
 pub fn Arrangement.from_labels(labels: [Int]) -> Arrangement? {
-  claim if result is some(arrangement) {
-    every k in 0..point_count { arrangement.images[k] + 1 == (labels.get(k) else (k + 1)) }
+  claim if result is some(arrangement) { arrangement.has_labels(labels) }
+  claim every arrangement: Arrangement {
+    if arrangement.has_labels(labels) { result == arrangement }
   }
 
   if labels.size > point_count { return none }
   var images = in_order, sources = in_order
   for k, label in labels {
+    invariant every at in 0..point_count {
+      images[at] == if at < k { labels[at] - 1 } else { at }
+    }
+
+    invariant every at in labels.size..point_count { sources[at] == at }
+    invariant every meant: Arrangement {
+      if meant.has_labels(labels) {
+        every at in 0..k { sources[meant.images[at]] == at }
+      }
+    }
+
     if not (1 <= label <= labels.size) { return none }
     images[k] = u8(label - 1)
     sources[label - 1] = u8(k)
+  }
+
+  prove every meant: Arrangement {
+    if meant.has_labels(labels) { images == meant.images and sources == meant.sources }
+  } by {
+    prove every k in 0..point_count { sources[meant.images[k]] == k }
+    prove every k in 0..point_count { sources[k] == meant.sources[k] } by {
+      prove sources[meant.images[meant.sources[k]]] == meant.sources[k]
+    }
+
+    prove every k in 0..point_count { images[k] == meant.images[k] }
   }
 
   for k in 0..point_count {

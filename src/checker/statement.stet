@@ -27,8 +27,72 @@ pub table Objection | message: Str {
   cut_short         | "the certificate stops before its \"end\" line"
 }
 
+// What the parser makes of a line, or none if it isn't a line of a certificate.
+pub spec fn meaning(line: [u8], degree: Int) -> Statement? {
+  opaque
+
+  if line.size > Size.max_items() {
+    none
+  } else {
+    parse(line, degree) catch _ { none }
+  }
+}
+
+pub spec fn spells_images(words: [[u8]], degree: Int, target: Arrangement) -> Bool {
+  words.size == degree and target.has_labels(words.map(word => word.parse_digits(10) else 0))
+}
+
+spec fn spells_name(word: [u8], name: Name) -> Bool {
+  word.size >= 2 and word[1] != '0' and match name {
+    :generator(position) => word[0] == 'g' and word[1..].parse_digits(10) == position + 1
+    :entry(position) => word[0] == 'e' and word[1..].parse_digits(10) == position + 1
+  }
+}
+
+pub spec fn spells_term(word: [u8], term: Term) -> Bool {
+  term.is_inverted == word.ends_with("'")
+    and spells_name(word.strip_suffix("'") else word, term.name)
+}
+
+pub spec fn spells_recipe(words: [[u8]], recipe: [Term]) -> Bool {
+  words.size == recipe.size and every at, term in recipe { spells_term(words[at], term) }
+}
+
+pub spec fn gives_verdict(text: [u8], verdict: [u8], degree: Int, target: Arrangement) -> Bool {
+  words = text.word_list()
+  words.size > 0 and words[0] == verdict and spells_images(words[1..], degree, target)
+}
+
+pub spec fn says_reachable(line: [u8], degree: Int, target: Arrangement, recipe: [Term]) -> Bool {
+  line.cut('=') is (left, some(right))
+    and gives_verdict(left, "reachable", degree, target)
+    and spells_recipe(right.word_list(), recipe)
+}
+
+pub spec fn says_unreachable(line: [u8], degree: Int, target: Arrangement) -> Bool {
+  not line.has('=') and gives_verdict(line, "unreachable", degree, target)
+}
+
 // `degree` is the number from the "points" line.
 pub fn parse(line: [u8], degree: Int) -> Statement {
+  // A line about a target is read just as it's written.
+  claim if succeeds and result is :reachable(target, recipe) {
+    says_reachable(line, degree, target, recipe)
+  }
+
+  claim if succeeds and result is :unreachable(target) { says_unreachable(line, degree, target) }
+  claim every target: Arrangement {
+    every recipe: List<Term> {
+      if says_reachable(line, degree, target, recipe) {
+        succeeds and result == :reachable(target, recipe)
+      }
+    }
+  }
+
+  claim every target: Arrangement {
+    if says_unreachable(line, degree, target) { succeeds and result == :unreachable(target) }
+  }
+
   (left, right) = line.cut('=')
   words = left.words().list()
   if right is some(recipe) {
@@ -55,9 +119,9 @@ pub fn parse(line: [u8], degree: Int) -> Statement {
 fn parse_number(word: [u8]) -> Int { word.parse_digits(10) else fail Objection.malformed }
 
 fn parse_images(words: [[u8]], degree: Int) -> Arrangement {
-  claim if succeeds {
-    words.size == degree
-      and every k, word in words { word.parse_digits(10) == result.images[k] + 1 }
+  claim if succeeds { spells_images(words, degree, result) }
+  claim every meant: Arrangement {
+    if spells_images(words, degree, meant) { succeeds and result == meant }
   }
 
   if words.size != degree { fail Objection.not_a_permutation }
@@ -79,8 +143,20 @@ fn parse_definition(word: [u8]) -> Name {
 
 // Reads "g2 e1' e3'".
 fn parse_recipe(text: [u8]) -> List<Term> {
-  text.words().map(word => {
-    inverted = word.strip_suffix("'")
-    Term { name: parse_name(inverted else word), is_inverted: inverted is not none }
-  })
+  claim if succeeds { spells_recipe(text.word_list(), result) }
+  claim every meant: List<Term> {
+    if spells_recipe(text.word_list(), meant) { succeeds and result == meant }
+  }
+
+  text.words().map(parse_term)
+}
+
+fn parse_term(word: [u8]) -> Term {
+  claim if succeeds { spells_term(word, result) }
+  claim every meant: Term {
+    if spells_term(word, meant) { succeeds and result == meant }
+  }
+
+  inverted = word.strip_suffix("'")
+  Term { name: parse_name(inverted else word), is_inverted: inverted is not none }
 }

@@ -1,6 +1,14 @@
 // Arrangements form a group, and the reachable ones form a subgroup.
 part of arrangement
 
+pub proof fn images_decide(a: Arrangement, b: Arrangement) {
+  claim if a.images == b.images { a == b }
+
+  if a.images == b.images {
+    prove every k in 0..point_count { b.sources[b.images[a.sources[k]]] == a.sources[k] }
+  }
+}
+
 pub proof fn then_is_associative(a: Arrangement, b: Arrangement, c: Arrangement) {
   claim a.then(b).then(c) == a.then(b.then(c))
 }
