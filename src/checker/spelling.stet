@@ -3,6 +3,7 @@ part proofs/spelling
 
 import ./arrangement { Arrangement, point_count }
 import ./lookup { Images, entry_term }
+import ./proofs/packing { kept }
 import ./proofs/words
 import ./statement {
   gives_verdict, meaning, says_reachable, says_unreachable, spells_images, spells_recipe,
@@ -31,6 +32,14 @@ pub spec fn unreachable_line(labels: [u8]) -> [u8] { "unreachable" + spelled("",
 
 pub spec fn moves_only(target: Images, degree: Int) -> Bool {
   1 <= degree <= point_count and every point in degree..point_count { target[point] == point }
+}
+
+pub spec fn calls_reachable(line: [u8], degree: Int, target: Images, recipe: [u8]) -> Bool {
+  moves_only(target, degree) and line == reachable_line(labels_of(target, degree), kept(recipe, 0))
+}
+
+pub spec fn calls_unreachable(line: [u8], degree: Int, target: Images) -> Bool {
+  moves_only(target, degree) and line == unreachable_line(labels_of(target, degree))
 }
 
 // The plain parser reads such lines as they're meant.

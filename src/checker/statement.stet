@@ -27,6 +27,16 @@ pub table Objection | message: Str {
   cut_short         | "the certificate stops before its \"end\" line"
 }
 
+// Each line keeps its line feed.
+pub spec fn lines_in(text: [u8]) -> [[u8]] {
+  decreases text.size
+  claim every line in result { line.size > 0 and not line[..line.size - 1].has('\n') }
+
+  if text.is_empty() { return [] }
+  size = min(text.find_or_end('\n') + 1, text.size)
+  [text[..size]] + lines_in(text[size..])
+}
+
 // What the parser makes of a line, or none if it isn't a line of a certificate.
 pub spec fn meaning(line: [u8], degree: Int) -> Statement? {
   opaque
