@@ -19,6 +19,12 @@ const in_order: [Point; point_count] = [0, 1, 2, 3, 4, 5, 6, 7, 8, 9, 10, 11, 12
 
 pub const unmoved = Arrangement { images: in_order, sources: in_order }
 
+pub spec fn has_every_point(images: [Point; point_count]) -> Bool {
+  every point in 0..point_count {
+    any k in 0..point_count { images[k] == point }
+  }
+}
+
 pub spec fn Arrangement.has_labels(self, labels: [Int]) -> Bool {
   labels.size <= point_count
     and every k in 0..point_count { @images[k] + 1 == (labels.get(k) else (k + 1)) }

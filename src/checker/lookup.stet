@@ -2,7 +2,7 @@
 // replayed one name at a time, and a target is sifted one level at a time.
 part proofs/lookup
 
-import ./arrangement { Arrangement, Point, is_reachable, point_count, unmoved }
+import ./arrangement { Arrangement, Point, has_every_point, is_reachable, point_count, unmoved }
 import ./tables { Group, Term, product_of }
 
 // Where each point goes. Nothing says that each point is listed once.
@@ -65,22 +65,10 @@ pub fn Lookup.new(take group: Group) -> Lookup {
   Lookup { group, named, levels }
 }
 
-spec fn Lookup.reaches(self, target: Images) -> Bool {
-  any made: Arrangement {
-    made.images == target and is_reachable(@group.tables.generators, made)
-  }
-}
-
 // The recipe's names are all defined, and applied from left to right they give these images.
 pub spec fn Lookup.produces(self, recipe: [u8], target: Images) -> Bool {
   product_of(@group.tables.generators, @group.tables.entries, terms_of(recipe)) is some(made)
     and made.images == target
-}
-
-pub spec fn has_every_point(images: Images) -> Bool {
-  every point in 0..point_count {
-    any k in 0..point_count { images[k] == point }
-  }
 }
 
 inline fn followed_by(first: Images, next: Images) -> Images {
@@ -95,7 +83,7 @@ inline fn followed_by(first: Images, next: Images) -> Images {
 pub simd fn Lookup.produces_all(self, recipes: [ShortRecipe], targets: [Images]) -> Bool {
   require recipes.size == targets.size
   claim if result {
-    every at, target in targets { @produces(recipes[at], target) and @reaches(target) }
+    every at, target in targets { @produces(recipes[at], target) and @group.reaches(target) }
   }
 
   var highest = [u8(0); 16]
@@ -144,7 +132,7 @@ inline fn Lookup.replay(self, recipe: ShortRecipe, length: Int) -> Images {
 // Whether each target lists every point once, and fails to sift. This uses up the targets.
 pub simd fn Lookup.excludes_all(self, edit targets: [Images]) -> Bool {
   claim if result {
-    every target in old targets { has_every_point(target) and not @reaches(target) }
+    every target in old targets { has_every_point(target) and not @group.reaches(target) }
   }
 
   for target in targets {
@@ -160,7 +148,7 @@ pub simd fn Lookup.excludes_all(self, edit targets: [Images]) -> Bool {
   }
 
   prove every target in old targets {
-    if @reaches(target) { @sifts_from(0, target) }
+    if @group.reaches(target) { @sifts_from(0, target) }
   } by {
     reachable_sifts(self, target)
   }

@@ -48,6 +48,14 @@ pub spec fn meaning(line: [u8], degree: Int) -> Statement? {
   }
 }
 
+pub spec fn meanings(lines: [[u8]], degree: Int) -> [Statement?] {
+  lines.map(line => meaning(line, degree))
+}
+
+pub spec fn is_recipe(said: Statement?) -> Bool { said is some(:reachable(_, _)) }
+
+pub spec fn is_refusal(said: Statement?) -> Bool { said is some(:unreachable(_)) }
+
 pub spec fn spells_images(words: [[u8]], degree: Int, target: Arrangement) -> Bool {
   words.size == degree and target.has_labels(words.map(word => word.parse_digits(10) else 0))
 }

@@ -3,7 +3,7 @@
 part proofs/sifting, proofs/counting
 
 import ./arrangement {
-  Arrangement, Roster, Route, is_reachable, leads_to, lists_reachable, outcome, point_count,
+  Arrangement, Point, Roster, Route, is_reachable, leads_to, lists_reachable, outcome, point_count,
   reaches_exactly, unmoved,
 }
 
@@ -204,6 +204,13 @@ pub fn Group.of(take tables: Tables) -> Group? {
   moves_sift =
     tables.generators.all(move => tables.sifts(0, move) and tables.sifts(0, move.inverse()))
   if moves_sift and tables.products_sift() { Group { tables } } else { none }
+}
+
+// Some sequence of the generators produces these images.
+pub spec fn Group.reaches(self, images: [Point; point_count]) -> Bool {
+  any made: Arrangement {
+    made.images == images and is_reachable(@tables.generators, made)
+  }
 }
 
 pub fn Group.contains(self, target: Arrangement) -> Bool {

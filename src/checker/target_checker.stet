@@ -1,12 +1,29 @@
 // Checks a certificate's lines about targets. Each depends only on the chain, so they can be
 // checked in separate stretches.
-import ./lookup { Lookup }
-import ./statement { parse }
-import ./tables { Group }
-import ./tidy { TidyLines }
+part proofs/target_checker
+
+import ./arrangement { has_every_point, is_reachable }
+import ./lookup { Lookup, terms_of }
+import ./proofs/packing { kept }
+import ./spelling { calls_reachable, calls_unreachable }
+import ./statement { Statement, is_recipe, lines_in, meaning, meanings, parse }
+import ./tables { Group, product_of }
+import ./tidy { TidyLines, reachable_count }
+
+// A line's own recipe produces its target, or it has no recipe and nothing produces its target.
+pub spec fn is_true_verdict(group: Group, said: Statement?) -> Bool {
+  match said {
+    some(:reachable(target, recipe)) =>
+      product_of(group.tables.generators, group.tables.entries, recipe) == target
+    some(:unreachable(target)) => not is_reachable(group.tables.generators, target)
+    else => false
+  }
+}
 
 // How many lines of each kind have been accepted.
 pub data Tally { reachable: Int = 0, unreachable: Int = 0 }
+
+spec fn Tally.total(self) -> Int { @reachable + @unreachable }
 
 // A stretch of a certificate: some true lines about targets, and whatever came after them.
 pub type Stretch { pub readonly tally: Tally = Tally {}, pub readonly rest: List<u8> = [] }
@@ -19,6 +36,18 @@ pub fn TargetChecker.new(take group: Group, degree: Int) -> TargetChecker {
   TargetChecker { lookup: Lookup(group), degree }
 }
 
+spec fn TargetChecker.confirms(self, line: [u8]) -> Bool {
+  is_true_verdict(@lookup.group, meaning(line, @degree))
+}
+
+// The lines are all true, and each has been counted once, under its own verdict.
+spec fn TargetChecker.has_accepted(self, lines: [[u8]], earlier: Tally, tally: Tally) -> Bool {
+  (every line in lines { @confirms(line) })
+    and tally.total() == earlier.total() + lines.size
+    and tally.reachable
+      == earlier.reachable + meanings(lines, @degree).count(said => is_recipe(said))
+}
+
 // Adds some whole lines to a stretch.
 pub fn TargetChecker.read(self, text: [u8], edit stretch: Stretch, edit scratch: TidyLines) {
   if stretch.rest.is_empty() and @read_all(text, edit stretch.tally, edit scratch) { return }
@@ -28,12 +57,14 @@ pub fn TargetChecker.read(self, text: [u8], edit stretch: Stretch, edit scratch:
 
 // Accepts all the lines, if they're tidy and true, or else none of them.
 fn TargetChecker.read_all(self, text: [u8], edit tally: Tally, edit lines: TidyLines) -> Bool {
-  tested claim if result { @plain_reading(text, old tally) == (text.size, tally) }
+  claim if result { @has_accepted(lines_in(text), old tally, tally) } else { tally == old tally }
 
-  are_true = lines.read(text, @degree)
-    and @lookup.produces_all(lines.recipes, lines.reachable)
+  if not lines.read(text, @degree) { return false }
+  spec as_read = lines
+  are_true = @lookup.produces_all(lines.recipes, lines.reachable)
     and @lookup.excludes_all(edit lines.unreachable)
   if are_true {
+    proof batch_is_confirmed(self, as_read, lines_in(text))
     tally.reachable += lines.reachable.size
     tally.unreachable += lines.unreachable.size
   }
@@ -41,16 +72,25 @@ fn TargetChecker.read_all(self, text: [u8], edit tally: Tally, edit lines: TidyL
   are_true
 }
 
-fn TargetChecker.plain_reading(self, text: [u8], take tally: Tally) -> (Size, Tally) {
-  size = @read_each(text, edit tally)
-  (size, tally)
-}
-
 // Stops at the first line that isn't a true verdict, and returns where that starts.
 fn TargetChecker.read_each(self, text: [u8], edit tally: Tally) -> Size {
+  spec lines = lines_in(text)
+  claim any count in 0..=lines.size {
+    @has_accepted(lines[..count], old tally, tally)
+      and result <= text.size
+      and text[..result] == lines[..count].flat_map(line => line)
+      and (count == lines.size or not @confirms(lines[count]))
+  }
+
   group = @lookup.group
   var size: Size = 0
-  for line in text.split_inclusive('\n') {
+  proof lines_are_the_parts(text)
+  for at, line in text.split_inclusive('\n') {
+    invariant @has_accepted(lines[..at], old tally, tally)
+    invariant size == lines[..at].flat_map(each => each).size
+
+    prove lines[..at + 1] == lines[..at] + [line]
+    proof unfold meaning(line, @degree)
     next = parse(line, @degree) catch _ { break }
     match next {
       :reachable(target, recipe) if group.tables.replay(recipe) == target => tally.reachable += 1
@@ -61,5 +101,9 @@ fn TargetChecker.read_each(self, text: [u8], edit tally: Tally) -> Size {
     size += line.size
   }
 
+  spec count = tally.total() - (old tally).total()
+  prove 0 <= count <= lines.size and @has_accepted(lines[..count], old tally, tally)
+  prove lines == lines[..count] + lines[count..]
+  prove text == lines[..count].flat_map(line => line) + lines[count..].flat_map(line => line)
   size
 }

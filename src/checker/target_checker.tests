@@ -12,7 +12,12 @@ fn checker_for(group: Certified) -> TargetChecker {
 fn TargetChecker.accepts_batch(self, text: [u8]) -> Bool {
   var tally = Tally {}, scratch = TidyLines()
   is_accepted = @read_all(text, edit tally, edit scratch)
-  if is_accepted { expect @plain_reading(text, Tally {}) == (text.size, tally) }
+  if is_accepted {
+    var plain_tally = Tally {}
+    size = @read_each(text, edit plain_tally)
+    expect (size, plain_tally) == (text.size, tally)
+  }
+
   is_accepted
 }
 

@@ -9,6 +9,32 @@ pub proof fn images_decide(a: Arrangement, b: Arrangement) {
   }
 }
 
+pub proof fn no_point_repeats(images: [Point; point_count]) {
+  require has_every_point(images)
+  claim images.all_distinct(image => image)
+
+  prove every point in in_order { images.has(point) }
+
+  pigeonhole(in_order, point => point, images)
+}
+
+pub spec fn with_images(images: [Point; point_count]) -> Arrangement {
+  opaque
+
+  require has_every_point(images)
+  claim result.images == images
+
+  no_point_repeats(images)
+  var sources = in_order
+  for k in 0..point_count {
+    invariant every done in 0..k { sources[images[done]] == done }
+
+    sources[images[k]] = u8(k)
+  }
+
+  Arrangement { images, sources }
+}
+
 pub proof fn then_is_associative(a: Arrangement, b: Arrangement, c: Arrangement) {
   claim a.then(b).then(c) == a.then(b.then(c))
 }

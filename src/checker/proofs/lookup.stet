@@ -53,7 +53,7 @@ proof fn sifts_alike(lookup: Lookup, point: Int, rest: Arrangement) {
 }
 
 proof fn reachable_sifts(lookup: Lookup, target: Images) {
-  require lookup.reaches(target)
+  require lookup.group.reaches(target)
   claim lookup.sifts_from(0, target)
 
   prove every made: Arrangement {
