@@ -1,10 +1,10 @@
 // Feeds a certificate to the checker: the chain on one core, and then the targets on all of them.
 import io
 import ./checker/checker { Checker }
-import ./checker/target_checker { Stretch }
+import ./checker/target_checker { Stretch, TargetChecker }
 import ./checker/tidy { TidyLines }
 import ./input { BadLine }
-import ./pieces { Input }
+import ./pieces { Input, Piece }
 
 type Progress { checker: Checker, line_count: Int = 0 }
 
@@ -14,24 +14,61 @@ fn Progress.read(edit self, line: [u8]) {
 }
 
 fn Progress.add(edit self, take stretch: Stretch) {
-  tally = stretch.tally
-  @checker.add(tally) catch e { fail BadLine { number: @line_count + 1, message: e.message } }
-  @line_count += tally.reachable + tally.unreachable
+  claim if (old @checker).is_sound() and (old @checker).relies_on(stretch.checker) {
+    @checker.is_sound() and @checker.relies_on(stretch.checker)
+  }
+
+  @checker.add(stretch) catch e { fail BadLine { number: @line_count + 1, message: e.message } }
+  @line_count += stretch.tally.reachable + stretch.tally.unreachable
   for line in stretch.rest.split_inclusive('\n') { @read(line) }
 }
 
 // Returns a checker that has accepted every line.
 pub fn read_certificate(source: Input, take reader: io.Reader, span_size: Size) -> Checker {
+  claim if succeeds { result.is_sound() }
+
   var progress = Progress { checker: Checker() }
   while reader.read_line() is some(line) {
+    invariant progress.checker.is_sound()
+
     progress.read(line)
     targets = progress.checker.for_targets() else continue
-    return source.fold(reader, span_size, progress, (take piece) => {
-      var stretch = Stretch(), scratch = TidyLines()
-      source.each_batch(piece, text => targets.read(text, edit stretch, edit scratch))
-      stretch
-    }, Progress.add).checker
+    return read_targets(source, reader, span_size, progress, targets).checker
   }
 
   progress.checker
+}
+
+fn read_targets(
+  source: Input,
+  take reader: io.Reader,
+  span_size: Size,
+  take progress: Progress,
+  targets: TargetChecker,
+) -> Progress {
+  proved require progress.checker.is_sound(), progress.checker.relies_on(targets)
+  claim if succeeds {
+    result.checker.is_sound() and result.checker.relies_on(targets)
+  }
+
+  source.fold(
+    reader,
+    span_size,
+    progress,
+    (take piece) => read_piece(source, piece, targets),
+    Progress.add,
+  )
+}
+
+fn read_piece(source: Input, piece: Piece, targets: TargetChecker) -> Stretch {
+  claim if succeeds { result.checker == targets }
+
+  var stretch = targets.new_stretch(), scratch = TidyLines()
+  source.each_batch(piece, text => {
+    invariant stretch.checker == targets
+
+    targets.read(text, edit stretch, edit scratch)
+  })
+
+  stretch
 }

@@ -1,8 +1,11 @@
 // The plain checker. It reads a certificate a line at a time, and keeps only the chain.
-import ./arrangement { Arrangement, is_reachable, reaches_exactly }
-import ./statement { Objection, Statement, parse }
-import ./tables { Group, Tables, Term }
-import ./target_checker { Tally, TargetChecker }
+part proofs/checker
+
+import ./arrangement { Arrangement, reaches_exactly }
+import ./statement { Objection, Statement, is_recipe, is_refusal, meaning, meanings, parse }
+import ./tables { Group, Tables, Term, product_of, recipe_makes_reachable }
+import ./target_checker { Stretch, Tally, TargetChecker, is_true_verdict }
+import ./truth { are_all_true, entries_in, generators_in, is_true }
 
 type Stage =
   | before_title
@@ -10,7 +13,7 @@ type Stage =
   | in_generators(List<Arrangement>)
   | in_chain(Tables)
   | in_targets(Group)
-  | ended(List<Arrangement>)
+  | ended(Group)
 
 // What a certificate has established.
 pub data Summary {
@@ -21,13 +24,47 @@ pub data Summary {
   unreachable: Int = 0,
 }
 
-pub type Checker { stage: Stage = :before_title, summary: Summary = Summary {} }
+spec fn Summary.counts(self, said: [Statement?]) -> Bool {
+  @generators == generators_in(said).size
+    and @reachable == said.count(line => is_recipe(line))
+    and @unreachable == said.count(line => is_refusal(line))
+}
 
-pub fn Checker.new() -> Checker { Checker {} }
+pub type Checker {
+  stage: Stage = :before_title,
+  summary: Summary = Summary {},
+  said: ProofOnly<List<Statement?>> = proof_only([]),  // What each line that it accepted means.
+}
+  claim @summary.counts(@said), @stage.follows(@said, @summary)
+  claim every method {
+    every other: TargetChecker {
+      if (old self).relies_on(other) { @relies_on(other) }
+    }
+  }
+
+// It has accepted nothing false.
+pub spec fn Checker.is_sound(self) -> Bool { are_all_true(@said) }
+
+pub fn Checker.new() -> Checker {
+  claim result.said.is_empty(), result.is_sound()
+
+  Checker {}
+}
 
 pub fn Checker.read(edit self, line: [u8]) {
+  claim if succeeds {
+    @said == old @said + [meaning(line, old @summary.degree)]
+  } else {
+    self == old self
+  }
+
+  claim if (old self).is_sound() { @is_sound() }
+
   next = parse(line, @summary.degree)
+  proof unfold meaning(line, @summary.degree)
   @stage.accept(next)
+  proof step_keeps_truth(@said, @summary, old @stage, next, @stage)
+  @said = proof_only(@said + [some(next)])
   match next {
     :points(degree) => @summary.degree = degree
     :generator(_, _) => @summary.generators += 1
@@ -38,55 +75,83 @@ pub fn Checker.read(edit self, line: [u8]) {
   }
 }
 
+// The other checker has this certificate's chain and its number of points.
+pub spec fn Checker.relies_on(self, other: TargetChecker) -> Bool {
+  @stage is :in_targets(group) | :ended(group)
+    and other.lookup.group == group
+    and other.degree == @summary.degree
+}
+
 // Returns none unless lines about targets may come next.
 pub fn Checker.for_targets(self) -> TargetChecker? {
+  claim if result is some(other) { @relies_on(other) }
+
   if @stage is :in_targets(group) { TargetChecker(group, @summary.degree) } else { none }
 }
 
 // Counts the next lines, which the checker from `for_targets` has accepted.
-pub fn Checker.add(edit self, tally: Tally) {
-  if tally != Tally {} and @stage is not :in_targets(_) { fail Objection.out_of_order }
-  @summary.reachable += tally.reachable
-  @summary.unreachable += tally.unreachable
+pub fn Checker.add(edit self, stretch: Stretch) {
+  claim if (old self).is_sound() and (old self).relies_on(stretch.checker) { @is_sound() }
+  claim if succeeds {
+    @said == old @said + meanings(stretch.accepted, stretch.checker.degree)
+  } else {
+    self == old self
+  }
+
+  if stretch.tally == Tally {} { return }
+  if @stage is not :in_targets(_) { fail Objection.out_of_order }
+  spec more = meanings(stretch.accepted, stretch.checker.degree)
+  proof verdicts_define_nothing(more)
+  proof if are_all_true(@said) and @relies_on(stretch.checker) {
+    verdicts_keep_truth(@said, stretch.checker.lookup.group, more)
+  }
+
+  @said = proof_only(@said + more)
+  @summary.reachable += stretch.tally.reachable
+  @summary.unreachable += stretch.tally.unreachable
 }
 
+spec fn has_ended(said: [Statement?]) -> Bool { said.last() is some(some(:end)) }
+
 pub fn Checker.finish(self) -> Summary {
+  proved require @is_sound()
+  claim succeeds == has_ended(@said)
+
+  // The certificate is true, and so is each number of its summary.
+  claim if succeeds {
+    are_all_true(@said)
+      and result.counts(@said)
+      and @said.has(some(:points(result.degree)))
+      and reaches_exactly(generators_in(@said), result.arrangements)
+  }
+
   if @stage is not :ended(_) { fail Objection.cut_short }
   @summary
 }
 
-// The certificate's generators, once it has listed them all.
-spec fn Stage.generators(self) -> List<Arrangement>? {
+spec fn Stage.generators(self) -> [Arrangement] {
   match self {
-    :before_title | :before_points | :in_generators(_) => none
+    :before_title | :before_points => []
+    :in_generators(generators) => generators
     :in_chain(tables) => tables.generators
-    :in_targets(group) => group.tables.generators
-    :ended(generators) => generators
+    :in_targets(group) | :ended(group) => group.tables.generators
   }
 }
 
-spec fn is_true(line: Statement, known: List<Arrangement>?) -> Bool {
-  match line {
-    :count(count) => known is some(generators) and reaches_exactly(generators, count)
-    :reachable(target, _) => known is some(generators) and is_reachable(generators, target)
-    :unreachable(target) => known is some(generators) and not is_reachable(generators, target)
-    :title | :points(_) | :generator(_, _) | :chain | :entry(_, _, _) | :end => true
+spec fn Stage.entries(self) -> [Arrangement] {
+  match self {
+    :before_title | :before_points | :in_generators(_) => []
+    :in_chain(tables) => tables.entries
+    :in_targets(group) | :ended(group) => group.tables.entries
   }
 }
 
 fn Stage.accept(edit self, line: Statement) {
-  // Every line that's accepted is true, and all are about the same generators.
-  claim if succeeds { is_true(line, @generators()) }
-  claim if (old self).generators() is some(generators) { @generators() == generators }
-
-  // Those generators are the ones that the certificate lists.
-  claim if succeeds and line is :points(_) { self is :in_generators(listed) and listed.is_empty() }
-  claim if succeeds and old self is :in_generators(listed) {
-    if line is :generator(_, next) {
-      self is :in_generators(longer) and longer == listed + [next]
-    } else {
-      @generators() == listed
-    }
+  // Every line that's accepted is true, of the generators and entries that have been listed.
+  claim if succeeds { is_true(line, @generators(), @entries()) }
+  claim if succeeds { is_step(old self, line, self) } else { self == old self }
+  claim if old self is :in_targets(group) | :ended(group) {
+    self == :in_targets(group) or self == :ended(group)
   }
 
   match line {
@@ -112,13 +177,13 @@ fn Stage.accept(edit self, line: Statement) {
     :unreachable(target) if self is :in_targets(group) => {
       if group.contains(target) { fail Objection.is_reachable }
     }
-    :end if self is :in_targets(group) => self = :ended(group.tables.generators)
+    :end if self is :in_targets(group) => self = :ended(group)
     else => fail Objection.out_of_order
   }
 }
 
 fn check_recipe(tables: Tables, recipe: [Term], target: Arrangement) {
-  claim succeeds == (tables.replay(recipe) == target)
+  claim succeeds == (product_of(tables.generators, tables.entries, recipe) == target)
 
   made = tables.replay(recipe) else fail Objection.undefined_name
   if made != target { fail Objection.wrong_recipe }

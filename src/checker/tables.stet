@@ -109,7 +109,7 @@ fn Tables.value_of(self, term: Term) -> Arrangement? {
 pub fn Tables.add(edit self, entry: Arrangement) -> Bool {
   proved require is_reachable(@generators, entry)
   claim @generators == old @generators
-  claim @entries == if result { old @entries + [entry] } else { old @entries }
+  claim if result { @entries == old @entries + [entry] } else { self == old self }
 
   for level in 0..point_count {
     if entry.images[level] == level { continue }

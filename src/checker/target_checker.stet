@@ -26,15 +26,26 @@ pub data Tally { reachable: Int = 0, unreachable: Int = 0 }
 spec fn Tally.total(self) -> Int { @reachable + @unreachable }
 
 // A stretch of a certificate: some true lines about targets, and whatever came after them.
-pub type Stretch { pub readonly tally: Tally = Tally {}, pub readonly rest: List<u8> = [] }
+pub type Stretch {
+  pub readonly tally: Tally = Tally {},
+  pub readonly rest: List<u8> = [],
+  pub readonly accepted: ProofOnly<List<List<u8>>> = proof_only([]),
+  pub readonly checker: ProofOnly<TargetChecker>,
+}
+  claim @checker.has_accepted(@accepted, Tally {}, @tally)
 
-pub fn Stretch.new() -> Stretch { Stretch {} }
+// All the text that has been added.
+pub spec fn Stretch.text(self) -> [u8] { @accepted.flat_map(line => line) + @rest }
 
-pub type TargetChecker { lookup: Lookup, degree: Int }
+pub type TargetChecker { pub readonly lookup: Lookup, pub readonly degree: Int }
 
 pub fn TargetChecker.new(take group: Group, degree: Int) -> TargetChecker {
+  claim result.lookup.group == old group and result.degree == degree
+
   TargetChecker { lookup: Lookup(group), degree }
 }
+
+pub fn TargetChecker.new_stretch(self) -> Stretch { Stretch { checker: proof_only(self) } }
 
 spec fn TargetChecker.confirms(self, line: [u8]) -> Bool {
   is_true_verdict(@lookup.group, meaning(line, @degree))
@@ -50,8 +61,31 @@ spec fn TargetChecker.has_accepted(self, lines: [[u8]], earlier: Tally, tally: T
 
 // Adds some whole lines to a stretch.
 pub fn TargetChecker.read(self, text: [u8], edit stretch: Stretch, edit scratch: TidyLines) {
-  if stretch.rest.is_empty() and @read_all(text, edit stretch.tally, edit scratch) { return }
-  size = if stretch.rest.is_empty() { @read_each(text, edit stretch.tally) } else { 0 }
+  proved require stretch.checker == self
+  claim stretch.checker == self
+
+  // It accepts some lines from the start of the text, and keeps all the others.
+  claim stretch.text() == (old stretch).text() + text
+  claim stretch.accepted.is_prefix_of((old stretch).accepted + lines_in(text))
+
+  if not stretch.rest.is_empty() {
+    stretch.rest.extend(text)
+    return
+  }
+
+  var tally = stretch.tally
+  size = if @read_all(text, edit tally, edit scratch) {
+    text.size
+  } else {
+    @read_each(text, edit tally)
+  }
+
+  spec lines = lines_in(text)[..tally.total() - stretch.tally.total()]
+  proof lines_are_the_parts(text)
+  prove @has_accepted(lines, stretch.tally, tally),
+    text == lines.flat_map(line => line) + text[size..]
+  stretch.tally = tally
+  stretch.accepted = proof_only(stretch.accepted + lines)
   stretch.rest.extend(text[size..])
 }
 
