@@ -1,6 +1,8 @@
 // Writes certificates. README.md gives the format.
 import ./chain { Chain, Factor }
+import ./checker/arrangement { reaches_exactly }
 import ./checker/checker { Checker }
+import ./checker/tables { Group }
 import ./permutation { Degree, Permutation }
 
 // A chain that the plain checker has accepted, with the part of a certificate that describes it.
@@ -8,10 +10,19 @@ pub type Certified {
   pub readonly degree: Degree,
   pub readonly chain: Chain,
   pub readonly head: List<u8>,
+  pub readonly count: Int,
+  pub readonly checked: ProofOnly<Group>,  // The checker's own tables.
 }
+  claim @chain.matches(@checked)
+  claim reaches_exactly(@checked.tables.generators, @count)
+
+// Some sequence of the generators produces the target.
+pub spec fn Certified.reaches(self, target: Permutation) -> Bool { @checked.reaches(target) }
 
 // The search for a chain isn't proved, so no answer is taken from one that hasn't been checked.
 pub fn Certified.new(degree: Degree, generators: [Permutation]) -> Certified {
+  claim result.degree == degree and has_generators(result.checked, generators)
+
   chain = Chain(generators)
   head = describe(degree, generators, chain)
   var checker = Checker()
@@ -19,7 +30,18 @@ pub fn Certified.new(degree: Degree, generators: [Permutation]) -> Certified {
     checker.read(line) catch e { panic("the chain failed its check: {e.message}") }
   }
 
-  Certified { degree, chain, head }
+  group = checker.group() else panic("the chain's description has no count")
+  if not (has_generators(group, generators) and chain.matches(group)) {
+    panic("the chain isn't the one that was checked")
+  }
+
+  Certified { degree, chain, head, count: group.count(), checked: proof_only(group) }
+}
+
+fn has_generators(group: Group, generators: [Permutation]) -> Bool {
+  listed = group.tables.generators
+  listed.size == generators.size
+    and every at in 0..listed.size { listed[at].images == generators[at] }
 }
 
 fn describe(degree: Degree, generators: [Permutation], chain: Chain) -> List<u8> {

@@ -59,3 +59,13 @@ test "a whole batch of the longest lines fits" {
   count = 513
   expect checked(16, generators, List.filled(count, target)).reachable == count
 }
+
+test "a chain matches only its own tables" {
+  turn = permutation.from_images([2, 3, 1], 3)
+  var checker = Checker()
+  for line in Certified(3, [turn]).head.lines() { checker.read(line) }
+  group = checker.group() else panic("the head has no count")
+  expect Chain([turn]).matches(group)
+  expect not Chain([]).matches(group)
+  expect not Chain([compose(turn, turn)]).matches(group)  // Its entries are in the other order.
+}

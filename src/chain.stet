@@ -3,6 +3,10 @@
 // Level k has an entry for each other place that point k can reach while the points before it stay
 // fixed. To *sift* a permutation is to undo one entry at each level, which puts that level's point
 // back. The reachable permutations are those that sift down to the identity.
+part proofs/chain
+
+import ./checker/arrangement { Arrangement, is_reachable }
+import ./checker/tables { Group, Term, matching_entry, product_of, sifts_from }
 import ./permutation { Permutation, Point, compose, identity, inverse, max_points }
 
 pub const max_entries = max_points * (max_points - 1) / 2
@@ -34,7 +38,7 @@ pub type Chain {
 
 spec fn undoes(undo: Permutation, entries: [Entry], position: u8) -> Bool {
   if position == no_entry { return undo == identity }
-  position < entries.size
+  position < min(entries.size, max_entries)
     and every point in 0..max_points { entries[position].permutation[undo[point]] == point }
 }
 
@@ -114,6 +118,34 @@ spec fn follow(entries: [Entry], positions: [u8], point: Point) -> Point? {
   follow(entries, positions[1..], entry.permutation[point])
 }
 
+// Whether this chain has the same entries as the checker's complete tables, in the same places.
+pub fn Chain.matches(self, group: Group) -> Bool {
+  known = group.tables
+  @entries.size == known.entries.size
+    and (every position in 0..@entries.size {
+      @entries[position].permutation == known.entries[position].images
+    })
+    and every level in 0..max_points {
+      known.levels[level].all(entry => @undo[level][Int(entry.images[level])] == entry.sources)
+    }
+}
+
+pub spec fn Chain.sifts(self, target: Permutation) -> Bool {
+  @rest_after(identity, target) == identity
+}
+
+pub spec fn Chain.recipe(self, target: Permutation) -> [u8] { @undone_by(identity, target) }
+
+pub spec fn terms_for(positions: [u8]) -> [Term] {
+  positions.map(position => Term { name: :entry(position), is_inverted: false })
+}
+
+// The checker's replay of the entries at these positions gives the target.
+pub spec fn produces(group: Group, positions: [u8], target: Permutation) -> Bool {
+  product_of(group.tables.generators, group.tables.entries, terms_for(positions)) is some(made)
+    and made.images == target
+}
+
 // The plain sift, which the batches are compared with. Returns none if the target is unreachable.
 pub fn Chain.recipe_for(self, target: Permutation) -> Recipe? {
   // The recipe takes every point to where the target has it.
@@ -123,11 +155,29 @@ pub fn Chain.recipe_for(self, target: Permutation) -> Recipe? {
     }
   }
 
+  // It finds one unless no sequence of the generators produces the target.
+  claim every group: Group {
+    if @matches(group) { (result is none) == not group.reaches(target) }
+  } by {
+    sifting_decides(self, group, target)
+  }
+
+  claim if result is some(recipe) {
+    @sifts(target) and recipe.entries() == @recipe(target)
+  } else {
+    not @sifts(target)
+  }
+
   var rest = target, positions = [u8(0); max_points], start = max_points
   for level in 0..max_points {
     invariant every point in 0..max_points {
       follow(@entries, positions[start..], rest[point]) == target[point]
     }
+
+    invariant rest == @rest_after(identity[..level], target)
+    invariant positions[start..] == @undone_by(identity[..level], target)
+
+    prove identity[..level + 1] == identity[..level] + [u8(level)]
 
     // To avoid a branch, this always writes a position, and keeps it only if there's an entry.
     image = Int(rest[level])

@@ -68,7 +68,7 @@ fn print(fill: fn(fn([u8]) fails io.Error) fails io.Error) {
 
 fn print_bytes(bytes: [u8]) { print(add => add(bytes)) }
 
-fn print_count(group: Certified) { print_bytes("{group.chain.count()}\n") }
+fn print_count(group: Certified) { print_bytes("{group.count}\n") }
 
 // Every target is read before any answer is printed, so a rejected file prints nothing.
 fn print_answers(group: Certified, file: cli.FileOrDash) {

@@ -75,6 +75,11 @@ pub fn Checker.read(edit self, line: [u8]) {
   }
 }
 
+// The complete tables, if lines about targets may come next.
+pub fn Checker.group(self) -> read Group? {
+  if @stage is :in_targets(group) { group } else { none }
+}
+
 // The other checker has this certificate's chain and its number of points.
 pub spec fn Checker.relies_on(self, other: TargetChecker) -> Bool {
   @stage is :in_targets(group) | :ended(group)

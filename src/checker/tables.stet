@@ -123,14 +123,14 @@ pub fn Tables.add(edit self, entry: Arrangement) -> Bool {
 }
 
 // Finds the entry that sends a level's point where the target does.
-internal fn matching_entry(levels: Levels, level: Int, target: Arrangement) -> Arrangement? {
+pub fn matching_entry(levels: Levels, level: Int, target: Arrangement) -> Arrangement? {
   require 0 <= level < point_count
 
   levels[level].first_where(entry => entry.images[level] == target.images[level])
 }
 
 // Whether undoing one entry at each level, from this one on, leaves nothing moved.
-internal spec fn sifts_from(levels: Levels, level: Int, target: Arrangement) -> Bool {
+pub spec fn sifts_from(levels: Levels, level: Int, target: Arrangement) -> Bool {
   decreases point_count - level
 
   if not (0 <= level < point_count) { return target == unmoved }

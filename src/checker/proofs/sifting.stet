@@ -69,7 +69,7 @@ proof fn outcome_sifts(levels: Levels, moves: [Arrangement]) {
   }
 }
 
-internal proof fn recipe_makes_reachable(tables: Tables, recipe: [Term]) {
+pub proof fn recipe_makes_reachable(tables: Tables, recipe: [Term]) {
   claim if product_of(tables.generators, tables.entries, recipe) is some(made) {
     is_reachable(tables.generators, made)
   }
@@ -103,7 +103,7 @@ proof fn sifted_is_reachable(tables: Tables, level: Int, target: Arrangement) {
   }
 }
 
-internal proof fn sifting_decides(group: Group, target: Arrangement) {
+pub proof fn sifting_decides(group: Group, target: Arrangement) {
   claim sifts_from(group.tables.levels, 0, target) == is_reachable(group.tables.generators, target)
 
   tables = group.tables
