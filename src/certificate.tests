@@ -10,7 +10,7 @@ fn checked(degree: Degree, generators: [Permutation], targets: [Permutation]) ->
   group = Certified(degree, generators)
   var checker = Checker(), output = Output()
   output.add(group.head)
-  VerdictWriter(group.chain, degree).write(targets, edit output)
+  VerdictWriter(group).write(targets, edit output)
   output.add(last_line)
   for line in output.bytes().lines() { checker.read(line) }
   checker.finish()
@@ -33,7 +33,7 @@ test "the checker accepts every recipe, and agrees with a batch test" (seed: u64
   generators = samples.generators(seed, degree)
   targets = samples.walk(seed, generators, 20) + samples.generators(seed ^ 1, degree)
   chain = Chain(generators)
-  answers = samples.verdicts(chain, targets)
+  answers = samples.verdicts(Certified(degree, generators), targets)
   expect answers == targets.map(target => chain.recipe_for(target) is not none)
   expect checked(degree, generators, targets).reachable == answers.count(answer => answer)
 }

@@ -93,8 +93,12 @@ pub fn Chain.entry_for(self, level: Point, image: Point) -> u8? {
   if position == no_entry { none } else { position }
 }
 
+pub fn Chain.has_entries(self, level: Point) -> Bool {
+  @positions[Int(level)].any(position => position != no_entry)
+}
+
 // The number of places that a level's point can reach, including its own.
-pub fn Chain.orbit_size(self, level: Int) -> Int {
+fn Chain.orbit_size(self, level: Int) -> Int {
   1 + @positions[level].count(position => position != no_entry)
 }
 

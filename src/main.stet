@@ -72,7 +72,7 @@ fn print_count(group: Certified) { print_bytes("{group.count}\n") }
 
 // Every target is read before any answer is printed, so a rejected file prints nothing.
 fn print_answers(group: Certified, file: cli.FileOrDash) {
-  sieve = Sieve(group.chain)
+  sieve = Sieve(group)
   parts = with_input(file.path(), (source, take reader) => {
     targets.gather(
       source,
@@ -111,7 +111,7 @@ fn print_certificate(group: Certified, file: cli.FileOrDash) {
 fn certify_file(group: Certified, source: Input, take first: io.Reader) {
   _ = targets.gather(source, first, group.degree, () => (), (edit _, _) => {})
   print_bytes(group.head)
-  writer = VerdictWriter(group.chain, group.degree)
+  writer = VerdictWriter(group)
   targets.fold(
     source,
     source.reader(),  // It's made only now, since the file's size may have changed.
@@ -127,7 +127,7 @@ fn certify_file(group: Certified, source: Input, take first: io.Reader) {
 fn certify_stream(group: Certified, source: Input, take reader: io.Reader) {
   parts = targets.gather(source, reader, group.degree, Packed.new, Packed.extend)
   print_bytes(group.head)
-  writer = VerdictWriter(group.chain, group.degree)
+  writer = VerdictWriter(group)
   cores.fold(
     parts,
     :in_order,

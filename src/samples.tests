@@ -2,7 +2,6 @@
 import random
 import ./answers { Answers }
 import ./certificate as format { Certified }
-import ./chain { Chain }
 import ./output { Output }
 import ./permutation { Degree, Permutation, identity }
 import ./sieve { Sieve }
@@ -130,9 +129,9 @@ pub fn untidy_text(seed: u64, targets: [Permutation], degree: Degree) -> List<u8
 }
 
 // What a batch test prints for each target.
-pub fn verdicts(chain: Chain, targets: [Permutation]) -> List<Bool> {
+pub fn verdicts(group: Certified, targets: [Permutation]) -> List<Bool> {
   var answers = Answers(), output = Output()
-  Sieve(chain).test_batch(targets, edit answers)
+  Sieve(group).test_batch(targets, edit answers)
   answers.write(edit output)
   output.bytes().lines().map(line => line == "reachable")
 }

@@ -1,9 +1,12 @@
 // Sifts batches of targets. It skips the chain's levels that have no entries, and undoes the others
 // two at a time, with one shuffle.
+part proofs/sieve
+
 import masks
 import ./answers { Answers }
-import ./chain { Chain }
-import ./permutation { Permutation, Point, compose, identity, max_points }
+import ./certificate { Certified }
+import ./chain { Chain, empty_level_does_nothing, listed, sifting_decides }
+import ./permutation { Permutation, Point, compose, has_every_point, identity, max_points }
 
 // A step has a *cell* for each two places that its levels' points could have gone to.
 pub const cell_count = max_points * max_points
@@ -13,28 +16,59 @@ pub const max_steps = max_points / 2
 pub type Sieve {
   order: Permutation,                     // The levels that have entries, and then the others.
   undo: List<[Permutation; cell_count]>,  // By step, and then by cell.
+  pub readonly group: ProofOnly<Certified>,
 } where undo.size <= max_steps
-
-pub fn Sieve.new(chain: Chain) -> Sieve {
-  var order = identity
-  order.sort_by(level => chain.orbit_size(level) == 1)
-  step_count = identity.count(level => chain.orbit_size(level) > 1).ceil_div(2)
-  undo = List.filled_by(step_count, step => {
-    var inverses = [identity; cell_count]
-    for cell in 0..cell_count {
-      for (level, image) in places(chain, order, step, cell) {
-        inverses[cell] = compose(inverses[cell], chain.undo[Int(level)][Int(image)])
-      }
+  claim has_every_point(@order)
+  claim busy(@group.chain, @order[..2 * @undo.size]) == busy(@group.chain, identity)
+  claim every step, inverses in @undo {
+    every cell in 0..cell_count {
+      inverses[cell] == inverse_for(@group.chain, @order, step, cell)
     }
+  }
 
-    inverses
-  })
+pub fn Sieve.new(group: Certified) -> Sieve {
+  claim result.group == group
 
-  Sieve { order, undo }
+  (order, step_count) = plan_steps(group.chain)
+  var undo = List.filled(step_count, [identity; cell_count])
+  for step in 0..step_count {
+    for cell in 0..cell_count {
+      undo[step][cell] = inverse_for(group.chain, order, step, cell)
+    }
+  }
+
+  Sieve { order, undo, group: proof_only(group) }
+}
+
+// Returns the sieve's order, and how many steps it takes to undo the levels that have entries.
+fn plan_steps(chain: Chain) -> (Permutation, Size) {
+  claim has_every_point(result.0), result.1 <= max_steps
+  claim busy(chain, result.0[..2 * result.1]) == busy(chain, identity)
+
+  front = identity.filter(level => chain.has_entries(level))
+  back = identity.filter(level => not chain.has_entries(level))
+  var order = identity
+  order[..front.size].copy_from(front)
+  order[front.size..].copy_from(back)
+  prove order[..] == front + back
+  step_count = front.size.ceil_div(2)
+  prove every point in 0..max_points { (front + back).has(identity[point]) }
+  prove order[..2 * step_count] == front + back[..front.size % 2]
+  prove busy(chain, front) == front, busy(chain, back[..front.size % 2]) == []
+  (order, step_count)
+}
+
+fn inverse_for(chain: Chain, order: Permutation, step: Int, cell: Int) -> Permutation {
+  require 0 <= step < max_steps, 0 <= cell < cell_count
+
+  [first, second] = places(chain, order, step, cell)
+  compose(chain.undo[Int(first.0)][Int(first.1)], chain.undo[Int(second.0)][Int(second.1)])
 }
 
 // Returns a step's two levels, each with where the cell has its point when that level's turn comes.
 fn places(chain: Chain, order: Permutation, step: Int, cell: Int) -> [(Point, Point); 2] {
+  require 0 <= step < max_steps, 0 <= cell < cell_count
+
   (first, second) = (order[2 * step], order[2 * step + 1])
   second_image = chain.undo[Int(first)][cell / max_points][cell % max_points]
   [(first, Point(cell / max_points)), (second, second_image)]
@@ -46,6 +80,13 @@ pub fn Sieve.step_count(self) -> Int { @undo.size }
 pub fn Sieve.entries_in(self, chain: Chain, step: Int, cell: Int) -> [u8?; 2] {
   [first, second] = places(chain, @order, step, cell)
   [chain.entry_for(second.0, second.1), chain.entry_for(first.0, first.1)]
+}
+
+pub spec fn Sieve.undone_in(self, step: Int, cell: Int) -> [u8] {
+  require 0 <= step < max_steps, 0 <= cell < cell_count
+
+  entries = @entries_in(@group.chain, step, cell)
+  listed(entries[0]) + listed(entries[1])
 }
 
 // A sift waits on each shuffle to find the next, so this many run side by side.
@@ -63,11 +104,29 @@ pub type Trails { steps: [[u8; 32 * row_count]; max_steps] = [[0; 32 * row_count
 pub fn Trails.new() -> Trails { Trails {} }
 
 pub inline fn Trails.cell(self, step: Int, position: Int) -> Int {
-  @steps[step][max_points * position + 2 * step + 1]
+  cell_in(@steps[step], step, position)
+}
+
+inline fn cell_in(cells: [u8; 32 * row_count], step: Int, position: Int) -> Int {
+  cells[max_points * position + 2 * step + 1]
+}
+
+// The entries along a trail, from this step on, in a recipe's order.
+pub spec fn Sieve.recipe_from(self, trails: Trails, position: Int, step: Int) -> [u8] {
+  require 0 <= position < side_by_side, 0 <= step
+  decreases max_steps - step
+
+  if step >= @step_count() { return [] }
+  @recipe_from(trails, position, step + 1) + @undone_in(step, trails.cell(step, position))
 }
 
 // Puts each two neighboring images together in the second one's byte.
 inline fn store_cells(rests: Row, edit cells: [u8]) {
+  require cells.size == 32
+  claim every k in 0..16 {
+    cells[2 * k + 1] == max_points * rests[2 * k] + rests[2 * k + 1]
+  }
+
   var products = [u16(0); 16]
   for k in 0..16 {
     products[k] = (u16(rests[2 * k]) | (u16(rests[2 * k + 1]) << 8)) *% 0x1001
@@ -77,6 +136,10 @@ inline fn store_cells(rests: Row, edit cells: [u8]) {
 }
 
 inline fn row_of(low: Permutation, high: Permutation) -> Row {
+  claim every k in 0..32 {
+    result[k] == if k < 16 { low[k] } else { high[k - 16] }
+  }
+
   var row: Row = [0; 32]
   for k in 0..16 { row[k] = low[k] }
   for k in 0..16 { row[16 + k] = high[k] }
@@ -84,52 +147,158 @@ inline fn row_of(low: Permutation, high: Permutation) -> Row {
 }
 
 inline fn compose_rows(first: Row, second: Row) -> Row {
+  claim every k in 0..32 {
+    result[k] == second[first[k] + if k < 16 { 0 } else { 16 }]
+  }
+
   var products: Row = [0; 32]
   for k in 0..32 { products[k] = second[(k & 16) + Int(first[k] & 15)] }
   products
 }
 
+// The bits are those of the reachable targets, and each target's trail has the plain sift's recipe.
+pub spec fn Sieve.has_sifted(self, targets: [Permutation], reachable: u32, trails: Trails) -> Bool {
+  targets.size <= side_by_side
+    and (every k in 0..side_by_side {
+      has_bit(reachable, k) == (k < targets.size and @group.reaches(targets[k]))
+    })
+    and every k, target in targets { @recipe_from(trails, k, 0) == @group.chain.recipe(target) }
+}
+
 // Returns a bit for each target that's reachable.
 pub fn Sieve.sift(self, targets: [Permutation], edit trails: Trails) -> u32 {
   require targets.size <= side_by_side
+  claim @has_sifted(targets, result, trails)
 
   if targets.size == side_by_side { return @sift_full(targets, edit trails) }
   var padded = [identity; side_by_side]
   padded[..targets.size].copy_from(targets)
-  @sift_full(padded, edit trails) & ((u32(1) << targets.size) - 1)
+  low_bits(@sift_full(padded, edit trails), targets.size)
+}
+
+inline fn low_bits(bits: u32, count: Int) -> u32 {
+  require 0 <= count < 32
+  claim every k in 0..32 { has_bit(result, k) == (k < count and has_bit(bits, k)) } by bits
+
+  bits & ((u32(1) << count) - 1)
 }
 
 simd fn Sieve.sift_full(self, targets: [Permutation], edit trails: Trails) -> u32 {
   require targets.size == side_by_side
+  claim @has_sifted(targets, result, trails)
 
   // Each rest lists its images in the sieve's order, which puts a step's two next to each other.
   orders = row_of(@order, @order)
   var rests: [Row; row_count] = [[0; 32]; row_count]
   for row in 0..row_count {
+    invariant every done in 0..row { rests[done] == @row_at(0, targets, done) }
+
+    proof row_starts(self, targets, row)
     rests[row] = compose_rows(orders, row_of(targets[2 * row], targets[2 * row + 1]))
   }
 
-  for step, undo in @undo {
-    edit cells = trails.steps[step]
-    for row in 0..row_count { store_cells(rests[row], edit cells[32 * row..][..32]) }
-    for row in 0..row_count {
-      inverses = row_of(undo[trails.cell(step, 2 * row)], undo[trails.cell(step, 2 * row + 1)])
-      rests[row] = compose_rows(rests[row], inverses)
+  for step in 0..@undo.size {
+    invariant every row in 0..row_count { rests[row] == @row_at(step, targets, row) }
+    invariant every k, target in targets { @has_traced(trails, k, target, step) }
+
+    @take_step(step, proof_only(targets), edit rests, edit trails.steps[step])
+  }
+
+  prove every k, target in targets {
+    @recipe_from(trails, k, 0) == @group.chain.recipe(target)
+  } by {
+    trail_has_recipe(self, trails, k, target, 0)
+  }
+
+  prove every k, target in targets {
+    is_same_half(rests[k / 2], orders, k % 2) == @group.reaches(target)
+  } by {
+    last_rest_decides(self, target)
+    halves_compare(
+      @rest_at(@undo.size, targets[2 * (k / 2)]),
+      @rest_at(@undo.size, targets[2 * (k / 2) + 1]),
+      @order,
+    )
+  }
+
+  same_halves(rests, orders)
+}
+
+inline fn Sieve.take_step(
+  self,
+  step: Int,
+  targets: ProofOnly<List<Permutation>>,
+  edit rests: [Row; row_count],
+  edit cells: [u8; 32 * row_count],
+) {
+  require 0 <= step < @undo.size
+  proved require targets.size == side_by_side
+  proved require every row in 0..row_count { rests[row] == @row_at(step, targets, row) }
+  claim every row in 0..row_count { rests[row] == @row_at(step + 1, targets, row) }
+  claim every k, target in targets { cell_in(cells, step, k) == @cell_at(step, target) }
+
+  for row in 0..row_count {
+    invariant every k in 0..2 * row { cell_in(cells, step, k) == @cell_at(step, targets[k]) }
+
+    store_cells(rests[row], edit cells[32 * row..][..32])
+    prove cells[32 * row..][..32][2 * step + 1] == @cell_at(step, targets[2 * row])
+    prove cells[32 * row..][..32][2 * (step + 8) + 1] == @cell_at(step, targets[2 * row + 1])
+  }
+
+  undo = @undo[step]
+  for row in 0..row_count {
+    invariant every done in 0..row { rests[done] == @row_at(step + 1, targets, done) }
+    invariant every later in row..row_count { rests[later] == @row_at(step, targets, later) }
+
+    proof row_advances(self, step, targets, row)
+    inverses = row_of(undo[cell_in(cells, step, 2 * row)], undo[cell_in(cells, step, 2 * row + 1)])
+    rests[row] = compose_rows(rests[row], inverses)
+  }
+}
+
+spec fn is_same_half(row: Row, other: Row, half: Int) -> Bool {
+  require 0 <= half < 2
+
+  every k in 16 * half..16 * half + 16 { row[k] == other[k] }
+}
+
+// Returns a bit for each half of a row that's the same as the other's.
+inline fn same_halves(rows: [Row; row_count], other: Row) -> u32 {
+  claim every k in 0..32 {
+    has_bit(result, k) == is_same_half(rows[k / 2], other, k % 2)
+  }
+
+  var bits: u32 = 0
+  for pair in reverse 0..row_count / 2 {
+    invariant every k in 4 * pair..32 {
+      has_bit(bits, k - 4 * pair) == is_same_half(rows[k / 2], other, k % 2)
     }
+
+    bits = with_four_more(bits, rows[2 * pair], rows[2 * pair + 1], other)
   }
 
-  var reachable: u32 = 0
-  for row in reverse 0..row_count / 2 {
-    low = masks.bitmask_x32(k => rests[2 * row][k] == orders[k])
-    high = masks.bitmask_x32(k => rests[2 * row + 1][k] == orders[k])
-    reachable = (reachable <<% 4) | u32(full_quarters((u64(high) << 32) | u64(low)))
+  bits
+}
+
+inline fn with_four_more(bits: u32, first: Row, second: Row, other: Row) -> u32 {
+  claim every k in 4..32 { has_bit(result, k) == has_bit(bits, k - 4) }
+  claim every half in 0..2 { has_bit(result, half) == is_same_half(first, other, half) }
+  claim every half in 0..2 {
+    has_bit(result, 2 + half) == is_same_half(second, other, half)
   }
 
-  reachable
+  low = masks.bitmask_x32(k => first[k] == other[k])
+  high = masks.bitmask_x32(k => second[k] == other[k])
+  proof mask_compares_halves(first, other, low)
+  proof mask_compares_halves(second, other, high)
+  (bits <<% 4) | u32(full_quarters((u64(high) << 32) | u64(low)))
 }
 
 // Returns a bit for each 16-bit quarter of the word that's all ones.
 inline fn full_quarters(word: u64) -> u64 {
+  claim result < 16,
+    every k in 0..4 { has_bit(result, k) == (u16.wrap(word >> (16 * k)) == 0xffff) } by bits
+
   carries = ((word & 0x7fff_7fff_7fff_7fff) + 0x0001_0001_0001_0001) & word & 0x8000_8000_8000_8000
   (carries *% 0x2000_4000_8001) >> 60  // This moves the four bits next to each other.
 }

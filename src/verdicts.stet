@@ -1,7 +1,7 @@
 // Writes a certificate's lines about targets, from tables of text. Verdicts and the widths of
 // numbers are unpredictable, so it branches on neither.
 import masks
-import ./certificate { factor_text, plain_verdicts }
+import ./certificate { Certified, factor_text, plain_verdicts }
 import ./chain { Chain }
 import ./output { Output }
 import ./permutation { Degree, Permutation, max_points }
@@ -19,8 +19,9 @@ pub type VerdictWriter {
   name_sizes: [[NamesSize; cell_count]; max_steps] = [[0; cell_count]; max_steps],
 }
 
-pub fn VerdictWriter.new(chain: Chain, degree: Degree) -> VerdictWriter {
-  var writer = VerdictWriter { chain, degree, sieve: Sieve(chain) }
+pub fn VerdictWriter.new(group: Certified) -> VerdictWriter {
+  (chain, degree) = (group.chain, group.degree)
+  var writer = VerdictWriter { chain, degree, sieve: Sieve(group) }
   names = List.filled_by(chain.entries.size, position => factor_text(:entry(position)))
   for step in 0..writer.sieve.step_count() {
     for cell in 0..cell_count {

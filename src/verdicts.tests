@@ -1,10 +1,10 @@
 import ./samples
 
 fn expect_plain_lines(degree: Degree, generators: [Permutation], targets: [Permutation]) {
-  chain = Chain(generators)
+  group = Certified(degree, generators)
   var output = Output()
-  VerdictWriter(chain, degree).write(targets, edit output)
-  expect output.bytes() == plain_verdicts(chain, degree, targets)
+  VerdictWriter(group).write(targets, edit output)
+  expect output.bytes() == plain_verdicts(group.chain, degree, targets)
 }
 
 test "the lines are those that the plain writer makes" (seed: u64, degree: Degree, count: u8) {

@@ -22,6 +22,14 @@ pub spec fn listed(entry: u8?) -> [u8] {
   if entry is some(position) { [position] } else { [] }
 }
 
+pub proof fn empty_level_does_nothing(chain: Chain, level: Point, rest: Permutation) {
+  require not chain.has_entries(level)
+  claim chain.entry_for(level, rest[level]) is none,
+    compose(rest, chain.undo[level][rest[level]]) == rest
+
+  prove chain.positions[level][rest[level]] == no_entry
+}
+
 proof fn undone_entries_restore(chain: Chain, levels: [Point], target: Permutation, point: Point) {
   claim follow(
     chain.entries,
