@@ -1,21 +1,70 @@
 // Whether each target is reachable, held as one bit until it can be printed.
+part proofs/answers
+
 import ./output { Output }
 
 // The bits past `size` are zero.
 pub type Answers { words: List<u32> = [], size: Size = 0 }
+  claim @words.size == @size.ceil_div(32)
+  claim every at in @size..32 * @words.size { not bit_at(@words, at) }
 
-pub fn Answers.new() -> Answers { Answers {} }
+spec fn bit_at(words: [u32], at: Int) -> Bool { has_bit(words.get(at / 32) else 0, at % 32) }
+
+pub spec fn Answers.list(self) -> [Bool] { range_list(0, @size).map(at => bit_at(@words, at)) }
+
+pub spec fn bits_in(word: u32, count: Int) -> [Bool] {
+  range_list(0, count).map(bit => has_bit(word, bit))
+}
+
+pub fn Answers.new() -> Answers {
+  claim result.list() == []
+
+  Answers {}
+}
 
 // Adds the lowest `count` of these bits.
 pub fn Answers.add(edit self, bits: u32, count: Int) {
   require 1 <= count <= 32
+  claim @list() == (old self).list() + bits_in(bits, count)
 
   used = @size % 32
-  shifted = (u64(bits) & ((u64(1) << count) - 1)) <<% used
+  (low, high) = shifted(bits, count, used)
   if used == 0 { @words.push(0) }
-  @words[@size / 32] |= u32.wrap(shifted)
-  if used + count > 32 { @words.push(u32(shifted >> 32)) }
+  proof union_has_bits(@words[@size / 32], low)
+  @words[@size / 32] |= low
+  if used + count > 32 { @words.push(high) }
+  prove every at in 0..@size { bit_at(@words, at) == bit_at(old @words, at) }
+  prove every at in @size..32 * @words.size {
+    bit_at(@words, at) == (at < @size + count and has_bit(bits, at - @size))
+  } by {
+    prove not bit_at(old @words, at)
+    cases at / 32 == @size / 32
+  }
+
   @size += count
+}
+
+// Moves the lowest `count` bits up, into two words.
+inline fn shifted(bits: u32, count: Int, distance: Int) -> (u32, u32) {
+  require 1 <= count <= 32, 0 <= distance < 32
+  claim every k in 0..32 {
+    has_bit(result.0, k) == (k - distance < count and has_bit(bits, k - distance))
+  } by bits
+
+  claim every k in 0..32 {
+    has_bit(result.1, k) == (32 + k - distance < count and has_bit(bits, 32 + k - distance))
+  } by bits
+
+  wide = (u64(bits) & ((u64(1) << count) - 1)) <<% distance
+  (u32.wrap(wide), u32(wide >> 32))
+}
+
+pub spec fn answer_lines(answers: [Bool]) -> [u8] {
+  answers.flat_map(is_reachable => if is_reachable {
+    "reachable\n".bytes
+  } else {
+    "unreachable\n".bytes
+  })
 }
 
 fn line_for(bit: u32) -> Str {
@@ -34,17 +83,36 @@ const four_lines = List.filled_by(16, bits => {
 
 // Writes a line for each answer.
 pub fn Answers.write(self, edit output: Output) {
-  output.write(@size * longest_line, (edit out) => write_words(@words[..@size / 32], edit out))
-  for bit in 0..@size % 32 { output.add(line_for((@words[@size / 32] >> bit) & 1)) }
+  claim output.bytes() == (old output).bytes() + answer_lines(@list())
+
+  whole = @size / 32
+  output.write(@size * longest_line, (edit out) => write_words(@words, whole, edit out))
+  for bit in 0..@size % 32 {
+    invariant output.bytes() == (old output).bytes() + lines_before(@words, 32 * whole + bit)
+
+    output.add(line_for((@words[whole] >> bit) & 1))
+  }
+
+  proof lines_are_the_answers(@words, @size)
 }
 
-simd fn write_words(words: [u32], edit out: [u8]) -> Size {
+// Writes the lines for the first few words.
+simd fn write_words(words: [u32], count: Size, edit out: [u8]) -> Size {
+  claim result <= out.size and out[..result] == lines_before(words, 32 * count)
+
   var at: Size = 0
-  for word in words {
-    for shift in 0..32 by 4 {
-      (text, size) = four_lines[Int((word >> shift) & 15)]
+  for number, word in words[..count] {
+    invariant at <= out.size and out[..at] == lines_before(words, 32 * number)
+
+    for part in 0..8 {
+      invariant at <= out.size and out[..at] == lines_before(words, 32 * number + 4 * part)
+
+      (text, size) = four_lines[Int((word >> (4 * part)) & 15)]
+      proof four_more_lines(words, number, part)
+      spec before = out[..at]
       out[at..][..text.size].copy_from(text)
       at += size
+      prove out[..at] == before + text[..size]
     }
   }
 

@@ -14,6 +14,8 @@ pub inline fn Output.write(edit self, room: Size, fill: fn(edit [u8]) -> Size) {
 }
 
 pub fn Output.add(edit self, text: [u8]) {
+  claim @bytes() == (old self).bytes() + text
+
   @write(text.size, (edit out) => {
     out.copy_from(text)
     text.size

@@ -3,7 +3,7 @@
 part proofs/sieve
 
 import masks
-import ./answers { Answers }
+import ./answers { Answers, bits_in }
 import ./certificate { Certified }
 import ./chain { Chain, empty_level_does_nothing, listed, sifting_decides }
 import ./permutation { Permutation, Point, compose, has_every_point, identity, max_points }
@@ -305,6 +305,23 @@ inline fn full_quarters(word: u64) -> u64 {
 
 // Adds one answer for each target: whether it's reachable.
 pub fn Sieve.test_batch(self, targets: [Permutation], edit answers: Answers) {
+  claim answers.list() == (old answers).list() + @verdicts(targets)
+
   var trails = Trails()
-  for group in targets.chunks(side_by_side) { answers.add(@sift(group, edit trails), group.size) }
+  spec var done = 0
+  for group in targets.chunks(side_by_side) {
+    invariant 0 <= done <= targets.size
+      and _rest.remaining().flat_map(later => later) == targets[done..]
+    invariant answers.list() == (old answers).list() + @verdicts(targets[..done])
+
+    reachable = @sift(group, edit trails)
+    prove bits_in(reachable, group.size) == @verdicts(group)
+    prove targets[..done + group.size] == targets[..done] + group
+    answers.add(reachable, group.size)
+    spec done += group.size
+  }
+}
+
+pub spec fn Sieve.verdicts(self, targets: [Permutation]) -> [Bool] {
+  targets.map(target => @group.reaches(target))
 }
