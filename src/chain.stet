@@ -11,7 +11,7 @@ import ./permutation { Permutation, Point, compose, identity, inverse, max_point
 
 pub const max_entries = max_points * (max_points - 1) / 2
 
-type EntryPosition = u8 where it < max_entries
+pub type EntryPosition = u8 where it < max_entries
 
 // Stands for a missing position. Unwrapping an optional one would put a branch in each sift.
 const no_entry: u8 = 255
@@ -88,9 +88,9 @@ simd fn Chain.include(edit self, permutation: Permutation, factors: [Factor]) {
 }
 
 // The position of the entry that sends a level's point to this image.
-pub fn Chain.entry_for(self, level: Point, image: Point) -> u8? {
+pub fn Chain.entry_for(self, level: Point, image: Point) -> EntryPosition? {
   position = @positions[Int(level)][Int(image)]
-  if position == no_entry { none } else { position }
+  if position == no_entry { none } else { EntryPosition(position) }
 }
 
 pub fn Chain.has_entries(self, level: Point) -> Bool {

@@ -51,6 +51,13 @@ pub inline fn has_every_point(images: [Point; max_points]) -> Bool {
   seen == 0xffff
 }
 
+// No point is omitted, so none is repeated, and only the first `degree` of them move.
+pub spec fn is_permutation_of(images: [Point; max_points], degree: Int) -> Bool {
+  every point in 0..max_points {
+    (any at in 0..max_points { images[at] == point }) and (point < degree or images[point] == point)
+  }
+}
+
 pub fn inverse(permutation: Permutation) -> Permutation {
   require has_every_point(permutation)
   claim every point in 0..max_points { permutation[result[point]] == point }

@@ -5,7 +5,7 @@ part proofs/sieve
 import masks
 import ./answers { Answers, bits_in }
 import ./certificate { Certified }
-import ./chain { Chain, empty_level_does_nothing, listed, sifting_decides }
+import ./chain { Chain, EntryPosition, empty_level_does_nothing, listed, sifting_decides }
 import ./permutation { Permutation, Point, compose, has_every_point, identity, max_points }
 
 // A step has a *cell* for each two places that its levels' points could have gone to.
@@ -77,7 +77,7 @@ fn places(chain: Chain, order: Permutation, step: Int, cell: Int) -> [(Point, Po
 pub fn Sieve.step_count(self) -> Int { @undo.size }
 
 // The positions of the entries that a cell undoes, in a recipe's order.
-pub fn Sieve.entries_in(self, chain: Chain, step: Int, cell: Int) -> [u8?; 2] {
+pub fn Sieve.entries_in(self, chain: Chain, step: Int, cell: Int) -> [EntryPosition?; 2] {
   [first, second] = places(chain, @order, step, cell)
   [chain.entry_for(second.0, second.1), chain.entry_for(first.0, first.1)]
 }

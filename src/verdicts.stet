@@ -1,43 +1,105 @@
 // Writes a certificate's lines about targets, from tables of text. Verdicts and the widths of
 // numbers are unpredictable, so it branches on neither.
+part proofs/verdicts
+
 import masks
-import ./certificate { Certified, factor_text, plain_verdicts }
-import ./chain { Chain }
+import ./certificate { Certified, factor_text }
+import ./chain { EntryPosition, listed, sifting_decides, terms_for }
+import ./checker/arrangement { no_point_repeats, with_images }
+import ./checker/lookup { entry_term }
+import ./checker/proofs/packing { byte_has_bits, rank, rank_counts_bits }
+import ./checker/spelling { labels_of, reachable_line, spelled, unreachable_line }
+import ./checker/statement { meaning }
+import ./checker/target_checker { is_true_verdict }
 import ./output { Output }
-import ./permutation { Degree, Permutation, max_points }
+import ./permutation { Degree, Permutation, Point, is_permutation_of, max_points }
 import ./sieve { Sieve, Trails, cell_count, max_steps, side_by_side }
+
+pub spec fn verdict_line(group: Certified, target: Permutation) -> [u8] {
+  opaque
+
+  labels = labels_of(target, group.degree)
+  if group.reaches(target) {
+    reachable_line(labels, numbers_of(group.chain.recipe(target)))
+  } else {
+    unreachable_line(labels)
+  }
+}
+
+// The checker reads that line as being about the same target, and finds it true. So any recipe on
+// it, replayed by the checker, produces the target exactly.
+pub proof fn checker_confirms_line(group: Certified, target: Permutation) {
+  require is_permutation_of(target, group.degree)
+
+  spec said = meaning(verdict_line(group, target), group.degree)
+  claim said is some(:reachable(named, _) | :unreachable(named)) and named.images == target
+  claim is_true_verdict(group.checked, said)
+
+  unfold verdict_line(group, target)
+  recipe = group.chain.recipe(target)
+  sifting_decides(group.chain, group.checked, target)
+  spelling.unreachable_reads_back(with_images(target), group.degree)
+  spelling.reachable_reads_back(with_images(target), group.degree, numbers_of(recipe))
+  prove numbers_of(recipe).map(number => entry_term(number)) == terms_for(recipe)
+}
+
+spec fn VerdictWriter.group(self) -> Certified { @sieve.group }
+
+spec fn VerdictWriter.lines_for(self, targets: [Permutation]) -> [u8] {
+  targets.flat_map(target => verdict_line(@group(), target))
+}
+
+spec fn VerdictWriter.can_write(self, targets: [Permutation]) -> Bool {
+  every target in targets { is_permutation_of(target, @degree) }
+}
 
 type NamesSize = u8 where it <= 10
 
 pub type VerdictWriter {
-  chain: Chain,
   degree: Degree,
   sieve: Sieve,
 
   // By step and then by cell: the names of up to two entries, which one store can write.
-  names: [[[u8; 16]; cell_count]; max_steps] = [[[0; 16]; cell_count]; max_steps],
-  name_sizes: [[NamesSize; cell_count]; max_steps] = [[0; cell_count]; max_steps],
+  names: [[[u8; 16]; cell_count]; max_steps],
+  name_sizes: [[NamesSize; cell_count]; max_steps],
 }
-
-pub fn VerdictWriter.new(group: Certified) -> VerdictWriter {
-  (chain, degree) = (group.chain, group.degree)
-  var writer = VerdictWriter { chain, degree, sieve: Sieve(group) }
-  names = List.filled_by(chain.entries.size, position => factor_text(:entry(position)))
-  for step in 0..writer.sieve.step_count() {
-    for cell in 0..cell_count {
-      var size = 0
-      entries = writer.sieve.entries_in(chain, step, cell)
-      for entry in entries {
-        position = entry else continue
-        writer.names[step][cell][size..][..names[position].size].copy_from(names[position])
-        size += names[position].size
-      }
-
-      writer.name_sizes[step][cell] = NamesSize(size)
+  claim @degree == @sieve.group.degree
+  claim every step in 0..@sieve.step_count() {
+    every cell in 0..cell_count {
+      @names[step][cell][..@name_sizes[step][cell]] == names_of(@sieve.undone_in(step, cell))
     }
   }
 
-  writer
+pub fn VerdictWriter.new(group: Certified) -> VerdictWriter {
+  claim result.group() == group
+
+  sieve = Sieve(group)
+  var names = [[[u8(0); 16]; cell_count]; max_steps]
+  var name_sizes = [[NamesSize(0); cell_count]; max_steps]
+  for step in 0..sieve.step_count() {
+    for cell in 0..cell_count {
+      (names[step][cell], name_sizes[step][cell]) =
+        name_entries(sieve.entries_in(group.chain, step, cell))
+    }
+  }
+
+  VerdictWriter { degree: group.degree, sieve, names, name_sizes }
+}
+
+fn name_entries(entries: [EntryPosition?; 2]) -> ([u8; 16], NamesSize) {
+  claim result.0[..result.1] == names_of(listed(entries[0]) + listed(entries[1]))
+
+  text = name_entry(entries[0]) + name_entry(entries[1])
+  proof names_join(listed(entries[0]), listed(entries[1]))
+  var padded = [u8(0); 16]
+  padded[..text.size].copy_from(text)
+  (padded, NamesSize(text.size))
+}
+
+fn name_entry(entry: EntryPosition?) -> Text {
+  claim result.bytes == names_of(listed(entry))
+
+  if entry is some(position) { factor_text(:entry(position)) } else { "" }
 }
 
 // Room for the longest line, and for the last store's overhang.
@@ -45,44 +107,127 @@ const line_room = "unreachable =\n".size + max_points * " 16 e120".size + 16
 
 // Adds a line for each target.
 pub fn VerdictWriter.write(self, targets: [Permutation], edit output: Output) {
+  claim if @can_write(targets) { output.bytes() == (old output).bytes() + @lines_for(targets) }
+
   output.write(targets.size * line_room, (edit out) => @write_lines(targets, edit out))
 }
 
 // Returns how many bytes the lines took.
 simd fn VerdictWriter.write_lines(self, targets: [Permutation], edit out: [u8]) -> Size {
-  tested claim out[..result] == plain_verdicts(@chain, @degree, targets)
+  claim if @can_write(targets) { result <= out.size and out[..result] == @lines_for(targets) }
 
-  images_size = 2 * @degree + max(@degree - 9, 0)
-  bare_size = "unreachable\n".size + images_size  // Either kind of line, without any names.
   var trails = Trails(), recipes = [[u8(0); recipe_room]; side_by_side], at: Size = 0
+  spec var done = 0
   for group in targets.chunks(side_by_side) {
-    reachable = @sieve.sift(group, edit trails)
-    var waiting = u64(reachable), names_sizes = [u8(0); side_by_side]
-    while waiting != 0 {
-      k = masks.first_set_bit(waiting)
-      names_sizes[k] = @write_recipe(trails, k, edit recipes[k])
-      waiting = masks.clear_first_set_bit(waiting)
-    }
+    invariant 0 <= done <= targets.size
+      and _rest.remaining().flat_map(later => later) == targets[done..]
+    invariant if @can_write(targets) { at <= out.size and out[..at] == @lines_for(targets[..done]) }
 
-    // An unreachable target gets a stale recipe, which its line feed cuts off.
+    prove group == targets[done..done + group.size]
+    reachable = @sieve.sift(group, edit trails)
+    names_sizes = @write_recipes(proof_only(group), reachable, trails, edit recipes)
     for k, target in group {
-      edit line = out[at..][..line_room]
-      start = "un".size * Int((~reachable >> k) & 1)
-      line.store_le16(0, "un".bytes.load_le16(0))
-      edit rest = line[start..]
-      rest[.."reachable".size].copy_from("reachable")
-      write_images(target, edit rest["reachable".size..][..64])
-      rest["reachable".size + images_size..][..recipe_room].copy_from(recipes[k])
-      size = bare_size + names_sizes[k]
-      line[size - 1] = '\n'
+      invariant if @can_write(targets) {
+        at <= out.size and out[..at] == @lines_for(targets[..done + k])
+      }
+
+      spec before = out[..at]
+      size = @write_line(
+        target,
+        Int((~reachable >> k) & 1),
+        recipes[k],
+        names_sizes[k],
+        edit out[at..][..line_room],
+      )
+      prove targets[..done + k + 1] == targets[..done + k] + [target]
+      prove if @can_write(targets) { out[..at + size] == before + verdict_line(@group(), target) }
       at += size
     }
+
+    spec done += group.size
   }
 
   at
 }
 
+// The images of every permutation take this many bytes.
+inline fn images_size(degree: Degree) -> Int { 2 * degree + max(degree - 9, 0) }
+
+// Returns the line's size. `refusals` is 1 for an unreachable target, which gets a stale recipe
+// that its line feed cuts off, and 0 for a reachable one.
+inline fn VerdictWriter.write_line(
+  self,
+  target: Permutation,
+  refusals: Int,
+  recipe: [u8; recipe_room],
+  names_size: u8,
+  edit line: [u8],
+) -> Size {
+  require line.size == line_room, 0 <= refusals <= 1
+  proved require (refusals == 0) == @group().reaches(target), @is_ready(target, recipe, names_size)
+  claim result <= line.size
+  claim if is_permutation_of(target, @degree) { line[..result] == verdict_line(@group(), target) }
+
+  images_end = "reachable".size + images_size(@degree)
+  line.store_le16(0, "un".bytes.load_le16(0))
+  edit rest = line["un".size * refusals..]
+  rest[.."reachable".size].copy_from("reachable")
+  write_images(target, edit rest["reachable".size..][..64])
+  spec images = spelled("", labels_of(target, @degree))
+  proof if is_permutation_of(target, @degree) {
+    images_have_one_size(target, @degree)
+    prove labels_of(target, 16) == labels_of(target, @degree) + labels_of(target, 16)[@degree..]
+    prove images.is_prefix_of(spelled("", labels_of(target, 16)))
+    prove rest[..images_end] == "reachable" + images
+  }
+
+  rest[images_end..][..recipe_room].copy_from(recipe)
+  size = "unreachable\n".size + images_size(@degree) + names_size  // " =" is as long as "un".
+  line[size - 1] = '\n'
+  proof if is_permutation_of(target, @degree) {
+    unfold verdict_line(@group(), target)
+    if refusals == 0 {
+      prove line[..images_end] == "reachable" + images
+      prove line[..size] == line[..images_end] + recipe[..2 + names_size] + "\n"
+    } else {
+      prove line[2..][..images_end] == "reachable" + images
+      prove line[..size] == "un" + line[2..][..images_end] + "\n"
+    }
+  }
+
+  size
+}
+
 const recipe_room = 96
+
+// Writes each reachable target's recipe, and returns the sizes of their names.
+inline fn VerdictWriter.write_recipes(
+  self,
+  targets: ProofOnly<List<Permutation>>,
+  reachable: u32,
+  trails: Trails,
+  edit recipes: [[u8; recipe_room]; side_by_side],
+) -> [u8; side_by_side] {
+  proved require @sieve.has_sifted(targets, reachable, trails)
+  claim every k, target in targets { @is_ready(target, recipes[k], result[k]) }
+
+  var waiting = u64(reachable), sizes = [u8(0); side_by_side]
+  while waiting != 0 {
+    invariant every k in 0..64 {
+      if has_bit(waiting, k) { has_bit(reachable, k) }
+    }
+
+    invariant every k, target in targets {
+      has_bit(waiting, k) or @is_ready(target, recipes[k], sizes[k])
+    }
+
+    position = masks.first_set_bit(waiting)
+    sizes[position] = @write_recipe(trails, position, edit recipes[position])
+    waiting = masks.clear_first_set_bit(waiting)
+  }
+
+  sizes
+}
 
 // Writes the recipe that the sift at this position found, and returns the size of its names.
 inline fn VerdictWriter.write_recipe(
@@ -91,16 +236,24 @@ inline fn VerdictWriter.write_recipe(
   position: Int,
   edit out: [u8; recipe_room],
 ) -> u8 {
+  require 0 <= position < side_by_side
+  claim 2 + result <= recipe_room
+    and out[..2 + result] == " =" + names_of(@sieve.recipe_from(trails, position, 0))
+
   out[..2].copy_from(" =")
   var size = 0
   for step in reverse 0..max_steps {
     // Each step adds at most ten bytes, so every store fits.
     invariant 0 <= size <= 10 * (max_steps - step)
+    invariant out[..2 + size] == " =" + names_of(@sieve.recipe_from(trails, position, step))
 
     if step < @sieve.step_count() {
       cell = trails.cell(step, position)
+      spec before = out[..2 + size]
       out[2 + size..][..16].copy_from(@names[step][cell])
       size += @name_sizes[step][cell]
+      prove out[..2 + size] == before + @names[step][cell][..@name_sizes[step][cell]]
+      proof names_join(@sieve.recipe_from(trails, position, step + 1), @sieve.undone_in(step, cell))
     }
   }
 
@@ -128,20 +281,42 @@ const templates = List.filled_by(256, wide => {
 
 inline fn write_images(target: Permutation, edit out: [u8]) {
   require out.size == 64
+  spec labels = labels_of(target, 16)
+  claim spelled("", labels).is_prefix_of(out)
 
   var digits = [u8(0); 16], at = 0
   for k in 0..16 { digits[k] = units[Int(target[k])] }
   wide = masks.bitmask_x16(k => i8(target[k]) > 8)
   for half in 0..2 {
-    mask = u8.wrap(wide >> (8 * half))
-    var template = [u8(0); 32], eight = [u8(0); 16], text = [u8(0); 32]
-    for k in 0..32 { template[k] = templates[Int(mask)][k] }
-    for k in 0..16 { eight[k] = digits[8 * half + k % 8] }
-    for k in 0..32 {
-      text[k] = if i8.wrap(template[k]) < 8 { eight[Int(template[k] & 15)] } else { template[k] }
-    }
+    invariant 0 <= at <= 24 * half
+    invariant out[..at] == spelled("", labels[..8 * half])
 
+    mask = u8.wrap(wide >> (8 * half))
+    var eight = [u8(0); 16]
+    for k in 0..16 { eight[k] = digits[8 * half + k % 8] }
+    text = fill_template(mask, eight)
+    spec (before, images) = (out[..at], target[8 * half..][..8])
+    proof byte_has_bits(wide, half)
+    proof template_spells(images, mask, text, 8)
     for k in 0..32 { out[at + k] = text[k] }
     at += 16 + mask.count_ones()
+    prove out[..at] == before + text[..16 + rank(mask, 8)]
+    prove labels[..8 * half + 8] == labels[..8 * half] + images.map(image => u8(image + 1))[..8]
   }
+}
+
+inline fn fill_template(wide: u8, digits: [u8; 16]) -> [u8; 32] {
+  claim every k, byte in templates[wide] {
+    if byte < 128 {
+      result[k] == if byte < 8 { digits[byte] } else { byte }
+    }
+  }
+
+  var template = [u8(0); 32], text = [u8(0); 32]
+  for k in 0..32 { template[k] = templates[Int(wide)][k] }
+  for k in 0..32 {
+    text[k] = if i8.wrap(template[k]) < 8 { digits[Int(template[k] & 15)] } else { template[k] }
+  }
+
+  text
 }

@@ -1,3 +1,4 @@
+import ./certificate { plain_verdicts }
 import ./samples
 
 fn expect_plain_lines(degree: Degree, generators: [Permutation], targets: [Permutation]) {

@@ -18,7 +18,7 @@ pub spec fn Chain.undone_by(self, levels: [Point], target: Permutation) -> [u8] 
   listed(@entry_for(level, @rest_after(earlier, target)[level])) + @undone_by(earlier, target)
 }
 
-pub spec fn listed(entry: u8?) -> [u8] {
+pub spec fn listed(entry: EntryPosition?) -> [u8] {
   if entry is some(position) { [position] } else { [] }
 }
 
