@@ -3,9 +3,13 @@
 // One pass finds the numbers, and marks those that begin a line. The next packs them together, and
 // the last cuts them into permutations. None branches on where a number or a line ends, so any
 // spacing is read equally fast.
+part proofs/cutting
+
 import masks
 import ./input
-import ./permutation { Degree, Permutation, Point, has_every_point, identity, max_points }
+import ./permutation {
+  Degree, Permutation, Point, has_every_point, identity, is_permutation_of, max_points,
+}
 
 // It's kept from one text to the next, so that its lists are reused.
 pub type Scanner {
@@ -23,10 +27,14 @@ pub fn Scanner.targets(self) -> [Permutation] { @permutations[..@count] }
 // Reads whole lines, and returns how many line feeds they have. Returns none unless each line is
 // blank or a permutation, with no comment and no number of more than two digits.
 pub fn Scanner.scan(edit self, text: [u8], degree: Degree) -> Int? {
+  claim if result is not none {
+    @count <= @permutations.size
+      and every target in @targets() { is_permutation_of(target, degree) }
+  }
+
   tested claim if result is some(line_feeds) {
     line_feeds == text.count(byte => byte == '\n')
       and plain_targets(text, degree) == @targets().list()
-      and every target in @targets() { has_every_point(target) }
   }
 
   @numbers.grow_to(text.size / 2 + 2 * block_size, 0)
@@ -160,9 +168,12 @@ const per_block = block_size / max_points
 const low_bits: [u8; 16] = [1, 2, 4, 8, 16, 32, 64, 128, 0, 0, 0, 0, 0, 0, 0, 0]
 const high_bits: [u8; 16] = [0, 0, 0, 0, 0, 0, 0, 0, 1, 2, 4, 8, 16, 32, 64, 128]
 
-// Makes each permutation from the next `degree` numbers. Returns whether those always had each
-// point once, with a line's mark on just the first.
-simd fn cut_permutations(numbers: [u8], degree: Degree, edit permutations: [Permutation]) -> Bool {
+// What turns each lane's number into an image, or fixes its point if that's past the degree.
+data Lanes { lowest: [u8; block_size], listed: [u8; block_size], fixed: [u8; block_size] }
+
+inline fn Lanes.new(degree: Degree) -> Lanes {
+  claim result.suit(degree)
+
   var lowest = zeros, listed = zeros, fixed = zeros
   for k in 0..block_size {
     point = u8(k % max_points)
@@ -171,41 +182,186 @@ simd fn cut_permutations(numbers: [u8], degree: Degree, edit permutations: [Perm
     fixed[k] = point & ~listed[k]
   }
 
-  var highest = zeros, always_seen = [u8(255); block_size]
-  for block in 0..permutations.size / per_block {
-    lines = numbers[block * per_block * degree..][..block_size]
-    var images = zeros, low = zeros, high = zeros, seen = zeros, points = [Point(0); block_size]
-    for k in 0..16 { images[k] = lines[k] }
-    for k in 0..16 { images[16 + k] = lines[degree + k] }
-    for k in 0..16 { images[32 + k] = lines[2 * degree + k] }
-    for k in 0..16 { images[48 + k] = lines[3 * degree + k] }
-    for k in 0..block_size {
-      // A 0, or a first number with no mark, wraps to more than any point.
-      image = ((images[k] -% lowest[k]) & listed[k]) | fixed[k]
-      highest[k] = max(highest[k], image)
-      points[k] = image & 15
-      (low[k], high[k]) = (low_bits[Int(image & 15)], high_bits[Int(image & 15)])
-    }
+  Lanes { lowest, listed, fixed }
+}
 
-    edit out = permutations[block * per_block..][..per_block]
-    for line in 0..per_block {
-      for k in 0..16 { out[line][k] = points[16 * line + k] }
-    }
+// What each lane has met so far, which is tested once at the end.
+data Doubts { highest: [u8; block_size] = zeros, always_seen: [u8; block_size] = [255; block_size] }
 
-    // Half of a permutation's lanes gather the low byte of its set, and half the high byte.
-    for k in 0..block_size {
-      seen[k] = if k & 8 == 0 { low[k] | low[k ^ 8] } else { high[k] | high[k ^ 8] }
-    }
-
-    seen = merged(merged(merged(seen, 4), 2), 1)
-    for k in 0..block_size { always_seen[k] &= seen[k] }
+// Makes each permutation from the next `degree` numbers. Returns whether those always had each
+// point once, with a line's mark on just the first.
+simd fn cut_permutations(numbers: [u8], degree: Degree, edit permutations: [Permutation]) -> Bool {
+  proved require permutations.size % per_block == 0
+  claim if result {
+    every line, target in permutations { is_cut_from(numbers, line * degree, degree, target) }
   }
 
-  masks.bitmask_x64(k => highest[k] >= max_points or always_seen[k] != 255) == 0
+  lanes = Lanes(degree)
+  var doubts = Doubts {}
+  for block in 0..permutations.size / per_block {
+    invariant if doubts.are_none() {
+      every line in 0..block * per_block {
+        is_cut_from(numbers, line * degree, degree, permutations[line])
+      }
+    }
+
+    first = block * per_block
+    lanes.cut_block(
+      numbers,
+      first * degree,
+      degree,
+      edit permutations[first..][..per_block],
+      edit doubts,
+    )
+    proof if doubts.are_none() {
+      prove every line in first..first + per_block {
+        is_cut_from(numbers, line * degree, degree, permutations[line])
+      } by {
+        prove is_cut_from(
+          numbers,
+          first * degree + (line - first) * degree,
+          degree,
+          permutations[first..][..per_block][line - first],
+        )
+      }
+    }
+  }
+
+  masks.bitmask_x64(k => doubts.highest[k] >= max_points or doubts.always_seen[k] != 255) == 0
+}
+
+inline fn Lanes.cut_block(
+  self,
+  numbers: [u8],
+  start: Int,
+  degree: Degree,
+  edit out: [Permutation],
+  edit doubts: Doubts,
+) {
+  require out.size == per_block
+  proved require @suit(degree)
+  claim if doubts.are_none() { (old doubts).are_none() }
+  claim if doubts.are_none() {
+    every line, target in out { is_cut_from(numbers, start + line * degree, degree, target) }
+  }
+
+  labels = spread_lines(numbers[start..][..block_size], degree)
+  images = @to_images(labels)
+  var points = [Point(0); block_size]
+  for k in 0..block_size { doubts.highest[k] = max(doubts.highest[k], images[k]) }
+  for k in 0..block_size { points[k] = images[k] & 15 }
+  store_lines(points, edit out)
+  seen = points_seen(points)
+  for k in 0..block_size { doubts.always_seen[k] &= seen[k] }
+  proof if doubts.are_none() {
+    prove every k in 0..block_size {
+      seen[k] == 255 and (old doubts).always_seen[k] == 255 and points[k] == images[k]
+    }
+
+    prove every line, target in out {
+      is_cut_from(numbers, start + line * degree, degree, target)
+    } by {
+      full_sets_have_every_point(seen, points, line, target)
+      prove every k in 0..16 {
+        target[k] == image_from(numbers, start + line * degree, degree, k)
+      } by {
+        lane = 16 * line + k
+        lane_has_image(
+          self,
+          numbers,
+          start + line * degree,
+          degree,
+          lane,
+          k,
+          labels[lane],
+          target[k],
+        )
+      }
+    }
+  }
+}
+
+inline fn Lanes.to_images(self, labels: [u8; block_size]) -> [u8; block_size] {
+  claim every k in 0..block_size { result[k] == @image(k, labels[k]) }
+
+  var images = zeros
+  for k in 0..block_size { images[k] = @image(k, labels[k]) }
+  images
+}
+
+// A 0, or a first number with no mark, wraps to more than any point.
+inline fn Lanes.image(self, k: masks.Lane64, label: u8) -> u8 {
+  ((label -% @lowest[k]) & @listed[k]) | @fixed[k]
+}
+
+// Gives each of four lines sixteen lanes.
+inline fn spread_lines(numbers: [u8], degree: Degree) -> [u8; block_size] {
+  require numbers.size == block_size
+  claim every line in 0..per_block {
+    every k in 0..16 { result[16 * line + k] == numbers[line * degree + k] }
+  }
+
+  var labels = zeros
+  for k in 0..16 { labels[k] = numbers[k] }
+  for k in 0..16 { labels[16 + k] = numbers[degree + k] }
+  for k in 0..16 { labels[32 + k] = numbers[2 * degree + k] }
+  for k in 0..16 { labels[48 + k] = numbers[3 * degree + k] }
+  labels
+}
+
+inline fn store_lines(points: [Point; block_size], edit out: [Permutation]) {
+  require out.size == per_block
+  claim every line in 0..per_block {
+    every k in 0..16 { out[line][k] == points[16 * line + k] }
+  }
+
+  for line in 0..per_block {
+    for k in 0..16 { out[line][k] = points[16 * line + k] }
+  }
+}
+
+// Half of a permutation's lanes gather the low byte of its set of points, and half the high byte.
+inline fn points_seen(points: [Point; block_size]) -> [u8; block_size] {
+  claim are_sightings(result, points)
+
+  var low = zeros, high = zeros, seen = zeros
+  for k in 0..block_size {
+    (low[k], high[k]) = (low_bits[Int(points[k])], high_bits[Int(points[k])])
+  }
+
+  for k in 0..block_size {
+    seen[k] = if k & 8 == 0 { low[k] | low[k ^ 8] } else { high[k] | high[k ^ 8] }
+  }
+
+  prove every k in 0..block_size {
+    every bit in 0..8 {
+      if has_bit(seen[k], bit) { is_sighted(points, k / 8, bit) }
+    }
+  } by {
+    prove 0 <= k ^ 8 < block_size and (k ^ 8) / 16 == k / 16 and k & 8 == 8 * (k / 8 % 2) by bits
+    bits_name_points(points[k], points[k ^ 8], bit)
+  }
+
+  merged(merged(merged(seen, 4), 2), 1)
 }
 
 inline fn merged(sets: [u8; block_size], distance: Int) -> [u8; block_size] {
+  require 0 <= distance < 8
+  claim every points: [Point; block_size] {
+    if are_sightings(sets, points) { are_sightings(result, points) }
+  }
+
   var unions = sets
   for k in 0..block_size { unions[k] = sets[k] | sets[k ^ distance] }
+  prove every k in 0..block_size {
+    0 <= k ^ distance < block_size and (k ^ distance) / 8 == k / 8
+  } by bits
+
+  prove every k in 0..block_size {
+    every bit in 0..8 {
+      has_bit(unions[k], bit) == (has_bit(sets[k], bit) or has_bit(sets[k ^ distance], bit))
+    }
+  }
+
   unions
 }
