@@ -3,9 +3,10 @@
 // One pass finds the numbers, and marks those that begin a line. The next packs them together, and
 // the last cuts them into permutations. None branches on where a number or a line ends, so any
 // spacing is read equally fast.
-part proofs/cutting
+part proofs/scanning, proofs/cutting
 
 import masks
+import ./checker/proofs/packing { kept, rank }
 import ./input
 import ./permutation {
   Degree, Permutation, Point, has_every_point, identity, is_permutation_of, max_points,
@@ -32,16 +33,11 @@ pub fn Scanner.scan(edit self, text: [u8], degree: Degree) -> Int? {
       and every target in @targets() { is_permutation_of(target, degree) }
   }
 
-  tested claim if result is some(line_feeds) {
-    line_feeds == text.count(byte => byte == '\n')
-      and plain_targets(text, degree) == @targets().list()
-  }
+  claim if result is some(total) { total == text.count(byte => byte == '\n') }
+  tested claim if result is not none { plain_targets(text, degree) == @targets().list() }
 
-  @numbers.grow_to(text.size / 2 + 2 * block_size, 0)
-  @slots.grow_to(@numbers.size, 0)
-  progress = fill_slots(text, edit @slots)
-  number_count = pack_slots(@slots[..text.size.round_up(block_size) / 2], edit @numbers)
-  if progress.strays != 0 or number_count % degree != 0 { return none }
+  (number_count, line_feeds) = try @find_numbers(text)
+  if number_count % degree != 0 { return none }
 
   // The last target is repeated, to fill its block.
   @count = number_count / degree
@@ -52,7 +48,25 @@ pub fn Scanner.scan(edit self, text: [u8], degree: Degree) -> Int? {
 
   @permutations.grow_to(padded_count, identity)
   is_valid = cut_permutations(@numbers, degree, edit @permutations[..padded_count])
-  if is_valid { progress.line_feeds } else { none }
+  if is_valid { line_feeds } else { none }
+}
+
+// Makes the first two passes, and returns how many numbers and line feeds they found.
+fn Scanner.find_numbers(edit self, text: [u8]) -> (Size, Int)? {
+  claim if result is some((count, line_feeds)) {
+    count <= @numbers.size
+      and @numbers[..count] == values_from(text, 0)
+      and line_feeds == text.count(byte => byte == '\n')
+      and every at in 0..text.size { is_expected(text, at) }
+  }
+
+  @numbers.grow_to(text.size / 2 + 2 * block_size, 0)
+  @slots.grow_to(@numbers.size, 0)
+  progress = fill_slots(text, edit @slots)
+  if progress.strays != 0 { return none }
+  slots = @slots[..text.size.round_up(block_size) / 2]
+  proof slots_have_the_values(text, slots, 0)
+  (pack_slots(slots, edit @numbers), progress.line_feeds)
 }
 
 // What the plain reader makes of the lines, or none if it rejects one.
@@ -80,15 +94,28 @@ data Progress {
 
 // Two numbers can't start side by side, so each pair of bytes needs only one slot.
 simd fn fill_slots(text: [u8], edit slots: [u8]) -> Progress {
+  spec slot_count = text.size.round_up(block_size) / 2
+  claim slot_count <= slots.size
+    and every slot in 0..slot_count { slots[slot] == slot_at(text, slot) }
+  claim result.line_feeds == text.count(byte => byte == '\n')
+  claim if result.strays == 0 {
+    every position in 0..text.size { is_expected(text, position) }
+  }
+
   var progress = Progress {}, at: Size = 0
   while at + block_size < text.size {
-    progress.add_block(text[at..][..block_size + 1], edit slots[at / 2..][..block_size / 2])
+    invariant progress.is_at(text, at), at % block_size == 0, at == 0 or at < text.size
+    invariant at / 2 <= slots.size
+      and every slot in 0..at / 2 { slots[slot] == slot_at(text, slot) }
+
+    progress.add_block(text[at..][..block_size + 1], proof_only(text), at, edit slots)
     at += block_size
   }
 
   var last = [u8(' '); block_size + 1]
   last[..text.size - at].copy_from(text[at..])
-  progress.add_block(last, edit slots[at / 2..][..block_size / 2])
+  progress.add_block(last, proof_only(text), at, edit slots)
+  proof feeds_are_counted(text, at + block_size)
   progress
 }
 
@@ -96,35 +123,82 @@ simd fn fill_slots(text: [u8], edit slots: [u8]) -> Progress {
 const blanks: [u8; 16] = [' ', 0, 0, 0, 0, 0, 0, 0, 0, '\t', '\n', 0, 0, '\r', 0, 0]
 const tens: [u8; 16] = [0, 10, 20, 30, 40, 50, 60, 70, 80, 90, 0, 0, 0, 0, 0, 0]
 
-// Fills a block's slots. The text has one more byte, where the block's last number may end.
-inline fn Progress.add_block(edit self, text: [u8], edit slots: [u8]) {
-  require text.size == block_size + 1, slots.size == block_size / 2
+// Fills the slots for the text's block at `at`. It has one more byte, where its last number may
+// end.
+inline fn Progress.add_block(
+  edit self,
+  block: [u8],
+  text: ProofOnly<List<u8>>,
+  at: Size,
+  edit slots: [u8],
+) {
+  require block.size == block_size + 1, at / 2 + block_size / 2 <= slots.size
+  proved require @is_at(text, at), is_block_at(block, text, at), at % 2 == 0
+  claim @is_at(text, at + block_size)
+  claim every slot in 0..at / 2 + block_size / 2 {
+    slots[slot] == if slot < at / 2 { (old slots)[slot] } else { slot_at(text, slot) }
+  }
+
+  values = @read_block(block, text, at)
+  edit out = slots[at / 2..][..block_size / 2]
+  for k in 0..block_size / 2 { out[k] = values[2 * k] & values[2 * k + 1] }
+  prove every k in 0..block_size / 2 { out[k] == slot_at(text, at / 2 + k) } by {
+    unfold slot_at(text, at / 2 + k)
+  }
+}
+
+// Returns the number that starts at each byte.
+inline fn Progress.read_block(
+  edit self,
+  block: [u8],
+  text: ProofOnly<List<u8>>,
+  at: Size,
+) -> [u8; block_size] {
+  require block.size == block_size + 1
+  proved require @is_at(text, at), is_block_at(block, text, at)
+  claim @is_at(text, at + block_size)
+  claim every k in 0..block_size { result[k] == value_at(text, at + k) }
 
   // Any byte but a digit wraps to 10 or more.
   var here = zeros, next = zeros
-  for k in 0..block_size { (here[k], next[k]) = (text[k] -% '0', text[k + 1] -% '0') }
+  for k in 0..block_size { (here[k], next[k]) = (block[k] -% '0', block[k + 1] -% '0') }
   digits = masks.bitmask_x64(k => here[k] < 10)
-  after_digits = (digits <<% 1) | (@last_digits >> 63)
-  third_digits = digits & after_digits & ((digits <<% 2) | (@last_digits >> 62))
-  spaces = masks.bitmask_x64(k => blanks[Int(text[k] & 15)] == text[k])
-  line_feeds = masks.bitmask_x64(k => text[k] == '\n')
-  @strays |= ~(digits | spaces) | third_digits
+  proof shifts_look_back(self, text, at, digits)
+  one_back = (digits <<% 1) | (@last_digits >> 63)
+  two_back = (digits <<% 2) | (@last_digits >> 62)
+  spaces = masks.bitmask_x64(k => blanks[Int(block[k] & 15)] == block[k])
+  line_feeds = masks.bitmask_x64(k => block[k] == '\n')
+  @strays |= ~(digits | spaces) | (digits & one_back & two_back)
+  proof if @strays == 0 {
+    no_strays(block, text, at, digits, one_back, two_back, spaces)
+  }
+
   @last_digits = digits
+  proof mask_counts_feeds(text, at, block_size, line_feeds)
   @line_feeds += line_feeds.count_ones()
 
   // The sum carries each line feed's bit along the blanks, as far as the next digit.
+  proof carries_find_firsts(text, at, digits, line_feeds, @new_line)
   carried = ~digits +% (line_feeds | @new_line)
   @new_line = u64(Int(carried < ~digits))
 
-  starts = digits & ~after_digits
+  starts = digits & ~one_back
   var values = zeros
   for k in 0..block_size {
-    number = if next[k] < 10 { tens[Int(here[k] & 15)] +% next[k] } else { here[k] }
-    marked = if (carried >> k) & 1 == 1 { number +% line_mark } else { number }
-    values[k] = if (starts >> k) & 1 == 1 { marked } else { no_number }
+    invariant every done in 0..k { values[done] == value_at(text, at + done) }
+
+    prove has_bit(starts, k) == (has_bit(digits, k) and not has_bit(one_back, k))
+    proof lane_has_value(block, text, at, k, starts, carried)
+    values[k] = lane_value(here[k], next[k], (starts >> k) & 1 == 1, (carried >> k) & 1 == 1)
   }
 
-  for k in 0..block_size / 2 { slots[k] = values[2 * k] & values[2 * k + 1] }
+  values
+}
+
+inline fn lane_value(here: u8, next: u8, starts_number: Bool, starts_line: Bool) -> u8 {
+  number = if next < 10 { tens[Int(here & 15)] +% next } else { here }
+  marked = if starts_line { number +% line_mark } else { number }
+  if starts_number { marked } else { no_number }
 }
 
 // For each mask of eight bits, the positions of those that are set.
@@ -141,25 +215,61 @@ fn all_set_bits() -> [[u8; 16]; 256] {
 
 // Copies the slots that hold numbers, and returns how many do. It may write past them.
 simd fn pack_slots(slots: [u8], edit numbers: [u8]) -> Size {
+  proved require slots.size % 32 == 0
+  claim result <= numbers.size and numbers[..result] == kept(slots, no_number)
+
   var count: Size = 0
   for group in 0..slots.size / 32 {
-    from = slots[32 * group..][..32]
-    filled = ~masks.bitmask_x32(k => from[k] == no_number)
-    edit out = numbers[count..count + 48]
-    var size = 0
-    for part in 0..4 {
-      mask = u8.wrap(filled >> (8 * part))
-      var eight = [u8(0); 16], packed = [u8(0); 16]
-      for k in 0..16 { eight[k] = from[8 * part + k % 8] }
-      for k in 0..16 { packed[k] = eight[Int(set_bits[Int(mask)][k] & 15)] }
-      for k in 0..16 { out[size + k] = packed[k] }
-      size += mask.count_ones()
-    }
+    invariant count <= numbers.size and numbers[..count] == kept(slots[..32 * group], no_number)
 
-    count += size
+    spec before = numbers[..count]
+    proof packing.keep_more(slots, no_number, 32 * group, 32 * group + 32)
+    count += pack_group(slots[32 * group..32 * group + 32], edit numbers[count..count + 48])
+    prove numbers[..count] == before + kept(slots[32 * group..32 * group + 32], no_number)
   }
 
   count
+}
+
+inline fn pack_group(slots: [u8], edit out: [u8]) -> Size {
+  require slots.size == 32, out.size == 48
+  claim result <= 32 and out[..result] == kept(slots, no_number)
+
+  filled = ~masks.bitmask_x32(k => slots[k] == no_number)
+  prove every k in 0..32 { has_bit(filled, k) == (slots[k] != no_number) }
+  var size = 0
+  for part in 0..4 {
+    invariant 0 <= size <= 8 * part
+    invariant out[..size] == kept(slots[..8 * part], no_number)
+
+    mask = u8.wrap(filled >> (8 * part))
+    proof packing.byte_has_bits(filled, part)
+    proof packing.keep_more(slots, no_number, 8 * part, 8 * part + 8)
+    packed = pack_eight(slots[8 * part..8 * part + 8], mask)
+    spec before = out[..size]
+    for k in 0..16 { out[size + k] = packed[k] }
+    size += mask.count_ones()
+    prove out[..size] == before + packed[..mask.count_ones()]
+  }
+
+  size
+}
+
+inline fn pack_eight(slots: [u8], filled: u8) -> [u8; 16] {
+  require slots.size == 8
+  proved require every k in 0..8 { has_bit(filled, k) == (slots[k] != no_number) }
+  claim filled.count_ones() <= 8 and result[..filled.count_ones()] == kept(slots, no_number)
+
+  var eight = [u8(0); 16], packed = [u8(0); 16]
+  for k in 0..16 { eight[k] = slots[k % 8] }
+  for k in 0..16 { packed[k] = eight[Int(set_bits[Int(filled)][k] & 15)] }
+  proof {
+    set_bits_are_right(filled)
+    packing.rank_counts_bits(filled)
+    packing.shuffle_keeps(slots, no_number, filled, packed, 8)
+  }
+
+  packed
 }
 
 const per_block = block_size / max_points
