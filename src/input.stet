@@ -1,5 +1,7 @@
 // The lines of a generators file and a targets file.
-import ./permutation { Degree, Flaw, Permutation, from_images, lists_each_point_once }
+part proofs/input
+
+import ./permutation { Degree, Flaw, Permutation, from_images, is_listing, lists_each_point_once }
 
 // A line that rejects its file. The first line that its reader was given is number 1.
 pub data BadLine { number: Int, message: Text }
@@ -35,8 +37,22 @@ pub fn parse_header(line: [u8]) -> Degree {
 }
 
 // The number that each word of a line spells. Any other word counts as 0, which is no point.
-spec fn numbers_on(line: [u8]) -> [Int] {
+pub spec fn numbers_on(line: [u8]) -> [Int] {
   line.word_list().map(word => word.parse_digits(10) else 0)
+}
+
+// A line's *row* is the numbers before its comment.
+pub spec fn row_on(line: [u8]) -> [Int] { numbers_on(line[..line.find_or_end('#')]) }
+
+pub spec fn rows_on(lines: [[u8]]) -> [[Int]] {
+  lines.map(line => row_on(line)).filter(row => row.size > 0)
+}
+
+pub spec fn rows_in(text: [u8]) -> [[Int]] { rows_on(text.parts('\n')) }
+
+// Each row lists every point once, and these are their permutations, in order.
+pub spec fn are_listings(rows: [[Int]], degree: Degree, targets: [Permutation]) -> Bool {
+  rows.size == targets.size and every at, target in targets { is_listing(rows[at], degree, target) }
 }
 
 // Reads a line such as "2 3 1".

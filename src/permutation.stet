@@ -78,6 +78,14 @@ pub spec fn lists_each_point_once(images: [Int], degree: Int) -> Bool {
     and every point in 1..=degree { images.has(point) }
 }
 
+// The numbers have each point once, and are this permutation's images.
+pub spec fn is_listing(images: [Int], degree: Degree, permutation: Permutation) -> Bool {
+  lists_each_point_once(images, degree)
+    and is_permutation_of(permutation, degree)
+    and images.size == degree
+    and every at, image in images { permutation[at] + 1 == image }
+}
+
 // Makes the permutation that sends point 1 to the first image, point 2 to the second, and so on.
 pub fn from_images(images: [Int], degree: Degree) -> Permutation {
   claim succeeds == lists_each_point_once(images, degree)

@@ -3,13 +3,15 @@
 // One pass finds the numbers, and marks those that begin a line. The next packs them together, and
 // the last cuts them into permutations. None branches on where a number or a line ends, so any
 // spacing is read equally fast.
-part proofs/scanning, proofs/cutting
+part proofs/scanning, proofs/cutting, proofs/rows
 
 import masks
+import ./checker/arrangement { no_point_repeats }
 import ./checker/proofs/packing { kept, rank }
-import ./input
+import ./checker/proofs/words
+import ./input { are_listings, numbers_on, rows_in }
 import ./permutation {
-  Degree, Permutation, Point, has_every_point, identity, is_permutation_of, max_points,
+  Degree, Permutation, Point, has_every_point, identity, is_listing, is_permutation_of, max_points,
 }
 
 // It's kept from one text to the next, so that its lists are reused.
@@ -34,20 +36,25 @@ pub fn Scanner.scan(edit self, text: [u8], degree: Degree) -> Int? {
   }
 
   claim if result is some(total) { total == text.count(byte => byte == '\n') }
-  tested claim if result is not none { plain_targets(text, degree) == @targets().list() }
+  claim if result is not none { are_listings(rows_in(text), degree, @targets()) }
 
   (number_count, line_feeds) = try @find_numbers(text)
   if number_count % degree != 0 { return none }
 
   // The last target is repeated, to fill its block.
   @count = number_count / degree
+  prove @count * degree == number_count
   padded_count = @count.round_up(per_block)
   for line in @count..padded_count {
+    invariant number_count <= @numbers.size and @numbers[..number_count] == values_from(text, 0)
+
+    prove line * degree >= number_count
     @numbers.copy_items(number_count - degree, line * degree, degree)
   }
 
   @permutations.grow_to(padded_count, identity)
   is_valid = cut_permutations(@numbers, degree, edit @permutations[..padded_count])
+  proof if is_valid { cuts_are_the_rows(text, @numbers, degree, @targets()) }
   if is_valid { line_feeds } else { none }
 }
 
@@ -67,12 +74,6 @@ fn Scanner.find_numbers(edit self, text: [u8]) -> (Size, Int)? {
   slots = @slots[..text.size.round_up(block_size) / 2]
   proof slots_have_the_values(text, slots, 0)
   (pack_slots(slots, edit @numbers), progress.line_feeds)
-}
-
-// What the plain reader makes of the lines, or none if it rejects one.
-fn plain_targets(text: [u8], degree: Degree) -> List<Permutation>? {
-  lines = text.split('\n').filter_map(line => input.content(line))
-  lines.map(line => input.parse_permutation(line, degree)) catch _ { none }
 }
 
 const block_size = 64

@@ -1,5 +1,11 @@
 import ./samples
 
+// What the plain reader makes of the lines, or none if it rejects one.
+fn plain_targets(text: [u8], degree: Degree) -> List<Permutation>? {
+  lines = text.split('\n').filter_map(line => input.content(line))
+  lines.map(line => input.parse_permutation(line, degree)) catch _ { none }
+}
+
 fn Scanner.found(edit self, text: [u8], degree: Degree) -> List<Permutation>? {
   _ = try @scan(text, degree)
   @targets().list()
