@@ -1,6 +1,7 @@
 // The lines of a generators file and a targets file.
 part proofs/input
 
+import ./checker/proofs/words
 import ./permutation { Degree, Flaw, Permutation, from_images, is_listing, lists_each_point_once }
 
 // A line that rejects its file. The first line that its reader was given is number 1.
@@ -25,7 +26,11 @@ pub fn on_line<R>(number: Int, parse: fn() -> R fails SyntaxError | Flaw) -> R {
 
 // Returns what a line says without its comment, or none if it says nothing.
 pub fn content(line: [u8]) -> [u8]? {
+  claim (result is none) == row_on(line).is_empty()
+  claim if result is some(said) { numbers_on(said) == row_on(line) }
+
   text = line[..line.find_or_end('#')].trim()
+  proof words.trimming_keeps_words(line[..line.find_or_end('#')])
   if text.is_empty() { none } else { text }
 }
 
@@ -58,9 +63,7 @@ pub spec fn are_listings(rows: [[Int]], degree: Degree, targets: [Permutation]) 
 // Reads a line such as "2 3 1".
 pub fn parse_permutation(line: [u8], degree: Degree) -> Permutation {
   claim succeeds == lists_each_point_once(numbers_on(line), degree)
-  claim if succeeds {
-    every at, image in numbers_on(line) { result[at] + 1 == image }
-  }
+  claim if succeeds { is_listing(numbers_on(line), degree, result) }
 
   images = line.words().map(word => word.parse_digits(10) else fail SyntaxError.not_a_point)
   prove images == numbers_on(line)

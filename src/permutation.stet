@@ -89,9 +89,7 @@ pub spec fn is_listing(images: [Int], degree: Degree, permutation: Permutation) 
 // Makes the permutation that sends point 1 to the first image, point 2 to the second, and so on.
 pub fn from_images(images: [Int], degree: Degree) -> Permutation {
   claim succeeds == lists_each_point_once(images, degree)
-  claim if succeeds {
-    images.size == degree and every at, image in images { result[at] + 1 == image }
-  }
+  claim if succeeds { is_listing(images, degree, result) }
 
   var permutation = identity, is_listed = [false; max_points]
   for at, image in images {
@@ -110,5 +108,9 @@ pub fn from_images(images: [Int], degree: Degree) -> Permutation {
 
   proof pigeonhole_in_range(images, image => image, 1, degree + 1)
   proof pigeonhole(range_list(1, degree + 1), point => point, images)
+  prove every point in 0..max_points { permutation.has(u8(point)) } by {
+    if point < degree { prove images.has(point + 1) } else { prove permutation[point] == point }
+  }
+
   permutation
 }

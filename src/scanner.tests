@@ -53,3 +53,15 @@ test "a flaw is seen wherever a block's edge falls" {
   var scanner = Scanner()
   for indent in 0..=2 * block_size { expect scanner.scan(" ".repeat(indent) + flawed, 2) is none }
 }
+
+test "the scanner survives any text, whatever it read before" (
+  texts: List<List<u8>>,
+  degree: Degree,
+) {
+  var scanner = Scanner()
+  for bytes in texts {
+    for text in [copy bytes, bytes.map(byte => "12 \n0\r".bytes[Int(byte) % 6])] {
+      if scanner.found(text, degree) is some(fast) { expect plain_targets(text, degree) == fast }
+    }
+  }
+}

@@ -1,7 +1,7 @@
 // Turns the text of a targets file into batches of permutations.
 import io
-import ./input { BadLine }
-import ./permutation { Degree, Permutation }
+import ./input { BadLine, are_listings, row_on, rows_in, rows_on }
+import ./permutation { Degree, Permutation, lists_each_point_once }
 import ./pieces { Input }
 import ./scanner { Scanner }
 
@@ -31,10 +31,10 @@ pub inline fn fold<R: Copy + Owned, S: Owned, E: Copy>(
     (initial, 0),
     (take piece) => {
       var lines = TargetReader(degree), part = new_part()
-      source.each_batch(
-        piece,
-        text => lines.read(text, batch => add_batch(edit part, batch)),
-      ) catch BadLine(line) {
+      source.each_batch(piece, text => {
+        lines.read(text)
+        add_batch(edit part, lines.targets())
+      }) catch BadLine(line) {
         return Outcome<R>.rejected(line)
       }
 
@@ -72,29 +72,61 @@ pub inline fn gather<R: Copy + Owned>(
   )
 }
 
-pub type TargetReader { degree: Degree, scanner: Scanner, pub readonly line_feeds: Int = 0 }
+pub type TargetReader {
+  degree: Degree,
+  scanner: Scanner,
+  unscanned: List<Permutation>? = none,  // The latest targets, if the scanner gave up on them.
+  pub readonly line_feeds: Int = 0,
+}
 
 pub fn TargetReader.new(degree: Degree) -> TargetReader {
   TargetReader { degree, scanner: Scanner() }
 }
 
-// Passes the targets on some whole lines to `handle`. Only the plain reader rejects a line.
-pub fn TargetReader.read(edit self, text: [u8], handle: fn([Permutation])) {
+spec fn are_permutations(rows: [[Int]], degree: Degree) -> Bool {
+  every row in rows { lists_each_point_once(row, degree) }
+}
+
+// The targets on the lines that were read last.
+pub fn TargetReader.targets(self) -> [Permutation] {
+  if @unscanned is some(targets) { targets } else { @scanner.targets() }
+}
+
+// Reads some whole lines. Only the plain reader rejects a line.
+pub fn TargetReader.read(edit self, text: [u8]) {
+  // The text is rejected just when a line repeats or omits a point, or has anything else.
+  claim succeeds == are_permutations(rows_in(text), @degree)
+  claim if succeeds { are_listings(rows_in(text), @degree, @targets()) }
+  claim if succeeds {
+    @line_feeds == old @line_feeds + text.count(byte => byte == '\n')
+  }
+
   scanned = @scanner.scan(text, @degree) else @scanner.scan(without_comments(text), @degree)
   if scanned is some(line_feeds) {
-    handle(@scanner.targets())
     @line_feeds += line_feeds
-  } else {
-    handle(@read_plainly(text))
-    @line_feeds += text.count(byte => byte == '\n')
+    @unscanned = none
+    return
   }
+
+  @unscanned = @read_plainly(text)
+  @line_feeds += text.count(byte => byte == '\n')
 }
 
 fn without_comments(text: [u8]) -> List<u8> {
+  claim rows_in(result) == rows_in(text)
+  claim result.count(byte => byte == '\n') == text.count(byte => byte == '\n')
+
   var kept = List<u8>(), rest = text
   while rest.find('#') is some(start) {
+    invariant rows_in(kept + rest) == rows_in(text)
+    invariant (kept + rest).count(byte => byte == '\n') == text.count(byte => byte == '\n')
+
+    end = start + rest[start..].find_or_end('\n')
+    prove kept + rest == kept + rest[..start] + rest[start..end] + rest[end..]
+    prove rest[start..end].count(byte => byte == '\n') == 0
+    proof input.comment_says_nothing(kept + rest[..start], rest[start..end], rest[end..])
     kept.extend(rest[..start])
-    rest = rest[start + rest[start..].find_or_end('\n')..]
+    rest = rest[end..]
   }
 
   kept.extend(rest)
@@ -102,11 +134,20 @@ fn without_comments(text: [u8]) -> List<u8> {
 }
 
 fn TargetReader.read_plainly(self, text: [u8]) -> List<Permutation> {
-  var targets = List<Permutation>(), number = @line_feeds
-  for line in text.split('\n') {
-    number += 1
+  claim succeeds == are_permutations(rows_in(text), @degree)
+  claim if succeeds { are_listings(rows_in(text), @degree, result) }
+
+  var targets = List<Permutation>()
+  lines = text.split('\n').list()
+  for at, line in lines {
+    invariant are_listings(rows_on(lines[..at]), @degree, targets)
+
+    prove lines[..at + 1] == lines[..at] + [line]
     content = input.content(line) else continue
-    targets.push(input.on_line(number, () => input.parse_permutation(content, @degree)))
+    prove rows_on(lines).has(row_on(line))
+    targets.push(
+      input.on_line(@line_feeds + at + 1, () => input.parse_permutation(content, @degree))
+    )
   }
 
   targets

@@ -1,10 +1,10 @@
 import ./samples
 
 fn read_all(text: [u8], degree: Degree) -> List<Permutation> {
-  var reader = TargetReader(degree), all = List<Permutation>()
-  reader.read(text, batch => all.extend(batch))
+  var reader = TargetReader(degree)
+  reader.read(text)
   expect reader.line_feeds == text.count(byte => byte == '\n')
-  all
+  reader.targets().list()
 }
 
 test "comments and long numbers don't change the targets" (seed: u64, degree: Degree) {

@@ -10,3 +10,27 @@ pub proof fn first_row(text: [u8]) {
 
   unfold text.parts('\n')
 }
+
+pub proof fn comment_says_nothing(before: [u8], comment: [u8], after: [u8]) {
+  require comment.first() == '#', not comment.has('\n'), after.is_empty() or after[0] == '\n'
+  decreases before.size
+  claim rows_in(before + comment + after) == rows_in(before + after)
+
+  (long, short) = (before + comment + after, before + after)
+  end = before.find_or_end('\n')
+  first_row(long)
+  first_row(short)
+  prove short.find_or_end('\n') == end
+  if end < before.size {
+    comment_says_nothing(before[end + 1..], comment, after)
+    prove long.find_or_end('\n') == end, long[..end] == short[..end]
+    prove long[end + 1..] == before[end + 1..] + comment + after,
+      short[end + 1..] == before[end + 1..] + after
+  } else {
+    line = before + comment
+    prove long.find_or_end('\n') == line.size, long[..line.size] == line, short[..end] == before
+    prove line.find_or_end('#') == before.find_or_end('#')
+    prove line[..line.find_or_end('#')] == before[..before.find_or_end('#')]
+    prove after.is_empty() or long[line.size + 1..] == short[end + 1..]
+  }
+}

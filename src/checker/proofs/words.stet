@@ -56,3 +56,28 @@ pub proof fn join(first: [u8], second: [u8]) {
   split_at(first + second, first.size)
   prove (first + second)[..first.size] == first, (first + second)[first.size..] == second
 }
+
+pub proof fn trimming_keeps_words(text: [u8]) {
+  claim text.trim().word_list() == text.word_list(),
+    text.trim().is_empty() == text.word_list().is_empty()
+
+  start = spaces_from(text, 0)
+  end = spaces_back(text, start, text.size)
+  blanks_lead(text, 0)
+  blanks_trail(text, start, text.size)
+  no_words(text[..start])
+  no_words(text[end..])
+  split_at(text, end)
+  split_at(text[..end], start)
+  prove text[..end][..start] == text[..start], text[..end][start..] == text.trim()
+}
+
+proof fn blanks_lead(text: [u8], start: Int) {
+  require 0 <= start <= text.size
+  claim every at in start..spaces_from(text, start) { is_blank(text[at]) }
+}
+
+proof fn blanks_trail(text: [u8], start: Int, end: Int) {
+  require 0 <= start <= end <= text.size
+  claim every at in spaces_back(text, start, end)..end { is_blank(text[at]) }
+}
