@@ -3,15 +3,31 @@ import ./permutation { Permutation, identity }
 
 pub type Packed { words: List<u64> = [] }
 
+spec fn holds(word: u64, target: Permutation) -> Bool {
+  every k in 0..16 {
+    target[k] == u8.wrap(word >> (8 * (k % 8) + 4 * (k / 8))) & 15
+  }
+}
+
+spec fn hold_all(words: [u64], targets: [Permutation]) -> Bool {
+  words.size == targets.size and every at, word in words { holds(word, targets[at]) }
+}
+
 pub fn Packed.new() -> Packed { Packed {} }
 
 pub simd fn Packed.extend(edit self, targets: [Permutation]) {
-  for target in targets {
-    var low: u64 = 0, high: u64 = 0
-    for k in 0..8 { low |= u64(target[k]) << (8 * k) }
-    for k in 0..8 { high |= u64(target[8 + k]) << (8 * k) }
-    @words.push(low | (high << 4))
-  }
+  claim (old @words).is_prefix_of(@words) and hold_all(@words[old @words.size..], targets)
+
+  for target in targets { @words.push(pack(target)) }
+}
+
+inline fn pack(target: Permutation) -> u64 {
+  claim holds(result, target)
+
+  var low: u64 = 0, high: u64 = 0
+  for k in 0..8 { low |= u64(target[k]) << (8 * k) }
+  for k in 0..8 { high |= u64(target[8 + k]) << (8 * k) }
+  low | (high << 4)
 }
 
 const batch_size = 512
@@ -26,11 +42,18 @@ pub fn Packed.each_batch(self, handle: fn([Permutation])) {
 
 simd fn unpack(words: [u64], edit targets: [Permutation]) {
   require targets.size == words.size
+  claim hold_all(words, targets)
 
   for at, word in words {
-    halves = [word, word >> 4]
-    for k in 0..16 {
-      targets[at][k] = u8.wrap(halves[k / 8] >> (8 * (k % 8))) & 15
-    }
+    invariant every done in 0..at { holds(words[done], targets[done]) }
+
+    unpack_word(word, edit targets[at])
   }
+}
+
+inline fn unpack_word(word: u64, edit target: Permutation) {
+  claim holds(word, target)
+
+  halves = [word, word >> 4]
+  for k in 0..16 { target[k] = u8.wrap(halves[k / 8] >> (8 * (k % 8))) & 15 }
 }
