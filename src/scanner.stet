@@ -20,7 +20,7 @@ pub type Scanner {
   numbers: List<u8> = [],
   permutations: List<Permutation> = [],
   count: Size = 0,
-}
+} where count <= permutations.size
 
 pub fn Scanner.new() -> Scanner { Scanner {} }
 
@@ -31,8 +31,7 @@ pub fn Scanner.targets(self) -> [Permutation] { @permutations[..@count] }
 // blank or a permutation, with no comment and no number of more than two digits.
 pub fn Scanner.scan(edit self, text: [u8], degree: Degree) -> Int? {
   claim if result is not none {
-    @count <= @permutations.size
-      and every target in @targets() { is_permutation_of(target, degree) }
+    every target in @targets() { is_permutation_of(target, degree) }
   }
 
   claim if result is some(total) { total == text.count(byte => byte == '\n') }
@@ -42,10 +41,10 @@ pub fn Scanner.scan(edit self, text: [u8], degree: Degree) -> Int? {
   if number_count % degree != 0 { return none }
 
   // The last target is repeated, to fill its block.
-  @count = number_count / degree
-  prove @count * degree == number_count
-  padded_count = @count.round_up(per_block)
-  for line in @count..padded_count {
+  count = number_count / degree
+  prove count * degree == number_count
+  padded_count = count.round_up(per_block)
+  for line in count..padded_count {
     invariant number_count <= @numbers.size and @numbers[..number_count] == values_from(text, 0)
 
     prove line * degree >= number_count
@@ -53,6 +52,7 @@ pub fn Scanner.scan(edit self, text: [u8], degree: Degree) -> Int? {
   }
 
   @permutations.grow_to(padded_count, identity)
+  @count = count
   is_valid = cut_permutations(@numbers, degree, edit @permutations[..padded_count])
   proof if is_valid { cuts_are_the_rows(text, @numbers, degree, @targets()) }
   if is_valid { line_feeds } else { none }

@@ -78,6 +78,9 @@ pub fn Sieve.step_count(self) -> Int { @undo.size }
 
 // The positions of the entries that a cell undoes, in a recipe's order.
 pub fn Sieve.entries_in(self, chain: Chain, step: Int, cell: Int) -> [EntryPosition?; 2] {
+  require 0 <= step < max_steps, 0 <= cell < cell_count
+  claim never panics
+
   [first, second] = places(chain, @order, step, cell)
   [chain.entry_for(second.0, second.1), chain.entry_for(first.0, first.1)]
 }
@@ -104,6 +107,9 @@ pub type Trails { steps: [[u8; 32 * row_count]; max_steps] = [[0; 32 * row_count
 pub fn Trails.new() -> Trails { Trails {} }
 
 pub inline fn Trails.cell(self, step: Int, position: Int) -> Int {
+  require 0 <= step < max_steps, 0 <= position < side_by_side
+  claim never panics
+
   cell_in(@steps[step], step, position)
 }
 

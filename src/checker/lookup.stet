@@ -34,6 +34,9 @@ pub type Lookup {
 data Level { is_empty: Bool, undo: [Images; point_count] }
 
 fn entry_named(group: Group, number: Int) -> Arrangement {
+  require 0 <= number < 256
+  claim never panics
+
   group.tables.entries.get(number - 1) else unmoved
 }
 

@@ -91,14 +91,41 @@ pub spec fn says_unreachable(line: [u8], degree: Int, target: Arrangement) -> Bo
   not line.has('=') and gives_verdict(line, "unreachable", degree, target)
 }
 
+spec fn defines(text: [u8], kind: [u8], name: Name, degree: Int, images: Arrangement) -> Bool {
+  words = text.word_list()
+  words.size >= 2
+    and words[0] == kind
+    and words[1].strip_suffix(":") is some(label)
+    and spells_name(label, name)
+    and spells_images(words[2..], degree, images)
+}
+
+spec fn gives_number(line: [u8], kind: [u8], number: Int) -> Bool {
+  line.word_list() is [first, digits] and first == kind and digits.parse_digits(10) == number
+}
+
+spec fn says(line: [u8], degree: Int, statement: Statement) -> Bool {
+  match statement {
+    :points(number) => gives_number(line, "points", number)
+    :generator(name, images) => defines(line, "generator", name, degree, images)
+    :entry(name, images, recipe) => line.cut('=') is (left, some(right))
+      and defines(left, "entry", name, degree, images)
+      and spells_recipe(right.word_list(), recipe)
+    :count(number) => gives_number(line, "count", number)
+    :reachable(target, recipe) => says_reachable(line, degree, target, recipe)
+    :unreachable(target) => says_unreachable(line, degree, target)
+    :title => line.word_list() is ["permproof", "certificate", "1"]
+    :chain => line.word_list() is ["chain"]
+    :end => line.word_list() is ["end"]
+  }
+}
+
 // `degree` is the number from the "points" line.
 pub fn parse(line: [u8], degree: Int) -> Statement {
-  // A line about a target is read just as it's written.
-  claim if succeeds and result is :reachable(target, recipe) {
-    says_reachable(line, degree, target, recipe)
-  }
+  // No line is misread.
+  claim if succeeds { says(line, degree, result) }
 
-  claim if succeeds and result is :unreachable(target) { says_unreachable(line, degree, target) }
+  // No line about a target is refused, if it's well formed.
   claim every target: Arrangement {
     every recipe: List<Term> {
       if says_reachable(line, degree, target, recipe) {
