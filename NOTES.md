@@ -10,6 +10,8 @@
 - **How plain must the plain checker be?** Here it means that the checker searches for nothing,
   replays each recipe one name at a time, and shares no code with what wrote the certificate. For
   speed, it does use vector instructions and several cores. test/independent.py uses neither.
+- **Is `e01` another spelling of `e1`?** For now it's rejected, since a collaborator's checker is
+  likely to compare names as text.
 
 ## Rules that must always hold
 1. Every recipe, replayed by a plain checker, produces its target exactly.
@@ -22,11 +24,11 @@
 - One bad line rejects its whole file. The message names that line, and nothing goes to standard
   output. So `test` holds a bit for each target until the input ends. `certify` reads a large file
   twice, and holds 8 bytes for each target of any other input.
-- If a file is overwritten between those two readings, the certificate is about the second. A bad
-  line there still rejects the file, and leaves a certificate with no `end` line.
+- If a file is overwritten between those two readings, the certificate is about the second, whatever
+  its size. A bad line there still rejects the file, and leaves a certificate with no `end` line.
 - Answers come in the order of the targets, with one for each repeat.
 - Generators may repeat or move nothing. With none, only the unmoved arrangement is reachable.
 - A target's recipe has at most 15 entries, and needn't be the shortest. Entries and recipes may
   change with the order of the generators.
-- A name has one spelling, so `e01` isn't `e1`. A certificate's other numbers may have leading zeros.
+- Any number but a name's may have leading zeros.
 - A certificate has no blank lines or comments, and one without its `end` line is rejected.

@@ -57,7 +57,9 @@ The example writes this:
     end
 
 A *recipe* follows each `=`. Apply its names from left to right, where `e3'` is the inverse of `e3`.
-An empty recipe moves nothing. Lines come in the order shown, and names are numbered from 1.
+An empty recipe moves nothing. Only `entry` and `reachable` lines have an `=`. Lines come in the
+order shown, and only generators, entries and targets may be absent. Names are numbered from 1, with
+no leading zeros.
 
 A certificate stands alone, and is about the generators and targets that it lists, so see that those
 are the ones you mean. To check the rest without this program:
@@ -72,34 +74,45 @@ are the ones you mean. To check the rest without this program:
 6. The count has to be the product, over the levels, of one more than the number of entries.
 7. Each unreachable target has to fail to sift.
 
-src/checker/ does this, and shares no code with the rest. So does `check` in test/independent.py.
-The first takes lines about targets a batch at a time, if they're spelled as `certify` writes them.
-It reads any other batch line by line, which is about twenty times slower.
+src/checker/ does this, and uses none of the code outside it. So does `check` in
+test/independent.py, which compares the two on about 9,000 certificates that have been tampered
+with. The first takes lines about targets a batch at a time, if they're spelled as `certify` writes
+them. It reads any other batch line by line, which is about twenty times slower.
 
 ## What's proved, and what's tested
 
 *Reachable* means made by some sequence of the generators and their inverses. That definition, in
 src/checker/arrangement.stet, says nothing of chains.
 
-**Proved,** for calls that return:
-- The entries in the recipe that the plain sift finds for a target, applied in order, produce that
-  target exactly.
-- If the checker accepts a count, exactly that many arrangements are reachable. Such a count is the
-  same for any order of the generators.
-- A target that passes the checker's replay is reachable, and one that fails to sift there isn't,
-  whether it's checked alone or in a batch.
-- The plain reader accepts a permutation's line just when it lists each point once, and returns
-  those images.
+**Proved,** of the code that the commands run, for calls that return. A *batch* is some whole lines
+of the input.
+- **Reading targets** (`TargetReader.read`, `Scanner.scan`). A batch is accepted just when each line
+  that isn't blank or a comment lists each point once. The targets are then those lines'
+  permutations, in order. The same goes for a generator's line (`parse_permutation`).
+- **The count** (`Certified`) is exactly the number of reachable arrangements, and so is the same
+  for any order of the generators.
+- **The answers of `test`** (`Sieve.test_batch`, `Answers.write`). Each target of a batch gets one
+  line, in order, which says `reachable` just when it is.
+- **The lines of `certify`** (`VerdictWriter.write`, `checker_confirms_line`). Each permutation of a
+  batch gets one line, in order, which the checker's parser reads as being about that target. If the
+  target is reachable, the line has a recipe that produces it exactly. If not, it says `unreachable`.
+- **What `check` accepts** (`Checker.finish`, and `is_true` in src/checker/truth.stet). Every line
+  that it accepts, alone or in a batch, was read as it's written, and is true of the listed
+  generators. So each list of images has each point once, each recipe gives its line's images when
+  applied from left to right, the count is exact, and no unreachable target can be reached. The last
+  line was `end`, and the summary has those lines' numbers and totals.
 
-**Checked on every run:** the search for a chain isn't proved. Before `count`, `test` or `certify`
-answers, the checker has to accept the chain and its count.
+**Checked on every run:** the search for a chain isn't proved, and nor is the writing of a
+certificate's lines down to `count`. Before `count`, `test` or `certify` answers, the checker has to
+accept those lines, and find the same generators and entries in them as are in memory. Otherwise the
+program panics. The proofs of those three commands' answers rest on that check.
 
 **Only tested:**
-- That the fast reader agrees with the plain one, and so accepts no line that the plain one rejects.
-- That `certify`, which sifts two levels at a time, writes the recipes that the plain sift finds.
-- The answers of `test`, and that `certify` finds a recipe for every reachable target. They're
-  compared with exhaustive search and with both checkers. `check` confirms them for a certificate.
-- That `check` accepts true certificates, and rejects a wrong recipe for a target that is reachable.
-- That `check` accepts a batch only if it would accept each of its lines.
-- Writing and parsing a certificate's text, sharing the lines among cores and adding up their
-  results, and the command line.
+- Reading files, cutting them into batches, sharing those among the cores, and printing the results
+  in order. So it isn't proved that every line of a file is passed on exactly once. Nor is it of
+  the targets that `certify` holds from a pipe, though each one is proved to be stored unchanged.
+- That the search always finds a chain, and that no input makes the program panic or hang.
+- That `check` accepts the whole of a true certificate, and that the fast readers take ordinary
+  input themselves. Of those readers, the proofs say only that what they accept is right.
+- The command line, the exit codes, the wording of messages and of the summary, the line numbers in
+  messages, and a file that's overwritten between the two readings of `certify`.
