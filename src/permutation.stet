@@ -106,11 +106,25 @@ pub fn from_images(images: [Int], degree: Degree) -> Permutation {
     if not is_listed[point - 1] { fail Flaw.omitted(point) }
   }
 
-  proof pigeonhole_in_range(images, image => image, 1, degree + 1)
-  proof pigeonhole(range_list(1, degree + 1), point => point, images)
-  prove every point in 0..max_points { permutation.has(u8(point)) } by {
-    if point < degree { prove images.has(point + 1) } else { prove permutation[point] == point }
+  proof listing_is_permutation(images, degree, permutation)
+  permutation
+}
+
+proof fn listing_is_permutation(images: [Int], degree: Degree, permutation: Permutation) {
+  require lists_each_point_once(images, degree)
+  require every point in 0..max_points {
+    permutation[point] + 1 == (images.get(point) else (point + 1))
   }
 
-  permutation
+  claim is_listing(images, degree, permutation)
+
+  pigeonhole_in_range(images, image => image, 1, degree + 1)
+  pigeonhole(range_list(1, degree + 1), point => point, images)
+  prove images.size == degree
+  prove every point in 0..max_points {
+    any at in 0..max_points { permutation[at] == point }
+  } by {
+    if point < degree { prove images.has(point + 1) }
+    prove permutation[images.find(point + 1) else point] == point
+  }
 }
