@@ -30,15 +30,10 @@ pub fn Answers.add(edit self, bits: u32, count: Int) {
   used = @size % 32
   (low, high) = shifted(bits, count, used)
   if used == 0 { @words.push(0) }
-  proof union_has_bits(@words[@size / 32], low)
   @words[@size / 32] |= low
   if used + count > 32 { @words.push(high) }
-  prove every at in 0..@size { bit_at(@words, at) == bit_at(old @words, at) }
   prove every at in @size..32 * @words.size {
     bit_at(@words, at) == (at < @size + count and has_bit(bits, at - @size))
-  } by {
-    prove not bit_at(old @words, at)
-    cases at / 32 == @size / 32
   }
 
   @size += count
@@ -102,17 +97,13 @@ simd fn write_words(words: [u32], count: Size, edit out: [u8]) -> Size {
 
   var at: Size = 0
   for number, word in words[..count] {
-    invariant at <= out.size and out[..at] == lines_before(words, 32 * number)
-
     for part in 0..8 {
       invariant at <= out.size and out[..at] == lines_before(words, 32 * number + 4 * part)
 
       (text, size) = four_lines[Int((word >> (4 * part)) & 15)]
       proof four_more_lines(words, number, part)
-      spec before = out[..at]
       out[at..][..text.size].copy_from(text)
       at += size
-      prove out[..at] == before + text[..size]
     }
   }
 

@@ -181,8 +181,6 @@ pub fn Chain.recipe_for(self, target: Permutation) -> Recipe? {
     invariant rest == @rest_after(identity[..level], target)
     invariant positions[start..] == @undone_by(identity[..level], target)
 
-    prove identity[..level + 1] == identity[..level] + [u8(level)]
-
     // To avoid a branch, this always writes a position, and keeps it only if there's an entry.
     image = Int(rest[level])
     position = @positions[level][image]

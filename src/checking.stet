@@ -29,8 +29,6 @@ pub fn read_certificate(source: Input, take reader: io.Reader, span_size: Size) 
 
   var progress = Progress { checker: Checker() }
   while reader.read_line() is some(line) {
-    invariant progress.checker.is_sound()
-
     progress.read(line)
     targets = progress.checker.for_targets() else continue
     return read_targets(source, reader, span_size, progress, targets).checker
@@ -39,6 +37,7 @@ pub fn read_certificate(source: Input, take reader: io.Reader, span_size: Size) 
   progress.checker
 }
 
+// The second half of the claim is what each step of the fold needs from the one before it.
 fn read_targets(
   source: Input,
   take reader: io.Reader,
@@ -64,11 +63,6 @@ fn read_piece(source: Input, piece: Piece, targets: TargetChecker) -> Stretch {
   claim if succeeds { result.checker == targets }
 
   var stretch = targets.new_stretch(), scratch = TidyLines()
-  source.each_batch(piece, text => {
-    invariant stretch.checker == targets
-
-    targets.read(text, edit stretch, edit scratch)
-  })
-
+  source.each_batch(piece, text => targets.read(text, edit stretch, edit scratch))
   stretch
 }

@@ -44,11 +44,7 @@ simd fn unpack(words: [u64], edit targets: [Permutation]) {
   require targets.size == words.size
   claim hold_all(words, targets)
 
-  for at, word in words {
-    invariant every done in 0..at { holds(words[done], targets[done]) }
-
-    unpack_word(word, edit targets[at])
-  }
+  for at, word in words { unpack_word(word, edit targets[at]) }
 }
 
 inline fn unpack_word(word: u64, edit target: Permutation) {

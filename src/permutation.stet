@@ -94,7 +94,6 @@ pub fn from_images(images: [Int], degree: Degree) -> Permutation {
   var permutation = identity, is_listed = [false; max_points]
   for at, image in images {
     invariant every point in 1..=max_points { is_listed[point - 1] == images[..at].has(point) }
-    invariant images[..at].all_distinct(each => each)
 
     if not (1 <= image <= degree) { fail Flaw.no_such_point(image) }
     if is_listed[image - 1] { fail Flaw.repeated(image) }
@@ -120,11 +119,7 @@ proof fn listing_is_permutation(images: [Int], degree: Degree, permutation: Perm
 
   pigeonhole_in_range(images, image => image, 1, degree + 1)
   pigeonhole(range_list(1, degree + 1), point => point, images)
-  prove images.size == degree
   prove every point in 0..max_points {
     any at in 0..max_points { permutation[at] == point }
-  } by {
-    if point < degree { prove images.has(point + 1) }
-    prove permutation[images.find(point + 1) else point] == point
   }
 }

@@ -42,12 +42,8 @@ pub fn Scanner.scan(edit self, text: [u8], degree: Degree) -> Int? {
 
   // The last target is repeated, to fill its block.
   count = number_count / degree
-  prove count * degree == number_count
   padded_count = count.round_up(per_block)
   for line in count..padded_count {
-    invariant number_count <= @numbers.size and @numbers[..number_count] == values_from(text, 0)
-
-    prove line * degree >= number_count
     @numbers.copy_items(number_count - degree, line * degree, degree)
   }
 
@@ -116,7 +112,6 @@ simd fn fill_slots(text: [u8], edit slots: [u8]) -> Progress {
   var last = [u8(' '); block_size + 1]
   last[..text.size - at].copy_from(text[at..])
   progress.add_block(last, proof_only(text), at, edit slots)
-  proof feeds_are_counted(text, at + block_size)
   progress
 }
 
@@ -143,9 +138,6 @@ inline fn Progress.add_block(
   values = @read_block(block, text, at)
   edit out = slots[at / 2..][..block_size / 2]
   for k in 0..block_size / 2 { out[k] = values[2 * k] & values[2 * k + 1] }
-  prove every k in 0..block_size / 2 { out[k] == slot_at(text, at / 2 + k) } by {
-    unfold slot_at(text, at / 2 + k)
-  }
 }
 
 // Returns the number that starts at each byte.
@@ -188,7 +180,6 @@ inline fn Progress.read_block(
   for k in 0..block_size {
     invariant every done in 0..k { values[done] == value_at(text, at + done) }
 
-    prove has_bit(starts, k) == (has_bit(digits, k) and not has_bit(one_back, k))
     proof lane_has_value(block, text, at, k, starts, carried)
     values[k] = lane_value(here[k], next[k], (starts >> k) & 1 == 1, (carried >> k) & 1 == 1)
   }
@@ -221,12 +212,7 @@ simd fn pack_slots(slots: [u8], edit numbers: [u8]) -> Size {
 
   var count: Size = 0
   for group in 0..slots.size / 32 {
-    invariant count <= numbers.size and numbers[..count] == kept(slots[..32 * group], no_number)
-
-    spec before = numbers[..count]
-    proof packing.keep_more(slots, no_number, 32 * group, 32 * group + 32)
     count += pack_group(slots[32 * group..32 * group + 32], edit numbers[count..count + 48])
-    prove numbers[..count] == before + kept(slots[32 * group..32 * group + 32], no_number)
   }
 
   count
@@ -237,20 +223,14 @@ inline fn pack_group(slots: [u8], edit out: [u8]) -> Size {
   claim result <= 32 and out[..result] == kept(slots, no_number)
 
   filled = ~masks.bitmask_x32(k => slots[k] == no_number)
-  prove every k in 0..32 { has_bit(filled, k) == (slots[k] != no_number) }
   var size = 0
   for part in 0..4 {
     invariant 0 <= size <= 8 * part
-    invariant out[..size] == kept(slots[..8 * part], no_number)
 
     mask = u8.wrap(filled >> (8 * part))
-    proof packing.byte_has_bits(filled, part)
-    proof packing.keep_more(slots, no_number, 8 * part, 8 * part + 8)
     packed = pack_eight(slots[8 * part..8 * part + 8], mask)
-    spec before = out[..size]
     for k in 0..16 { out[size + k] = packed[k] }
     size += mask.count_ones()
-    prove out[..size] == before + packed[..mask.count_ones()]
   }
 
   size
@@ -266,7 +246,6 @@ inline fn pack_eight(slots: [u8], filled: u8) -> [u8; 16] {
   for k in 0..16 { packed[k] = eight[Int(set_bits[Int(filled)][k] & 15)] }
   proof {
     set_bits_are_right(filled)
-    packing.rank_counts_bits(filled)
     packing.shuffle_keeps(slots, no_number, filled, packed, 8)
   }
 
@@ -324,18 +303,6 @@ simd fn cut_permutations(numbers: [u8], degree: Degree, edit permutations: [Perm
       edit permutations[first..][..per_block],
       edit doubts,
     )
-    proof if doubts.are_none() {
-      prove every line in first..first + per_block {
-        is_cut_from(numbers, line * degree, degree, permutations[line])
-      } by {
-        prove is_cut_from(
-          numbers,
-          first * degree + (line - first) * degree,
-          degree,
-          permutations[first..][..per_block][line - first],
-        )
-      }
-    }
   }
 
   masks.bitmask_x64(k => doubts.highest[k] >= max_points or doubts.always_seen[k] != 255) == 0

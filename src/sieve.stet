@@ -3,9 +3,9 @@
 part proofs/sieve
 
 import masks
-import ./answers { Answers, bits_in }
+import ./answers { Answers }
 import ./certificate { Certified }
-import ./chain { Chain, EntryPosition, empty_level_does_nothing, listed, sifting_decides }
+import ./chain { Chain, EntryPosition, listed, sifting_decides }
 import ./permutation { Permutation, Point, compose, has_every_point, identity, max_points }
 
 // A step has a *cell* for each two places that its levels' points could have gone to.
@@ -197,13 +197,12 @@ simd fn Sieve.sift_full(self, targets: [Permutation], edit trails: Trails) -> u3
   orders = row_of(@order, @order)
   var rests: [Row; row_count] = [[0; 32]; row_count]
   for row in 0..row_count {
-    invariant every done in 0..row { rests[done] == @row_at(0, targets, done) }
-
     proof row_starts(self, targets, row)
     rests[row] = compose_rows(orders, row_of(targets[2 * row], targets[2 * row + 1]))
   }
 
   for step in 0..@undo.size {
+    // Each row has what the plain sift would have left of its two targets.
     invariant every row in 0..row_count { rests[row] == @row_at(step, targets, row) }
     invariant every k, target in targets { @has_traced(trails, k, target, step) }
 
@@ -247,15 +246,10 @@ inline fn Sieve.take_step(
     invariant every k in 0..2 * row { cell_in(cells, step, k) == @cell_at(step, targets[k]) }
 
     store_cells(rests[row], edit cells[32 * row..][..32])
-    prove cells[32 * row..][..32][2 * step + 1] == @cell_at(step, targets[2 * row])
-    prove cells[32 * row..][..32][2 * (step + 8) + 1] == @cell_at(step, targets[2 * row + 1])
   }
 
   undo = @undo[step]
   for row in 0..row_count {
-    invariant every done in 0..row { rests[done] == @row_at(step + 1, targets, done) }
-    invariant every later in row..row_count { rests[later] == @row_at(step, targets, later) }
-
     proof row_advances(self, step, targets, row)
     inverses = row_of(undo[cell_in(cells, step, 2 * row)], undo[cell_in(cells, step, 2 * row + 1)])
     rests[row] = compose_rows(rests[row], inverses)
@@ -321,8 +315,6 @@ pub fn Sieve.test_batch(self, targets: [Permutation], edit answers: Answers) {
     invariant answers.list() == (old answers).list() + @verdicts(targets[..done])
 
     reachable = @sift(group, edit trails)
-    prove bits_in(reachable, group.size) == @verdicts(group)
-    prove targets[..done + group.size] == targets[..done] + group
     answers.add(reachable, group.size)
     spec done += group.size
   }

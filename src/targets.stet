@@ -1,6 +1,6 @@
 // Turns the text of a targets file into batches of permutations.
 import io
-import ./input { BadLine, are_listings, row_on, rows_in, rows_on }
+import ./input { BadLine, are_listings, rows_in, rows_on }
 import ./permutation { Degree, Permutation, lists_each_point_once }
 import ./pieces { Input }
 import ./scanner { Scanner }
@@ -118,9 +118,6 @@ fn without_comments(text: [u8]) -> List<u8> {
 
   var kept = List<u8>(), rest = text
   while rest.find('#') is some(start) {
-    invariant rows_in(kept + rest) == rows_in(text)
-    invariant (kept + rest).count(byte => byte == '\n') == text.count(byte => byte == '\n')
-
     end = start + rest[start..].find_or_end('\n')
     prove kept + rest == kept + rest[..start] + rest[start..end] + rest[end..]
     prove rest[start..end].count(byte => byte == '\n') == 0
@@ -142,9 +139,7 @@ fn TargetReader.read_plainly(self, text: [u8]) -> List<Permutation> {
   for at, line in lines {
     invariant are_listings(rows_on(lines[..at]), @degree, targets)
 
-    prove lines[..at + 1] == lines[..at] + [line]
     content = input.content(line) else continue
-    prove rows_on(lines).has(row_on(line))
     targets.push(
       input.on_line(@line_feeds + at + 1, () => input.parse_permutation(content, @degree))
     )

@@ -7,7 +7,7 @@ import ./certificate { Certified, factor_text }
 import ./chain { EntryPosition, listed, sifting_decides, terms_for }
 import ./checker/arrangement { no_point_repeats, with_images }
 import ./checker/lookup { entry_term }
-import ./checker/proofs/packing { byte_has_bits, rank, rank_counts_bits }
+import ./checker/proofs/packing { rank, rank_counts_bits }
 import ./checker/spelling { labels_of, reachable_line, spelled, unreachable_line }
 import ./checker/statement { meaning }
 import ./checker/target_checker { is_true_verdict }
@@ -35,7 +35,6 @@ pub proof fn checker_confirms_line(group: Certified, target: Permutation) {
   claim said is some(:reachable(named, _) | :unreachable(named)) and named.images == target
   claim is_true_verdict(group.checked, said)
 
-  unfold verdict_line(group, target)
   recipe = group.chain.recipe(target)
   sifting_decides(group.chain, group.checked, target)
   spelling.unreachable_reads_back(with_images(target), group.degree)
@@ -90,7 +89,6 @@ fn name_entries(entries: [EntryPosition?; 2]) -> ([u8; 16], NamesSize) {
   claim result.0[..result.1] == names_of(listed(entries[0]) + listed(entries[1]))
 
   text = name_entry(entries[0]) + name_entry(entries[1])
-  proof names_join(listed(entries[0]), listed(entries[1]))
   var padded = [u8(0); 16]
   padded[..text.size].copy_from(text)
   (padded, NamesSize(text.size))
@@ -123,7 +121,6 @@ simd fn VerdictWriter.write_lines(self, targets: [Permutation], edit out: [u8]) 
       and _rest.remaining().flat_map(later => later) == targets[done..]
     invariant if @can_write(targets) { at <= out.size and out[..at] == @lines_for(targets[..done]) }
 
-    prove group == targets[done..done + group.size]
     reachable = @sieve.sift(group, edit trails)
     names_sizes = @write_recipes(proof_only(group), reachable, trails, edit recipes)
     for k, target in group {
@@ -131,7 +128,6 @@ simd fn VerdictWriter.write_lines(self, targets: [Permutation], edit out: [u8]) 
         at <= out.size and out[..at] == @lines_for(targets[..done + k])
       }
 
-      spec before = out[..at]
       size = @write_line(
         target,
         Int((~reachable >> k) & 1),
@@ -139,8 +135,6 @@ simd fn VerdictWriter.write_lines(self, targets: [Permutation], edit out: [u8]) 
         names_sizes[k],
         edit out[at..][..line_room],
       )
-      prove targets[..done + k + 1] == targets[..done + k] + [target]
-      prove if @can_write(targets) { out[..at + size] == before + verdict_line(@group(), target) }
       at += size
     }
 
@@ -173,28 +167,11 @@ inline fn VerdictWriter.write_line(
   edit rest = line["un".size * refusals..]
   rest[.."reachable".size].copy_from("reachable")
   write_images(target, edit rest["reachable".size..][..64])
-  spec images = spelled("", labels_of(target, @degree))
-  proof if is_permutation_of(target, @degree) {
-    images_have_one_size(target, @degree)
-    prove labels_of(target, 16) == labels_of(target, @degree) + labels_of(target, 16)[@degree..]
-    prove images.is_prefix_of(spelled("", labels_of(target, 16)))
-    prove rest[..images_end] == "reachable" + images
-  }
+  proof if is_permutation_of(target, @degree) { images_have_one_size(target, @degree) }
 
   rest[images_end..][..recipe_room].copy_from(recipe)
   size = "unreachable\n".size + images_size(@degree) + names_size  // " =" is as long as "un".
   line[size - 1] = '\n'
-  proof if is_permutation_of(target, @degree) {
-    unfold verdict_line(@group(), target)
-    if refusals == 0 {
-      prove line[..images_end] == "reachable" + images
-      prove line[..size] == line[..images_end] + recipe[..2 + names_size] + "\n"
-    } else {
-      prove line[2..][..images_end] == "reachable" + images
-      prove line[..size] == "un" + line[2..][..images_end] + "\n"
-    }
-  }
-
   size
 }
 
@@ -288,19 +265,16 @@ inline fn write_images(target: Permutation, edit out: [u8]) {
   for k in 0..16 { digits[k] = units[Int(target[k])] }
   wide = masks.bitmask_x16(k => i8(target[k]) > 8)
   for half in 0..2 {
-    invariant 0 <= at <= 24 * half
     invariant out[..at] == spelled("", labels[..8 * half])
 
     mask = u8.wrap(wide >> (8 * half))
     var eight = [u8(0); 16]
     for k in 0..16 { eight[k] = digits[8 * half + k % 8] }
     text = fill_template(mask, eight)
-    spec (before, images) = (out[..at], target[8 * half..][..8])
-    proof byte_has_bits(wide, half)
+    spec images = target[8 * half..][..8]
     proof template_spells(images, mask, text, 8)
     for k in 0..32 { out[at + k] = text[k] }
     at += 16 + mask.count_ones()
-    prove out[..at] == before + text[..16 + rank(mask, 8)]
     prove labels[..8 * half + 8] == labels[..8 * half] + images.map(image => u8(image + 1))[..8]
   }
 }

@@ -41,10 +41,6 @@ pub fn Arrangement.from_labels(labels: [Int]) -> Arrangement? {
   if labels.size > point_count { return none }
   var images = in_order, sources = in_order
   for k, label in labels {
-    invariant every at in 0..point_count {
-      images[at] == if at < k { labels[at] - 1 } else { at }
-    }
-
     invariant every at in labels.size..point_count { sources[at] == at }
     invariant every meant: Arrangement {
       if meant.has_labels(labels) {
@@ -59,13 +55,6 @@ pub fn Arrangement.from_labels(labels: [Int]) -> Arrangement? {
 
   prove every meant: Arrangement {
     if meant.has_labels(labels) { images == meant.images and sources == meant.sources }
-  } by {
-    prove every k in 0..point_count { sources[meant.images[k]] == k }
-    prove every k in 0..point_count { sources[k] == meant.sources[k] } by {
-      prove sources[meant.images[meant.sources[k]]] == meant.sources[k]
-    }
-
-    prove every k in 0..point_count { images[k] == meant.images[k] }
   }
 
   for k in 0..point_count {

@@ -117,7 +117,7 @@ inline fn Lookup.replay(self, recipe: ShortRecipe, length: Int) -> Images {
 
   var product = unmoved.images
   for k in 0..16 {
-    invariant @produces(recipe[..k], product)
+    invariant @produces(recipe[..k], product)  // It's the product of the names so far.
 
     // Replaying a 0 is as cheap as testing for it.
     if k % 2 == 0 and k >= length {

@@ -6,8 +6,7 @@ import ./lookup { Images, entry_term }
 import ./proofs/packing { kept }
 import ./proofs/words
 import ./statement {
-  gives_verdict, meaning, says_reachable, says_unreachable, spells_images, spells_recipe,
-  spells_term,
+  gives_verdict, meaning, says_reachable, spells_images, spells_recipe, spells_term,
 }
 
 pub spec fn word_for(prefix: [u8], number: u8) -> [u8] { prefix + decimal(number) }
@@ -50,8 +49,6 @@ pub proof fn unreachable_reads_back(target: Arrangement, degree: Int) {
   claim meaning(unreachable_line(labels), degree) == :unreachable(target)
 
   verdict_reads_back("unreachable", target, degree, "\n")
-  prove says_unreachable(unreachable_line(labels), degree, target)
-  unfold meaning(unreachable_line(labels), degree)
 }
 
 pub proof fn reachable_reads_back(target: Arrangement, degree: Int, numbers: [u8]) {
@@ -65,8 +62,6 @@ pub proof fn reachable_reads_back(target: Arrangement, degree: Int, numbers: [u8
   (left, right) = ("reachable" + spelled("", labels) + " ", spelled("e", numbers) + "\n")
   verdict_reads_back("reachable", target, degree, " ")
   recipe_reads_back(numbers)
-  prove line == left + ['='] + right
   cut_join(left, '=', right)
   prove says_reachable(line, degree, target, recipe)
-  unfold meaning(line, degree)
 }

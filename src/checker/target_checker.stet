@@ -82,8 +82,6 @@ pub fn TargetChecker.read(self, text: [u8], edit stretch: Stretch, edit scratch:
 
   spec lines = lines_in(text)[..tally.total() - stretch.tally.total()]
   proof lines_are_the_parts(text)
-  prove @has_accepted(lines, stretch.tally, tally),
-    text == lines.flat_map(line => line) + text[size..]
   stretch.tally = tally
   stretch.accepted = proof_only(stretch.accepted + lines)
   stretch.rest.extend(text[size..])
@@ -123,7 +121,6 @@ fn TargetChecker.read_each(self, text: [u8], edit tally: Tally) -> Size {
     invariant @has_accepted(lines[..at], old tally, tally)
     invariant size == lines[..at].flat_map(each => each).size
 
-    prove lines[..at + 1] == lines[..at] + [line]
     proof unfold meaning(line, @degree)
     next = parse(line, @degree) catch _ { break }
     match next {
@@ -138,6 +135,5 @@ fn TargetChecker.read_each(self, text: [u8], edit tally: Tally) -> Size {
   spec count = tally.total() - (old tally).total()
   prove 0 <= count <= lines.size and @has_accepted(lines[..count], old tally, tally)
   prove lines == lines[..count] + lines[count..]
-  prove text == lines[..count].flat_map(line => line) + lines[count..].flat_map(line => line)
   size
 }

@@ -6,9 +6,7 @@ import masks
 import ./arrangement { point_count, unmoved }
 import ./lookup { Images, ShortRecipe }
 import ./proofs/packing { kept }
-import ./spelling {
-  calls_reachable, calls_unreachable, labels_of, moves_only, spelled, unreachable_line,
-}
+import ./spelling { calls_reachable, calls_unreachable, labels_of, moves_only, spelled }
 import ./statement { lines_in }
 import ./window { images_size, is_reading, read_labels, read_names, window_size }
 
@@ -92,7 +90,6 @@ fn TidyLines.find_lines(edit self, text: [u8]) -> (Size, Size) {
     feeds_join(@text, 0, text.size, searched)
     skip_to(@text, text.size, searched, searched)
     feeds_cut(text, @text, @line_ends[..count], 0)
-    front_is_counted(text, @text, @line_ends[..count], count)
   }
 
   @lines.grow_to(count, Line { start: 0, end: 0 })
@@ -113,8 +110,6 @@ simd fn find_line_ends(text: [u8], window_count: Size, edit ends: List<u32>) -> 
 
   var count: Size = 0
   for block in 0..window_count {
-    invariant count <= ends.size and lists(ends[..count], feeds(text, 0, block * window_size))
-
     at = block * window_size
     if ends.size < count + window_size { ends.grow_by(ends.size + window_size, 0) }
     found = masks.bitmask_x64(k => text[at + k] == '\n')
@@ -169,7 +164,6 @@ fn sort_lines(text: [u8], ends: [u32], edit lines: [Line]) -> Size {
   var count: Size = 0, start: u32 = 0
   for at, end in ends {
     invariant count == front_count(text, ends, at), start == start_of(ends, at)
-    invariant every place in 0..count { ends.has(lines[place].end) }
     invariant every number in 0..at {
       is_placed(text, ends, lines, number)
         and not (count <= place_of(text, ends, number) < lines.size - (at - count))
@@ -246,17 +240,9 @@ inline fn list_labels(
   claim if result { all_listed(text, lines, verdict, numbers, degree, ending) }
 
   for at, bounds in lines {
-    invariant every done in 0..at {
-      has_labels(text, lines[done].start, verdict, row(numbers, done, degree), ending)
-    }
-
-    spec before = numbers
     if not list_line(text, bounds.start, verdict, degree, ending, edit numbers[16 * at..]) {
       return false
     }
-
-    prove every done in 0..at { row(numbers, done, degree) == row(before, done, degree) }
-    prove row(numbers, at, degree) == numbers[16 * at..][..degree]
   }
 
   true
@@ -276,14 +262,9 @@ inline fn list_line(
 
   size = images_size(degree)
   line = text[start..Int(start) + line_room]
-  is_tidy = line[..verdict.size] == verdict
+  line[..verdict.size] == verdict
     and line[verdict.size + size..][..ending.size] == ending
     and read_labels(line[verdict.size..], size, edit out) == degree
-  prove if is_tidy {
-    line[..verdict.size + size + ending.size] == verdict + spelled("", out[..degree]) + ending
-  }
-
-  is_tidy
 }
 
 // Takes the first `degree` of each sixteen numbers. Returns whether all were from 1 to 16.
@@ -334,20 +315,12 @@ simd fn read_recipes(
   for at, bounds in lines {
     invariant every done in 0..at { has_names(text, lines[done], degree, row(numbers, done, 16)) }
 
-    spec before = numbers
     if not read_recipe(text, bounds, degree, edit numbers[16 * at..][..2 * window_size]) {
       return false
     }
-
-    prove every done in 0..at { row(numbers, done, 16) == row(before, done, 16) }
-    prove row(numbers, at, 16) == numbers[16 * at..][..2 * window_size][..16]
   }
 
-  for at in 0..recipes.size {
-    invariant every done in 0..at { recipes[done][..] == row(numbers, done, 16) }
-
-    recipes[at].copy_from(numbers[16 * at..][..16])
-  }
+  for at in 0..recipes.size { recipes[at].copy_from(numbers[16 * at..][..16]) }
 
   true
 }
@@ -366,10 +339,7 @@ inline fn read_recipe(text: [u8], bounds: Line, degree: Degree, edit out: [u8]) 
     read_long(names, size, edit out)
   }
 
-  proof if found is some(count) and count <= 16 {
-    padding_names_nothing(names[..size], out, count)
-    prove names[..size] == text[bounds.start + from..bounds.end]
-  }
+  proof if found is some(count) and count <= 16 { padding_names_nothing(names[..size], out, count) }
 
   found is some(0..=16)
 }
@@ -384,11 +354,7 @@ simd fn read_long(text: [u8], size: Int, edit out: [u8]) -> Size? {
   split = try text[..window_size].find_last(' ')
   if size - split >= window_size { return none }
   first = try read_names(text, split, edit out)
-  spec earlier = out[..first]
   second = try read_names(text[split..], size - split, edit out[first..])
-  prove out[..first] == earlier,
-    text[..size][..split] == text[..split],
-    text[..size][split..] == text[split..][..size - split]
   proof readings_join(text[..size], split, out, first, second)
   first + second
 }

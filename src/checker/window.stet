@@ -130,15 +130,10 @@ inline fn pack(values: [u8; window_size], quarters: Int, edit out: [u8]) -> Size
   var count: Size = 0
   for quarter in 0..quarters {
     invariant count <= 8 * quarter
-    invariant out[..count] == kept(values[..16 * quarter], 0)
-    invariant quarter == 0 or every k in count..16 { out[k] == 0 }
 
     proof quarter_is_packed(values, merged, filled, packed, quarter)
-    proof packing.keep_more(values, 0, 16 * quarter, 16 * quarter + 16)
-    spec (start, before) = (count, out[..count])
     for k in 0..16 { out[count + k] = packed[16 * quarter + k] }
     count += u8.wrap(filled >> (8 * quarter)).count_ones()
-    prove out[..count] == before + packed[16 * quarter..][..count - start]
   }
 
   count

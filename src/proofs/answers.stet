@@ -1,10 +1,6 @@
 // Why the table of four lines writes a line for each bit.
 part of answers
 
-proof fn union_has_bits(a: u32, b: u32) {
-  claim every k in 0..32 { has_bit(a | b, k) == (has_bit(a, k) or has_bit(b, k)) } by bits
-}
-
 spec fn line_of(is_reachable: Bool) -> [u8] {
   if is_reachable { "reachable\n" } else { "unreachable\n" }
 }
@@ -21,11 +17,7 @@ spec fn lines_before(words: [u32], size: Int) -> [u8] {
 proof fn lines_are_the_answers(words: [u32], size: Int) {
   claim lines_before(words, size) == answer_lines(range_list(0, size).map(at => bit_at(words, at)))
 
-  if size > 0 {
-    lines_are_the_answers(words, size - 1)
-    prove range_list(0, size).map(at => bit_at(words, at))
-      == range_list(0, size - 1).map(at => bit_at(words, at)) + [bit_at(words, size - 1)]
-  }
+  if size > 0 { lines_are_the_answers(words, size - 1) }
 }
 
 proof fn table_is_right(bits: u32) {
@@ -51,7 +43,5 @@ proof fn four_more_lines(words: [u32], number: Int, part: Int) {
   claim size <= text.size and lines_before(words, at + 4) == lines_before(words, at) + text[..size]
 
   table_is_right(bits)
-  prove every k in 0..4 { has_bit(bits, k) == has_bit(words[number], 4 * part + k) } by bits
   prove every k in 0..4 { has_bit(bits, k) == bit_at(words, at + k) }
-  unfold lines_before(words, at + 4) 4
 }

@@ -22,14 +22,6 @@ pub spec fn listed(entry: EntryPosition?) -> [u8] {
   if entry is some(position) { [position] } else { [] }
 }
 
-pub proof fn empty_level_does_nothing(chain: Chain, level: Point, rest: Permutation) {
-  require not chain.has_entries(level)
-  claim chain.entry_for(level, rest[level]) is none,
-    compose(rest, chain.undo[level][rest[level]]) == rest
-
-  prove chain.positions[level][rest[level]] == no_entry
-}
-
 proof fn undone_entries_restore(chain: Chain, levels: [Point], target: Permutation, point: Point) {
   claim follow(
     chain.entries,
@@ -39,12 +31,7 @@ proof fn undone_entries_restore(chain: Chain, levels: [Point], target: Permutati
 
   if levels.last() is some(level) {
     earlier = levels[..levels.size - 1]
-    image = chain.rest_after(earlier, target)[level]
     undone_entries_restore(chain, earlier, target, point)
-    prove undoes(chain.undo[level][image], chain.entries, chain.positions[level][image])
-    if chain.entry_for(level, image) is not none {
-      prove chain.undone_by(levels, target)[1..] == chain.undone_by(earlier, target)
-    }
   }
 }
 
@@ -56,7 +43,6 @@ proof fn follow_one_more(entries: [Entry], positions: [u8], last: u8, point: Poi
 
   if positions.first() is some(first) and first < entries.size {
     follow_one_more(entries, positions[1..], last, entries[first].permutation[point])
-    prove (positions + [last])[1..] == positions[1..] + [last]
   }
 }
 
@@ -70,8 +56,6 @@ proof fn checker_follows_alike(chain: Chain, group: Group, positions: [u8], poin
     earlier = positions[..positions.size - 1]
     checker_follows_alike(chain, group, earlier, point)
     follow_one_more(chain.entries, earlier, last, point)
-    prove positions == earlier + [last]
-    prove terms_for(positions)[..earlier.size] == terms_for(earlier)
   }
 }
 
@@ -90,9 +74,6 @@ proof fn sifts_alike(
 
   if level < max_points and matching_entry(group.tables.levels, level, rest) is some(entry) {
     next = rest.then(entry.inverse())
-    prove identity[..level + 1] == identity[..level] + [u8(level)]
-    prove chain.undo[level][rest.images[level]] == entry.sources
-    prove next.images == compose(rest.images, entry.sources)
     sifts_alike(chain, group, target, level + 1, next)
   }
 }
@@ -104,15 +85,12 @@ pub proof fn sifting_decides(chain: Chain, group: Group, target: Permutation) {
 
   if chain.sifts(target) {
     recipe = chain.recipe(target)
-    checker_follows_alike(chain, group, recipe, 0)
     tables.recipe_makes_reachable(group.tables, terms_for(recipe))
     if product_of(group.tables.generators, group.tables.entries, terms_for(recipe)) is some(made) {
       prove every point in 0..max_points { made.images[point] == target[point] } by {
         undone_entries_restore(chain, identity, target, u8(point))
         checker_follows_alike(chain, group, recipe, u8(point))
       }
-
-      prove made.images == target
     }
   }
 

@@ -23,8 +23,6 @@ proof fn bits_name_points(first: Point, second: Point, bit: Int) {
   claim has_bit(low_bits[first] | low_bits[second], bit) == (first == bit or second == bit)
   claim has_bit(high_bits[first] | high_bits[second], bit)
     == (first == 8 + bit or second == 8 + bit)
-
-  cases first, second
 }
 
 proof fn full_sets_have_every_point(
@@ -40,8 +38,6 @@ proof fn full_sets_have_every_point(
 
   prove every point in 0..max_points { target.has(u8(point)) } by {
     prove has_bit(seen[16 * line + 8 * (point / 8)], point % 8)
-    prove is_sighted(points, 2 * line + point / 8, point % 8)
-    prove every lane in 16 * line..16 * line + 16 { target[lane - 16 * line] == points[lane] }
   }
 }
 
@@ -83,12 +79,5 @@ proof fn lane_has_image(
   require numbers.get(start + point) == label, lanes.image(lane, label) == image
   claim image == image_from(numbers, start, degree, point)
 
-  (lowest, listed, fixed) = (lanes.lowest[lane], lanes.listed[lane], lanes.fixed[lane])
-  if point < degree {
-    prove listed == 255 and fixed == 0
-    prove image == label -% lowest
-  } else {
-    prove listed == 0 and fixed == point
-    prove image == fixed
-  }
+  if point < degree { prove lanes.listed[lane] == 255 and lanes.fixed[lane] == 0 }
 }

@@ -7,8 +7,6 @@ pub proof fn first_row(text: [u8]) {
   claim rows_in(text)
     == (if row.is_empty() { [] } else { [row] })
       + if end < text.size { rows_in(text[end + 1..]) } else { [] }
-
-  unfold text.parts('\n')
 }
 
 pub proof fn comment_says_nothing(before: [u8], comment: [u8], after: [u8]) {
@@ -23,14 +21,8 @@ pub proof fn comment_says_nothing(before: [u8], comment: [u8], after: [u8]) {
   prove short.find_or_end('\n') == end
   if end < before.size {
     comment_says_nothing(before[end + 1..], comment, after)
-    prove long.find_or_end('\n') == end, long[..end] == short[..end]
-    prove long[end + 1..] == before[end + 1..] + comment + after,
-      short[end + 1..] == before[end + 1..] + after
   } else {
     line = before + comment
     prove long.find_or_end('\n') == line.size, long[..line.size] == line, short[..end] == before
-    prove line.find_or_end('#') == before.find_or_end('#')
-    prove line[..line.find_or_end('#')] == before[..before.find_or_end('#')]
-    prove after.is_empty() or long[line.size + 1..] == short[end + 1..]
   }
 }

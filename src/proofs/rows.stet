@@ -30,10 +30,7 @@ proof fn first_number(text: [u8], at: Int, next: Int, end: Int) {
   claim numbers_on(text[at..end]) == [number_at(text, at)] + numbers_on(text[next..end])
 
   word = text[at..next]
-  words.split_at(text[at..end], next - at)
-  words.one_word(word)
-  prove text[at..end][..next - at] == word, text[at..end][next - at..] == text[next..end]
-  prove word.parse_digits(10) == number_at(text, at) by { unfold value_of_digits(word, 10) 3 }
+  prove word.parse_digits(10) == number_at(text, at)
 }
 
 // The rest of a line, from anywhere but inside a number.
@@ -47,26 +44,14 @@ proof fn line_has_values(text: [u8], at: Int, end: Int) {
   claim is_small(row),
     values_from(text, at) == marked(row, is_first(text, at)) + values_from(text, end)
 
-  if at == end {
-    prove row == []
-  } else if is_digit_at(text, at) {
+  if at == end { return }
+  if is_digit_at(text, at) {
     next = at + 1 + Int(is_digit_at(text, at + 1))
-    prove next == text.size or is_expected(text, next)
     first_number(text, at, next, end)
     line_has_values(text, next, end)
     prove not is_first(text, next)
-    prove values_from(text, at) == [value_at(text, at)] + values_from(text, next) by {
-      unfold values_from(text, at) 2
-    }
-
-    prove marked(row, is_first(text, at))
-      == [value_at(text, at)] + marked(numbers_on(text[next..end]), false)
+    prove values_from(text, at) == [value_at(text, at)] + values_from(text, next)
   } else {
-    prove is_expected(text, at)
-    words.split_at(text[at..end], 1)
-    words.no_words(text[at..end][..1])
-    prove text[at..end][1..] == text[at + 1..end]
-    prove row == numbers_on(text[at + 1..end]), is_first(text, at + 1) == is_first(text, at)
     line_has_values(text, at + 1, end)
   }
 }
@@ -80,23 +65,14 @@ proof fn lines_have_values(text: [u8], start: Int) {
 
   rest = text[start..]
   end = start + rest.find_or_end('\n')
-  row = numbers_on(text[start..end])
   later = if end < text.size { rows_in(text[end + 1..]) } else { [] }
-  prove every at in start..end { text[at] != '\n' and text[at] != '#' } by {
-    prove rest[at - start] != '\n', is_expected(text, at)
-  }
+  prove every at in start..end { text[at] != '\n' and text[at] != '#' }
 
   line_has_values(text, start, end)
   input.first_row(rest)
-  prove rest[..end - start] == text[start..end], text[start..end].find_or_end('#') == end - start
-  prove input.row_on(text[start..end]) == row
-  if end < text.size {
-    lines_have_values(text, end + 1)
-    prove rest[end - start + 1..] == text[end + 1..]
-  }
+  if end < text.size { lines_have_values(text, end + 1) }
 
   prove values_from(text, end) == all_marked(later), is_first(text, start)
-  if row.is_empty() { prove rows == later } else { prove rows == [row] + later, rows[1..] == later }
 }
 
 proof fn marks_find_first_row(rows: [[Int]]) {
@@ -108,9 +84,6 @@ proof fn marks_find_first_row(rows: [[Int]]) {
   claim every at in 0..size {
     values[at] == rows[0][at] + if at == 0 { line_mark } else { 0 }
   }
-
-  unfold all_marked(rows) 2
-  prove is_small(rows[0]), rows.size == 1 or (rows[1..][0].size > 0 and is_small(rows[1..][0]))
 }
 
 // The marks say where each row begins, so there's only one way to cut the numbers.
@@ -120,12 +93,7 @@ proof fn marks_decide_rows(a: [[Int]], b: [[Int]]) {
 
   if a.size > 0 { marks_find_first_row(a) }
   if b.size > 0 { marks_find_first_row(b) }
-  if a.size > 0 and b.size > 0 {
-    prove a[0].size == b[0].size
-    prove a[0] == b[0]
-    marks_decide_rows(a[1..], b[1..])
-    prove a == [a[0]] + a[1..], b == [b[0]] + b[1..]
-  }
+  if a.size > 0 and b.size > 0 { marks_decide_rows(a[1..], b[1..]) }
 }
 
 spec fn row_of(target: Permutation, degree: Degree) -> [Int] {
@@ -139,15 +107,7 @@ proof fn cuts_have_values(numbers: [u8], degree: Degree, targets: [Permutation],
   claim numbers[first * degree..targets.size * degree]
     == all_marked(targets[first..].map(target => row_of(target, degree)))
 
-  if first < targets.size {
-    rows = targets[first..].map(target => row_of(target, degree))
-    (start, end) = (first * degree, targets.size * degree)
-    cuts_have_values(numbers, degree, targets, first + 1)
-    prove start + degree <= end, is_cut_from(numbers, start, degree, targets[first])
-    prove rows[1..] == targets[first + 1..].map(target => row_of(target, degree))
-    prove numbers[start..start + degree] == marked(rows[0], true)
-    prove numbers[start..end] == numbers[start..start + degree] + numbers[start + degree..end]
-  }
+  if first < targets.size { cuts_have_values(numbers, degree, targets, first + 1) }
 }
 
 proof fn row_is_read_back(target: Permutation, degree: Degree) {
@@ -159,7 +119,6 @@ proof fn row_is_read_back(target: Permutation, degree: Degree) {
   prove every at in 0..degree { target[at] < degree } by { prove target[target[at]] == target[at] }
   prove every point in 1..=degree { row.has(point) } by {
     prove any at in 0..degree { target[at] == point - 1 }
-    prove every at in 0..degree { row[at] == target[at] + 1 }
   }
 }
 

@@ -55,11 +55,8 @@ proof fn slots_have_the_values(text: [u8], slots: [u8], first: Int) {
   if first < slots.size {
     slots_have_the_values(text, slots, first + 1)
     (left, right) = (value_at(text, 2 * first), value_at(text, 2 * first + 1))
-    unfold slot_at(text, first)
     prove (left == no_number and slots[first] == right)
       or (right == no_number and slots[first] == left)
-    prove slots[first..] == [slots[first]] + slots[first + 1..]
-    unfold values_from(text, 2 * first) 3
   }
 }
 
@@ -68,16 +65,6 @@ spec fn feeds_before(text: [u8], at: Int) -> Int {
     0
   } else {
     feeds_before(text, at - 1) + Int(byte_at(text, at - 1) == '\n')
-  }
-}
-
-proof fn feeds_are_counted(text: [u8], at: Int) {
-  require 0 <= at
-  claim feeds_before(text, at) == text[..min(at, text.size)].count(byte => byte == '\n')
-
-  if at > 0 {
-    feeds_are_counted(text, at - 1)
-    if at <= text.size { prove text[..at] == text[..at - 1] + [text[at - 1]] }
   }
 }
 
@@ -95,9 +82,7 @@ proof fn mask_counts_feeds(text: [u8], at: Int, size: Int, mask: u64) {
   decreases size
   claim feeds_before(text, at + size) == feeds_before(text, at) + mask.count_ones()
 
-  if size == 0 {
-    prove mask == 0 by { prove masks.first_set_bit(mask) == 64 }
-  } else {
+  if size > 0 {
     shifting_drops_a_bit(mask)
     mask_counts_feeds(text, at + 1, size - 1, mask >> 1)
   }
@@ -127,21 +112,6 @@ proof fn shifts_look_back(before: Progress, text: [u8], at: Int, digits: u64) {
   spec (one, two) =
     ((digits <<% 1) | (before.last_digits >> 63), (digits <<% 2) | (before.last_digits >> 62))
   claim marks_digits(one, text, at - 1), marks_digits(two, text, at - 2)
-
-  last = before.last_digits
-  prove every k in 0..64 {
-    has_bit(one, k) == if k < 1 { has_bit(last, 63 + k) } else { has_bit(digits, k - 1) }
-  } by bits
-
-  prove every k in 0..64 {
-    has_bit(two, k) == if k < 2 { has_bit(last, 62 + k) } else { has_bit(digits, k - 2) }
-  } by bits
-}
-
-proof fn table_finds_blanks(byte: u8) {
-  claim (blanks[byte & 15] == byte) == (byte is ' ' | '\t' | '\n' | '\r')
-
-  cases byte & 15
 }
 
 proof fn no_strays(block: [u8], text: [u8], at: Int, digits: u64, one: u64, two: u64, spaces: u64) {
@@ -150,18 +120,6 @@ proof fn no_strays(block: [u8], text: [u8], at: Int, digits: u64, one: u64, two:
   require every k in 0..64 { has_bit(spaces, k) == (blanks[block[k] & 15] == block[k]) }
   require ~(digits | spaces) | (digits & one & two) == 0
   claim every position in at..at + block_size { is_expected(text, position) }
-
-  prove every k in 0..64 {
-    (has_bit(digits, k) or has_bit(spaces, k))
-      and not (has_bit(digits, k) and has_bit(one, k) and has_bit(two, k))
-  } by bits
-
-  prove every position in at..at + block_size { is_expected(text, position) } by {
-    k = position - at
-    table_finds_blanks(block[k])
-    prove has_bit(digits, k) or has_bit(spaces, k)
-    prove not (has_bit(digits, k) and has_bit(one, k) and has_bit(two, k))
-  }
 }
 
 proof fn carries_find_firsts(text: [u8], at: Int, digits: u64, feeds: u64, new_line: u64) {
@@ -177,9 +135,7 @@ proof fn carries_find_firsts(text: [u8], at: Int, digits: u64, feeds: u64, new_l
 
   firsts = (sum ^ ~digits ^ (feeds | new_line)) | new_line
   how_carries_run(digits, feeds, new_line, sum, firsts)
-  prove every k in 0..64 { has_bit(firsts, k) == is_first(text, at + k) } by {
-    carry_is_first(text, at, firsts, k)
-  }
+  prove every k in 0..64 { has_bit(firsts, k) == is_first(text, at + k) }
 }
 
 proof fn how_carries_run(digits: u64, feeds: u64, new_line: u64, sum: u64, firsts: u64) {
@@ -199,35 +155,16 @@ proof fn how_carries_run(digits: u64, feeds: u64, new_line: u64, sum: u64, first
   } by bits
 }
 
-proof fn carry_is_first(text: [u8], at: Int, firsts: u64, bit: Int) {
-  require 0 <= at, 0 <= bit < 64, has_bit(firsts, 0) == is_first(text, at)
-  require every k in 1..64 {
-    has_bit(firsts, k)
-      == (byte_at(text, at + k - 1) == '\n'
-        or (not is_digit_at(text, at + k - 1) and has_bit(firsts, k - 1)))
-  }
-
-  decreases bit
-  claim has_bit(firsts, bit) == is_first(text, at + bit)
-
-  if bit > 0 { carry_is_first(text, at, firsts, bit - 1) }
-}
-
 proof fn lane_has_value(block: [u8], text: [u8], at: Int, k: Int, starts: u64, carried: u64) {
   require is_block_at(block, text, at), 0 <= k < block_size
   require has_bit(starts, k) == (is_digit_at(text, at + k) and not is_digit_at(text, at + k - 1))
   require not is_digit_at(text, at + k) or has_bit(carried, k) == is_first(text, at + k)
   claim lane_value(block[k] -% '0', block[k + 1] -% '0', has_bit(starts, k), has_bit(carried, k))
     == value_at(text, at + k)
-
-  prove every digit in 0..10 { tens[digit] == 10 * digit }
-  prove block[k] == byte_at(text, at + k), block[k + 1] == byte_at(text, at + k + 1)
 }
 
 proof fn set_bits_are_right(mask: u8) {
   claim every bit in 0..8 {
     if has_bit(mask, bit) { set_bits[mask].get(rank(mask, bit)) == bit }
   }
-
-  cases mask
 }

@@ -13,13 +13,9 @@ proof fn empty_levels_do_nothing(chain: Chain, levels: [Point], target: Permutat
   if levels.last() is some(level) {
     earlier = levels[..levels.size - 1]
     empty_levels_do_nothing(chain, earlier, target)
-    prove levels == earlier + [level]
     if chain.has_entries(level) {
       prove busy(chain, levels) == busy(chain, earlier) + [level]
       prove busy(chain, levels)[..busy(chain, levels).size - 1] == busy(chain, earlier)
-    } else {
-      prove busy(chain, levels) == busy(chain, earlier)
-      empty_level_does_nothing(chain, level, chain.rest_after(earlier, target))
     }
   }
 }
@@ -64,17 +60,11 @@ proof fn step_undoes_two_levels(sieve: Sieve, step: Int, target: Permutation) {
   (before, middle, after) =
     (sieve.levels_before(step), sieve.order[..2 * step + 1], sieve.levels_before(step + 1))
   (first, second) = (sieve.order[2 * step], sieve.order[2 * step + 1])
-  unfold sieve.rest_at(step, target)
-  unfold sieve.rest_at(step + 1, target)
-  prove middle[..middle.size - 1] == before, after[..after.size - 1] == middle
   rest = chain.rest_after(before, target)
   next = chain.rest_after(middle, target)
-  prove cell / max_points == rest[first] and cell % max_points == rest[second]
-  prove next == compose(rest, chain.undo[first][rest[first]])
   prove places(chain, sieve.order, step, cell) == [(first, rest[first]), (second, next[second])]
   prove sieve.undo[step][cell]
     == compose(chain.undo[first][rest[first]], chain.undo[second][next[second]])
-  prove chain.rest_after(after, target) == compose(next, chain.undo[second][next[second]])
 }
 
 proof fn row_starts(sieve: Sieve, targets: [Permutation], row: Int) {
@@ -83,32 +73,17 @@ proof fn row_starts(sieve: Sieve, targets: [Permutation], row: Int) {
     row_of(sieve.order, sieve.order),
     row_of(targets[2 * row], targets[2 * row + 1]),
   )
-
-  unfold sieve.rest_at(0, targets[2 * row])
-  unfold sieve.rest_at(0, targets[2 * row + 1])
-  halves_compose(sieve.order, sieve.order, targets[2 * row], targets[2 * row + 1])
-}
-
-proof fn halves_compose(a: Permutation, b: Permutation, c: Permutation, d: Permutation) {
-  claim compose_rows(row_of(a, b), row_of(c, d)) == row_of(compose(a, c), compose(b, d))
 }
 
 proof fn halves_compare(low: Permutation, high: Permutation, other: Permutation) {
   claim is_same_half(row_of(low, high), row_of(other, other), 0) == (low == other)
   claim is_same_half(row_of(low, high), row_of(other, other), 1) == (high == other)
-
-  prove every k in 0..16 {
-    row_of(low, high)[k] == low[k] and row_of(low, high)[16 + k] == high[k]
-  }
 }
 
 proof fn mask_compares_halves(row: Row, other: Row, mask: u32) {
   require every k in 0..32 { has_bit(mask, k) == (row[k] == other[k]) }
   claim is_same_half(row, other, 0) == (u16.wrap(mask) == 0xffff)
   claim is_same_half(row, other, 1) == (mask >> 16 == 0xffff)
-
-  prove (u16.wrap(mask) == 0xffff) == every k in 0..16 { has_bit(mask, k) } by bits
-  prove (mask >> 16 == 0xffff) == every k in 16..32 { has_bit(mask, k) } by bits
 }
 
 proof fn row_advances(sieve: Sieve, step: Int, targets: [Permutation], row: Int) {
@@ -122,7 +97,6 @@ proof fn row_advances(sieve: Sieve, step: Int, targets: [Permutation], row: Int)
 
   step_undoes_two_levels(sieve, step, low)
   step_undoes_two_levels(sieve, step, high)
-  halves_compose(sieve.rest_at(step, low), sieve.rest_at(step, high), undo_low, undo_high)
 }
 
 proof fn last_rest_decides(sieve: Sieve, target: Permutation) {
@@ -130,12 +104,9 @@ proof fn last_rest_decides(sieve: Sieve, target: Permutation) {
 
   chain = sieve.group.chain
   rest = chain.rest_after(identity, target)
-  unfold sieve.rest_at(sieve.undo.size, target)
   empty_levels_do_nothing(chain, identity, target)
   empty_levels_do_nothing(chain, sieve.levels_before(sieve.undo.size), target)
   sifting_decides(chain, sieve.group.checked, target)
-  prove sieve.rest_at(sieve.undo.size, target) == compose(sieve.order, rest)
-  prove compose(sieve.order, identity) == sieve.order
   if compose(sieve.order, rest) == sieve.order {
     prove every point in 0..max_points { rest[point] == point }
   }

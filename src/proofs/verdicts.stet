@@ -7,8 +7,6 @@ spec fn names_of(positions: [u8]) -> [u8] { spelled("e", numbers_of(positions)) 
 
 proof fn names_join(first: [u8], second: [u8]) {
   claim names_of(first + second) == names_of(first) + names_of(second)
-
-  prove numbers_of(first + second) == numbers_of(first) + numbers_of(second)
 }
 
 // Just the points from the tenth on have two digits, wherever they are.
@@ -35,7 +33,6 @@ proof fn digits_are_counted(images: [Point]) {
     earlier = images[..images.size - 1]
     digits_are_counted(earlier)
     label_is_spelled(last)
-    prove images == earlier + [last]
     prove images.map(image => u8(image + 1)) == earlier.map(image => u8(image + 1)) + [u8(last + 1)]
   }
 }
@@ -43,14 +40,10 @@ proof fn digits_are_counted(images: [Point]) {
 proof fn label_is_spelled(image: Point) {
   claim spelled("", [u8(image + 1)])
     == if image >= 9 { " 1" + [units[image]] } else { " " + [units[image]] }
-
-  cases image
 }
 
 proof fn template_is_right(wide: u8) {
   claim every position in 0..8 { has_place(templates[wide], wide, position) }
-
-  cases wide
 }
 
 spec fn has_place(template: [u8; 32], wide: u8, position: Int) -> Bool {
@@ -84,15 +77,9 @@ proof fn template_spells(images: [Point], wide: u8, text: [u8; 32], count: Int) 
   rank_counts_bits(wide)
   if count > 0 {
     last = count - 1
-    (start, end) = (2 * last + rank(wide, last), 2 * count + rank(wide, count))
     template_spells(images, wide, text, last)
     template_is_right(wide)
     label_is_spelled(images[last])
-    prove has_place(templates[wide], wide, last)
-    prove end == start + 2 + Int(has_bit(wide, last))
-    prove text[start..end] == spelled("", [labels[last]])
-    prove labels[..count] == labels[..last] + [labels[last]]
-    prove text[..end] == text[..start] + text[start..end]
   }
 }
 

@@ -1,19 +1,9 @@
 // Arrangements form a group, and the reachable ones form a subgroup.
 part of arrangement
 
-pub proof fn images_decide(a: Arrangement, b: Arrangement) {
-  claim if a.images == b.images { a == b }
-
-  if a.images == b.images {
-    prove every k in 0..point_count { b.sources[b.images[a.sources[k]]] == a.sources[k] }
-  }
-}
-
 pub proof fn no_point_repeats(images: [Point; point_count]) {
   require has_every_point(images)
   claim images.all_distinct(image => image)
-
-  prove every point in in_order { images.has(point) }
 
   pigeonhole(in_order, point => point, images)
 }

@@ -56,18 +56,6 @@ proof fn step_keeps_truth(
   spec longer = said + [some(line)]
   claim after.generators() == generators_in(longer), after.entries() == entries_in(longer)
   claim if are_all_true(said) { are_all_true(longer) }
-
-  prove after.generators() == generators_in(longer), after.entries() == entries_in(longer)
-  if not are_all_true(said) { return }
-  prove every earlier in said { is_true(earlier, after.generators(), after.entries()) } by {
-    prove is_true(earlier, before.generators(), before.entries())
-    if earlier is some(:entry(:entry(at), _, _)) {
-      prove after.entries()[..at] == before.entries()[..at]
-    }
-
-    prove line is :generator(_, _) or after.generators() == before.generators()
-    prove line is :entry(_, _, _) or after.entries() == before.entries()
-  }
 }
 
 proof fn verdicts_keep_truth(said: [Statement?], group: Group, more: [Statement?]) {
@@ -80,9 +68,6 @@ proof fn verdicts_keep_truth(said: [Statement?], group: Group, more: [Statement?
 
   claim are_all_true(said + more)
 
-  verdicts_define_nothing(more)
-  prove generators_in(said + more) == generators_in(said),
-    entries_in(said + more) == entries_in(said)
   prove every line in more { is_true(line, tables.generators, tables.entries) } by {
     if line is some(:reachable(_, recipe)) { recipe_makes_reachable(tables, recipe) }
   }
@@ -93,8 +78,5 @@ proof fn verdicts_define_nothing(said: [Statement?]) {
   claim generators_in(said) == [], entries_in(said) == []
   claim said.count(line => is_recipe(line)) + said.count(line => is_refusal(line)) == said.size
 
-  if said.last() is some(last) {
-    verdicts_define_nothing(said[..said.size - 1])
-    prove said == said[..said.size - 1] + [last]
-  }
+  if said.last() is some(last) { verdicts_define_nothing(said[..said.size - 1]) }
 }

@@ -60,8 +60,6 @@ proof fn products_are_distinct(rests: [Arrangement], entries: [Arrangement], lev
     } by {
       products_have(rests, earlier, member)
     }
-
-    prove every member in coset(rests, last) { member.images[level] == last.images[level] }
   }
 }
 

@@ -18,24 +18,12 @@ proof fn one_more_name(lookup: Lookup, recipe: [u8], at: Int, product: Images) {
   claim lookup.produces(recipe[..at + 1], followed_by(product, lookup.named[recipe[at]]))
 
   (shorter, longer) = (terms_of(recipe[..at]), terms_of(recipe[..at + 1]))
-  prove recipe[..at + 1] == recipe[..at] + [recipe[at]]
-  if recipe[at] == 0 {
-    prove longer == shorter
-    prove followed_by(product, unmoved.images) == product
-  } else {
-    prove longer == shorter + [entry_term(recipe[at])]
-    prove longer[..longer.size - 1] == shorter
-  }
+  if recipe[at] != 0 { prove longer == shorter + [entry_term(recipe[at])] }
 }
 
 proof fn zeros_name_nothing(recipe: [u8], at: Int) {
   require 0 <= at <= recipe.size, every k in at..recipe.size { recipe[k] == 0 }
   claim terms_of(recipe) == terms_of(recipe[..at])
-
-  prove recipe == recipe[..at] + recipe[at..]
-
-  filter_join(recipe[..at], recipe[at..], number => number != 0)
-  filter_none(recipe[at..], number => number != 0)
 }
 
 proof fn sifts_alike(lookup: Lookup, point: Int, rest: Arrangement) {

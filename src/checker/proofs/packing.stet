@@ -35,18 +35,12 @@ pub proof fn shuffle_keeps(items: [u8], empty: u8, mask: u8, shuffled: [u8], siz
   claim rank(mask, size) <= 8 and shuffled[..rank(mask, size)] == kept(items[..size], empty)
 
   rank_counts_bits(mask)
-  if size > 0 {
-    shuffle_keeps(items, empty, mask, shuffled, size - 1)
-    prove items[..size] == items[..size - 1] + [items[size - 1]]
-    prove rank(mask, size) == rank(mask, size - 1) + Int(has_bit(mask, size - 1))
-  }
+  if size > 0 { shuffle_keeps(items, empty, mask, shuffled, size - 1) }
 }
 
 pub proof fn keep_more(items: [u8], empty: u8, from: Int, to: Int) {
   require 0 <= from <= to <= items.size
   claim kept(items[..to], empty) == kept(items[..from], empty) + kept(items[from..to], empty)
-
-  prove items[..to] == items[..from] + items[from..to]
 }
 
 // Each pair of items has been merged into one slot, and one of the two was empty.
@@ -65,10 +59,5 @@ pub proof fn merging_keeps(slots: [u8], items: [u8], empty: u8, size: Int) {
   if size > 0 {
     last = size - 1
     merging_keeps(slots, items, empty, last)
-    keep_more(slots, empty, last, size)
-    keep_more(items, empty, 2 * last, 2 * size)
-    prove slots[last..size] == [slots[last]]
-    prove items[2 * last..2 * size] == [items[2 * last]] + [items[2 * last + 1]]
-    prove kept(slots[last..size], empty) == kept(items[2 * last..2 * size], empty)
   }
 }

@@ -75,7 +75,6 @@ pub proof fn recipe_makes_reachable(tables: Tables, recipe: [Term]) {
   }
 
   (generators, entries) = (tables.generators, tables.entries)
-  arrangement.unmoved_is_reachable(generators)
   if recipe.last() is some(last)
       and product_of(generators, entries, recipe[..recipe.size - 1]) is some(earlier)
       and factor_of(generators, entries, last) is some(factor) {

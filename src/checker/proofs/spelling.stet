@@ -13,11 +13,9 @@ pub proof fn spelled_words(prefix: [u8], numbers: [u8]) {
     earlier = numbers[..numbers.size - 1]
     word = word_for(prefix, last)
     spelled_words(prefix, earlier)
-    prove numbers == earlier + [last]
     prove text == spelled(prefix, earlier) + (" " + word)
-    prove decimal(last).size <= 3 by { unfold decimal(last) 3 }
+    prove decimal(last).size <= 3
     words.one_word(word)
-    words.no_words(" ")
     words.split_at(" " + word, 1)
     prove (" " + word).word_list() == [word]
     words.join(spelled(prefix, earlier), " " + word)
@@ -33,27 +31,16 @@ proof fn verdict_reads_back(verdict: [u8], target: Arrangement, degree: Int, end
   claim gives_verdict(text, verdict, degree, target), not text.has('='), text.size < 100
 
   spelled_words("", labels)
-  words.one_word(verdict)
-  words.no_words(ending)
-  words.join(verdict, spelled("", labels))
-  words.join(verdict + spelled("", labels), ending)
   numbers = labels.map(label => word_for("", label))
   prove text.word_list() == [verdict] + numbers
-  prove every k in 0..degree { numbers[k].parse_digits(10) == target.images[k] + 1 } by {
-    number_reads_back(labels[k], 0)
-  }
+  prove every k in 0..degree { numbers[k].parse_digits(10) == target.images[k] + 1 }
 
   prove spells_images(numbers, degree, target)
-  prove text.word_list()[1..] == numbers
 }
 
 proof fn name_reads_back(number: u8) {
   require number > 0
   claim spells_term(word_for("e", number), entry_term(number))
-
-  number_reads_back(number, 0)
-  prove word_for("e", number)[1..] == decimal(number)
-  prove not word_for("e", number).ends_with("'")
 }
 
 proof fn recipe_reads_back(numbers: [u8]) {
@@ -64,8 +51,6 @@ proof fn recipe_reads_back(numbers: [u8]) {
   claim text.size <= 5 * numbers.size + 1
 
   spelled_words("e", numbers)
-  words.no_words("\n")
-  words.join(spelled("e", numbers), "\n")
   prove text.word_list() == numbers.map(number => word_for("e", number))
   prove every number in numbers { spells_term(word_for("e", number), entry_term(number)) } by {
     name_reads_back(number)

@@ -14,7 +14,6 @@ proof fn line_is_confirmed(checker: TargetChecker, tidy: TidyLines, line: [u8]) 
     }
   } by {
     tables = lookup.group.tables
-    prove lookup.produces(tidy.recipes[at], target)
     if product_of(tables.generators, tables.entries, terms_of(tidy.recipes[at])) is some(made) {
       spelling.reachable_reads_back(made, degree, kept(tidy.recipes[at], 0))
     }
@@ -46,7 +45,6 @@ proof fn batch_is_confirmed(checker: TargetChecker, tidy: TidyLines, lines: [[u8
     earlier = lines[..lines.size - 1]
     batch_is_confirmed(checker, tidy, earlier)
     line_is_confirmed(checker, tidy, last)
-    prove lines == earlier + [last]
   }
 }
 

@@ -57,10 +57,6 @@ proof fn bits_are_feeds(text: [u8], at: Int, mask: u64, from: Int) {
   claim bits_of(mask, at) == feeds(text, at + from, at + 64)
 
   first = masks.first_set_bit(mask)
-  prove from <= first
-  prove every position in at + from..at + first { text.get(position) != '\n' } by {
-    prove not has_bit(mask, position - at)
-  }
 
   skip_to(text, at + from, at + first, at + 64)
   if mask != 0 {
@@ -130,32 +126,9 @@ proof fn feeds_cut(text: [u8], padded: [u8], ends: [u32], first: Int) {
   if start < text.size {
     rest = text[start..]
     end = start + rest.find_or_end('\n')
-    prove rest[rest.size - 1] == '\n'
-    prove end < text.size and padded[end] == '\n'
-    prove every at in start..end { padded.get(at) != '\n' } by { prove rest[at - start] != '\n' }
     skip_to(padded, start, end, text.size)
-    prove feeds(padded, start, text.size) == [end] + feeds(padded, end + 1, text.size)
-    prove ends[first..][0] == end
-    prove every at, each in ends[first + 1..] { each == feeds(padded, end + 1, text.size)[at] } by {
-      prove ends[first..][at + 1] == each
-    }
 
     feeds_cut(text, padded, ends, first + 1)
-    prove rest[..end + 1 - start] == text[start..end + 1],
-      rest[end + 1 - start..] == text[end + 1..]
-    prove lines_in(rest) == [text[start..end + 1]] + lines_in(text[end + 1..])
-  }
-}
-
-proof fn front_is_counted(text: [u8], padded: [u8], ends: [u32], size: Int) {
-  require text.is_prefix_of(padded), is_cut(text, ends, 0), 0 <= size <= ends.size
-  claim front_count(padded, ends, size) == reachable_count(lines_in(text)[..size])
-
-  if size > 0 {
-    lines = lines_in(text)
-    front_is_counted(text, padded, ends, size - 1)
-    prove lines[..size] == lines[..size - 1] + [lines[size - 1]]
-    prove lines[size - 1].first() == padded.get(start_of(ends, size - 1))
   }
 }
 
@@ -208,8 +181,6 @@ proof fn padding_names_nothing(text: [u8], numbers: [u8], count: Int) {
   claim text == spelled("e", kept(numbers[..16], 0))
 
   packing.keep_more(numbers, 0, count, 16)
-  prove kept(numbers[count..16], 0) == []
-  prove kept(numbers[..count], 0) == numbers[..count]
 }
 
 proof fn readings_join(text: [u8], split: Int, numbers: [u8], first: Int, second: Int) {
@@ -217,12 +188,6 @@ proof fn readings_join(text: [u8], split: Int, numbers: [u8], first: Int, second
   require text[..split] == spelled("e", numbers[..first]), not numbers[..first].has(0)
   require is_reading(text[split..], "e", numbers[first..], second)
   claim is_reading(text, "e", numbers, first + second)
-
-  prove numbers[..first + second] == numbers[..first] + numbers[first..][..second]
-  prove text == text[..split] + text[split..]
-  prove every k in first + second..16 { numbers[k] == 0 } by {
-    prove numbers[first..][k - first] == 0
-  }
 }
 
 spec fn is_line(text: [u8], bounds: Line, line: [u8]) -> Bool {
@@ -230,25 +195,6 @@ spec fn is_line(text: [u8], bounds: Line, line: [u8]) -> Bool {
     and text[bounds.end] == '\n'
     and line == text[bounds.start..bounds.end + 1]
     and not line[..line.size - 1].has('\n')
-}
-
-proof fn reachable_is_whole(
-  text: [u8],
-  bounds: Line,
-  line: [u8],
-  degree: Degree,
-  target: Images,
-  recipe: [u8],
-) {
-  require is_line(text, bounds, line)
-  require has_target(text, bounds, "reachable", target, degree, " ="),
-    has_names(text, bounds, degree, recipe)
-  claim calls_reachable(line, degree, target, recipe)
-
-  left = "reachable" + spelled("", labels_of(target, degree)) + " ="
-  middle = bounds.start + left.size
-  prove text[bounds.start..middle] == left
-  prove line == text[bounds.start..middle] + text[middle..bounds.end] + "\n"
 }
 
 proof fn unreachable_is_whole(
@@ -261,13 +207,7 @@ proof fn unreachable_is_whole(
   require is_line(text, bounds, line), has_target(text, bounds, "unreachable", target, degree, "\n")
   claim calls_unreachable(line, degree, target)
 
-  // Neither has a line feed before its end, so neither is longer.
-  meant = unreachable_line(labels_of(target, degree))
   spelling.spelled_words("", labels_of(target, degree))
-  prove every at in 0..meant.size { (meant[at] == '\n') == (at == meant.size - 1) }
-  prove if line.size < meant.size { meant[line.size - 1] == '\n' }
-  prove if meant.size < line.size { line[..line.size - 1][meant.size - 1] == '\n' }
-  prove line.size == meant.size
 }
 
 proof fn every_line_is_read(
@@ -299,12 +239,7 @@ proof fn every_line_is_read(
 
   prove every number, line in lines_in(text) { tidy.holds(line, degree) } by {
     at = place_of(tidy.text, ends, number)
-    prove is_placed(tidy.text, ends, lines, number)
-    prove line == text[lines[at].start..lines[at].end + 1]
-    prove is_line(tidy.text, lines[at], line)
-    if at < front {
-      reachable_is_whole(tidy.text, lines[at], line, degree, tidy.reachable[at], tidy.recipes[at])
-    } else {
+    if at >= front {
       unreachable_is_whole(tidy.text, lines[at], line, degree, tidy.unreachable[at - front])
     }
   }

@@ -7,8 +7,6 @@ proof fn picks_are_right(mask: u8) {
   }
 
   claim every k in mask.count_ones()..16 { picks[mask][k] == 1 }
-
-  cases mask
 }
 
 spec fn is_sparse(values: [u8; window_size]) -> Bool {
@@ -55,15 +53,9 @@ proof fn quarter_is_packed(
   slots = range_list(0, 8).map(pair => merged[2 * (8 * quarter + pair)])
   (items, shuffled) = (values[16 * quarter..16 * quarter + 16], packed[16 * quarter..][..16])
   picks_are_right(mask)
-  packing.rank_counts_bits(mask)
-  packing.byte_has_bits(filled, quarter)
-  prove every bit in 0..8 {
-    if has_bit(mask, bit) { shuffled.get(rank(mask, bit)) == slots[bit] }
-  }
 
   packing.shuffle_keeps(slots, 0, mask, shuffled, 8)
   packing.merging_keeps(slots, items, 0, 8)
-  prove merged[2 * (8 * quarter) + 1] == 0
 }
 
 // A word is at `start`, and the next one follows it, unless the text ends there.
@@ -105,18 +97,11 @@ proof fn tiles_spell(
   decreases size - start
   claim text[start..size] == spelled(prefix, kept(values[start..limit], 0))
 
-  if start == size {
-    prove every k in size..window_size { values[k] == 0 }
-    prove kept(values[start..limit], 0) == []
-  } else {
+  if start < size {
     word = " " + word_for(prefix, values[start])
     end = start + word.size
-    prove is_tile(text, size, prefix, values, start)
     tiles_spell(text, size, prefix, values, end, limit)
-    prove values[start..limit] == [values[start]] + values[start + 1..end] + values[end..limit]
     prove kept(values[start + 1..end], 0) == []
-    prove kept(values[start..limit], 0) == [values[start]] + kept(values[end..limit], 0)
-    prove text[start..size] == word + text[end..size]
   }
 }
 
@@ -203,16 +188,6 @@ proof fn name_masks_tile(size: Int, starts: u64, wide: u64, widest: u64) {
   prove every at in 0..64 {
     if has_bit(ends, at) { is_edge(size, starts, at) }
   } by bits
-
-  prove every k in 0..64 {
-    if has_bit(widest, k) {
-      has_bit(ends, k + 5)
-    } else if has_bit(wide, k) {
-      has_bit(ends, k + 4)
-    } else {
-      not has_bit(starts, k) or has_bit(ends, k + 3)
-    }
-  } by bits
 }
 
 proof fn names_tile(
@@ -247,9 +222,7 @@ proof fn names_tile(
   claim is_tiled(text, size, "e", values), is_sparse(values)
 
   name_masks_tile(size, starts, wide, widest)
-  prove every k in 0..window_size { (values[k] != 0) == has_bit(starts, k) } by {
-    if has_bit(starts, k) { name_is_spelled(text, k) }
-  }
+  prove every k in 0..window_size { (values[k] != 0) == has_bit(starts, k) }
 
   prove every k in 0..window_size {
     if has_bit(starts, k) { is_tile(text, size, "e", values, k) }
@@ -257,8 +230,6 @@ proof fn names_tile(
     name_is_spelled(text, k)
     end = k + if has_bit(widest, k) { 5 } else if has_bit(wide, k) { 4 } else { 3 }
     prove if has_bit(widest, k) { has_bit(wide, k) }
-    prove is_edge(size, starts, end)
-    prove digit(text[end]) >= 10
     prove " " + word_for("e", values[k]) == text[k..end]
   }
 }
@@ -275,7 +246,4 @@ proof fn name_is_spelled(text: [u8], k: Int) {
   } else {
     decimal(number) == ['1', text[k + 3], text[k + 4]]
   }
-
-  prove every n in 0..10 { tens[n] == 10 * n and hundred_and_tens[n] == 100 + 10 * n }
-  unfold decimal(number) 3
 }
