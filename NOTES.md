@@ -30,5 +30,5 @@
 - Generators may repeat or move nothing. With none, only the unmoved arrangement is reachable.
 - A target's recipe has at most 15 entries, and needn't be the shortest. Entries and recipes may
   change with the order of the generators.
-- Any number but a name's may have leading zeros.
+- A point or a count may be written with leading zeros.
 - A certificate has no blank lines or comments, and one without its `end` line is rejected.

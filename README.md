@@ -109,8 +109,8 @@ program panics. The proofs of those three commands' answers rest on that check.
 
 **Only tested:**
 - Reading files, cutting them into batches, sharing those among the cores, and printing the results
-  in order. So it isn't proved that every line of a file is passed on exactly once. Nor is it of
-  the targets that `certify` holds from a pipe, though each one is proved to be stored unchanged.
+  in order. So it isn't proved that every line of a file is passed on exactly once. That includes
+  the targets that `certify` holds from a pipe, though packing one is proved to lose nothing.
 - That the search always finds a chain, and that no input makes the program panic or hang.
 - That `check` accepts the whole of a true certificate, and that the fast readers take ordinary
   input themselves. Of those readers, the proofs say only that what they accept is right.
