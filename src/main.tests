@@ -95,6 +95,22 @@ test "tidy and untidy lines mix, and are counted alike" with scenarios {
   })
 }
 
+test "a carriage return can't hide a line, or join two" with scenarios {
+  message = "lines have to end with LF or CR LF, and not with CR alone"
+  start = "permproof certificate 1\npoints 2\nchain\ncount 1\n"
+  cases: List<(Text, Text, Int)> = [
+    ("count", "points 4 # a square\r2 3 4 1\r4 3 2 1\r", 1),
+    ("test square", "1 2 3 4\n# a note\r1 2 2 4\n", 2),
+    ("certify square", "1 2\r3 4\r", 1),
+    ("check", "{start}unreachable 2\r1\nend\n", 5),
+    ("check", "{start}unreachable 2 1\r  \nend\n", 5),
+  ]
+  (command, text, line) = each(cases)
+  with_tool(() => {
+    expect run_on(command, text) == rejected("in:{line}: {message}")
+  })
+}
+
 test "the generators begin with their number of points" with scenarios {
   with_tool(() => {
     message = "expected \"points N\", with N from 1 to 16"
