@@ -1,7 +1,7 @@
 // The lines of a generators file and a targets file.
 part proofs/input
 
-import ./checker/proofs/words
+import ./checker/proofs/words { has_stray_return }
 import ./permutation { Degree, Flaw, Permutation, from_images, is_listing, lists_each_point_once }
 
 // A line that rejects its file. The first line that its reader was given is number 1.
@@ -26,8 +26,9 @@ pub fn on_line<R>(number: Int, parse: fn() -> R fails SyntaxError | Flaw) -> R {
 
 // Returns what a line says without its comment, or none if it says nothing.
 pub fn content(line: [u8]) -> [u8]? {
-  claim (result is none) == row_on(line).is_empty()
-  claim if result is some(said) { numbers_on(said) == row_on(line) }
+  claim fails == has_stray_return(line)
+  claim if succeeds { (result is none) == row_on(line).is_empty() }
+  claim if succeeds and result is some(said) { numbers_on(said) == row_on(line) }
 
   text = line[..line.find_or_end('#')].trim()
   proof words.trimming_keeps_words(line[..line.find_or_end('#')])

@@ -1,5 +1,6 @@
 // Turns the text of a targets file into batches of permutations.
 import io
+import ./checker/proofs/words { has_stray_return }
 import ./input { BadLine, are_listings, rows_in, rows_on }
 import ./permutation { Degree, Permutation, lists_each_point_once }
 import ./pieces { Input }
@@ -83,8 +84,8 @@ pub fn TargetReader.new(degree: Degree) -> TargetReader {
   TargetReader { degree, scanner: Scanner() }
 }
 
-spec fn are_permutations(rows: [[Int]], degree: Degree) -> Bool {
-  every row in rows { lists_each_point_once(row, degree) }
+spec fn has_only_permutations(text: [u8], degree: Degree) -> Bool {
+  not has_stray_return(text) and every row in rows_in(text) { lists_each_point_once(row, degree) }
 }
 
 // The targets on the lines that were read last.
@@ -95,7 +96,7 @@ pub fn TargetReader.targets(self) -> [Permutation] {
 // Reads some whole lines. Only the plain reader rejects a line.
 pub fn TargetReader.read(edit self, text: [u8]) {
   // The text is rejected just when a line repeats or omits a point, or has anything else.
-  claim succeeds == are_permutations(rows_in(text), @degree)
+  claim succeeds == has_only_permutations(text, @degree)
   claim if succeeds { are_listings(rows_in(text), @degree, @targets()) }
   claim if succeeds {
     @line_feeds == old @line_feeds + text.count(byte => byte == '\n')
@@ -131,7 +132,7 @@ fn without_comments(text: [u8]) -> List<u8> {
 }
 
 fn TargetReader.read_plainly(self, text: [u8]) -> List<Permutation> {
-  claim succeeds == are_permutations(rows_in(text), @degree)
+  claim succeeds == has_only_permutations(text, @degree)
   claim if succeeds { are_listings(rows_in(text), @degree, result) }
 
   var targets = List<Permutation>()

@@ -1,5 +1,6 @@
 // The lines of a certificate. README.md gives the format.
 import ./arrangement { Arrangement, point_count }
+import ./proofs/words { has_stray_return }
 import ./tables { Name, Term }
 
 pub type Statement =
@@ -123,7 +124,7 @@ spec fn says(line: [u8], degree: Int, statement: Statement) -> Bool {
 // `degree` is the number from the "points" line.
 pub fn parse(line: [u8], degree: Int) -> Statement {
   // No line is misread.
-  claim if succeeds { says(line, degree, result) }
+  claim if succeeds { says(line, degree, result) and not has_stray_return(line) }
 
   // No line about a target is refused, if it's well formed.
   claim every target: Arrangement {

@@ -1,6 +1,12 @@
-// How a text's words follow from those of its parts. This module has only lemmas.
+// How a text's words follow from those of its parts. This module is only for claims and proofs.
 
 pub spec fn is_blank(byte: u8) -> Bool { byte is ' ' | '\t' | '\n' | '\r' | 12 }
+
+// A carriage return is *stray* if its line goes on after it. Programs disagree on whether that
+// starts a new line, so such a text has two meanings.
+pub spec fn has_stray_return(text: [u8]) -> Bool {
+  any at in 0..text.size - 1 { text[at] == '\r' and text[at + 1] is not '\r' | '\n' }
+}
 
 pub proof fn one_word(text: [u8]) {
   require text.size > 0, every byte in text { not is_blank(byte) }
