@@ -12,6 +12,8 @@
   speed, it does use vector instructions and several cores. test/independent.py uses neither.
 - **Is `e01` another spelling of `e1`?** For now it's rejected, since a collaborator's checker is
   likely to compare names as text.
+- **Should a CR alone end a line?** Editors disagree, so for now a line that goes on after one is
+  rejected, even in a comment.
 
 ## Rules that must always hold
 1. Every recipe, replayed by a plain checker, produces its target exactly.

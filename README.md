@@ -19,7 +19,8 @@ shuffles.
 
 A permutation is a line that lists where points 1, 2, … go, so `2 3 4 1` sends 1 to 2 and 4 to 1.
 A generators file begins with `points N`, and a targets file has only permutations. Both may have
-blank lines and `#` comments. For the targets or a certificate, `-` means standard input.
+blank lines and `#` comments. For the targets or a certificate, `-` means standard input. In every
+file, lines end with LF or CR LF, and a line that goes on after a CR is rejected.
 
 The exit code is 0 for success, even if targets are unreachable, 1 for rejected input or a false
 certificate, 2 for a wrong command line or an unreadable file, and 3 if output was lost.
@@ -87,8 +88,9 @@ src/checker/arrangement.stet, says nothing of chains.
 **Proved,** of the code that the commands run, for calls that return. A *batch* is some whole lines
 of the input.
 - **Reading targets** (`TargetReader.read`, `Scanner.scan`). A batch is accepted just when each line
-  that isn't blank or a comment lists each point once. The targets are then those lines'
-  permutations, in order. The same goes for a generator's line (`parse_permutation`).
+  that isn't blank or a comment lists each point once, and no line goes on after a CR. The targets
+  are then those lines' permutations, in order. The same goes for a generator's line (`content`,
+  `parse_permutation`).
 - **The count** (`Certified`) is exactly the number of reachable arrangements, and so is the same
   for any order of the generators.
 - **The answers of `test`** (`Sieve.test_batch`, `Answers.write`). Each target of a batch gets one

@@ -10,6 +10,7 @@ pub data BadLine { number: Int, message: Text }
 pub table SyntaxError | message: Str {
   no_header           | "expected \"points N\", with N from 1 to 16"
   not_a_point         | "expected point numbers, with spaces between them"
+  stray_return        | "lines have to end with LF or CR LF, and not with CR alone"
 }
 
 // Calls `parse`, and blames any failure on the line with this number.
@@ -24,12 +25,26 @@ pub fn on_line<R>(number: Int, parse: fn() -> R fails SyntaxError | Flaw) -> R {
   }
 }
 
+pub simd fn finds_stray_return(text: [u8]) -> Bool {
+  claim result == has_stray_return(text)
+
+  var found = false
+  for at in 0..text.size - 1 {
+    invariant found == has_stray_return(text.first_items(at + 1))
+
+    found |= (text[at] == '\r') & (text[at + 1] != '\r') & (text[at + 1] != '\n')
+  }
+
+  found
+}
+
 // Returns what a line says without its comment, or none if it says nothing.
 pub fn content(line: [u8]) -> [u8]? {
   claim fails == has_stray_return(line)
   claim if succeeds { (result is none) == row_on(line).is_empty() }
   claim if succeeds and result is some(said) { numbers_on(said) == row_on(line) }
 
+  if finds_stray_return(line) { fail SyntaxError.stray_return }
   text = line[..line.find_or_end('#')].trim()
   proof words.trimming_keeps_words(line[..line.find_or_end('#')])
   if text.is_empty() { none } else { text }

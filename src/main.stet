@@ -33,7 +33,7 @@ fn read_group(file: cli.File) -> Certified {
   var problem: Problem? = none, number = 0
   with_input(file.path(), (_, take reader) => reader.each_line(line => {
     number += 1
-    text = input.content(line) else return
+    text = input.on_line(number, () => input.content(line)) else return
     input.on_line(number, () => if edit problem is some(started) {
       started.generators.push(input.parse_permutation(text, started.degree))
     } else {

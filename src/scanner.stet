@@ -8,7 +8,7 @@ part proofs/scanning, proofs/cutting, proofs/rows
 import masks
 import ./checker/arrangement { no_point_repeats }
 import ./checker/proofs/packing { kept, rank }
-import ./checker/proofs/words
+import ./checker/proofs/words { has_stray_return }
 import ./input { are_listings, numbers_on, rows_in }
 import ./permutation {
   Degree, Permutation, Point, has_every_point, identity, is_listing, is_permutation_of, max_points,
@@ -28,7 +28,7 @@ pub fn Scanner.new() -> Scanner { Scanner {} }
 pub fn Scanner.targets(self) -> [Permutation] { @permutations[..@count] }
 
 // Reads whole lines, and returns how many line feeds they have. Returns none unless each line is
-// blank or a permutation, with no comment and no number of more than two digits.
+// blank or a permutation, with no comment, stray return or number of more than two digits.
 pub fn Scanner.scan(edit self, text: [u8], degree: Degree) -> Int? {
   claim if result is not none {
     every target in @targets() { is_permutation_of(target, degree) }
@@ -36,7 +36,9 @@ pub fn Scanner.scan(edit self, text: [u8], degree: Degree) -> Int? {
 
   claim if result is some(total) { total == text.count(byte => byte == '\n') }
   claim if result is not none { are_listings(rows_in(text), degree, @targets()) }
+  claim if result is not none { not has_stray_return(text) }
 
+  if input.finds_stray_return(text) { return none }
   (number_count, line_feeds) = try @find_numbers(text)
   if number_count % degree != 0 { return none }
 

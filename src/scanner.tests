@@ -2,7 +2,7 @@ import ./samples
 
 // What the plain reader makes of the lines, or none if it rejects one.
 fn plain_targets(text: [u8], degree: Degree) -> List<Permutation>? {
-  lines = text.split('\n').filter_map(line => input.content(line))
+  lines = text.split('\n').filter_map(line => input.content(line)) catch _ { return none }
   lines.map(line => input.parse_permutation(line, degree)) catch _ { none }
 }
 

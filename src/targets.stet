@@ -102,7 +102,11 @@ pub fn TargetReader.read(edit self, text: [u8]) {
     @line_feeds == old @line_feeds + text.count(byte => byte == '\n')
   }
 
-  scanned = @scanner.scan(text, @degree) else @scanner.scan(without_comments(text), @degree)
+  var scanned = @scanner.scan(text, @degree)
+  if scanned is none and not input.finds_stray_return(text) {
+    scanned = @scanner.scan(without_comments(text), @degree)
+  }
+
   if scanned is some(line_feeds) {
     @line_feeds += line_feeds
     @unscanned = none
@@ -137,13 +141,13 @@ fn TargetReader.read_plainly(self, text: [u8]) -> List<Permutation> {
 
   var targets = List<Permutation>()
   lines = text.split('\n').list()
+  proof input.stray_return_is_on_a_line(text)
   for at, line in lines {
     invariant are_listings(rows_on(lines[..at]), @degree, targets)
 
-    content = input.content(line) else continue
-    targets.push(
-      input.on_line(@line_feeds + at + 1, () => input.parse_permutation(content, @degree))
-    )
+    number = @line_feeds + at + 1
+    content = input.on_line(number, () => input.content(line)) else continue
+    targets.push(input.on_line(number, () => input.parse_permutation(content, @degree)))
   }
 
   targets

@@ -41,6 +41,7 @@ def words_in(text):
 
 def split_line(line):
     """Returns its first word, the others before any "=", and those after it."""
+    require("\r" not in line.rstrip("\r"))
     left, equals, right = line.partition("=")
     require(words_in(left))
     kind, *words = words_in(left)

@@ -17,6 +17,7 @@ pub type Statement =
 // Why a certificate is rejected.
 pub table Objection | message: Str {
   malformed         | "this isn't a line of a certificate"
+  stray_return      | "lines have to end with LF or CR LF, and not with CR alone"
   not_a_permutation | "the images don't list each point exactly once"
   out_of_order      | "this line is out of order"
   undefined_name    | "the recipe uses a name that isn't defined above it"
@@ -129,14 +130,20 @@ pub fn parse(line: [u8], degree: Int) -> Statement {
   // No line about a target is refused, if it's well formed.
   claim every target: Arrangement {
     every recipe: List<Term> {
-      if says_reachable(line, degree, target, recipe) {
+      if says_reachable(line, degree, target, recipe) and not has_stray_return(line) {
         succeeds and result == :reachable(target, recipe)
       }
     }
   }
 
   claim every target: Arrangement {
-    if says_unreachable(line, degree, target) { succeeds and result == :unreachable(target) }
+    if says_unreachable(line, degree, target) and not has_stray_return(line) {
+      succeeds and result == :unreachable(target)
+    }
+  }
+
+  for at in 1..line.size {
+    if line[at - 1] == '\r' and line[at] is not '\r' | '\n' { fail Objection.stray_return }
   }
 
   (left, right) = line.cut('=')

@@ -26,3 +26,16 @@ pub proof fn comment_says_nothing(before: [u8], comment: [u8], after: [u8]) {
     prove long.find_or_end('\n') == line.size, long[..line.size] == line, short[..end] == before
   }
 }
+
+pub proof fn stray_return_is_on_a_line(text: [u8]) {
+  decreases text.size
+  claim has_stray_return(text) == any line in text.parts('\n') { has_stray_return(line) }
+
+  end = text.find_or_end('\n')
+  if end < text.size {
+    (first, rest) = (text[..end], text[end + 1..])
+    stray_return_is_on_a_line(rest)
+    prove text.parts('\n') == [first] + rest.parts('\n')
+    prove has_stray_return(text) == (has_stray_return(first) or has_stray_return(rest))
+  }
+}

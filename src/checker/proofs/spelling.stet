@@ -7,7 +7,7 @@ pub proof fn spelled_words(prefix: [u8], numbers: [u8]) {
   spec text = spelled(prefix, numbers)
   claim text.word_list() == numbers.map(number => word_for(prefix, number))
   claim text.is_empty() or text[0] == ' '
-  claim not text.has('='), not text.has('\n'), text.size <= 5 * numbers.size
+  claim not text.has('='), not text.has('\n'), not text.has('\r'), text.size <= 5 * numbers.size
 
   if numbers.last() is some(last) {
     earlier = numbers[..numbers.size - 1]
@@ -28,7 +28,8 @@ proof fn verdict_reads_back(verdict: [u8], target: Arrangement, degree: Int, end
 
   spec labels = labels_of(target.images, degree)
   spec text = verdict + spelled("", labels) + ending
-  claim gives_verdict(text, verdict, degree, target), not text.has('='), text.size < 100
+  claim gives_verdict(text, verdict, degree, target), text.size < 100
+  claim not text.has('='), not text.has('\r')
 
   spelled_words("", labels)
   numbers = labels.map(label => word_for("", label))
@@ -48,7 +49,7 @@ proof fn recipe_reads_back(numbers: [u8]) {
 
   spec text = spelled("e", numbers) + "\n"
   claim spells_recipe(text.word_list(), numbers.map(number => entry_term(number)))
-  claim text.size <= 5 * numbers.size + 1
+  claim not text.has('\r'), text.size <= 5 * numbers.size + 1
 
   spelled_words("e", numbers)
   prove text.word_list() == numbers.map(number => word_for("e", number))
