@@ -1,5 +1,6 @@
 #!/usr/bin/env python3
-"""Overwrites a large targets file between the two readings of `certify` in $PROGRAM."""
+"""Overwrites a large targets file between the two readings of `certify` in $PROGRAM, and during
+the second."""
 import os
 import subprocess
 from pathlib import Path
@@ -11,13 +12,16 @@ ORIGINAL = b"3 4 1 2\n" * 100_000
 Path("generators").write_bytes(b"points 4\n" + b"2 3 4 1\n4 3 2 1\n" * 50_000)
 
 
-def certify(operand, first, second):
-    """Returns the exit code, output and messages of a run whose readings find these contents."""
+def certify(operand, first, second, marker=b"permproof"):
+    """Returns the exit code, output and messages of a run whose file has the first contents until
+    the marker is printed, and then the second."""
     Path("targets").write_bytes(first)
     with open("targets", "rb") as targets:
         pipe = subprocess.PIPE
         process = subprocess.Popen([*COMMAND, operand], 0, stdin=targets, stdout=pipe, stderr=pipe)
-    start = process.stdout.read(1)
+    start = b""
+    while marker not in start and (more := process.stdout.read(65_536)):
+        start += more
     Path("targets").write_bytes(second)
     rest, messages = process.communicate(timeout=60)
     return process.returncode, start + rest, messages
@@ -36,3 +40,10 @@ for count in 0, 99_999, 100_000, 200_000:
         assert code == 1, (count, operand)
         assert messages.endswith(b":%d: point 4 is repeated\n" % (count + 1)), messages
         assert whole.startswith(part) and not part.endswith(b"end\n"), (count, operand)
+
+# Now it's waiting partway through the second reading, since two cores can't get far ahead.
+os.environ["STET_CORES"] = "2"
+for operand in "targets", "-":
+    second = b"2 1 3 4\n" * 2_000_000 + b"1 2 2 4\n"
+    code, part, messages = certify(operand, ORIGINAL * 20, second, marker=b"reachable")
+    assert code == 2 and not part.endswith(b"end\n"), (code, messages)
