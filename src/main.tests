@@ -1,4 +1,5 @@
 // These tests run the real main on a simulated machine.
+import sim
 import server/scenarios { CommandResult, run_command, start_command, write_file }
 
 const square = "# The symmetries of a square\npoints 4\n2 3 4 1  # a quarter turn\n4 3 2 1\n"
@@ -147,5 +148,41 @@ test "a reader that goes away ends the tool with 141" with scenarios {
     process = start_command("test square targets")
     process.close_output()
     expect process.wait_for_exit(1m) == 141
+  })
+}
+
+// A command, and two versions of the file that ends its command line. The second is the longer.
+fn versions() -> List<(Text, Text, Text)> {
+  start = "permproof certificate 1\npoints 2\nchain\ncount 1\n"
+  [
+    ("count", "points 3\n1 3 2\n", "points 3\n2 3 1\n2 1 3\n"),
+    ("test square", "3 4 1 2\n", "2 1 3 4\n1 2 2 4\n"),
+    ("test square", "3 4 1 2\n", "02 01 03 04\n"),
+    ("certify square", "3 4 1 2\n", "2 1 3 4\n2 1 4 3\n"),
+    ("check", "{start}bad\n", "{start}end\ncount 2\n"),
+  ]
+}
+
+test "a run is about one version of its file, whenever that's overwritten" with scenarios {
+  (command, short, long) = each(versions())
+  (first, second) = each((short, long), (long, short))
+  with_tool(() => {
+    outcomes = [run_on(command, first), run_on(command, second)]
+    var operation = 1
+    loop {
+      write_file("in", first)
+      (outcome, overwrite) = sim.pause_at_file_operation(
+        operation,
+        1m,
+        () => run_command("{command} in"),
+        _ => write_file("in", second),
+      )
+
+      if overwrite is none { break }
+      expect outcomes.has(outcome) or (outcome.exit_code, outcome.stdout) == (2, "")
+      operation += 1
+    }
+
+    expect operation > 2
   })
 }
