@@ -28,7 +28,10 @@
   twice, and holds 8 bytes for each target of any other input.
 - If a file is overwritten between those two readings, the certificate is about the second, whatever
   its size. A bad line there still rejects the file, and leaves a certificate with no `end` line.
-- Answers come in the order of the targets, with one for each repeat.
+- If a file's size or modification time changes during a reading, the command exits with 2, and any
+  certificate has no `end` line. A change that keeps both isn't noticed. Nor is one behind standard
+  input, if that's already partly read or is open for writing too.
+ in the order of the targets, with one for each repeat.
 - Generators may repeat or move nothing. With none, only the unmoved arrangement is reachable.
 - A target's recipe has at most 15 entries, and needn't be the shortest. Entries and recipes may
   change with the order of the generators.

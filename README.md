@@ -23,7 +23,8 @@ blank lines and `#` comments. For the targets or a certificate, `-` means standa
 file, lines end with LF or CR LF, and a line that goes on after a CR is rejected.
 
 The exit code is 0 for success, even if targets are unreachable, 1 for rejected input or a false
-certificate, 2 for a wrong command line or an unreadable file, and 3 if output was lost.
+certificate, 2 for a wrong command line or a file that's unreadable or changes as it's read, and 3
+if output was lost.
 
 It uses every core, unless `STET_CORES` sets a limit. These times are for 50 million targets in a
 cached file, on four cores with AVX-512, with the output discarded. With only AVX2 they about double.
@@ -117,4 +118,4 @@ program panics. The proofs of those three commands' answers rest on that check.
 - That `check` accepts the whole of a true certificate, and that the fast readers take ordinary
   input themselves. Of those readers, the proofs say only that what they accept is right.
 - The command line, the exit codes, the wording of messages and of the summary, the line numbers in
-  messages, and a file that's overwritten between the two readings of `certify`.
+  messages, and a file that's overwritten while a command runs.

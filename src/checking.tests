@@ -24,7 +24,9 @@ fn line_by_line(text: [u8]) -> Verdict {
 fn in_pieces(text: [u8], span_size: Size) -> Verdict {
   Fs.files["in"] = text
   source = Input.open("in")
-  verdict_of(read_certificate(source, source.reader(), span_size)) catch BadLine(line) {
+  verdict_of(
+    source.read((take reader) => read_certificate(source, reader, span_size))
+  ) catch BadLine(line) {
     :rejected(line)
   }
 }

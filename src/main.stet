@@ -31,7 +31,7 @@ data Problem { degree: Degree, generators: List<Permutation> }
 
 fn read_group(file: cli.File) -> Certified {
   var problem: Problem? = none, number = 0
-  with_input(file.path(), (_, take reader) => reader.each_line(line => {
+  with_reader(open(file.path()), (take reader) => reader.each_line(line => {
     number += 1
     text = input.on_line(number, () => input.content(line)) else return
     input.on_line(number, () => if edit problem is some(started) {
@@ -45,20 +45,22 @@ fn read_group(file: cli.File) -> Certified {
   Certified(whole.degree, whole.generators)
 }
 
-// Passes an open input to `use`, and words any failure for the user.
-fn with_input<R: Owned>(
-  path: Path?,
-  use: fn(Input, take io.Reader) -> R fails io.Error | BadLine | Failure,
+fn open(path: Path?) -> Input {
+  Input.open(path) catch e { fail Failure.read_failed("{e}") }
+}
+
+// Lets `use` make one reading of the input, and words any failure for the user.
+fn with_reader<R: Owned>(
+  source: Input,
+  use: fn(take io.Reader) -> R fails io.Error | BadLine | Failure,
 ) -> R {
-  source = Input.open(path) catch e { fail Failure.read_failed("{e}") }
-  reader = source.reader()
-  name = copy reader.name
-  use(source, reader) catch e {
-    match e {
-      io.Error(error) => fail Failure.read_failed("{error}")
-      BadLine(line) => fail Failure.rejected("{name}:{line.number}: {line.message}")
-      Failure(failure) => fail failure
+  source.read((take reader) => {
+    name = copy reader.name
+    use(reader) catch BadLine(line) {
+      fail Failure.rejected("{name}:{line.number}: {line.message}")
     }
+  }) catch io.Error(error) {
+    fail Failure.read_failed("{error}")
   }
 }
 
@@ -73,7 +75,8 @@ fn print_count(group: Certified) { print_bytes("{group.count}\n") }
 // Every target is read before any answer is printed, so a rejected file prints nothing.
 fn print_answers(group: Certified, file: cli.FileOrDash) {
   sieve = Sieve(group)
-  parts = with_input(file.path(), (source, take reader) => {
+  source = open(file.path())
+  parts = with_reader(source, (take reader) => {
     targets.gather(
       source,
       reader,
@@ -94,38 +97,46 @@ fn print_answers(group: Certified, file: cli.FileOrDash) {
 }
 
 fn print_certificate(group: Certified, file: cli.FileOrDash) {
+  source = open(file.path())
+  stat = source.stat() catch e { fail Failure.read_failed("{e}") }
   with Spares = SpareOutputs() {
-    with_input(file.path(), (source, take reader) => {
-      if source.file is not none and reader.size() is some(size) and size > pieces.short_span {
-        certify_file(group, source, reader)
-      } else {
-        certify_stream(group, source, reader)
-      }
-    })
+    if stat?.size is some(size) and size > pieces.short_span {
+      certify_file(group, source)
+    } else {
+      certify_stream(group, source)
+    }
   }
 
   print_bytes(certificate.last_line)
 }
 
 // Reads the targets twice, to look for a bad line and then to answer, and so keeps none of them.
-fn certify_file(group: Certified, source: Input, take first: io.Reader) {
-  _ = targets.gather(source, first, group.degree, () => (), (edit _, _) => {})
+fn certify_file(group: Certified, source: Input) {
+  _ = with_reader(source, (take reader) => {
+    targets.gather(source, reader, group.degree, () => (), (edit _, _) => {})
+  })
+
   print_bytes(group.head)
   writer = VerdictWriter(group)
-  targets.fold(
-    source,
-    source.reader(),  // It's made only now, since the file's size may have changed.
-    pieces.short_span,
-    group.degree,
-    () => Spares.take_one(),
-    (edit lines, batch) => writer.write(batch, edit lines),
-    (),
-    (edit _, take lines) => print_and_reuse(lines),
-  )
+  with_reader(source, (take reader) => {
+    targets.fold(
+      source,
+      reader,
+      pieces.short_span,
+      group.degree,
+      () => Spares.take_one(),
+      (edit lines, batch) => writer.write(batch, edit lines),
+      (),
+      (edit _, take lines) => print_and_reuse(lines),
+    )
+  })
 }
 
-fn certify_stream(group: Certified, source: Input, take reader: io.Reader) {
-  parts = targets.gather(source, reader, group.degree, Packed.new, Packed.extend)
+fn certify_stream(group: Certified, source: Input) {
+  parts = with_reader(source, (take reader) => {
+    targets.gather(source, reader, group.degree, Packed.new, Packed.extend)
+  })
+
   print_bytes(group.head)
   writer = VerdictWriter(group)
   cores.fold(
@@ -147,9 +158,10 @@ fn print_and_reuse(take lines: Output) {
 }
 
 fn check_certificate(file: cli.FileOrDash) {
-  checker = with_input(
-    file.path(),
-    (source, take reader) => checking.read_certificate(source, reader, pieces.long_span),
+  source = open(file.path())
+  checker = with_reader(
+    source,
+    (take reader) => checking.read_certificate(source, reader, pieces.long_span),
   )
   summary = checker.finish() catch e { fail Failure.rejected("{file.text()}: {e.message}") }
   report = """

@@ -13,9 +13,30 @@ pub fn Input.open(path: Path?) -> Input {
   Input { file: if path is some(named) { io.open(named) } else { io.open_stdin() } }
 }
 
-// Reads from the start, which can be done only once unless the reader has a `size`.
-pub fn Input.reader(self) -> io.Reader {
-  if @file is some(file) { file.reader() } else { io.stdin() }
+// Returns none for a pipe or a terminal, which can be read only once.
+pub fn Input.stat(self) -> io.Stat? {
+  stat = (try @file).stat()
+  if stat.kind is :file { stat } else { none }
+}
+
+// Lets `use` read from the start. It fails if the file changes meanwhile, since any result or
+// complaint could then be about a mixture of two files.
+pub fn Input.read<R: Owned, E>(self, use: fn(take io.Reader) -> R fails E | io.Error) -> R {
+  before = @stat()
+  outcome = use(if @file is some(file) { file.reader() } else { io.stdin() }) catch e {
+    @fail_if_changed(before)
+    fail e
+  }
+
+  @fail_if_changed(before)
+  outcome
+}
+
+fn Input.fail_if_changed(self, before: io.Stat?) {
+  if @file is some(file) and before is some(then) {
+    now = file.stat()
+    if now.size != then.size or now.modified != then.modified { fail file.error(:changed) }
+  }
 }
 
 // A span this long takes far more time to work on than to hand out.

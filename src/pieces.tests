@@ -4,16 +4,18 @@ with Fs, Disk, FileInfo, FileControl = FakeDisk.new()
 
 // Returns the batches in the order that their pieces were added.
 fn batches_of(source: Input, span_size: Size) -> List<List<u8>> {
-  source.fold(
-    source.reader(),
-    span_size,
-    List<List<u8>>(),
-    (take piece) => {
-      var batches = List<List<u8>>()
-      source.each_batch(piece, text => batches.push(text))
-      batches
-    },
-    (edit all, take batches) => all.append(batches),
+  source.read(
+    (take reader) => source.fold(
+      reader,
+      span_size,
+      List<List<u8>>(),
+      (take piece) => {
+        var batches = List<List<u8>>()
+        source.each_batch(piece, text => batches.push(text))
+        batches
+      },
+      (edit all, take batches) => all.append(batches),
+    )
   )
 }
 
