@@ -1,6 +1,7 @@
 // Feeds a certificate to the checker: the chain on one core, and then the targets on all of them.
 import io
 import ./checker/checker { Checker }
+import ./checker/statement { lines_in, meanings }
 import ./checker/target_checker { Stretch, TargetChecker }
 import ./checker/tidy { TidyLines }
 import ./input { BadLine }
@@ -14,13 +15,27 @@ fn Progress.read(edit self, line: [u8]) {
 }
 
 fn Progress.add(edit self, take stretch: Stretch) {
-  claim if (old @checker).is_sound() and (old @checker).relies_on(stretch.checker) {
+  spec degree = (old stretch).checker.degree
+  spec rest = lines_in((old stretch).rest)
+  spec belongs = (old @checker).relies_on((old stretch).checker)
+  claim if (old @checker).is_sound() and belongs {
     @checker.is_sound() and @checker.relies_on(stretch.checker)
+  }
+
+  // No line of the stretch is passed over, so one that's refused rejects the certificate.
+  claim if succeeds and belongs {
+    @checker.said == old @checker.said + meanings(stretch.accepted, degree) + meanings(rest, degree)
   }
 
   @checker.add(stretch) catch e { fail BadLine { number: @line_count + 1, message: e.message } }
   @line_count += stretch.tally.reachable + stretch.tally.unreachable
-  for line in stretch.rest.split_inclusive('\n') { @read(line) }
+  spec earlier = @checker.said
+  proof target_checker.lines_are_the_parts(stretch.rest)
+  for at, line in stretch.rest.split_inclusive('\n') {
+    invariant if belongs { @checker.said == earlier + meanings(rest[..at], degree) }
+
+    @read(line)
+  }
 }
 
 // Returns a checker that has accepted every line.

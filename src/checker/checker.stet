@@ -33,7 +33,9 @@ spec fn Summary.counts(self, said: [Statement?]) -> Bool {
 pub type Checker {
   stage: Stage = :before_title,
   summary: Summary = Summary {},
-  said: ProofOnly<List<Statement?>> = proof_only([]),  // What each line that it accepted means.
+
+  // What each line that it accepted means.
+  pub readonly said: ProofOnly<List<Statement?>> = proof_only([]),
 }
   claim @summary.counts(@said), @stage.follows(@said, @summary)
   claim every method {

@@ -48,7 +48,7 @@ proof fn batch_is_confirmed(checker: TargetChecker, tidy: TidyLines, lines: [[u8
   }
 }
 
-proof fn lines_are_the_parts(text: [u8]) {
+pub proof fn lines_are_the_parts(text: [u8]) {
   require text.size <= Size.max_items()
   decreases text.size
   claim text.split_inclusive('\n') == lines_in(text), lines_in(text).flat_map(line => line) == text
