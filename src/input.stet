@@ -52,6 +52,12 @@ pub fn content(line: [u8]) -> [u8]? {
 
 // Reads a line such as "points 12".
 pub fn parse_header(line: [u8]) -> Degree {
+  claim if line.word_list() is ["points", _] and numbers_on(line) is [_, said] and 1 <= said <= 16 {
+    succeeds and result == said
+  } else {
+    fails
+  }
+
   ["points", digits] = line.words().list() else fail SyntaxError.no_header
   number = digits.parse_digits(10) else fail SyntaxError.no_header
   Degree.of(number) else fail SyntaxError.no_header
