@@ -5,7 +5,11 @@ pub fn Output.new() -> Output { Output {} }
 
 pub fn Output.bytes(self) -> [u8] { @buffer[..@size] }
 
-pub fn Output.clear(edit self) { @size = 0 }
+pub fn Output.clear(edit self) {
+  claim @bytes().is_empty()
+
+  @size = 0
+}
 
 // Lets `fill` use `room` more bytes, and keeps as many as it returns.
 pub inline fn Output.write(edit self, room: Size, fill: fn(edit [u8]) -> Size) {
@@ -26,10 +30,15 @@ pub fn Output.add(edit self, text: [u8]) {
 pub locked port Spares = SpareOutputs { take_one, give_back }
 
 pub type SpareOutputs { outputs: List<Output> = [] }
+  claim every output in @outputs { output.bytes().is_empty() }
 
 pub fn SpareOutputs.new() -> SpareOutputs { SpareOutputs {} }
 
-pub fn SpareOutputs.take_one(edit self) -> Output { @outputs.pop() else Output() }
+pub fn SpareOutputs.take_one(edit self) -> Output {
+  claim result.bytes().is_empty()
+
+  @outputs.pop() else Output()
+}
 
 pub fn SpareOutputs.give_back(edit self, take output: Output) {
   output.clear()
