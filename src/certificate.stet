@@ -31,7 +31,9 @@ pub fn Certified.new(degree: Degree, generators: [Permutation]) -> Certified {
   }
 
   group = checker.group() else panic("the chain's description has no count")
-  if not (has_generators(group, generators) and chain.matches(group)) {
+  if not (checker.degree() == degree
+      and has_generators(group, generators)
+      and chain.matches(group)) {
     panic("the chain isn't the one that was checked")
   }
 

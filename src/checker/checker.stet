@@ -77,6 +77,9 @@ pub fn Checker.read(edit self, line: [u8]) {
   }
 }
 
+// The number from the "points" line, or 0 before that.
+pub fn Checker.degree(self) -> Int { @summary.degree }
+
 // The complete tables, if lines about targets may come next.
 pub fn Checker.group(self) -> read Group? {
   if @stage is :in_targets(group) { group } else { none }
