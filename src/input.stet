@@ -40,6 +40,7 @@ pub simd fn finds_stray_return(text: [u8]) -> Bool {
 
 // Returns what a line says without its comment, or none if it says nothing.
 pub fn content(line: [u8]) -> [u8]? {
+  claim never panics
   claim fails == has_stray_return(line)
   claim if succeeds { (result is none) == row_on(line).is_empty() }
   claim if succeeds and result is some(said) { numbers_on(said) == row_on(line) }
@@ -52,6 +53,7 @@ pub fn content(line: [u8]) -> [u8]? {
 
 // Reads a line such as "points 12".
 pub fn parse_header(line: [u8]) -> Degree {
+  claim never panics
   claim if line.word_list() is ["points", _] and numbers_on(line) is [_, said] and 1 <= said <= 16 {
     succeeds and result == said
   } else {
@@ -84,6 +86,7 @@ pub spec fn are_listings(rows: [[Int]], degree: Degree, targets: [Permutation]) 
 
 // Reads a line such as "2 3 1".
 pub fn parse_permutation(line: [u8], degree: Degree) -> Permutation {
+  claim never panics
   claim succeeds == lists_each_point_once(numbers_on(line), degree)
   claim if succeeds { is_listing(numbers_on(line), degree, result) }
 

@@ -98,6 +98,7 @@ pub fn from_images(images: [Int], degree: Degree) -> Permutation {
     if not (1 <= image <= degree) { fail Flaw.no_such_point(image) }
     if is_listed[image - 1] { fail Flaw.repeated(image) }
     is_listed[image - 1] = true
+    proof pigeonhole_in_range(images[..at + 1], listed => listed, 1, degree + 1)
     permutation[at] = u8(image - 1)
   }
 

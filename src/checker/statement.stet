@@ -124,6 +124,8 @@ spec fn says(line: [u8], degree: Int, statement: Statement) -> Bool {
 
 // `degree` is the number from the "points" line.
 pub fn parse(line: [u8], degree: Int) -> Statement {
+  claim never panics
+
   // No line is misread.
   claim if succeeds { says(line, degree, result) and not has_stray_return(line) }
 
