@@ -186,3 +186,23 @@ test "a run is about one version of its file, whenever that's overwritten" with 
     expect operation > 2
   })
 }
+
+test "a failed read or write never changes an answer, or gets a good file rejected" with scenarios {
+  start = "permproof certificate 1\npoints 2\nchain\ncount 1\n"
+  command = each("count square", "test square targets", "certify square targets", "check in")
+  with_tool(() => {
+    write_file("in", "{start}unreachable 2 1\nend\n")
+    whole = run_command(command)
+    expect whole.exit_code == 0
+    simulate(() => {
+      outcome = run_command(command)
+      match outcome.exit_code {
+        2 => expect outcome.stdout == ""
+        3 | 137 => expect whole.stdout.starts_with(outcome.stdout)  // 137 is a simulated kill.
+        else => expect outcome == whole
+      }
+
+      expect (outcome.exit_code == 3) == outcome.stderr.contains("standard output")
+    })
+  })
+}
