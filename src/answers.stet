@@ -32,6 +32,8 @@ pub fn Answers.add(edit self, bits: u32, count: Int) {
   if used == 0 { @words.push(0) }
   @words[@size / 32] |= low
   if used + count > 32 { @words.push(high) }
+
+  // The new bits follow the old ones, and zeros follow those.
   prove every at in @size..32 * @words.size {
     bit_at(@words, at) == (at < @size + count and has_bit(bits, at - @size))
   }

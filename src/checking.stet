@@ -29,13 +29,8 @@ fn Progress.add(edit self, take stretch: Stretch) {
 
   @checker.add(stretch) catch e { fail BadLine { number: @line_count + 1, message: e.message } }
   @line_count += stretch.tally.reachable + stretch.tally.unreachable
-  spec earlier = @checker.said
   proof target_checker.lines_are_the_parts(stretch.rest)
-  for at, line in stretch.rest.split_inclusive('\n') {
-    invariant if belongs { @checker.said == earlier + meanings(rest[..at], degree) }
-
-    @read(line)
-  }
+  for line in stretch.rest.split_inclusive('\n') { @read(line) }
 }
 
 // Returns a checker that has accepted every line.

@@ -30,8 +30,6 @@ pub simd fn finds_stray_return(text: [u8]) -> Bool {
 
   var found = false
   for at in 0..text.size - 1 {
-    invariant found == has_stray_return(text.first_items(at + 1))
-
     found |= (text[at] == '\r') & (text[at + 1] != '\r') & (text[at + 1] != '\n')
   }
 

@@ -35,7 +35,8 @@ pub proof fn stray_return_is_on_a_line(text: [u8]) {
   if end < text.size {
     (first, rest) = (text[..end], text[end + 1..])
     stray_return_is_on_a_line(rest)
-    prove text.parts('\n') == [first] + rest.parts('\n')
+
+    // A return that ends the first line isn't stray, with its line feed or without.
     prove has_stray_return(text) == (has_stray_return(first) or has_stray_return(rest))
   }
 }

@@ -28,9 +28,6 @@ proof fn first_number(text: [u8], at: Int, next: Int, end: Int) {
   require 0 <= at < next <= end <= text.size, is_digit_at(text, at)
   require next == at + 1 + Int(is_digit_at(text, at + 1)), next == end or words.is_blank(text[next])
   claim numbers_on(text[at..end]) == [number_at(text, at)] + numbers_on(text[next..end])
-
-  word = text[at..next]
-  prove word.parse_digits(10) == number_at(text, at)
 }
 
 // The rest of a line, from anywhere but inside a number.
@@ -49,8 +46,6 @@ proof fn line_has_values(text: [u8], at: Int, end: Int) {
     next = at + 1 + Int(is_digit_at(text, at + 1))
     first_number(text, at, next, end)
     line_has_values(text, next, end)
-    prove not is_first(text, next)
-    prove values_from(text, at) == [value_at(text, at)] + values_from(text, next)
   } else {
     line_has_values(text, at + 1, end)
   }
@@ -65,14 +60,11 @@ proof fn lines_have_values(text: [u8], start: Int) {
 
   rest = text[start..]
   end = start + rest.find_or_end('\n')
-  later = if end < text.size { rows_in(text[end + 1..]) } else { [] }
   prove every at in start..end { text[at] != '\n' and text[at] != '#' }
 
   line_has_values(text, start, end)
   input.first_row(rest)
   if end < text.size { lines_have_values(text, end + 1) }
-
-  prove values_from(text, end) == all_marked(later), is_first(text, start)
 }
 
 proof fn marks_find_first_row(rows: [[Int]]) {

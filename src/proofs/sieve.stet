@@ -13,10 +13,6 @@ proof fn empty_levels_do_nothing(chain: Chain, levels: [Point], target: Permutat
   if levels.last() is some(level) {
     earlier = levels[..levels.size - 1]
     empty_levels_do_nothing(chain, earlier, target)
-    if chain.has_entries(level) {
-      prove busy(chain, levels) == busy(chain, earlier) + [level]
-      prove busy(chain, levels)[..busy(chain, levels).size - 1] == busy(chain, earlier)
-    }
   }
 }
 

@@ -33,7 +33,6 @@ proof fn digits_are_counted(images: [Point]) {
     earlier = images[..images.size - 1]
     digits_are_counted(earlier)
     label_is_spelled(last)
-    prove images.map(image => u8(image + 1)) == earlier.map(image => u8(image + 1)) + [u8(last + 1)]
   }
 }
 

@@ -16,9 +16,6 @@ proof fn one_more_name(lookup: Lookup, recipe: [u8], at: Int, product: Images) {
   require 0 <= at < recipe.size, recipe[at] <= lookup.group.tables.entries.size
   require lookup.produces(recipe[..at], product)
   claim lookup.produces(recipe[..at + 1], followed_by(product, lookup.named[recipe[at]]))
-
-  (shorter, longer) = (terms_of(recipe[..at]), terms_of(recipe[..at + 1]))
-  if recipe[at] != 0 { prove longer == shorter + [entry_term(recipe[at])] }
 }
 
 proof fn zeros_name_nothing(recipe: [u8], at: Int) {

@@ -15,9 +15,7 @@ pub proof fn spelled_words(prefix: [u8], numbers: [u8]) {
     spelled_words(prefix, earlier)
     prove text == spelled(prefix, earlier) + (" " + word)
     prove decimal(last).size <= 3
-    words.one_word(word)
     words.split_at(" " + word, 1)
-    prove (" " + word).word_list() == [word]
     words.join(spelled(prefix, earlier), " " + word)
   }
 }
