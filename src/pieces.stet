@@ -7,7 +7,7 @@ import io
 pub type Piece = span(start: Size, end: Size) | held(List<u8>)
 
 // `file` is none for standard input, unless that's redirected from a file.
-pub type Input { pub readonly file: io.File? }
+pub type Input { file: io.File? }
 
 pub fn Input.open(path: Path?) -> Input {
   Input { file: if path is some(named) { io.open(named) } else { io.open_stdin() } }

@@ -102,6 +102,7 @@ pub fn TargetReader.read(edit self, text: [u8]) {
     @line_feeds == old @line_feeds + text.count(byte => byte == '\n')
   }
 
+  // A comment could hide a stray return, so that's ruled out before comments are dropped.
   var scanned = @scanner.scan(text, @degree)
   if scanned is none and not input.finds_stray_return(text) {
     scanned = @scanner.scan(without_comments(text), @degree)
