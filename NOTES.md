@@ -14,6 +14,10 @@
   likely to compare names as text.
 - **Should a CR alone end a line?** Editors disagree, so for now a line that goes on after one is
   rejected, even in a comment.
+- **Should `check` also take the generators and targets that you mean?** For now it says only that a
+  certificate is true of those that it lists, so one about a different problem is valid too.
+- **Should a line have a greatest length?** The spec gives none, so a line of some gigabytes can use
+  up the memory before it's rejected.
 
 ## Rules that must always hold
 1. Every recipe, replayed by a plain checker, produces its target exactly.
@@ -35,5 +39,6 @@
 - Generators may repeat or move nothing. With none, only the unmoved arrangement is reachable.
 - A target's recipe has at most 15 entries, and needn't be the shortest. Entries and recipes may
   change with the order of the generators.
+- Spaces, tabs and form feeds separate the words of a line. It may end with several CRs.
 - A point or a count may be written with leading zeros.
 - A certificate has no blank lines or comments, and one without its `end` line is rejected.

@@ -24,7 +24,7 @@ file, lines end with LF or CR LF, and a line that goes on after a CR is rejected
 
 The exit code is 0 for success, even if targets are unreachable, 1 for rejected input or a false
 certificate, 2 for a wrong command line or a file that's unreadable or changes as it's read, and 3
-if output was lost.
+if output was lost. A closed pipe, as after `| head`, gives 141.
 
 It uses every core, unless `STET_CORES` sets a limit. These times are for 50 million targets in a
 cached file, on four cores with AVX-512, with the output discarded. With only AVX2 they about double.
@@ -39,6 +39,9 @@ cached file, on four cores with AVX-512, with the output discarded. With only AV
 Files and pipes add their own time: saving the 3.8 GB certificate brings `certify` to about 2 s.
 If its targets come from a pipe, it also needs about 9 bytes of memory for each. slow/load.py makes
 these batches, and times them with the output saved.
+
+Each generator takes over 100 bytes of memory. A line is held whole, and can take ten times
+its size, so limit the memory of a `check` whose certificate you don't trust.
 
 ## Certificates
 
@@ -91,7 +94,7 @@ of the input.
 - **Reading targets** (`TargetReader.read`, `Scanner.scan`). A batch is accepted just when each line
   that isn't blank or a comment lists each point once, and no line goes on after a CR. The targets
   are then those lines' permutations, in order. The same goes for a generator's line (`content`,
-  `parse_permutation`).
+  `parse_permutation`). `points N` is read as N, just when that's from 1 to 16 (`parse_header`).
 - **The count** (`Certified`) is exactly the number of reachable arrangements, and so is the same
   for any order of the generators.
 - **The answers of `test`** (`Sieve.test_batch`, `Answers.write`). Each target of a batch gets one
@@ -103,18 +106,21 @@ of the input.
   that it accepts, alone or in a batch, was read as it's written, and is true of the listed
   generators. So each list of images has each point once, each recipe gives its line's images when
   applied from left to right, the count is exact, and no unreachable target can be reached. The last
-  line was `end`, and the summary has those lines' numbers and totals.
+  line was `end`, and the summary has those lines' numbers and totals. No line of a core's results is
+  passed over when they're added up (`Progress.add`).
+- **No line makes a plain parser panic** (`content`, `parse_header`, `parse_permutation`, `parse`).
 
 **Checked on every run:** the search for a chain isn't proved, and nor is the writing of a
 certificate's lines down to `count`. Before `count`, `test` or `certify` answers, the checker has to
-accept those lines, and find the same generators and entries in them as are in memory. Otherwise the
-program panics. The proofs of those three commands' answers rest on that check.
+accept those lines, and find the same number of points, generators and entries in them as are in
+memory. Otherwise the program panics. The proofs of those three commands' answers rest on that check.
 
 **Only tested:**
 - Reading files, cutting them into batches, sharing those among the cores, and printing the results
   in order. So it isn't proved that every line of a file is passed on exactly once. That includes
   the targets that `certify` holds from a pipe, though packing one is proved to lose nothing.
-- That the search always finds a chain, and that no input makes the program panic or hang.
+- That each command hands the proved parts the generators and the number of points that it read.
+- That the search always finds a chain, and that no input makes the rest panic, or anything hang.
 - That `check` accepts the whole of a true certificate, and that the fast readers take ordinary
   input themselves. Of those readers, the proofs say only that what they accept is right.
 - The command line, the exit codes, the wording of messages and of the summary, the line numbers in
