@@ -8,11 +8,6 @@ pub spec fn has_stray_return(text: [u8]) -> Bool {
   any at in 0..text.size - 1 { text[at] == '\r' and text[at + 1] is not '\r' | '\n' }
 }
 
-pub proof fn one_word(text: [u8]) {
-  require text.size > 0, every byte in text { not is_blank(byte) }
-  claim text.word_list() == [text]
-}
-
 // A text may be cut anywhere but inside a word.
 pub proof fn split_at(text: [u8], at: Int) {
   require 0 <= at <= text.size
