@@ -1,32 +1,28 @@
 # Notes
 
 ## Open questions
-- **Is cycle notation wanted?** It leaves out fixed points, and the spec rejects any input that omits
-  a point. So a permutation is written only as the full list of its images.
-- **May points have other labels than 1 to n?** For now they may not.
-- **Should a recipe be one flat word in the starting permutations?** Such a word can be
-  astronomically long. So a recipe names entries of the chain, and the certificate makes each entry
-  from the starting permutations and earlier entries.
-- **How plain must the plain checker be?** Here it means that the checker searches for nothing,
-  replays each recipe one name at a time, and shares no code with what wrote the certificate. For
-  speed, it does use vector instructions and several cores. test/independent.py uses neither.
-- **Is `e01` another spelling of `e1`?** For now it's rejected, since a collaborator's checker is
-  likely to compare names as text.
-- **Should a CR alone end a line?** Editors disagree, so for now a line that goes on after one is
-  rejected, even in a comment.
-- **Should `check` also take the generators and targets that you mean?** For now it says only that a
-  certificate is true of those that it lists, so one about a different problem is valid too.
-- **Should a line have a greatest length?** The spec gives none, so a line of some gigabytes can use
-  up the memory before it's rejected.
+None.
 
 ## Rules that must always hold
 1. Every recipe, replayed by a plain checker, produces its target exactly.
 2. A target is called unreachable only if no sequence of the starting permutations produces it.
 3. The count of reachable arrangements is exact, and doesn't depend on the order of the input.
 4. Any input that repeats or omits a point is rejected.
-5. The checker accepts no certificate that says something false.
+5. The checker accepts no certificate that says something false. This rule and the one above hold
+   whichever options are given.
+6. `check` says that generators or targets match only if the certificate lists exactly the user's, in
+   the user's order, on the user's number of points.
+7. A certificate that `certify` wrote from the user's files passes when it's checked against them.
+8. The checker searches for nothing, replays each recipe one name at a time, and shares no code with
+   what writes certificates. It may use vector instructions and several cores, and the user's
+   generators and targets may go through the readers that `certify` uses.
 
 ## Other rules
+- Points are labeled 1 to n. For now, a permutation is written only as the full list of its images,
+  and recipes name entries of the chain, so they needn't be flat words in the generators.
+- A line that goes on after a CR is rejected, even in a comment.
+- A name has one spelling, so `e01` is rejected.
+- A line has no greatest length, and README.md has to warn of the memory that one can take.
 - One bad line rejects its whole file. The message names that line, and nothing goes to standard
   output. So `test` holds a bit for each target until the input ends. `certify` reads a large file
   twice, and holds 8 bytes for each target of any other input.
@@ -35,10 +31,13 @@
 - If a file's size or modification time changes during a reading, the command exits with 2, and any
   certificate has no `end` line. A change that keeps both isn't noticed. Nor is one behind standard
   input, if that's already partly read or is open for writing too.
- in the order of the targets, with one for each repeat.
+- Answers come in the order of the targets, with one for each repeat.
 - Generators may repeat or move nothing. With none, only the unmoved arrangement is reachable.
 - A target's recipe has at most 15 entries, and needn't be the shortest. Entries and recipes may
   change with the order of the generators.
 - Spaces, tabs and form feeds separate the words of a line. It may end with several CRs.
 - A point or a count may be written with leading zeros.
 - A certificate has no blank lines or comments, and one without its `end` line is rejected.
+- `check` reads the generators, then the targets, then the certificate, each once and to its end, and
+  names the first file that's at fault. The targets are read on the generators file's number of points.
+- Giving `--generators` or `--targets` twice is a wrong command line, so no file is silently ignored.
