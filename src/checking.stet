@@ -1,11 +1,20 @@
 // Feeds a certificate to the checker: the chain on one core, and then the targets on all of them.
+import arrays
 import io
+import ./checker/arrangement { Point }
 import ./checker/checker { Checker }
+import ./checker/lookup { Images }
 import ./checker/statement { lines_in, meanings }
 import ./checker/target_checker { Stretch, TargetChecker }
 import ./checker/tidy { TidyLines }
 import ./input { BadLine }
+import ./permutation { Permutation }
 import ./pieces { Input, Piece }
+
+// The checker has its own type for a point.
+pub simd fn as_images(permutations: [Permutation]) -> List<Images> {
+  permutations.map(images => arrays.map(images, image => Point(image)))
+}
 
 type Progress { checker: Checker, line_count: Int = 0 }
 

@@ -20,16 +20,25 @@ type Command =
   | count(generators: cli.File)  // print how many arrangements are reachable
   | test(generators: cli.File, targets: cli.FileOrDash)  // say whether each target is reachable
   | certify(generators: cli.File, targets: cli.FileOrDash)  // print a certificate of both
-  | check(certificate: cli.FileOrDash)  // replay a certificate with the plain checker
+  | check(Check)  // replay a certificate with the plain checker
+
+data Check {
+  certificate: cli.FileOrDash,
+  generators: cli.File?,  // the certificate has to list just these generators, in order
+}
 
 Command is cli.Cli
+
+Check is cli.Cli {
+  certificate as "CERTIFICATE", generators as "--generators FILE"
+}
 
 // The ways that a run can fail. Each one holds the message for the user.
 type Failure = rejected(Text) | read_failed(Text) | write_failed(Text)
 
 data Problem { degree: Degree, generators: List<Permutation> }
 
-fn read_group(file: cli.File) -> Certified {
+fn read_problem(file: cli.File) -> Problem {
   var problem: Problem? = none, number = 0
   with_reader(open(file.path()), (take reader) => reader.each_line(line => {
     number += 1
@@ -41,8 +50,12 @@ fn read_group(file: cli.File) -> Certified {
     })
   }))
 
-  whole = problem else fail Failure.rejected("{file.text()}: {input.SyntaxError.no_header.message}")
-  Certified(whole.degree, whole.generators)
+  problem else fail Failure.rejected("{file.text()}: {input.SyntaxError.no_header.message}")
+}
+
+fn read_group(file: cli.File) -> Certified {
+  problem = read_problem(file)
+  Certified(problem.degree, problem.generators)
 }
 
 fn open(path: Path?) -> Input {
@@ -157,14 +170,21 @@ fn print_and_reuse(take lines: Output) {
   Spares.give_back(lines)
 }
 
-fn check_certificate(file: cli.FileOrDash) {
+fn check_certificate(options: Check) {
+  problem = options.generators.map(read_problem)
+  file = options.certificate
   source = open(file.path())
   checker = with_reader(
     source,
     (take reader) => checking.read_certificate(source, reader, pieces.long_span),
   )
   summary = checker.finish() catch e { fail Failure.rejected("{file.text()}: {e.message}") }
-  report = """
+  if problem is some(mine)
+      and checker.difference(mine.degree, checking.as_images(mine.generators)) is some(found) {
+    fail Failure.rejected("{file.text()}: {found.message()}")
+  }
+
+  var report = """
     valid certificate
     points: {summary.degree}
     generators: {summary.generators}
@@ -172,6 +192,7 @@ fn check_certificate(file: cli.FileOrDash) {
     reachable targets: {summary.reachable}
     unreachable targets: {summary.unreachable}
     """
+  if problem is not none { report.add("\ngenerators match") }
   print(add => add("{report}\n"))
 }
 
@@ -180,7 +201,7 @@ fn run(command: Command) {
     :count(generators) => print_count(read_group(generators))
     :test(generators, file) => print_answers(read_group(generators), file)
     :certify(generators, file) => print_certificate(read_group(generators), file)
-    :check(file) => check_certificate(file)
+    :check(options) => check_certificate(options)
   }
 }
 
@@ -190,7 +211,7 @@ fn report_error(exit_code: u8, message: Str) -> u8 {
 }
 
 fn main() -> u8 {
-  command = cli.read<Command>("permproof") catch e { return cli.report(e) }
+  command = cli.read<Command>("permproof", reject_repeats: true) catch e { return cli.report(e) }
   run(command) catch failure {
     return match failure {
       :rejected(message) => report_error(1, message)

@@ -9,7 +9,7 @@ fn with_tool(scene: fn()) {
   scenarios.run(
     main,
     autostart: false,
-    files: [("square", square), ("targets", square_targets)],
+    files: [("square", square), ("targets", square_targets), ("c", square_certificate)],
     scene,
   )
 }
@@ -77,7 +77,10 @@ table BadTarget | text: Str                    | message: Str {
 
 test "one bad line rejects its whole file, and nothing is printed" (bad: BadTarget) with scenarios {
   with_tool(() => {
-    expect run_on("count", "points 4\n\n{bad.text}\n") == rejected("in:3: {bad.message}")
+    for command in ["count", "check c --generators"] {
+      expect run_on(command, "points 4\n\n{bad.text}\n") == rejected("in:3: {bad.message}")
+    }
+
     for command in ["test square", "certify square"] {
       expect run_on(command, "1 2 3 4\n{bad.text}") == rejected("in:2: {bad.message}")
     }
@@ -134,11 +137,105 @@ test "check sums up a certificate, or names its first wrong line" with scenarios
   })
 }
 
+const square_head = """
+  permproof certificate 1
+  points 4
+  generator g1: 2 3 4 1
+  generator g2: 4 3 2 1
+  chain
+  entry e1: 2 3 4 1 = g1
+  entry e2: 4 3 2 1 = g2
+  entry e3: 3 4 1 2 = e1 e1
+  entry e4: 1 4 3 2 = e1 e2 e3'
+  count 8
+  """
+
+const square_certificate = square_head + "\nreachable 2 1 4 3 = e4 e1\nunreachable 2 1 3 4\nend\n"
+
+const square_summary = """
+  valid certificate
+  points: 4
+  generators: 2
+  arrangements: 8
+  reachable targets: 1
+  unreachable targets: 1
+  """
+
+// This is true, but its target is reachable only by a generator that the square doesn't have.
+const padded_certificate = """
+  permproof certificate 1
+  points 4
+  generator g1: 2 3 4 1
+  generator g2: 4 3 2 1
+  generator g3: 2 1 3 4
+  chain
+  entry e1: 2 3 4 1 = g1
+  entry e2: 4 3 2 1 = g2
+  entry e3: 1 4 2 3 = g3 e1'
+  entry e4: 3 4 1 2 = e1 e1
+  entry e5: 1 2 4 3 = e1 e2 e4' e3'
+  entry e6: 1 3 2 4 = e1 e3 e2'
+  count 24
+  reachable 2 1 3 4 = e3 e1
+  end
+  """
+
+fn differs(what: Str) -> CommandResult { rejected("c: {what} differs from yours") }
+
+test "check says that the generators match, however they're spelled" with scenarios {
+  with_tool(() => {
+    matched = printed("{square_summary}\ngenerators match\n")
+    expect run_command("check - --generators square", input: square_certificate) == matched
+    spelled = "\u{feff}points 04\r\n\n2  3\t4 1\r\n04 3 2 1"
+    expect run_on("check c --generators", spelled) == matched
+  })
+}
+
+test "check names the first generator that differs, unless the points do" with scenarios {
+  cases: List<(Text, Text)> = [
+    ("points 5\n2 3 4 1 5\n4 3 2 1 5\n", "the number of points"),
+    ("points 3\n2 3 1\n", "the number of points"),
+    ("points 4\n", "generator 1"),
+    ("points 4\n4 3 2 1\n2 3 4 1\n", "generator 1"),
+    ("points 4\n2 3 4 1\n", "generator 2"),
+    ("points 4\n\n# The same group\n2 3 4 1\n2 1 4 3\n", "generator 2"),
+    ("{square}4 3 2 1\n", "generator 3"),
+    ("{square}1 2 3 4\n", "generator 3"),
+  ]
+  with_tool(() => {
+    for (text, what) in cases { expect run_on("check c --generators", text) == differs(what) }
+    write_file("c", padded_certificate)
+    expect run_command("check c --generators square") == differs("generator 3")
+    write_file("c", "permproof certificate 1\npoints 3\nchain\ncount 1\nend\n")
+    expect run_on("check c --generators", "points 4\n") == differs("the number of points")
+  })
+}
+
+test "a false certificate is rejected as it is with no options" with scenarios {
+  (from, to) = each(
+    ("unreachable 2 1 3 4", "reachable 2 1 3 4 = e1"),
+    ("2 1 3 4", "2 1 3 3"),
+    ("end\n", ""),
+    ("end\n", "end\nend\n"),
+  )
+  with_tool(() => {
+    write_file("c", square_certificate.replace(from, to))
+    plain = run_command("check c")
+    expect plain.exit_code == 1
+    for generators in [square, "points 4\n", "points 3\n"] {
+      expect run_on("check c --generators", generators) == plain
+    }
+  })
+}
+
 test "a missing file or a wrong command line exits with 2" with scenarios {
   with_tool(() => {
     expect run_command("count x")
       == CommandResult { exit_code: 2, stderr: "permproof: \"x\": no such file or folder\n" }
     expect run_command("test square").exit_code == 2
+    expect run_command("check c --generators x") == run_command("count x")
+    expect run_command("check c --generators -", input: square).exit_code == 2
+    expect run_command("check c --generators targets --generators square").exit_code == 2
     expect run_command("--help").stdout.contains("usage")
   })
 }
@@ -160,6 +257,7 @@ fn versions() -> List<(Text, Text, Text)> {
     ("test square", "3 4 1 2\n", "02 01 03 04\n"),
     ("certify square", "3 4 1 2\n", "2 1 3 4\n2 1 4 3\n"),
     ("check", "{start}bad\n", "{start}end\ncount 2\n"),
+    ("check c --generators", "points 4\n2 3 4 1\n", "points 4\n2 1 3 4\n4 3 2 1\n"),
   ]
 }
 
@@ -189,7 +287,13 @@ test "a run is about one version of its file, whenever that's overwritten" with 
 
 test "a failed read or write never changes an answer, or gets a good file rejected" with scenarios {
   start = "permproof certificate 1\npoints 2\nchain\ncount 1\n"
-  command = each("count square", "test square targets", "certify square targets", "check in")
+  command = each(
+    "count square",
+    "test square targets",
+    "certify square targets",
+    "check in",
+    "check c --generators square",
+  )
   with_tool(() => {
     write_file("in", "{start}unreachable 2 1\nend\n")
     whole = run_command(command)

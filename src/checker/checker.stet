@@ -2,6 +2,8 @@
 part proofs/checker
 
 import ./arrangement { Arrangement, reaches_exactly }
+import ./comparison { Difference, common_size }
+import ./lookup { Images }
 import ./statement { Objection, Statement, is_recipe, is_refusal, meaning, meanings, parse }
 import ./tables { Group, Tables, Term, product_of, recipe_makes_reachable }
 import ./target_checker { Stretch, Tally, TargetChecker, is_true_verdict }
@@ -139,7 +141,15 @@ pub fn Checker.finish(self) -> Summary {
   @summary
 }
 
-spec fn Stage.generators(self) -> [Arrangement] {
+// The first way in which the certificate isn't about this problem.
+pub fn Checker.difference(self, degree: Int, generators: [Images]) -> Difference? {
+  if @summary.degree != degree { return :points }
+  listed = @stage.generators().map(generator => generator.images)
+  if listed != generators { return :generator(common_size(listed, generators) + 1) }
+  none
+}
+
+fn Stage.generators(self) -> [Arrangement] {
   match self {
     :before_title | :before_points => []
     :in_generators(generators) => generators
