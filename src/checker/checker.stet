@@ -98,7 +98,11 @@ pub spec fn Checker.relies_on(self, other: TargetChecker) -> Bool {
 pub fn Checker.for_targets(self) -> TargetChecker? {
   claim if result is some(other) { @relies_on(other) }
 
-  if @stage is :in_targets(group) { TargetChecker(group, @summary.degree) } else { none }
+  if @stage is :in_targets(group) {
+    TargetChecker(group, @summary.degree, lists_targets: false)
+  } else {
+    none
+  }
 }
 
 // Counts the next lines, which the checker from `for_targets` has accepted.

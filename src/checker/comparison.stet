@@ -1,4 +1,5 @@
 // Compares what a certificate lists with the problem that the user expects it to be about.
+import ./lookup { Images }
 
 // Generators and targets count from 1.
 pub type Difference = points | generator(Int)
@@ -15,4 +16,21 @@ pub fn common_size<T: Equal>(a: [T], b: [T]) -> Size {
   var size: Size = 0
   while size < a.size and size < b.size and a[size] == b[size] { size += 1 }
   size
+}
+
+// Targets in order, in half a byte for each point. It's apart from the list that `certify` keeps,
+// so that one slip can't change a target both as it's written and as it's compared.
+pub type TargetList { words: List<u64> = [] }
+
+pub fn TargetList.new() -> TargetList { TargetList {} }
+
+pub simd fn TargetList.extend(edit self, targets: [Images]) {
+  for target in targets { @words.push(pack(target)) }
+}
+
+inline fn pack(target: Images) -> u64 {
+  var low: u64 = 0, high: u64 = 0
+  for k in 0..8 { low |= u64(target[k]) << (8 * k) }
+  for k in 0..8 { high |= u64(target[8 + k]) << (8 * k) }
+  low | (high << 4)
 }

@@ -1,5 +1,6 @@
 // The lines of a certificate. README.md gives the format.
 import ./arrangement { Arrangement, point_count }
+import ./lookup { Images }
 import ./proofs/words { has_stray_return }
 import ./tables { Name, Term }
 
@@ -13,6 +14,10 @@ pub type Statement =
   | reachable(Arrangement, List<Term>)
   | unreachable(Arrangement)
   | end
+
+pub fn Statement.target(self) -> Images? {
+  if self is :reachable(target, _) | :unreachable(target) { target.images } else { none }
+}
 
 // Why a certificate is rejected.
 pub table Objection | message: Str {

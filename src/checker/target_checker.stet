@@ -3,7 +3,8 @@
 part proofs/target_checker
 
 import ./arrangement { has_every_point, is_reachable }
-import ./lookup { Lookup, terms_of }
+import ./comparison { TargetList }
+import ./lookup { Images, Lookup, terms_of }
 import ./proofs/packing { kept }
 import ./spelling { calls_reachable, calls_unreachable }
 import ./statement { Statement, is_recipe, lines_in, meaning, meanings, parse }
@@ -28,6 +29,7 @@ spec fn Tally.total(self) -> Int { @reachable + @unreachable }
 // A stretch of a certificate: some true lines about targets, and whatever came after them.
 pub type Stretch {
   pub readonly tally: Tally = Tally {},
+  pub readonly targets: TargetList?,  // Those of the accepted lines, if the checker lists them.
   pub readonly rest: List<u8> = [],
   pub readonly accepted: ProofOnly<List<List<u8>>> = proof_only([]),
   pub readonly checker: ProofOnly<TargetChecker>,
@@ -37,15 +39,21 @@ pub type Stretch {
 // All the text that has been added.
 pub spec fn Stretch.text(self) -> [u8] { @accepted.flat_map(line => line) + @rest }
 
-pub type TargetChecker { pub readonly lookup: Lookup, pub readonly degree: Int }
-
-pub fn TargetChecker.new(take group: Group, degree: Int) -> TargetChecker {
-  claim result.lookup.group == old group and result.degree == degree
-
-  TargetChecker { lookup: Lookup(group), degree }
+pub type TargetChecker {
+  pub readonly lookup: Lookup,
+  pub readonly degree: Int,
+  pub readonly lists_targets: Bool,
 }
 
-pub fn TargetChecker.new_stretch(self) -> Stretch { Stretch { checker: proof_only(self) } }
+pub fn TargetChecker.new(take group: Group, degree: Int, lists_targets: Bool) -> TargetChecker {
+  claim result.lookup.group == old group and result.degree == degree
+
+  TargetChecker { lookup: Lookup(group), degree, lists_targets }
+}
+
+pub fn TargetChecker.new_stretch(self) -> Stretch {
+  Stretch { targets: if @lists_targets { TargetList() } else { none }, checker: proof_only(self) }
+}
 
 spec fn TargetChecker.confirms(self, line: [u8]) -> Bool {
   is_true_verdict(@lookup.group, meaning(line, @degree))
@@ -74,10 +82,10 @@ pub fn TargetChecker.read(self, text: [u8], edit stretch: Stretch, edit scratch:
   }
 
   var tally = stretch.tally
-  size = if @read_all(text, edit tally, edit scratch) {
+  size = if @read_all(text, edit tally, edit stretch.targets, edit scratch) {
     text.size
   } else {
-    @read_each(text, edit tally)
+    @read_each(text, edit tally, edit stretch.targets)
   }
 
   spec lines = lines_in(text)[..tally.total() - stretch.tally.total()]
@@ -88,24 +96,32 @@ pub fn TargetChecker.read(self, text: [u8], edit stretch: Stretch, edit scratch:
 }
 
 // Accepts all the lines, if they're tidy and true, or else none of them.
-fn TargetChecker.read_all(self, text: [u8], edit tally: Tally, edit lines: TidyLines) -> Bool {
+fn TargetChecker.read_all(
+  self,
+  text: [u8],
+  edit tally: Tally,
+  edit listed: TargetList?,
+  edit lines: TidyLines,
+) -> Bool {
   claim if result { @has_accepted(lines_in(text), old tally, tally) } else { tally == old tally }
 
   if not lines.read(text, @degree) { return false }
   spec as_read = lines
+  targets: List<Images> = if listed is none { [] } else { lines.targets() }
   are_true = @lookup.produces_all(lines.recipes, lines.reachable)
     and @lookup.excludes_all(edit lines.unreachable)
   if are_true {
     proof batch_is_confirmed(self, as_read, lines_in(text))
     tally.reachable += lines.reachable.size
     tally.unreachable += lines.unreachable.size
+    if edit listed is some(list) { list.extend(targets) }
   }
 
   are_true
 }
 
 // Stops at the first line that isn't a true verdict, and returns where that starts.
-fn TargetChecker.read_each(self, text: [u8], edit tally: Tally) -> Size {
+fn TargetChecker.read_each(self, text: [u8], edit tally: Tally, edit listed: TargetList?) -> Size {
   spec lines = lines_in(text)
   claim any count in 0..=lines.size {
     @has_accepted(lines[..count], old tally, tally)
@@ -129,6 +145,7 @@ fn TargetChecker.read_each(self, text: [u8], edit tally: Tally) -> Size {
       else => break
     }
 
+    if edit listed is some(list) and next.target() is some(target) { list.extend([target]) }
     size += line.size
   }
 

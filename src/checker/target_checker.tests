@@ -1,4 +1,5 @@
 import ../certificate { Certified, plain_verdicts }
+import ../checking { as_images }
 import ../permutation { Degree, Permutation }
 import ../samples
 import ./checker { Checker }
@@ -6,16 +7,17 @@ import ./checker { Checker }
 fn checker_for(group: Certified) -> TargetChecker {
   var whole = Checker()
   for line in group.head.lines() { whole.read(line) }
-  whole.for_targets() else panic("the head has no count")
+  checked = whole.group() else panic("the head has no count")
+  TargetChecker(checked, group.degree, lists_targets: true)
 }
 
 fn TargetChecker.accepts_batch(self, text: [u8]) -> Bool {
-  var tally = Tally {}, scratch = TidyLines()
-  is_accepted = @read_all(text, edit tally, edit scratch)
+  var tally = Tally {}, listed: TargetList? = TargetList(), scratch = TidyLines()
+  is_accepted = @read_all(text, edit tally, edit listed, edit scratch)
   if is_accepted {
-    var plain_tally = Tally {}
-    size = @read_each(text, edit plain_tally)
-    expect (size, plain_tally) == (text.size, tally)
+    var plain_tally = Tally {}, plain_list: TargetList? = TargetList()
+    size = @read_each(text, edit plain_tally, edit plain_list)
+    expect (size, plain_tally, plain_list) == (text.size, tally, listed)
   }
 
   is_accepted
@@ -26,6 +28,28 @@ test "what certify writes is accepted as a batch" (seed: u64, degree: Degree, co
   group = Certified(degree, generators)
   targets = samples.mixed(seed, degree, generators, 1 + count % 40)
   expect checker_for(group).accepts_batch(plain_verdicts(group.chain, degree, targets))
+}
+
+test "a stretch lists its targets in order, tidy or not" (
+  seed: u64,
+  degree: Degree,
+  are_tidy: [Bool; 4],
+) {
+  generators = samples.generators(seed, degree)
+  group = Certified(degree, generators)
+  targets = samples.mixed(seed, degree, generators, 40)
+  lister = checker_for(group)
+  var stretch = lister.new_stretch(), scratch = TidyLines(), expected = TargetList()
+  for at, batch in targets.chunks(10) {
+    text = plain_verdicts(group.chain, degree, batch)
+    lister.read(
+      text.replace("\n", if are_tidy[at] { "\n" } else { " \r\n" }),
+      edit stretch,
+      edit scratch,
+    )
+    expected.extend(as_images(batch))
+    expect stretch.targets == expected
+  }
 }
 
 test "a batch is never accepted with a reachable target that's called unreachable" {

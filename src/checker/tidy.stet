@@ -68,6 +68,20 @@ pub fn TidyLines.read(edit self, text: [u8], degree: Degree) -> Bool {
   are_tidy
 }
 
+// The targets of the batch that has just been read, in the order of its lines.
+pub simd fn TidyLines.targets(self) -> List<Images> {
+  sorted = @reachable + @unreachable
+  var targets = List.filled(sorted.size, unmoved.images), count: Size = 0, start: u32 = 0
+  for at, end in @line_ends[..sorted.size] {
+    is_in_front = @text[start] == 'r'
+    targets[at] = sorted[if is_in_front { count } else { sorted.size - 1 - (at - count) }]
+    count += Int(is_in_front)
+    start = end + 1
+  }
+
+  targets
+}
+
 // Copies the text, and sorts its lines. Returns how many there are, and how many start with "r".
 fn TidyLines.find_lines(edit self, text: [u8]) -> (Size, Size) {
   proved require text.ends_with("\n")
