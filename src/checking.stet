@@ -3,6 +3,7 @@ import arrays
 import io
 import ./checker/arrangement { Point }
 import ./checker/checker { Checker }
+import ./checker/comparison { TargetList }
 import ./checker/lookup { Images }
 import ./checker/statement { lines_in, meanings }
 import ./checker/target_checker { Stretch, TargetChecker }
@@ -43,10 +44,15 @@ fn Progress.add(edit self, take stretch: Stretch) {
 }
 
 // Returns a checker that has accepted every line.
-pub fn read_certificate(source: Input, take reader: io.Reader, span_size: Size) -> Checker {
+pub fn read_certificate(
+  source: Input,
+  take reader: io.Reader,
+  span_size: Size,
+  take expected: TargetList?,
+) -> Checker {
   claim if succeeds { result.is_sound() }
 
-  var progress = Progress { checker: Checker() }
+  var progress = Progress { checker: Checker(expected) }
   while reader.read_line() is some(line) {
     progress.read(line)
     targets = progress.checker.for_targets() else continue

@@ -1,5 +1,8 @@
 import system { FakeDisk }
+import ./certificate { Certified, plain_verdicts }
 import ./checker/checker { Summary }
+import ./checker/comparison { Difference }
+import ./permutation { Degree }
 import ./samples
 
 with Fs, Disk, FileInfo, FileControl = FakeDisk.new()
@@ -25,7 +28,7 @@ fn in_pieces(text: [u8], span_size: Size) -> Verdict {
   Fs.files["in"] = text
   source = Input.open("in")
   verdict_of(
-    source.read((take reader) => read_certificate(source, reader, span_size))
+    source.read((take reader) => read_certificate(source, reader, span_size, none))
   ) catch BadLine(line) {
     :rejected(line)
   }
@@ -48,4 +51,59 @@ test "so does one that's cut short or has a damaged byte" (seed: u64, position: 
   expect in_pieces(text[..at], 100) == line_by_line(text[..at])
   text[at] = byte
   expect in_pieces(text, 100) == line_by_line(text)
+}
+
+type Change = keep | insert | repeat | remove | replace | swap | cut
+
+fn changed(
+  take targets: List<Permutation>,
+  change: Change,
+  at: Size,
+  other: Permutation,
+) -> List<Permutation> {
+  match change {
+    :keep => {}
+    :insert => targets.insert(at + 1, other)
+    :repeat => targets.insert(at, targets[at])
+    :remove => _ = targets.remove(at)
+    :replace => targets[at] = other
+    :swap => targets.swap(at, (at + 1) % targets.size)
+    :cut => targets.truncate(at)
+  }
+
+  targets
+}
+
+// The plain model, from the ticket's words.
+fn plain_difference(mine: [Permutation], theirs: [Permutation]) -> Difference? {
+  for at in 0..max(mine.size, theirs.size) {
+    if mine.get(at) != theirs.get(at) { return :target(at + 1) }
+  }
+
+  none
+}
+
+test "the first target that differs is found, in pieces or line by line" (
+  seed: u64,
+  degree: Degree,
+  position: u8,
+) {
+  generators = samples.generators(seed, degree)
+  group = Certified(degree, generators)
+  theirs = samples.mixed(seed, degree, generators, 20)
+  text = concat([group.head, plain_verdicts(group.chain, degree, theirs), certificate.last_line])
+  Fs.files["in"] = text
+  source = Input.open("in")
+  for change in Change.all {
+    mine = changed(theirs, change, position % 20, samples.shuffles(seed, degree, 21)[20])
+    var expected = TargetList()
+    expected.extend(as_images(mine))
+
+    var by_lines = Checker(expected)
+    for line in text.lines() { by_lines.read(line) }
+    by_pieces = source.read((take reader) => read_certificate(source, reader, 200, expected))
+    for checker in [by_lines, by_pieces] {
+      expect checker.difference(degree, as_images(generators)) == plain_difference(mine, theirs)
+    }
+  }
 }

@@ -5,6 +5,7 @@ import io
 import system
 import ./answers { Answers }
 import ./certificate { Certified }
+import ./checker/comparison { TargetList }
 import ./checking
 import ./input { BadLine }
 import ./output { Output, SpareOutputs, Spares }
@@ -24,13 +25,17 @@ type Command =
 
 data Check {
   certificate: cli.FileOrDash,
-  generators: cli.File?,  // the certificate has to list just these generators, in order
+  generators: cli.File?,     // the certificate has to list just these generators, in order
+  targets: cli.FileOrDash?,  // and just these targets, in order
 }
+  where targets is none or generators is not none, "--targets needs --generators",
+    not (certificate.file() is none and targets is some(given) and given.file() is none),
+    "the certificate and the targets can't both be standard input"
 
 Command is cli.Cli
 
 Check is cli.Cli {
-  certificate as "CERTIFICATE", generators as "--generators FILE"
+  certificate as "CERTIFICATE", generators as "--generators FILE", targets as "--targets FILE"
 }
 
 // The ways that a run can fail. Each one holds the message for the user.
@@ -170,13 +175,38 @@ fn print_and_reuse(take lines: Output) {
   Spares.give_back(lines)
 }
 
+// A piece's targets are held until its turn comes, so this keeps them to about 8,000.
+fn comparing_span(degree: Degree) -> Size { 16 * 1024 * degree }
+
+fn read_expected(file: cli.FileOrDash, degree: Degree) -> TargetList {
+  source = open(file.path())
+  with_reader(source, (take reader) => {
+    targets.fold(
+      source,
+      reader,
+      comparing_span(degree),
+      degree,
+      TargetList.new,
+      (edit part, batch) => part.extend(checking.as_images(batch)),
+      TargetList(),
+      (edit whole, take part) => whole.append(part),
+    )
+  })
+}
+
 fn check_certificate(options: Check) {
   problem = options.generators.map(read_problem)
+  var expected: TargetList? = none, span_size: Size = pieces.long_span
+  if problem is some(mine) and options.targets is some(given) {
+    expected = read_expected(given, mine.degree)
+    span_size = comparing_span(mine.degree)
+  }
+
   file = options.certificate
   source = open(file.path())
   checker = with_reader(
     source,
-    (take reader) => checking.read_certificate(source, reader, pieces.long_span),
+    (take reader) => checking.read_certificate(source, reader, span_size, expected.take()),
   )
   summary = checker.finish() catch e { fail Failure.rejected("{file.text()}: {e.message}") }
   if problem is some(mine)
@@ -193,6 +223,7 @@ fn check_certificate(options: Check) {
     unreachable targets: {summary.unreachable}
     """
   if problem is not none { report.add("\ngenerators match") }
+  if options.targets is not none { report.add("\ntargets match") }
   print(add => add("{report}\n"))
 }
 

@@ -81,7 +81,7 @@ test "one bad line rejects its whole file, and nothing is printed" (bad: BadTarg
       expect run_on(command, "points 4\n\n{bad.text}\n") == rejected("in:3: {bad.message}")
     }
 
-    for command in ["test square", "certify square"] {
+    for command in ["test square", "certify square", check_targets] {
       expect run_on(command, "1 2 3 4\n{bad.text}") == rejected("in:2: {bad.message}")
     }
   })
@@ -211,6 +211,84 @@ test "check names the first generator that differs, unless the points do" with s
   })
 }
 
+const check_targets = "check c --generators square --targets"
+
+test "check says that the targets match, whatever their spelling and recipes" with scenarios {
+  with_tool(() => {
+    matched = printed("{square_summary}\ngenerators match\ntargets match\n")
+    expect run_on(check_targets, "\u{feff}2 1 4 3\n\n02 1 3 4 # odd\n") == matched
+    expect run_command("check - --generators square --targets in", input: square_certificate)
+      == matched
+
+    write_file("c", square_certificate.replace("e4 e1", "g2 g1 g1"))
+    write_file("g", "# a square\npoints 4\n\n2  3  4  1\n04 3 2 1 # flip\n")
+    expect run_command(
+      "check c --generators g --targets -",
+      input: "# claims\r\n2 1 4 3\r\n2\t1 3 4",
+    ) == matched
+  })
+}
+
+test "what certify wrote matches the files that it read" with scenarios {
+  with_tool(() => {
+    for text in ["", square_targets, square_targets.repeat(300)] {
+      write_file("c", run_on("certify square", text).stdout)
+      summary = run_command("check c").stdout
+      expect run_on(check_targets, text) == printed("{summary}generators match\ntargets match\n")
+    }
+  })
+}
+
+test "check names the first target that differs, unless a generator does" with scenarios {
+  cases: List<(Text, Text)> = [
+    ("", "target 1"),
+    ("2 1 3 4\n2 1 4 3\n", "target 1"),
+    ("2 1 4 3\n", "target 2"),
+    ("2 1 4 3\n2 1 4 3\n2 1 3 4\n", "target 2"),
+    ("2 1 4 3\n2 1 3 4\n2 1 3 4\n", "target 3"),
+  ]
+  with_tool(() => {
+    for (text, what) in cases { expect run_on(check_targets, text) == differs(what) }
+    write_file("g", "points 4\n4 3 2 1\n2 3 4 1\n")
+    expect run_on("check c --generators g --targets", "2 1 3 4\n2 1 4 3\n")
+      == differs("generator 1")
+    write_file("g", "points 3\n")
+    expect run_on("check c --generators g --targets", "2 1 3\n") == differs("the number of points")
+
+    write_file("c", padded_certificate)
+    expect run_on(check_targets, "2 1 3 4\n") == differs("generator 3")
+    write_file("c", square_certificate.replace("unreachable 2 1 3 4\n", ""))
+    expect run_on(check_targets, "# claims\n2 1 4 3\n\n2 1 3 4\n") == differs("target 2")
+    write_file("c", "{square_head}\nend\n")
+    expect run_on(check_targets, "1 2 3 4\n") == differs("target 1")
+  })
+}
+
+test "a bad line is reported in place of an earlier difference" with scenarios {
+  with_tool(() => {
+    for generators in [square, "points 4\n"] {
+      write_file("square", generators)
+      expect run_on(check_targets, "2 1 3 4\n2 1 4 3\n1 2 2 4\n")
+        == rejected("in:3: point 2 is repeated")
+    }
+  })
+}
+
+test "check refuses options that don't go together" with scenarios {
+  cases: List<(Text, Text)> = [
+    ("check c --targets targets", "--targets needs --generators"),
+    ("check - --generators square --targets -", "can't both be standard input"),
+    ("{check_targets} targets --targets targets", "--targets was given twice"),
+  ]
+  with_tool(() => {
+    for (command, message) in cases {
+      outcome = run_command(command)
+      expect (outcome.exit_code, outcome.stdout) == (2, "")
+      expect outcome.stderr.contains(message)
+    }
+  })
+}
+
 test "a false certificate is rejected as it is with no options" with scenarios {
   (from, to) = each(
     ("unreachable 2 1 3 4", "reachable 2 1 3 4 = e1"),
@@ -225,6 +303,10 @@ test "a false certificate is rejected as it is with no options" with scenarios {
     for generators in [square, "points 4\n", "points 3\n"] {
       expect run_on("check c --generators", generators) == plain
     }
+
+    for text in ["2 1 4 3\n2 1 3 4\n", "1 2 3 4\n", ""] {
+      expect run_on(check_targets, text) == plain
+    }
   })
 }
 
@@ -234,6 +316,7 @@ test "a missing file or a wrong command line exits with 2" with scenarios {
       == CommandResult { exit_code: 2, stderr: "permproof: \"x\": no such file or folder\n" }
     expect run_command("test square").exit_code == 2
     expect run_command("check c --generators x") == run_command("count x")
+    expect run_command("{check_targets} x") == run_command("count x")
     expect run_command("check c --generators -", input: square).exit_code == 2
     expect run_command("check c --generators targets --generators square").exit_code == 2
     expect run_command("--help").stdout.contains("usage")
@@ -258,6 +341,7 @@ fn versions() -> List<(Text, Text, Text)> {
     ("certify square", "3 4 1 2\n", "2 1 3 4\n2 1 4 3\n"),
     ("check", "{start}bad\n", "{start}end\ncount 2\n"),
     ("check c --generators", "points 4\n2 3 4 1\n", "points 4\n2 1 3 4\n4 3 2 1\n"),
+    (check_targets, "1 2 3 4\n2 1 3 4\n", "2 1 4 3\n2 1 3 4\n1 2 3 4\n"),
   ]
 }
 
@@ -293,9 +377,11 @@ test "a failed read or write never changes an answer, or gets a good file reject
     "certify square targets",
     "check in",
     "check c --generators square",
+    "{check_targets} mine",
   )
   with_tool(() => {
     write_file("in", "{start}unreachable 2 1\nend\n")
+    write_file("mine", "2 1 4 3\n2 1 3 4\n")
     whole = run_command(command)
     expect whole.exit_code == 0
     simulate(() => {

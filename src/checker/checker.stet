@@ -2,7 +2,7 @@
 part proofs/checker
 
 import ./arrangement { Arrangement, reaches_exactly }
-import ./comparison { Difference, common_size }
+import ./comparison { Comparison, Difference, TargetList, common_size }
 import ./lookup { Images }
 import ./statement { Objection, Statement, is_recipe, is_refusal, meaning, meanings, parse }
 import ./tables { Group, Tables, Term, product_of, recipe_makes_reachable }
@@ -35,6 +35,7 @@ spec fn Summary.counts(self, said: [Statement?]) -> Bool {
 pub type Checker {
   stage: Stage = :before_title,
   summary: Summary = Summary {},
+  comparison: Comparison?,  // This is none if any targets will do.
 
   // What each line that it accepted means.
   pub readonly said: ProofOnly<List<Statement?>> = proof_only([]),
@@ -49,10 +50,10 @@ pub type Checker {
 // It has accepted nothing false.
 pub spec fn Checker.is_sound(self) -> Bool { are_all_true(@said) }
 
-pub fn Checker.new() -> Checker {
+pub fn Checker.new(take expected: TargetList? = none) -> Checker {
   claim result.said.is_empty(), result.is_sound()
 
-  Checker {}
+  Checker { comparison: if take expected is some(targets) { Comparison(targets) } else { none } }
 }
 
 pub fn Checker.read(edit self, line: [u8]) {
@@ -69,6 +70,12 @@ pub fn Checker.read(edit self, line: [u8]) {
   @stage.accept(next)
   proof step_keeps_truth(@said, @summary, old @stage, next, @stage)
   @said = proof_only(@said + [some(next)])
+  if edit @comparison is some(comparison) and next.target() is some(target) {
+    var alone = TargetList()
+    alone.extend([target])
+    comparison.add(alone)
+  }
+
   match next {
     :points(degree) => @summary.degree = degree
     :generator(_, _) => @summary.generators += 1
@@ -99,7 +106,7 @@ pub fn Checker.for_targets(self) -> TargetChecker? {
   claim if result is some(other) { @relies_on(other) }
 
   if @stage is :in_targets(group) {
-    TargetChecker(group, @summary.degree, lists_targets: false)
+    TargetChecker(group, @summary.degree, lists_targets: @comparison is not none)
   } else {
     none
   }
@@ -125,6 +132,9 @@ pub fn Checker.add(edit self, stretch: Stretch) {
   @said = proof_only(@said + more)
   @summary.reachable += stretch.tally.reachable
   @summary.unreachable += stretch.tally.unreachable
+  if edit @comparison is some(comparison) {
+    comparison.add(stretch.targets else panic("the stretch didn't list its targets"))
+  }
 }
 
 spec fn has_ended(said: [Statement?]) -> Bool { said.last() is some(some(:end)) }
@@ -145,12 +155,12 @@ pub fn Checker.finish(self) -> Summary {
   @summary
 }
 
-// The first way in which the certificate isn't about this problem.
+// The first way in which the certificate isn't about this problem, with the expected targets.
 pub fn Checker.difference(self, degree: Int, generators: [Images]) -> Difference? {
   if @summary.degree != degree { return :points }
   listed = @stage.generators().map(generator => generator.images)
   if listed != generators { return :generator(common_size(listed, generators) + 1) }
-  none
+  :target(try @comparison?.first_difference())
 }
 
 fn Stage.generators(self) -> [Arrangement] {

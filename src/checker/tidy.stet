@@ -69,7 +69,7 @@ pub fn TidyLines.read(edit self, text: [u8], degree: Degree) -> Bool {
 }
 
 // The targets of the batch that has just been read, in the order of its lines.
-pub simd fn TidyLines.targets(self) -> List<Images> {
+pub fn TidyLines.targets(self) -> List<Images> {
   sorted = @reachable + @unreachable
   var targets = List.filled(sorted.size, unmoved.images), count: Size = 0, start: u32 = 0
   for at, end in @line_ends[..sorted.size] {
