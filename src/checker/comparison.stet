@@ -1,4 +1,6 @@
 // Compares what a certificate lists with the problem that the user expects it to be about.
+import arrays
+import ./arrangement { Point, unmoved }
 import ./lookup { Images }
 
 // Generators and targets count from 1.
@@ -12,8 +14,17 @@ pub fn Difference.message(self) -> Text {
   }
 }
 
+// The lists are the same before the item with this number. That one differs, or just one has it.
+pub spec fn first_differ_at(a: [Images], b: [Images], number: Int) -> Bool {
+  at = number - 1
+  0 <= at <= min(a.size, b.size) and a[..at] == b[..at] and a.get(at) != b.get(at)
+}
+
 // How many items are the same at the start of both lists.
 pub fn common_size<T: Equal>(a: [T], b: [T]) -> Size {
+  claim result <= min(a.size, b.size) and a[..result] == b[..result]
+  claim result == min(a.size, b.size) or a[result] != b[result]
+
   var size: Size = 0
   while size < a.size and size < b.size and a[size] == b[size] { size += 1 }
   size
@@ -23,33 +34,81 @@ pub fn common_size<T: Equal>(a: [T], b: [T]) -> Size {
 // so that one slip can't change a target both as it's written and as it's compared.
 pub type TargetList { words: List<u64> = [] }
 
-pub fn TargetList.new() -> TargetList { TargetList {} }
+pub spec fn TargetList.items(self) -> [Images] { @words.map(word => unpacked(word)) }
+
+spec fn unpacked(word: u64) -> Images {
+  arrays.map(unmoved.images, k => Point(u8.wrap(word >> (8 * (k % 8) + 4 * (k / 8))) & 15))
+}
+
+pub fn TargetList.new() -> TargetList {
+  claim result.items().is_empty()
+
+  TargetList {}
+}
 
 pub simd fn TargetList.extend(edit self, targets: [Images]) {
+  claim @items() == old @items() + targets
+
   for target in targets { @words.push(pack(target)) }
 }
 
-pub fn TargetList.append(edit self, more: TargetList) { @words.extend(more.words) }
+pub fn TargetList.append(edit self, more: TargetList) {
+  claim @items() == old @items() + more.items()
+
+  @words.extend(more.words)
+}
 
 inline fn pack(target: Images) -> u64 {
+  claim unpacked(result) == target
+
   var low: u64 = 0, high: u64 = 0
   for k in 0..8 { low |= u64(target[k]) << (8 * k) }
   for k in 0..8 { high |= u64(target[8 + k]) << (8 * k) }
   low | (high << 4)
 }
 
-// How far a certificate's targets agree with the expected ones. It keeps none of the former.
-pub type Comparison { pub readonly expected: TargetList, seen: Size = 0, agreed: Size = 0 }
+proof fn only_one_word_holds(a: u64, b: u64) {
+  claim if unpacked(a) == unpacked(b) { a == b }
+}
 
-pub fn Comparison.new(take expected: TargetList) -> Comparison { Comparison { expected } }
+// How far a certificate's targets agree with the expected ones. It keeps none of the former.
+pub type Comparison {
+  pub readonly expected: TargetList,
+  seen: Size = 0,
+  agreed: Size = 0,
+  pub readonly listed: ProofOnly<List<Images>> = proof_only([]),
+}
+  claim @seen == @listed.size, @agreed <= min(@seen, @expected.items().size)
+  claim @listed[..@agreed] == @expected.items()[..@agreed]
+  claim @agreed == @seen or @listed.get(@agreed) != @expected.items().get(@agreed)
+
+pub fn Comparison.new(take expected: TargetList) -> Comparison {
+  claim result.expected == old expected, result.listed.is_empty()
+
+  Comparison { expected }
+}
 
 // Compares the certificate's next targets.
 pub fn Comparison.add(edit self, more: TargetList) {
+  claim @expected == old @expected, @listed == old @listed + more.items()
+
+  prove every a in @expected.words {
+    every b in more.words {
+      if unpacked(a) == unpacked(b) { a == b }
+    }
+  } by {
+    only_one_word_holds(a, b)
+  }
+
   if @agreed == @seen { @agreed += common_size(@expected.words[@seen..], more.words) }
   @seen += more.words.size
+  @listed = proof_only(@listed + more.items())
 }
 
 // The number of the first target that differs, or that only one side has.
 pub fn Comparison.first_difference(self) -> Int? {
+  claim (result is none) == (@listed == @expected.items())
+  claim if result is some(number) { first_differ_at(@listed, @expected.items(), number) }
+
   if @agreed == @seen and @seen == @expected.words.size { none } else { @agreed + 1 }
 }
