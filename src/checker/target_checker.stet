@@ -10,6 +10,7 @@ import ./spelling { calls_reachable, calls_unreachable }
 import ./statement { Statement, is_recipe, lines_in, meaning, meanings, parse }
 import ./tables { Group, product_of }
 import ./tidy { TidyLines, reachable_count }
+import ./truth { targets_in }
 
 // A line's own recipe produces its target, or it has no recipe and nothing produces its target.
 pub spec fn is_true_verdict(group: Group, said: Statement?) -> Bool {
@@ -35,6 +36,10 @@ pub type Stretch {
   pub readonly checker: ProofOnly<TargetChecker>,
 }
   claim @checker.has_accepted(@accepted, Tally {}, @tally)
+  claim (@targets is not none) == @checker.lists_targets
+  claim if @targets is some(list) {
+    list.items() == targets_in(meanings(@accepted, @checker.degree))
+  }
 
 // All the text that has been added.
 pub spec fn Stretch.text(self) -> [u8] { @accepted.flat_map(line => line) + @rest }
@@ -47,6 +52,7 @@ pub type TargetChecker {
 
 pub fn TargetChecker.new(take group: Group, degree: Int, lists_targets: Bool) -> TargetChecker {
   claim result.lookup.group == old group and result.degree == degree
+  claim result.lists_targets == lists_targets
 
   TargetChecker { lookup: Lookup(group), degree, lists_targets }
 }
@@ -65,6 +71,17 @@ spec fn TargetChecker.has_accepted(self, lines: [[u8]], earlier: Tally, tally: T
     and tally.total() == earlier.total() + lines.size
     and tally.reachable
       == earlier.reachable + meanings(lines, @degree).count(said => is_recipe(said))
+}
+
+// If there's a list, it has gained just these lines' targets, in order.
+spec fn TargetChecker.has_listed(
+  self,
+  lines: [[u8]],
+  earlier: TargetList?,
+  listed: TargetList?,
+) -> Bool {
+  before = earlier else return listed is none
+  listed is some(after) and after.items() == before.items() + targets_in(meanings(lines, @degree))
 }
 
 // Adds some whole lines to a stretch.
@@ -104,6 +121,7 @@ fn TargetChecker.read_all(
   edit lines: TidyLines,
 ) -> Bool {
   claim if result { @has_accepted(lines_in(text), old tally, tally) } else { tally == old tally }
+  claim if result { @has_listed(lines_in(text), old listed, listed) } else { listed == old listed }
 
   if not lines.read(text, @degree) { return false }
   spec as_read = lines
@@ -125,6 +143,7 @@ fn TargetChecker.read_each(self, text: [u8], edit tally: Tally, edit listed: Tar
   spec lines = lines_in(text)
   claim any count in 0..=lines.size {
     @has_accepted(lines[..count], old tally, tally)
+      and @has_listed(lines[..count], old listed, listed)
       and result <= text.size
       and text[..result] == lines[..count].flat_map(line => line)
       and (count == lines.size or not @confirms(lines[count]))
@@ -135,6 +154,7 @@ fn TargetChecker.read_each(self, text: [u8], edit tally: Tally, edit listed: Tar
   proof lines_are_the_parts(text)
   for at, line in text.split_inclusive('\n') {
     invariant @has_accepted(lines[..at], old tally, tally)
+    invariant @has_listed(lines[..at], old listed, listed)
     invariant size == lines[..at].flat_map(each => each).size
 
     proof unfold meaning(line, @degree)

@@ -34,11 +34,24 @@ type Degree = Int where 1 <= it <= point_count
 
 pub fn TidyLines.new() -> TidyLines { TidyLines {} }
 
-// The line is the spelling of one of these targets, with its recipe if it has one.
-pub spec fn TidyLines.holds(self, line: [u8], degree: Int) -> Bool {
-  (any at, target in @reachable {
-    at < @recipes.size and calls_reachable(line, degree, target, @recipes[at])
-  }) or any target in @unreachable { calls_unreachable(line, degree, target) }
+// The target is one of these, and the line is its spelling, with its recipe if it has one.
+pub spec fn TidyLines.holds(self, line: [u8], degree: Int, target: Images) -> Bool {
+  (any at, listed in @reachable {
+    listed == target and at < @recipes.size and calls_reachable(line, degree, target, @recipes[at])
+  }) or (@unreachable.has(target) and calls_unreachable(line, degree, target))
+}
+
+// The target that was read from the line with this number, counting from 0.
+pub spec fn TidyLines.target_on(self, number: Int) -> Images? {
+  sorted = @reachable + @unreachable
+  if not (0 <= number < sorted.size <= @line_ends.size) { return none }
+  sorted[place_of(@text, @line_ends[..sorted.size], number)]
+}
+
+pub spec fn TidyLines.holds_all(self, lines: [[u8]], degree: Int) -> Bool {
+  every number, line in lines {
+    @target_on(number) is some(target) and @holds(line, degree, target)
+  }
 }
 
 pub spec fn reachable_count(lines: [[u8]]) -> Int { lines.count(line => line.first() == 'r') }
@@ -46,10 +59,7 @@ pub spec fn reachable_count(lines: [[u8]]) -> Int { lines.count(line => line.fir
 // Returns false if any line isn't tidy. It doesn't test whether a line repeats a point.
 pub fn TidyLines.read(edit self, text: [u8], degree: Degree) -> Bool {
   // No line is skipped or misread, and none is made up.
-  claim if result {
-    every line in lines_in(text) { @holds(line, degree) }
-  }
-
+  claim if result { @holds_all(lines_in(text), degree) }
   claim if result { @reachable.size == reachable_count(lines_in(text)) }
   claim if result { @reachable.size + @unreachable.size == lines_in(text).size }
 
@@ -70,9 +80,16 @@ pub fn TidyLines.read(edit self, text: [u8], degree: Degree) -> Bool {
 
 // The targets of the batch that has just been read, in the order of its lines.
 pub fn TidyLines.targets(self) -> List<Images> {
+  claim result.size == @reachable.size + @unreachable.size
+  claim every number, target in result { @target_on(number) == target }
+
   sorted = @reachable + @unreachable
   var targets = List.filled(sorted.size, unmoved.images), count: Size = 0, start: u32 = 0
-  for at, end in @line_ends[..sorted.size] {
+  ends = @line_ends[..sorted.size]
+  for at, end in ends {
+    invariant count == front_count(@text, ends, at), start == start_of(ends, at)
+    invariant every number in 0..at { targets[number] == sorted[place_of(@text, ends, number)] }
+
     is_in_front = @text[start] == 'r'
     targets[at] = sorted[if is_in_front { count } else { sorted.size - 1 - (at - count) }]
     count += Int(is_in_front)

@@ -1,6 +1,7 @@
 // What it means for a certificate to be true. This module is only for claims and proofs, and says
 // nothing of how a certificate is checked.
 import ./arrangement { Arrangement, is_reachable, reaches_exactly }
+import ./lookup { Images }
 import ./statement { Statement }
 import ./tables { product_of }
 
@@ -10,6 +11,14 @@ pub spec fn generators_in(said: [Statement?]) -> [Arrangement] {
 
 pub spec fn entries_in(said: [Statement?]) -> [Arrangement] {
   said.flat_map(line => if line is some(:entry(_, entry, _)) { [entry] } else { [] })
+}
+
+pub spec fn targets_in(said: [Statement?]) -> [Images] {
+  said.flat_map(line => if line is some(:reachable(target, _) | :unreachable(target)) {
+    [target.images]
+  } else {
+    []
+  })
 }
 
 pub spec fn is_true(line: Statement?, generators: [Arrangement], entries: [Arrangement]) -> Bool {

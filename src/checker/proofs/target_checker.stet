@@ -1,16 +1,18 @@
 // Why a batch that passes has only lines that would pass alone.
 part of target_checker
 
-proof fn line_is_confirmed(checker: TargetChecker, tidy: TidyLines, line: [u8]) {
+proof fn line_is_confirmed(checker: TargetChecker, tidy: TidyLines, line: [u8], target: Images) {
   spec (lookup, degree) = (checker.lookup, checker.degree)
+  spec said = meaning(line, degree)
+  spec is_confirmed = checker.confirms(line) and targets_in([said]) == [target]
 
-  require passes(lookup, tidy), tidy.holds(line, degree)
+  require passes(lookup, tidy), tidy.holds(line, degree, target)
 
-  claim checker.confirms(line), is_recipe(meaning(line, degree)) == (line.first() == 'r')
+  claim is_confirmed, is_recipe(said) == (line.first() == 'r')
 
-  prove every at, target in tidy.reachable {
-    if calls_reachable(line, degree, target, tidy.recipes[at]) {
-      checker.confirms(line) and is_recipe(meaning(line, degree)) and line.first() == 'r'
+  prove every at, listed in tidy.reachable {
+    if listed == target and calls_reachable(line, degree, target, tidy.recipes[at]) {
+      is_confirmed and is_recipe(said) and line.first() == 'r'
     }
   } by {
     tables = lookup.group.tables
@@ -19,10 +21,8 @@ proof fn line_is_confirmed(checker: TargetChecker, tidy: TidyLines, line: [u8]) 
     }
   }
 
-  prove every target in tidy.unreachable {
-    if calls_unreachable(line, degree, target) {
-      checker.confirms(line) and not is_recipe(meaning(line, degree)) and line.first() == 'u'
-    }
+  prove if tidy.unreachable.has(target) and calls_unreachable(line, degree, target) {
+    is_confirmed and not is_recipe(said) and line.first() == 'u'
   } by {
     spelling.unreachable_reads_back(arrangement.with_images(target), degree)
   }
@@ -37,14 +37,18 @@ spec fn passes(lookup: Lookup, tidy: TidyLines) -> Bool {
 }
 
 proof fn batch_is_confirmed(checker: TargetChecker, tidy: TidyLines, lines: [[u8]]) {
-  require passes(checker.lookup, tidy), every line in lines { tidy.holds(line, checker.degree) }
+  require passes(checker.lookup, tidy), tidy.holds_all(lines, checker.degree)
   claim every line in lines { checker.confirms(line) }
   claim meanings(lines, checker.degree).count(said => is_recipe(said)) == reachable_count(lines)
 
-  if lines.last() is some(last) {
+  spec targets = targets_in(meanings(lines, checker.degree))
+  claim targets.size == lines.size,
+    every number, target in targets { tidy.target_on(number) == target }
+
+  if lines.last() is some(last) and tidy.target_on(lines.size - 1) is some(target) {
     earlier = lines[..lines.size - 1]
     batch_is_confirmed(checker, tidy, earlier)
-    line_is_confirmed(checker, tidy, last)
+    line_is_confirmed(checker, tidy, last, target)
   }
 }
 

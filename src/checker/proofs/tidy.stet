@@ -235,9 +235,13 @@ proof fn every_line_is_read(
     has_target(tidy.text, lines[front + at], "unreachable", target, degree, "\n")
   }
 
-  claim every line in lines_in(text) { tidy.holds(line, degree) }
+  require ends.is_prefix_of(tidy.line_ends)
 
-  prove every number, line in lines_in(text) { tidy.holds(line, degree) } by {
+  claim tidy.holds_all(lines_in(text), degree)
+
+  prove every number, line in lines_in(text) {
+    tidy.target_on(number) is some(target) and tidy.holds(line, degree, target)
+  } by {
     at = place_of(tidy.text, ends, number)
     if at >= front {
       unreachable_is_whole(tidy.text, lines[at], line, degree, tidy.unreachable[at - front])
