@@ -14,6 +14,9 @@ import ./pieces { Input, Piece }
 
 // The checker has its own type for a point.
 pub simd fn as_images(permutations: [Permutation]) -> List<Images> {
+  claim result.size == permutations.size
+  claim every at, images in result { images == permutations[at] }
+
   permutations.map(images => arrays.map(images, image => Point(image)))
 }
 
@@ -31,6 +34,8 @@ fn Progress.add(edit self, take stretch: Stretch) {
   claim if (old @checker).is_sound() and belongs {
     @checker.is_sound() and @checker.relies_on(stretch.checker)
   }
+
+  claim @checker.expected() == (old @checker).expected()
 
   // No line of the stretch is passed over, so one that's refused rejects the certificate.
   claim if succeeds and belongs {
@@ -50,7 +55,7 @@ pub fn read_certificate(
   span_size: Size,
   take expected: TargetList?,
 ) -> Checker {
-  claim if succeeds { result.is_sound() }
+  claim if succeeds { result.is_sound() and result.expected() == old expected }
 
   var progress = Progress { checker: Checker(expected) }
   while reader.read_line() is some(line) {
@@ -62,7 +67,7 @@ pub fn read_certificate(
   progress.checker
 }
 
-// The second half of the claim is what each step of the fold needs from the one before it.
+// The second half of the first claim is what each step of the fold needs from the one before it.
 fn read_targets(
   source: Input,
   take reader: io.Reader,
@@ -73,6 +78,10 @@ fn read_targets(
   proved require progress.checker.is_sound(), progress.checker.relies_on(targets)
   claim if succeeds {
     result.checker.is_sound() and result.checker.relies_on(targets)
+  }
+
+  claim if succeeds {
+    result.checker.expected() == (old progress).checker.expected()
   }
 
   source.fold(

@@ -2,12 +2,12 @@
 part proofs/checker
 
 import ./arrangement { Arrangement, reaches_exactly }
-import ./comparison { Comparison, Difference, TargetList, common_size }
+import ./comparison { Comparison, Difference, TargetList, common_size, first_differ_at }
 import ./lookup { Images }
 import ./statement { Objection, Statement, is_recipe, is_refusal, meaning, meanings, parse }
 import ./tables { Group, Tables, Term, product_of, recipe_makes_reachable }
 import ./target_checker { Stretch, Tally, TargetChecker, is_true_verdict }
-import ./truth { are_all_true, entries_in, generators_in, is_true }
+import ./truth { are_all_true, entries_in, generators_in, is_true, targets_in }
 
 type Stage =
   | before_title
@@ -41,6 +41,8 @@ pub type Checker {
   pub readonly said: ProofOnly<List<Statement?>> = proof_only([]),
 }
   claim @summary.counts(@said), @stage.follows(@said, @summary)
+  claim if @comparison is some(comparison) { comparison.listed == targets_in(@said) }
+  claim every method { @expected() == (old self).expected() }
   claim every method {
     every other: TargetChecker {
       if (old self).relies_on(other) { @relies_on(other) }
@@ -50,8 +52,10 @@ pub type Checker {
 // It has accepted nothing false.
 pub spec fn Checker.is_sound(self) -> Bool { are_all_true(@said) }
 
+pub spec fn Checker.expected(self) -> TargetList? { @comparison?.expected }
+
 pub fn Checker.new(take expected: TargetList? = none) -> Checker {
-  claim result.said.is_empty(), result.is_sound()
+  claim result.said.is_empty(), result.is_sound(), result.expected() == old expected
 
   Checker { comparison: if take expected is some(targets) { Comparison(targets) } else { none } }
 }
@@ -157,6 +161,33 @@ pub fn Checker.finish(self) -> Summary {
 
 // The first way in which the certificate isn't about this problem, with the expected targets.
 pub fn Checker.difference(self, degree: Int, generators: [Images]) -> Difference? {
+  require @stage is :ended(_)
+  spec their_generators = generators_in(@said).map(generator => generator.images)
+  spec same_points = @said.has(some(:points(degree)))
+  spec same_generators = their_generators == generators
+  spec same_targets = if @expected() is some(mine) {
+    targets_in(@said) == mine.items()
+  } else {
+    true
+  }
+
+  // A certificate about another problem never passes, and one about this problem always does.
+  claim (result is none) == (same_points and same_generators and same_targets)
+  claim every line in @said {
+    if result is none and line is some(:points(number)) { number == degree }
+  }
+
+  claim if result is some(found) {
+    match found {
+      :points => not same_points
+      :generator(number) => same_points and first_differ_at(their_generators, generators, number)
+      :target(number) => same_points
+        and same_generators
+        and @expected() is some(mine)
+        and first_differ_at(targets_in(@said), mine.items(), number)
+    }
+  }
+
   if @summary.degree != degree { return :points }
   listed = @stage.generators().map(generator => generator.images)
   if listed != generators { return :generator(common_size(listed, generators) + 1) }

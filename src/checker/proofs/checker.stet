@@ -39,6 +39,9 @@ spec fn Stage.follows(self, said: [Statement?], summary: Summary) -> Bool {
     and @entries() == entries_in(said)
     and (every line in said { section_of(line) <= @section() })
     and (@section() < 2 or said.has(some(:points(summary.degree))))
+    and (every line in said {
+      if line is some(:points(degree)) { degree == summary.degree }
+    })
     and (@section() < 4 or said.has(some(:count(summary.arrangements))))
     and (self is :ended(_)) == has_ended(said)
 }
