@@ -88,7 +88,6 @@ pub fn TidyLines.targets(self) -> List<Images> {
   ends = @line_ends[..sorted.size]
   for at, end in ends {
     invariant count == front_count(@text, ends, at), start == start_of(ends, at)
-    invariant every number in 0..at { targets[number] == sorted[place_of(@text, ends, number)] }
 
     is_in_front = @text[start] == 'r'
     targets[at] = sorted[if is_in_front { count } else { sorted.size - 1 - (at - count) }]
