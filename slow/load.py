@@ -77,7 +77,8 @@ def run(output, *arguments):
     with open(output, "wb") as file:
         start = time.monotonic()
         subprocess.run([PROGRAM, *arguments], stdout=file, check=True)
-        print(f"  {arguments[0]} {time.monotonic() - start:.2f} s", end="", flush=True)
+        name = "check with options" if "--targets" in arguments else arguments[0]
+        print(f"  {name} {time.monotonic() - start:.2f} s", end="", flush=True)
 
 
 def time_batch(group, spell):
@@ -100,6 +101,10 @@ def time_batch(group, spell):
             f"reachable targets: {verdicts.count(True) * REPEATS}",
             f"unreachable targets: {verdicts.count(False) * REPEATS}",
         ]
+
+    run("summary", "check", "output", "--generators", "generators", "--targets", "targets")
+    with open("summary") as file:
+        assert file.read().splitlines()[-2:] == ["generators match", "targets match"]
 
 
 random.seed(1)

@@ -340,6 +340,7 @@ fn versions() -> List<(Text, Text, Text)> {
     ("test square", "3 4 1 2\n", "02 01 03 04\n"),
     ("certify square", "3 4 1 2\n", "2 1 3 4\n2 1 4 3\n"),
     ("check", "{start}bad\n", "{start}end\ncount 2\n"),
+    ("check --generators square", "{start}end\n", "{square_certificate}end\n"),
     ("check c --generators", "points 4\n2 3 4 1\n", "points 4\n2 1 3 4\n4 3 2 1\n"),
     (check_targets, "1 2 3 4\n2 1 3 4\n", "2 1 4 3\n2 1 3 4\n1 2 3 4\n"),
   ]

@@ -45,5 +45,29 @@ grep -qx 'arrangements: 10461394944000' summary
 grep -qx "reachable targets: $(grep -cx reachable expected)" summary
 grep -qx "unreachable targets: $(grep -cx unreachable expected)" summary
 
+printf 'generators match\ntargets match\n' >> summary
+"$PROGRAM" check certificate --generators even --targets targets | cmp summary -
+cat certificate | "$PROGRAM" check - --generators even --targets targets | cmp summary -
+sed '0~5000s/ /  /' certificate > untidy
+cat targets | "$PROGRAM" check untidy --generators even --targets - | cmp summary -
+
+# Edits the certificate and the targets with sed, and expects check to give this message.
+expect_rejected() {
+  sed "$1" certificate > theirs
+  sed "$2" targets > mine
+  code=0
+  "$PROGRAM" check theirs --generators even --targets mine > out 2> err || code=$?
+  test $code = 1
+  test ! -s out
+  grep -qF "$3" err
+}
+
+expect_rejected '' '700001d; 760000d' 'target 700001 differs'
+expect_rejected '' '$d' 'target 1000000 differs'
+expect_rejected '' '$p' 'target 1000001 differs'
+expect_rejected '' '1d; $s/^/x/' 'mine:999999: '
+expect_rejected '900000s/^/x/' '1d' 'theirs:900000: '
+
 cat even targets > many
 test "$("$PROGRAM" count many)" = 20922789888000
+"$PROGRAM" certify many /dev/null | "$PROGRAM" check - --generators many | grep -qx 'generators match'
