@@ -15,29 +15,39 @@ shuffles.
     tmp/permproof count tmp/square               # 8
     tmp/permproof test tmp/square tmp/targets    # reachable, then unreachable
     tmp/permproof certify tmp/square tmp/targets > tmp/certificate
-    tmp/permproof check tmp/certificate          # valid certificate, and its totals
+    tmp/permproof check tmp/certificate --generators tmp/square --targets tmp/targets
 
 A permutation is a line that lists where points 1, 2, … go, so `2 3 4 1` sends 1 to 2 and 4 to 1.
 A generators file begins with `points N`, and a targets file has only permutations. Both may have
 blank lines and `#` comments. For the targets or a certificate, `-` means standard input. In every
 file, lines end with LF or CR LF, and a line that goes on after a CR is rejected.
 
-The exit code is 0 for success, even if targets are unreachable, 1 for rejected input or a false
-certificate, 2 for a wrong command line or a file that's unreadable or changes as it's read, and 3
-if output was lost. A closed pipe, as after `| head`, gives 141.
+That `check` prints `valid certificate` and its totals, then `generators match` and `targets match`.
+The certificate has to have your number of points, and list just your generators and targets, in your
+order and with your repeats. Any true chain and recipes will do. If nothing else is wrong, the
+message gives the first difference, looking at points, then generators, then targets, as in
+`target 2 differs`. That number counts permutations from 1, and not lines. You can leave out
+`--targets`, or both options. The certificate and the targets can't both be `-`.
+
+The exit code is 0 for success, even if targets are unreachable, 1 for rejected input or a
+certificate that's false or differs from your files, 2 for a wrong command line or a file that's
+unreadable or changes as it's read, and 3 if output was lost. A closed pipe, as after `| head`,
+gives 141.
 
 It uses every core, unless `STET_CORES` sets a limit. These times are for 50 million targets in a
-cached file, on four cores with AVX-512, with the output discarded. With only AVX2 they about double.
+cached file, on four cores with AVX-512, with the output discarded. With only AVX2 (a build with
+`--no-avx512`) they're 1.1 to 1.4 times as long.
 
-| Targets                          | `test` | `certify` | `check` |
-|----------------------------------|--------|-----------|---------|
-| 16 points                        | 0.22 s | 0.48 s    | 0.50 s  |
-| 16 points, in columns with CR LF | 0.29 s | 0.63 s    | 0.50 s  |
-| 12 points                        | 0.16 s | 0.37 s    | 0.37 s  |
-| Peak memory                      | 13 MB  | 12 MB     | 5 MB    |
+| Targets                          | `test` | `certify` | `check` | with `--targets` |
+|----------------------------------|--------|-----------|---------|------------------|
+| 16 points                        | 0.22 s | 0.48 s    | 0.50 s  | 0.69 s           |
+| 16 points, in columns with CR LF | 0.29 s | 0.63 s    | 0.50 s  | 0.74 s           |
+| 12 points                        | 0.16 s | 0.37 s    | 0.37 s  | 0.59 s           |
+| Peak memory                      | 13 MB  | 12 MB     | 5 MB    | 415 MB           |
 
-Files and pipes add their own time: saving the 3.8 GB certificate brings `certify` to about 2 s.
-If its targets come from a pipe, it also needs about 9 bytes of memory for each. slow/load.py makes
+Files and pipes add their own time: saving the 3.8 GB certificate brings `certify` to about 3 s,
+though runs on one machine took from 1 to 4.5 s. If its targets come from a pipe, it also needs about
+9 bytes of memory for each. `check --targets` needs 8, from a file or a pipe. slow/load.py makes
 these batches, and times them with the output saved.
 
 Each generator takes over 100 bytes of memory. A line is held whole, and can take ten times
@@ -67,7 +77,7 @@ order shown, and only generators, entries and targets may be absent. Names are n
 no leading zeros.
 
 A certificate stands alone, and is about the generators and targets that it lists, so see that those
-are the ones you mean. To check the rest without this program:
+are the ones you mean, as `check`'s options do. To check the rest without this program:
 
 1. See that every list of images has each point once.
 2. Replay each recipe, using only names from earlier lines. It has to give that line's images.
@@ -108,6 +118,9 @@ of the input.
   applied from left to right, the count is exact, and no unreachable target can be reached. The last
   line was `end`, and the summary has those lines' numbers and totals. No line of a core's results is
   passed over when they're added up (`Progress.add`).
+- **Whether it's about your problem** (`Checker.difference`). The checker finds no difference just
+  when the lines that it accepted have the number of points, the generators and any targets that it
+  was given, in order and with the same repeats. Otherwise it gives the first difference.
 - **No line makes a plain parser panic** (`content`, `parse_header`, `parse_permutation`, `parse`).
 
 **Checked on every run:** the search for a chain isn't proved, and nor is the writing of a
@@ -120,6 +133,7 @@ memory. Otherwise the program panics. The proofs of those three commands' answer
   in order. So it isn't proved that every line of a file is passed on exactly once. That includes
   the targets that `certify` holds from a pipe, though packing one is proved to lose nothing.
 - That each command hands the proved parts the generators and the number of points that it read.
+- That `check` hands the checker all your targets, and prints `match` only if it found no difference.
 - That the search always finds a chain, and that no input makes the rest panic, or anything hang.
 - That `check` accepts the whole of a true certificate, and that the fast readers take ordinary
   input themselves. Of those readers, the proofs say only that what they accept is right.
