@@ -1,7 +1,6 @@
 // Feeds a certificate to the checker: the chain on one core, and then the targets on all of them.
-import arrays
 import io
-import ./checker/arrangement { Point }
+import ./checker/arrangement { Point, unmoved }
 import ./checker/checker { Checker }
 import ./checker/comparison { TargetList }
 import ./checker/lookup { Images }
@@ -17,7 +16,12 @@ pub simd fn as_images(permutations: [Permutation]) -> List<Images> {
   claim result.size == permutations.size
   claim every at, images in result { images == permutations[at] }
 
-  permutations.map(images => arrays.map(images, image => Point(image)))
+  var converted = List.filled(permutations.size, unmoved.images)
+  for at, images in permutations {
+    for k in 0..16 { converted[at][k] = Point(images[k]) }
+  }
+
+  converted
 }
 
 type Progress { checker: Checker, line_count: Int = 0 }

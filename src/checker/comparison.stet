@@ -1,6 +1,5 @@
 // Compares what a certificate lists with the problem that the user expects it to be about.
-import arrays
-import ./arrangement { Point, unmoved }
+import ./arrangement { unmoved }
 import ./lookup { Images }
 
 // Generators and targets count from 1.
@@ -37,7 +36,17 @@ pub type TargetList { words: List<u64> = [] }
 pub spec fn TargetList.items(self) -> [Images] { @words.map(word => unpacked(word)) }
 
 spec fn unpacked(word: u64) -> Images {
-  arrays.map(unmoved.images, k => Point(u8.wrap(word >> (8 * (k % 8) + 4 * (k / 8))) & 15))
+  claim every k in 0..16 { result[k] == image_in(word, k) }
+
+  var images = unmoved.images
+  for k in 0..16 { images[k] = image_in(word, k) }
+  images
+}
+
+spec fn image_in(word: u64, point: Int) -> u8 {
+  require 0 <= point < 16
+
+  u8.wrap(word >> (8 * (point % 8) + 4 * (point / 8))) & 15
 }
 
 pub fn TargetList.new() -> TargetList {
