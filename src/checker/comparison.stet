@@ -76,10 +76,6 @@ inline fn pack(target: Images) -> u64 {
   low | (high << 4)
 }
 
-proof fn only_one_word_holds(a: u64, b: u64) {
-  claim if unpacked(a) == unpacked(b) { a == b }
-}
-
 // How far a certificate's targets agree with the expected ones. It keeps none of the former.
 pub type Comparison {
   pub readonly expected: TargetList,
@@ -105,8 +101,6 @@ pub fn Comparison.add(edit self, more: TargetList) {
     every b in more.words {
       if unpacked(a) == unpacked(b) { a == b }
     }
-  } by {
-    only_one_word_holds(a, b)
   }
 
   if @agreed == @seen { @agreed += common_size(@expected.words[@seen..], more.words) }
