@@ -32,6 +32,9 @@ pub fn Alphabet.size(self) -> Size { @names.size }
 
 pub inline fn Alphabet.images(self, step: Step) -> Permutation { @names.key_at(step) }
 
+// The step that undoes this one.
+pub fn Alphabet.opposite(self, step: Step) -> Step { @opposites[step] }
+
 // A step's name after a space, as in " g2'".
 pub fn Alphabet.text(self, step: Step) -> Text {
   name = @names.value_at(step)

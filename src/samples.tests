@@ -68,6 +68,41 @@ pub fn search(starts: [Permutation]) -> Set<Permutation> {
   found
 }
 
+// Every step with its name, in dictionary order, including those that repeat.
+pub fn named_steps(starts: [Permutation]) -> List<(Text, Permutation)> {
+  var steps = List<(Text, Permutation)>()
+  for at, start in starts {
+    var sources = identity
+    for point, image in start { sources[Int(image)] = u8(point) }
+    steps.append([("g{at + 1}", start), ("g{at + 1}'", sources)])
+  }
+
+  steps
+}
+
+// The plain model of words: each near arrangement's first shortest word, as in " g1 g2'".
+pub fn near_words(starts: [Permutation], limit: Int) -> Map<Permutation, Text> {
+  steps = named_steps(starts)
+  var near = Map<Permutation, Text>(), layer = Map.of_pairs([(identity, List<Int>())])
+  while not layer.is_empty() and near.size + layer.size <= limit {
+    for made, word in layer { near[made] = word.map(at => " {steps[at].0}").join("") }
+    var next_layer = Map<Permutation, List<Int>>()
+    for made, word in layer {
+      for at, (_, step) in steps {
+        next = followed_by(made, step)
+        if near.has(next) { continue }
+        longer = word + [at]
+        edit best = next_layer.get_or_insert(next, longer)
+        if longer < best { best = longer }
+      }
+    }
+
+    layer = next_layer
+  }
+
+  near
+}
+
 // Makes a permutation from disjoint cycles of points that count from 1.
 fn cycles(all: [List<u8>]) -> Permutation {
   var images = identity
