@@ -98,7 +98,7 @@ pub fn Chain.has_entries(self, level: Point) -> Bool {
 }
 
 // The number of places that a level's point can reach, including its own.
-fn Chain.orbit_size(self, level: Int) -> Int {
+pub fn Chain.orbit_size(self, level: Int) -> Int {
   1 + @positions[level].count(position => position != no_entry)
 }
 
