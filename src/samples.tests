@@ -69,7 +69,7 @@ pub fn search(starts: [Permutation]) -> Set<Permutation> {
 }
 
 // Every step with its name, in dictionary order, including those that repeat.
-pub fn named_steps(starts: [Permutation]) -> List<(Text, Permutation)> {
+fn named_steps(starts: [Permutation]) -> List<(Text, Permutation)> {
   var steps = List<(Text, Permutation)>()
   for at, start in starts {
     var sources = identity
@@ -78,6 +78,20 @@ pub fn named_steps(starts: [Permutation]) -> List<(Text, Permutation)> {
   }
 
   steps
+}
+
+// What a word such as " g1 g2'" makes, or none if a step undoes the one before it.
+pub fn replay(starts: [Permutation], word: Str) -> Permutation? {
+  steps = Map.of_pairs(named_steps(starts))
+  var made = identity, before: Permutation? = none
+  for name in word.words() {
+    next = followed_by(made, steps[name])
+    if next == before { return none }
+    before = made
+    made = next
+  }
+
+  made
 }
 
 // The plain model of words: each near arrangement's first shortest word, as in " g1 g2'".

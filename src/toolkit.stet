@@ -6,6 +6,12 @@ import ./permutation { Permutation, Point, compose, identity, inverse, max_point
 // A word, and what it makes.
 pub data Move { images: Permutation, word: Word }
 
+pub simd fn Move.then(self, next: Move, alphabet: Alphabet) -> Move {
+  var word = copy @word
+  alphabet.join(edit word, next.word)
+  Move { images: compose(@images, next.images), word }
+}
+
 // The size of a table of moves. It has room for all the places of at least one point.
 pub type Width = Int where it >= max_points
 
