@@ -35,10 +35,16 @@ pub inline fn Alphabet.images(self, step: Step) -> Permutation { @names.key_at(s
 // The step that undoes this one.
 pub fn Alphabet.opposite(self, step: Step) -> Step { @opposites[step] }
 
-// A step's name after a space, as in " g2'".
-pub fn Alphabet.text(self, step: Step) -> Text {
-  name = @names.value_at(step)
-  if name.is_inverted { " g{name.generator + 1}'" } else { " g{name.generator + 1}" }
+// Each step's name after a space, as in " g1 g2'".
+pub fn Alphabet.spell(self, word: [Step]) -> Text {
+  var text = ""
+  for step in word {
+    name = @names.value_at(step)
+    text.add(" g{name.generator + 1}")
+    if name.is_inverted { text.push('\'') }
+  }
+
+  text
 }
 
 pub simd fn Alphabet.replay(self, word: [Step]) -> Permutation {

@@ -9,7 +9,7 @@ fn with_repeats() -> Alphabet {
 
 test "a step has the first of its names, and generators keep their numbers" {
   alphabet = with_repeats()
-  expect List.filled_by(alphabet.size(), at => alphabet.text(Step(at))).join("") == " g1 g2 g2' g5"
+  expect alphabet.spell(List.filled_by(alphabet.size(), at => Step(at))) == " g1 g2 g2' g5"
 }
 
 test "joining drops the steps that undo each other" {

@@ -7,6 +7,7 @@ import ./answers { Answers }
 import ./certificate { Certified }
 import ./checker/comparison { TargetList }
 import ./checking
+import ./finder { Finder }
 import ./input { BadLine }
 import ./output { Output, SpareOutputs, Spares }
 import ./packed { Packed }
@@ -20,6 +21,7 @@ import ./verdicts { VerdictWriter }
 type Command =
   | count(generators: cli.File)  // print how many arrangements are reachable
   | test(generators: cli.File, targets: cli.FileOrDash)  // say whether each target is reachable
+  | words(generators: cli.File, targets: cli.FileOrDash)  // give each one a short word
   | certify(generators: cli.File, targets: cli.FileOrDash)  // print a certificate of both
   | check(Check)  // replay a certificate with the plain checker
 
@@ -175,6 +177,46 @@ fn print_and_reuse(take lines: Output) {
   Spares.give_back(lines)
 }
 
+// Reads every target before the search for words starts, so a rejected file costs little. A line
+// can be far longer than its target, so the parts are small.
+fn prepare_words(generators: cli.File, file: cli.FileOrDash) -> (Finder, List<Packed>) {
+  problem = read_problem(generators)
+  source = open(file.path())
+  parts = with_reader(source, (take reader) => {
+    targets.fold(
+      source,
+      reader,
+      pieces.short_span,
+      problem.degree,
+      Packed.new,
+      Packed.extend,
+      List<Packed>(),
+      (edit all, take part) => all.append(part.split()),
+    )
+  })
+
+  (Finder(problem.degree, problem.generators), parts)
+}
+
+inline fn print_lines(parts: [Packed], line_for: concurrent fn(Permutation) -> List<u8>) {
+  cores.fold(
+    parts,
+    :in_order,
+    (),
+    part => {
+      var lines = List<u8>()
+      part.each_batch(batch => for target in batch { lines.extend(line_for(target)) })
+      lines
+    },
+    (edit _, take lines) => print_bytes(lines),
+  )
+}
+
+fn print_words(generators: cli.File, file: cli.FileOrDash) {
+  (finder, parts) = prepare_words(generators, file)
+  print_lines(parts, target => finder.answer_line(target))
+}
+
 // A piece's targets are held until its turn comes, so this keeps them to about 8,000.
 fn comparing_span(degree: Degree) -> Size { 16 * 1024 * degree }
 
@@ -231,6 +273,7 @@ fn run(command: Command) {
   match command {
     :count(generators) => print_count(read_group(generators))
     :test(generators, file) => print_answers(read_group(generators), file)
+    :words(generators, file) => print_words(generators, file)
     :certify(generators, file) => print_certificate(read_group(generators), file)
     :check(options) => check_certificate(options)
   }

@@ -63,6 +63,131 @@ test "certify prints a certificate that check accepts" with scenarios {
   })
 }
 
+fn expect_words(generators: Str, claims: Str, lines: Str) {
+  with_tool(() => {
+    write_file("g", generators)
+    expect run_on("words g", claims) == printed("{lines}\n")
+  })
+}
+
+test "words gives each target its first shortest word, in order" with scenarios {
+  generators = """
+    points 4
+    2 3 4 1
+    4 3 2 1
+    """
+  claims = """
+    1 2 3 4
+    1 4 3 2
+    2 1 4 3
+    2 3 4 1
+    3 2 1 4
+    3 4 1 2
+    4 1 2 3
+    4 3 2 1
+    2 1 3 4
+    2 1 4 3
+    """
+  lines = """
+    shortest 0:
+    shortest 2: g1' g2
+    shortest 3: g1 g1 g2
+    shortest 1: g1
+    shortest 2: g1 g2
+    shortest 2: g1 g1
+    shortest 1: g1'
+    shortest 1: g2
+    unreachable
+    shortest 3: g1 g1 g2
+    """
+  expect_words(generators, claims, lines)
+}
+
+test "words keeps the numbers of generators that repeat or move nothing" with scenarios {
+  with_tool(() => {
+    write_file("g", "points 5\n1 2 3 4 5\n2 3 4 5 1\n2 3 4 5 1\n5 1 2 3 4\n2 1 3 4 5\n")
+    claims = ["5 1 2 3 4", "2 1 3 4 5", "1 2 3 5 4", "5 4 3 2 1"].map(row => "{row} # one\r\n")
+    expect run_command("words g -", input: "# my claims\n\n" + claims.join("")) == printed(
+      "shortest 1: g2'\nshortest 1: g5\nshortest 5: g2 g2 g5 g2' g2'\n"
+        + "shortest 8: g5 g2' g2' g5 g2' g5 g2 g5\n"
+    )
+  })
+}
+
+test "words needs no generators, and no targets" with scenarios {
+  with_tool(() => {
+    write_file("g", "points 3\n")
+    expect run_on("words g", "1 2 3\n2 1 3\n") == printed("shortest 0:\nunreachable\n")
+    expect run_on("words square", "") == printed("")
+  })
+}
+
+test "all of the Mathieu group is near" with scenarios {
+  generators = """
+    points 12
+    2 3 4 5 6 7 8 9 10 11 1 12
+    1 2 7 10 6 4 11 3 9 5 8 12
+    12 11 6 8 9 3 10 4 5 7 2 1
+    """
+  claims = """
+    3 2 7 9 11 8 4 10 1 5 6 12
+    5 9 2 1 8 7 10 12 4 3 11 6
+    2 3 1 4 5 6 7 8 9 10 11 12
+    """
+  lines = """
+    shortest 4: g1' g2' g1 g2
+    shortest 11: g2 g1 g2 g3 g2' g1' g1' g2' g3 g1' g1'
+    unreachable
+    """
+  expect_words(generators, claims, lines)
+}
+
+test "swaps of neighbors are ordered by number, and not by spelling" with scenarios {
+  generators = "points 16\n"
+    + List
+      .filled_by(15, at => {
+        var images = List.filled_by(16, point => "{point + 1}")
+        images.swap(at, at + 1)
+        images.join(" ")
+      })
+      .join("\n")
+
+  claims = """
+    1 3 2 4 5 6 7 8 9 11 10 12 13 14 15 16
+    1 2 3 4 5 6 7 8 11 10 9 12 13 14 15 16
+    1 2 3 4 5 6 7 8 9 10 11 12 16 15 14 13
+    2 3 4 5 6 7 8 9 1 10 11 12 13 14 15 16
+    """
+  lines = """
+    shortest 2: g2 g10
+    shortest 3: g9 g10 g9
+    shortest 6: g13 g14 g13 g15 g14 g13
+    shortest 8: g8 g7 g6 g5 g4 g3 g2 g1
+    """
+  expect_words(generators, claims, lines)
+}
+
+test "with a swap and a turn of sixteen points, 20 steps is near" with scenarios {
+  generators = """
+    points 16
+    2 1 3 4 5 6 7 8 9 10 11 12 13 14 15 16
+    2 3 4 5 6 7 8 9 10 11 12 13 14 15 16 1
+    """
+  claims = """
+    2 3 4 5 6 7 8 9 10 11 12 13 14 15 16 1
+    1 2 3 4 5 6 7 8 10 9 11 12 13 14 15 16
+    4 2 3 1 5 6 7 8 9 10 11 12 13 14 15 16
+    15 1 2 4 5 6 7 8 9 10 11 14 13 12 3 16
+    """
+  lines = """
+    shortest 1: g2
+    shortest 17: g2 g2 g2 g2 g2 g2 g2 g2 g1 g2 g2 g2 g2 g2 g2 g2 g2
+    shortest 9: g1 g2' g1 g2' g1 g2 g1 g2 g1
+    shortest 20: g2 g1 g2 g1 g2 g2 g1 g2 g1 g2' g1 g2' g2' g2' g1 g2' g1 g2' g1 g2
+    """
+  expect_words(generators, claims, lines)
+}
+
 table BadTarget | text: Str                    | message: Str {
   repeats       | "1 2 2 4"                    | "point 2 is repeated"
   too_long      | "1 2 3 4 1"                  | "point 1 is repeated"
@@ -81,7 +206,7 @@ test "one bad line rejects its whole file, and nothing is printed" (bad: BadTarg
       expect run_on(command, "points 4\n\n{bad.text}\n") == rejected("in:3: {bad.message}")
     }
 
-    for command in ["test square", "certify square", check_targets] {
+    for command in ["test square", "words square", "certify square", check_targets] {
       expect run_on(command, "1 2 3 4\n{bad.text}") == rejected("in:2: {bad.message}")
     }
   })
@@ -315,6 +440,7 @@ test "a missing file or a wrong command line exits with 2" with scenarios {
     expect run_command("count x")
       == CommandResult { exit_code: 2, stderr: "permproof: \"x\": no such file or folder\n" }
     expect run_command("test square").exit_code == 2
+    expect run_command("words square x") == run_command("count x")
     expect run_command("check c --generators x") == run_command("count x")
     expect run_command("{check_targets} x") == run_command("count x")
     expect run_command("check c --generators -", input: square).exit_code == 2
@@ -338,6 +464,7 @@ fn versions() -> List<(Text, Text, Text)> {
     ("count", "points 3\n1 3 2\n", "points 3\n2 3 1\n2 1 3\n"),
     ("test square", "3 4 1 2\n", "2 1 3 4\n1 2 2 4\n"),
     ("test square", "3 4 1 2\n", "02 01 03 04\n"),
+    ("words square", "3 4 1 2\n", "2 1 3 4\n2 1 4 3\n"),
     ("certify square", "3 4 1 2\n", "2 1 3 4\n2 1 4 3\n"),
     ("check", "{start}bad\n", "{start}end\ncount 2\n"),
     ("check --generators square", "{start}end\n", "{square_certificate}end\n"),
@@ -375,6 +502,7 @@ test "a failed read or write never changes an answer, or gets a good file reject
   command = each(
     "count square",
     "test square targets",
+    "words square targets",
     "certify square targets",
     "check in",
     "check c --generators square",

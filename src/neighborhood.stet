@@ -52,3 +52,10 @@ pub simd fn Neighborhood.word_for(self, target: Permutation) -> Word? {
 
   word
 }
+
+// The words of up to `count` arrangements, with the shortest first.
+pub fn Neighborhood.first_words(self, count: Int) -> List<Word> {
+  List.filled_by(min(count, @arrivals.size), at => {
+    @word_for(@arrivals.key_at(at)) else panic("each arrival is near")
+  })
+}

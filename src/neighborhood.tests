@@ -13,7 +13,7 @@ test "just the near arrangements get the model's words" (
   expected = samples.near_words(generators, limit)
   near = Neighborhood(Alphabet(generators), reachable.size, limit)
   for target in samples.shuffles(seed, degree, 10) + reachable.keys() {
-    text = near.word_for(target).map(word => word.map(step => near.alphabet.text(step)).join(""))
+    text = near.word_for(target).map(word => near.alphabet.spell(word))
     expect text == expected.get(target)
   }
 }

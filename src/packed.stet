@@ -32,6 +32,11 @@ inline fn pack(target: Permutation) -> u64 {
 
 const batch_size = 512
 
+// The same targets, in parts of one batch each.
+pub fn Packed.split(self) -> List<Packed> {
+  @words.chunks(batch_size).map(words => Packed { words })
+}
+
 pub fn Packed.each_batch(self, handle: fn([Permutation])) {
   var batch = [identity; batch_size]
   for words in @words.chunks(batch_size) {

@@ -11,7 +11,7 @@ fn expect_words(generators: [Permutation], width: Width, targets: [Permutation])
     found = stages.word_for(alphabet, target)
     expect (found is none) == (chain.recipe_for(target) is none)
     if found is some(word) {
-      expect samples.replay(generators, word.map(step => alphabet.text(step)).join("")) == target
+      expect samples.replay(generators, alphabet.spell(word)) == target
     }
   }
 }
