@@ -75,7 +75,7 @@ pub fn factor_text(factor: Factor) -> Text {
   }
 }
 
-fn add_images(edit out: List<u8>, permutation: Permutation, degree: Degree) {
+pub fn add_images(edit out: List<u8>, permutation: Permutation, degree: Degree) {
   for image in permutation[..degree] { out.extend(" {image + 1}") }
 }
 

@@ -1,6 +1,6 @@
 // Gives each reachable target a word in the user's generators, and writes the lines about it.
 import ./alphabet { Alphabet, Word }
-import ./certificate { Certified }
+import ./certificate { Certified, add_images }
 import ./neighborhood { Neighborhood }
 import ./permutation { Degree, Permutation }
 import ./stages { Stages }
@@ -47,4 +47,15 @@ pub fn Finder.answer_line(self, target: Permutation) -> List<u8> {
   }
 
   line.into_bytes()
+}
+
+// What `certify --words` prints for a target.
+pub fn Finder.certificate_line(self, target: Permutation) -> List<u8> {
+  var images = List<u8>()
+  add_images(edit images, target, @group.degree)
+  match @find(target) {
+    :shortest(word) | :far(word) =>
+      concat(["reachable", images, " =", @near.alphabet.spell(word), "\n"])
+    :unreachable => concat(["unreachable", images, "\n"])
+  }
 }

@@ -21,9 +21,13 @@ import ./verdicts { VerdictWriter }
 type Command =
   | count(generators: cli.File)  // print how many arrangements are reachable
   | test(generators: cli.File, targets: cli.FileOrDash)  // say whether each target is reachable
-  | words(generators: cli.File, targets: cli.FileOrDash)  // give each one a short word
-  | certify(generators: cli.File, targets: cli.FileOrDash)  // print a certificate of both
+  | certify(generators: cli.File, targets: cli.FileOrDash, Certify)  // print a certificate of both
+  | words(generators: cli.File, targets: cli.FileOrDash)  // give each reachable target a word
   | check(Check)  // replay a certificate with the plain checker
+
+data Certify {
+  words: Bool,  // write each target's recipe as a word in the generators
+}
 
 data Check {
   certificate: cli.FileOrDash,
@@ -35,6 +39,7 @@ data Check {
     "the certificate and the targets can't both be standard input"
 
 Command is cli.Cli
+Certify is cli.Cli
 
 Check is cli.Cli {
   certificate as "CERTIFICATE", generators as "--generators FILE", targets as "--targets FILE"
@@ -217,6 +222,13 @@ fn print_words(generators: cli.File, file: cli.FileOrDash) {
   print_lines(parts, target => finder.answer_line(target))
 }
 
+fn certify_words(generators: cli.File, file: cli.FileOrDash) {
+  (finder, parts) = prepare_words(generators, file)
+  print_bytes(finder.group.head)
+  print_lines(parts, target => finder.certificate_line(target))
+  print_bytes(certificate.last_line)
+}
+
 // A piece's targets are held until its turn comes, so this keeps them to about 8,000.
 fn comparing_span(degree: Degree) -> Size { 16 * 1024 * degree }
 
@@ -274,7 +286,8 @@ fn run(command: Command) {
     :count(generators) => print_count(read_group(generators))
     :test(generators, file) => print_answers(read_group(generators), file)
     :words(generators, file) => print_words(generators, file)
-    :certify(generators, file) => print_certificate(read_group(generators), file)
+    :certify(generators, file, options) if options.words => certify_words(generators, file)
+    :certify(generators, file, _) => print_certificate(read_group(generators), file)
     :check(options) => check_certificate(options)
   }
 }

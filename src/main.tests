@@ -206,7 +206,14 @@ test "one bad line rejects its whole file, and nothing is printed" (bad: BadTarg
       expect run_on(command, "points 4\n\n{bad.text}\n") == rejected("in:3: {bad.message}")
     }
 
-    for command in ["test square", "words square", "certify square", check_targets] {
+    readers = [
+      "test square",
+      "words square",
+      "certify square",
+      "certify --words square",
+      check_targets,
+    ]
+    for command in readers {
       expect run_on(command, "1 2 3 4\n{bad.text}") == rejected("in:2: {bad.message}")
     }
   })
@@ -276,6 +283,20 @@ const square_head = """
   """
 
 const square_certificate = square_head + "\nreachable 2 1 4 3 = e4 e1\nunreachable 2 1 3 4\nend\n"
+
+test "with --words, a certificate differs only in its targets' recipes" with scenarios {
+  with_tool(() => {
+    write_file("t", "2 1 4 3\n2 1 3 4\n1 2 3 4\n4 1 2 3\n1 4 3 2\n")
+    lines = """
+      reachable 2 1 4 3 = g1 g1 g2
+      unreachable 2 1 3 4
+      reachable 1 2 3 4 =
+      reachable 4 1 2 3 = g1'
+      reachable 1 4 3 2 = g1' g2
+      """
+    expect run_command("certify square t --words") == printed("{square_head}\n{lines}\nend\n")
+  })
+}
 
 const square_summary = """
   valid certificate
@@ -355,9 +376,10 @@ test "check says that the targets match, whatever their spelling and recipes" wi
 }
 
 test "what certify wrote matches the files that it read" with scenarios {
+  command = each("certify square", "certify --words square")
   with_tool(() => {
     for text in ["", square_targets, square_targets.repeat(300)] {
-      write_file("c", run_on("certify square", text).stdout)
+      write_file("c", run_on(command, text).stdout)
       summary = run_command("check c").stdout
       expect run_on(check_targets, text) == printed("{summary}generators match\ntargets match\n")
     }
@@ -466,6 +488,7 @@ fn versions() -> List<(Text, Text, Text)> {
     ("test square", "3 4 1 2\n", "02 01 03 04\n"),
     ("words square", "3 4 1 2\n", "2 1 3 4\n2 1 4 3\n"),
     ("certify square", "3 4 1 2\n", "2 1 3 4\n2 1 4 3\n"),
+    ("certify --words square", "3 4 1 2\n", "2 1 3 4\n2 1 4 3\n"),
     ("check", "{start}bad\n", "{start}end\ncount 2\n"),
     ("check --generators square", "{start}end\n", "{square_certificate}end\n"),
     ("check c --generators", "points 4\n2 3 4 1\n", "points 4\n2 1 3 4\n4 3 2 1\n"),
@@ -504,6 +527,7 @@ test "a failed read or write never changes an answer, or gets a good file reject
     "test square targets",
     "words square targets",
     "certify square targets",
+    "certify square targets --words",
     "check in",
     "check c --generators square",
     "{check_targets} mine",
