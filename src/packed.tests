@@ -6,4 +6,8 @@ test "packed targets come back in order" {
   for batch in targets.chunks(100) { packed.extend(batch) }
   packed.each_batch(batch => unpacked.extend(batch))
   expect unpacked == targets
+
+  unpacked.clear()
+  for part in packed.split() { part.each_batch(batch => unpacked.extend(batch)) }
+  expect unpacked == targets
 }

@@ -31,7 +31,7 @@ sed 's/ /  /; s/$/\r/' targets | "$PROGRAM" test even - | cmp expected -
 
 # The first bad line is named, whichever core finds one first.
 sed '700001s/^/1 /; 760000s/^/x/' targets > bad
-for command in test certify; do
+for command in test certify words 'certify --words'; do
   if "$PROGRAM" $command even bad > out 2> err; then exit 1; fi
   test ! -s out
   grep -qx 'permproof: bad:700001: point 1 is repeated' err
@@ -71,3 +71,6 @@ expect_rejected '900000s/^/x/' '1d' 'theirs:900000: '
 cat even targets > many
 test "$("$PROGRAM" count many)" = 20922789888000
 "$PROGRAM" certify many /dev/null | "$PROGRAM" check - --generators many | grep -qx 'generators match'
+head -n 1000 targets > few
+"$PROGRAM" certify many few --words | "$PROGRAM" check - --generators many --targets few > summary
+"$PROGRAM" words even targets | sed '/:/c reachable' | cmp expected -

@@ -43,7 +43,8 @@ yes '3 4 1 2' | head -n 100000 > large
 to_full_disk() { "$PROGRAM" "$@" > /dev/full; }
 if [ -c /dev/full ]; then
   for command in 'count square' 'check certificate' 'test square targets' 'test square large' \
-      'certify square targets' 'certify square large'; do
+      'certify square targets' 'certify square large' 'words square large' \
+      'certify square large --words'; do
     expect_exit 3 to_full_disk $command
     expect_text err 'permproof: the output is incomplete'
   done
@@ -53,7 +54,7 @@ fi
 to_small_file() { (trap '' XFSZ; ulimit -f 600; exec "$PROGRAM" "$@"); }
 from_pipe() { cat large | "$@"; }
 for command in 'to_small_file test square large' 'to_small_file certify square large' \
-    'from_pipe to_small_file certify square -'; do
+    'from_pipe to_small_file certify square -' 'to_small_file certify square large --words'; do
   expect_exit 3 $command
   expect_text err 'permproof: the output is incomplete'
   expect_text out reachable
