@@ -1,6 +1,12 @@
 // The steps that words are made of. A *step* is a generator or its inverse, and a *word* is a list
 // of steps, applied from left to right.
-import ./permutation { Permutation, compose, identity, inverse }
+part proofs/alphabet
+
+import ./checker/arrangement { Arrangement }
+import ./checker/proofs/words
+import ./checker/statement { spells_recipe, spells_term }
+import ./checker/tables { Term, factor_of, product_of }
+import ./permutation { Permutation, compose, identity, inverse, max_points }
 
 // A position in the alphabet.
 pub type Step = u32
@@ -13,10 +19,19 @@ data Name { generator: Size, is_inverted: Bool }
 // The steps in dictionary order. Those that move the points alike are one step, with the first of
 // their names, so each step is undone by just one.
 pub type Alphabet { names: Map<Permutation, Name>, opposites: List<Step> }
+  claim @opposites.size == @names.size
+  claim every step, opposite in @opposites {
+    opposite < @names.size and are_inverses(@names.key_at(opposite), @names.key_at(step))
+  }
 
 pub fn Alphabet.new(generators: [Permutation]) -> Alphabet {
+  claim result.is_of(generators)
+
   var names = Map<Permutation, Name>()
   for generator, images in generators {
+    invariant are_true_names(names, generators)
+    invariant every done in generators[..generator] { has_both_ways(names, done) }
+
     _ = names.position_or_insert(images, Name { generator, is_inverted: false })
     _ = names.position_or_insert(inverse(images), Name { generator, is_inverted: true })
   }
@@ -33,12 +48,20 @@ pub fn Alphabet.size(self) -> Size { @names.size }
 pub inline fn Alphabet.images(self, step: Step) -> Permutation { @names.key_at(step) }
 
 // The step that undoes this one.
-pub fn Alphabet.opposite(self, step: Step) -> Step { @opposites[step] }
+pub fn Alphabet.opposite(self, step: Step) -> Step {
+  claim step < @size() and result < @size() and compose(@images(result), @images(step)) == identity
+
+  @opposites[step]
+}
 
 // Each step's name after a space, as in " g1 g2'".
 pub fn Alphabet.spell(self, word: [Step]) -> Text {
+  claim result.bytes == @spelling(word)
+
   var text = ""
-  for step in word {
+  for at, step in word {
+    invariant text.bytes == @spelling(word[..at])
+
     name = @names.value_at(step)
     text.add(" g{name.generator + 1}")
     if name.is_inverted { text.push('\'') }
@@ -48,8 +71,15 @@ pub fn Alphabet.spell(self, word: [Step]) -> Text {
 }
 
 pub simd fn Alphabet.replay(self, word: [Step]) -> Permutation {
+  claim @has_steps(word) and result == @product(word)
+
   var product = identity
-  for step in word { product = compose(product, @images(step)) }
+  for at, step in word {
+    invariant @has_steps(word[..at]) and product == @product(word[..at])
+
+    product = compose(product, @images(step))
+  }
+
   product
 }
 
