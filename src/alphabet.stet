@@ -19,10 +19,7 @@ data Name { generator: Size, is_inverted: Bool }
 // The steps in dictionary order. Those that move the points alike are one step, with the first of
 // their names, so each step is undone by just one.
 pub type Alphabet { names: Map<Permutation, Name>, opposites: List<Step> }
-  claim @opposites.size == @names.size
-  claim every step, opposite in @opposites {
-    opposite < @names.size and are_inverses(@names.key_at(opposite), @names.key_at(step))
-  }
+  claim are_opposites(@names.keys(), @opposites)
 
 pub fn Alphabet.new(generators: [Permutation]) -> Alphabet {
   claim result.is_of(generators)
@@ -45,13 +42,19 @@ pub fn Alphabet.new(generators: [Permutation]) -> Alphabet {
 
 pub fn Alphabet.size(self) -> Size { @names.size }
 
-pub inline fn Alphabet.images(self, step: Step) -> Permutation { @names.key_at(step) }
+pub inline fn Alphabet.images(self, step: Step) -> Permutation {
+  require step < @size()
+  claim never panics
 
-// The step that undoes this one.
-pub fn Alphabet.opposite(self, step: Step) -> Step {
-  claim step < @size() and result < @size() and compose(@images(result), @images(step)) == identity
+  @names.key_at(step)
+}
 
-  @opposites[step]
+// The arrangement from which this step leads to `end`.
+pub inline fn Alphabet.undo(self, end: Permutation, step: Step) -> Permutation {
+  require step < @size()
+  claim every start: Permutation { (compose(start, @images(step)) == end) == (start == result) }
+
+  compose(end, @images(@opposites[step]))
 }
 
 // Each step's name after a space, as in " g1 g2'".

@@ -12,6 +12,13 @@ pub spec fn Alphabet.product(self, word: [Step]) -> Permutation {
   if last < @size() { compose(earlier, @images(last)) } else { earlier }
 }
 
+pub proof fn first_step_comes_first(alphabet: Alphabet, word: [Step]) {
+  require word.size > 0, alphabet.has_steps(word)
+  claim alphabet.product(word) == compose(alphabet.images(word[0]), alphabet.product(word[1..]))
+
+  if word.size > 1 { first_step_comes_first(alphabet, word[..word.size - 1]) }
+}
+
 spec fn Alphabet.name_of(self, step: Step) -> Name {
   if step < @size() { @names.value_at(step) } else { Name { generator: 0, is_inverted: false } }
 }
@@ -33,6 +40,14 @@ pub spec fn Alphabet.spelling(self, word: [Step]) -> [u8] {
 
 spec fn are_inverses(first: Permutation, second: Permutation) -> Bool {
   every point in 0..max_points { second[first[point]] == point }
+}
+
+spec fn are_opposites(steps: [Permutation], opposites: [Step]) -> Bool {
+  opposites.size == steps.size and every at, images in steps {
+    steps.get(opposites[at]) is some(back)
+      and are_inverses(images, back)
+      and are_inverses(back, images)
+  }
 }
 
 spec fn Name.stands_for(self, images: Permutation, generators: [Permutation]) -> Bool {
