@@ -2,6 +2,7 @@
 import ./chain { Chain, Factor }
 import ./checker/arrangement { reaches_exactly }
 import ./checker/checker { Checker }
+import ./checker/spelling { labels_of, spelled }
 import ./checker/tables { Group }
 import ./permutation { Degree, Permutation }
 
@@ -76,6 +77,8 @@ pub fn factor_text(factor: Factor) -> Text {
 }
 
 pub fn add_images(edit out: List<u8>, permutation: Permutation, degree: Degree) {
+  claim out == old out + spelled("", labels_of(permutation, degree))
+
   for image in permutation[..degree] { out.extend(" {image + 1}") }
 }
 

@@ -20,7 +20,7 @@ pub proof fn spelled_words(prefix: [u8], numbers: [u8]) {
   }
 }
 
-proof fn verdict_reads_back(verdict: [u8], target: Arrangement, degree: Int, ending: [u8]) {
+pub proof fn verdict_reads_back(verdict: [u8], target: Arrangement, degree: Int, ending: [u8]) {
   require verdict == "reachable" or verdict == "unreachable", ending == " " or ending == "\n"
   require moves_only(target.images, degree)
 
