@@ -62,9 +62,7 @@ pub fn Alphabet.spell(self, word: [Step]) -> Text {
   claim result.bytes == @spelling(word)
 
   var text = ""
-  for at, step in word {
-    invariant text.bytes == @spelling(word[..at])
-
+  for step in word {
     name = @names.value_at(step)
     text.add(" g{name.generator + 1}")
     if name.is_inverted { text.push('\'') }
@@ -77,12 +75,7 @@ pub simd fn Alphabet.replay(self, word: [Step]) -> Permutation {
   claim @has_steps(word) and result == @product(word)
 
   var product = identity
-  for at, step in word {
-    invariant @has_steps(word[..at]) and product == @product(word[..at])
-
-    product = compose(product, @images(step))
-  }
-
+  for step in word { product = compose(product, @images(step)) }
   product
 }
 

@@ -47,7 +47,6 @@ pub fn Finder.new(
   group = Certified(degree, generators)
   near = Neighborhood(Alphabet(generators), group.count, near_limit)
   stages = Stages(near.alphabet, near.first_words(width), width)
-  prove group.checked.tables.generators.map(generator => images_of(generator)) == generators
   Finder { group, near, stages }
 }
 

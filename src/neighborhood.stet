@@ -30,6 +30,7 @@ pub fn Neighborhood.new(take alphabet: Alphabet, total: Int, limit: Int) -> Neig
   // The search can stop once it has everything, or knows that a layer won't fit.
   enough = min(total, limit + 1)
   while arrivals.size < enough {
+    // Only the last layer can be unfinished, and then the search is over.
     invariant is_tree(arrivals, alphabet, radius), is_whole_before(arrivals, alphabet, radius)
     invariant arrivals.size >= enough or is_whole_before(arrivals, alphabet, radius + 1)
     invariant starts_at(arrivals, radius, layer_start)

@@ -81,10 +81,6 @@ pub spec fn images_of(arrangement: Arrangement) -> Permutation {
   images
 }
 
-proof fn inverse_is_sources(images: Permutation, generator: Arrangement) {
-  claim if are_inverses(images, images_of(generator)) { images == generator.sources }
-}
-
 proof fn step_is_its_term(
   alphabet: Alphabet,
   generators: [Arrangement],
@@ -94,8 +90,6 @@ proof fn step_is_its_term(
   require alphabet.matches(generators), step < alphabet.size()
   claim factor_of(generators, entries, alphabet.name_of(step).term()) is some(factor)
     and factor.images == alphabet.images(step)
-
-  inverse_is_sources(alphabet.images(step), generators[alphabet.name_of(step).generator])
 }
 
 pub proof fn checker_replays_alike(
@@ -112,7 +106,6 @@ pub proof fn checker_replays_alike(
     earlier = word[..word.size - 1]
     checker_replays_alike(alphabet, generators, entries, earlier)
     step_is_its_term(alphabet, generators, entries, last)
-    prove alphabet.terms(word)[..word.size - 1] == alphabet.terms(earlier)
   }
 }
 
@@ -122,23 +115,6 @@ pub proof fn term_is_a_step(alphabet: Alphabet, generators: [Arrangement], term:
   claim if factor_of(generators, [], term) is some(factor) {
     any at in 0..alphabet.size() { alphabet.images(Step(at)) == factor.images }
   }
-
-  if term.name is :generator(position) and generators.get(position) is some(generator) {
-    prove has_both_ways(alphabet.names, images_of(generator))
-    prove every images, _ in alphabet.names {
-      if are_inverses(images, images_of(generator)) { images == generator.sources }
-    } by {
-      inverse_is_sources(images, generator)
-    }
-
-    wanted = images_of(if term.is_inverted { generator.inverse() } else { generator })
-    prove alphabet.names.position(wanted) is some(at) and alphabet.images(Step(at)) == wanted
-  }
-}
-
-proof fn name_reads_back(name: Name) {
-  claim spells_term(name.text(), name.term())
-  claim name.text().word_list() == [name.text()], not name.text().has('\r')
 }
 
 proof fn spelling_has_names(alphabet: Alphabet, word: [Step]) {
@@ -148,12 +124,7 @@ proof fn spelling_has_names(alphabet: Alphabet, word: [Step]) {
 
   if word.last() is some(last) {
     earlier = word[..word.size - 1]
-    name = alphabet.name_of(last)
     spelling_has_names(alphabet, earlier)
-    name_reads_back(name)
-    prove text == alphabet.spelling(earlier) + (" " + name.text())
-    words.split_at(" " + name.text(), 1)
-    words.join(alphabet.spelling(earlier), " " + name.text())
   }
 }
 
@@ -166,7 +137,5 @@ pub proof fn word_reads_back(alphabet: Alphabet, word: [Step]) {
   words.join(alphabet.spelling(word), "\n")
   prove every step in word {
     spells_term(alphabet.name_of(step).text(), alphabet.name_of(step).term())
-  } by {
-    name_reads_back(alphabet.name_of(step))
   }
 }

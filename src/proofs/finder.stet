@@ -16,7 +16,6 @@ proof fn word_is_shown(finder: Finder, kind: [u8], word: Word, target: Permutati
 
   checker_replays_alike(alphabet, finder.generators(), [], word)
   word_reads_back(alphabet, word)
-  cut_join(kind + decimal(word.size), ':', alphabet.spelling(word) + "\n")
 }
 
 proof fn word_is_confirmed(finder: Finder, word: Word, target: Permutation) {
@@ -42,6 +41,4 @@ proof fn parser_accepts(line: [u8], degree: Int, target: Arrangement, recipe: Li
   require line.size <= Size.max_items(), recipe.size <= Size.max_items()
   require says_reachable(line, degree, target, recipe), not line.has('\r')
   claim meaning(line, degree) == :reachable(target, recipe)
-
-  unfold meaning(line, degree)
 }

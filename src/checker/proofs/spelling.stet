@@ -15,7 +15,6 @@ pub proof fn spelled_words(prefix: [u8], numbers: [u8]) {
     spelled_words(prefix, earlier)
     prove text == spelled(prefix, earlier) + (" " + word)
     prove decimal(last).size <= 3
-    words.split_at(" " + word, 1)
     words.join(spelled(prefix, earlier), " " + word)
   }
 }
@@ -33,8 +32,6 @@ pub proof fn verdict_reads_back(verdict: [u8], target: Arrangement, degree: Int,
   numbers = labels.map(label => word_for("", label))
   prove text.word_list() == [verdict] + numbers
   prove every k in 0..degree { numbers[k].parse_digits(10) == target.images[k] + 1 }
-
-  prove spells_images(numbers, degree, target)
 }
 
 proof fn name_reads_back(number: u8) {
