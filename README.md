@@ -1,9 +1,9 @@
 # permproof
 
 Given some starting permutations (*generators*) of up to sixteen points, permproof counts the
-arrangements that they can reach, decides which targets are among them, and writes a certificate
-that anyone can check. It builds a stabilizer chain, and composes permutations with 16-byte SIMD
-shuffles.
+arrangements that they can reach, decides which targets are among them, gives a short word for each,
+and writes a certificate that anyone can check. It builds a stabilizer chain, and composes
+permutations with 16-byte SIMD shuffles.
 
 ## Using it
 
@@ -14,6 +14,7 @@ shuffles.
 
     tmp/permproof count tmp/square               # 8
     tmp/permproof test tmp/square tmp/targets    # reachable, then unreachable
+    tmp/permproof words tmp/square tmp/targets   # shortest 3: g1 g1 g2, then unreachable
     tmp/permproof certify tmp/square tmp/targets > tmp/certificate
     tmp/permproof check tmp/certificate --generators tmp/square --targets tmp/targets
 
@@ -52,6 +53,38 @@ these batches, and times them with the output saved.
 
 Each generator takes over 100 bytes of memory. A line is held whole, and can take ten times
 its size, so limit the memory of a `check` whose certificate you don't trust.
+
+## Words
+
+A *word* is a list of steps, applied from left to right. A step is one of your generators, such as
+`g2`, or its inverse, `g2'`. `words` prints a line for each target, which depends only on that target
+and the generators:
+
+- `shortest 3: g1 g2' g1` if the target is *near*: it needs L steps, and at most 1,000,000
+  arrangements take L steps or fewer. Of its shortest words, this is the first in dictionary order,
+  with steps ordered `g1`, `g1'`, `g2` and so on. The unmoved arrangement gets `shortest 0:`.
+- `word 172: g2 g1' …` for any other reachable target. No step undoes the one before it, but the word
+  can be several times as long as the shortest.
+- `unreachable` otherwise.
+
+`certify GENERATORS TARGETS --words` uses those words as the targets' recipes. The certificate is
+otherwise the same, and doesn't say that any word is shortest.
+
+These are for 100,000 random targets of 16 points, as in test/words.py:
+
+| Generators                                  | Average steps | Peak memory |
+|---------------------------------------------|---------------|-------------|
+| Swap 1 and 2; turn all sixteen points       | 122           | 100 MB      |
+| Turn a row or a column of a 4 by 4 grid     | 22            | 90 MB       |
+| Two shuffles                                | 56            | 90 MB       |
+
+`words` and `certify --words` each take about a second, much of it to build their tables, and `check`
+takes under 0.2 s. Further targets add about 9 bytes each, from a file or a pipe. With the first row's
+generators, `words` takes about 40 s for 50 million.
+
+The search for near arrangements tries every step from each of them, so it's slow if many generators
+keep making the same few. A million shuffles of 16 points take 3 s, but 1,000 shuffles of nine points
+with a swap of two others take over a minute.
 
 ## Certificates
 
@@ -92,7 +125,7 @@ are the ones you mean, as `check`'s options do. To check the rest without this p
 src/checker/ does this, and uses none of the code outside it. So does `check` in
 test/independent.py, which compares the two on about 9,000 certificates that have been tampered
 with. The first takes lines about targets a batch at a time, if they're spelled as `certify` writes
-them. It reads any other batch line by line, which is about twenty times slower.
+them without `--words`. It reads any other batch line by line, which is about twenty times slower.
 
 ## What's proved, and what's tested
 
@@ -112,6 +145,12 @@ of the input.
 - **The lines of `certify`** (`VerdictWriter.write`, `checker_confirms_line`). Each permutation of a
   batch gets one line, in order, which the checker's parser reads as being about that target. If the
   target is reachable, the line has a recipe that produces it exactly. If not, it says `unreachable`.
+- **A line of `words`** (`Finder.answer_line`). A target gets a word just when it's reachable, and
+  otherwise `unreachable`. The word names only generators, the number counts its steps, and it gives
+  the target exactly when the checker reads and replays it. If it's called `shortest`, no shorter
+  word gives that target. For a target that isn't near, this rests on the check below.
+- **A line of `certify --words`** (`Finder.certificate_line`). The checker's parser reads it as being
+  about its target, and it's true.
 - **What `check` accepts** (`Checker.finish`, and `is_true` in src/checker/truth.stet). Every line
   that it accepts, alone or in a batch, was read as it's written, and is true of the listed
   generators. So each list of images has each point once, each recipe gives its line's images when
@@ -124,17 +163,23 @@ of the input.
 - **No line makes a plain parser panic** (`content`, `parse_header`, `parse_permutation`, `parse`).
 
 **Checked on every run:** the search for a chain isn't proved, and nor is the writing of a
-certificate's lines down to `count`. Before `count`, `test` or `certify` answers, the checker has to
+certificate's lines down to `count`. Before any command but `check` answers, the checker has to
 accept those lines, and find the same number of points, generators and entries in them as are in
-memory. Otherwise the program panics. The proofs of those three commands' answers rest on that check.
+memory. Otherwise the program panics. The proofs of those commands' answers rest on that check.
+Nor is the search for a word proved, if its target isn't near (src/stages.stet). Each such word is
+replayed before it's printed, and the program panics if it's wrong or missing.
 
 **Only tested:**
 - Reading files, cutting them into batches, sharing those among the cores, and printing the results
   in order. So it isn't proved that every line of a file is passed on exactly once. That includes
-  the targets that `certify` holds from a pipe, though packing one is proved to lose nothing.
+  the targets that `words` and `certify` hold, though packing one is proved to lose nothing.
 - That each command hands the proved parts the generators and the number of points that it read.
 - That `check` hands the checker all your targets, and prints `match` only if it found no difference.
-- That the search always finds a chain, and that no input makes the rest panic, or anything hang.
+- That the searches always find a chain and a word, and that no input makes the rest panic, or
+  anything hang.
+- That just the near targets are called `shortest`, and get the first word in dictionary order.
+- That other words are short, that no step undoes the one before it, and that `certify --words` has
+  the same words as `words`.
 - That `check` accepts the whole of a true certificate, and that the fast readers take ordinary
   input themselves. Of those readers, the proofs say only that what they accept is right.
 - The command line, the exit codes, the wording of messages and of the summary, the line numbers in
