@@ -1,13 +1,16 @@
 # Notes
 
 ## Open questions
-None.
+- **May two cycles of a line share a point, as in `(1,2)(2,3)`?** The spec rejects input that repeats
+  a point, but the ticket applies cycles from left to right, which matters only if they share one. So
+  such a line is read as a product, here `3 1 2`. A repeat within one cycle is rejected.
 
 ## Rules that must always hold
 1. Every recipe, replayed by a plain checker, produces its target exactly.
 2. A target is called unreachable only if no sequence of the starting permutations produces it.
 3. The count of reachable arrangements is exact, and doesn't depend on the order of the input.
-4. Any input that repeats or omits a point is rejected.
+4. Any input that repeats or omits a point is rejected. A list has each point once, and no cycle has
+   one twice. A point outside a line's cycles isn't omitted, since it's its own image.
 5. The checker accepts no certificate that says something false. This rule and the one above hold
    whichever options are given.
 6. `check` says that generators or targets match only if the certificate lists exactly the user's, in
@@ -20,9 +23,13 @@ None.
 9. Every word, replayed in the user's generators, gives its target exactly, and a target gets a word
    just when it's reachable.
 10. No word is called `shortest` if a shorter one gives its target.
+11. No answer, word or certificate depends on whether a permutation was given as cycles or as a list.
+12. A file of lists that was accepted before cycles could be read gets the same output as it did then.
 
 ## Other rules
-- Points are labeled 1 to n. For now, a permutation is written only as the full list of its images.
+- Points are labeled 1 to n.
+- `()` may have spaces inside, but has to be alone on its line, so `()(1,2)` and `()()` are rejected.
+- One cycle may have both kinds of separator, as in `(1,2 3)`. A comma between two cycles is stray.
 - Recipes name entries of the chain. With `--words`, a target's recipe is a word in the generators,
   but an entry's still names other entries.
 - A target that needs L steps is *near* if at most 1,000,000 arrangements, counting the unmoved one,
