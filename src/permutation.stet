@@ -13,14 +13,15 @@ pub type Permutation = [Point; max_points]
 
 pub const identity: Permutation = [0, 1, 2, 3, 4, 5, 6, 7, 8, 9, 10, 11, 12, 13, 14, 15]
 
-// Why a list of numbers isn't a permutation.
-pub type Flaw = no_such_point(Int) | repeated(Int) | omitted(Int)
+// Why a list of numbers isn't a permutation's images, or isn't a cycle.
+pub type Flaw = no_such_point(Int) | repeated(Int) | omitted(Int) | short_cycle
 
 pub fn Flaw.message(self) -> Text {
   match self {
     :no_such_point(number) => "there is no point {number}"
     :repeated(point) => "point {point} is repeated"
     :omitted(point) => "point {point} is omitted"
+    :short_cycle => "a cycle needs at least two points"
   }
 }
 
@@ -123,4 +124,23 @@ proof fn listing_is_permutation(images: [Int], degree: Degree, permutation: Perm
   prove every point in 0..max_points {
     any at in 0..max_points { permutation[at] == point }
   }
+}
+
+// Makes the permutation that sends each of these points to the next, and the last to the first.
+pub fn from_cycle(points: [Int], degree: Degree) -> Permutation {
+  if points.size < 2 { fail Flaw.short_cycle }
+  var is_listed = [false; max_points]
+  for point in points {
+    if not (1 <= point <= degree) { fail Flaw.no_such_point(point) }
+    if is_listed[point - 1] { fail Flaw.repeated(point) }
+    is_listed[point - 1] = true
+  }
+
+  var permutation = identity
+  for at, point in points {
+    next = points.get(at + 1) else points[0]
+    permutation[point - 1] = u8(next - 1)
+  }
+
+  permutation
 }
