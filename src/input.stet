@@ -2,6 +2,7 @@
 part proofs/input
 
 import ./checker/proofs/words { has_stray_return }
+import ./cycles
 import ./permutation { Degree, Flaw, Permutation, from_images, is_listing, lists_each_point_once }
 
 // A line that rejects its file. The first line that its reader was given is number 1.
@@ -10,6 +11,7 @@ pub data BadLine { number: Int, message: Text }
 pub table SyntaxError | message: Str {
   no_header           | "expected \"points N\", with N from 1 to 16"
   not_a_point         | "expected point numbers, with spaces between them"
+  not_cycles          | "expected cycles such as (1,2)(3,4), or () alone"
   stray_return        | "lines have to end with LF or CR LF, and not with CR alone"
 }
 
@@ -82,8 +84,14 @@ pub spec fn are_listings(rows: [[Int]], degree: Degree, targets: [Permutation]) 
   rows.size == targets.size and every at, target in targets { is_listing(rows[at], degree, target) }
 }
 
-// Reads a line such as "2 3 1".
+// Reads a line's content, such as "2 3 1" or "(1,2,3)".
 pub fn parse_permutation(line: [u8], degree: Degree) -> Permutation {
+  claim never panics
+
+  if line.first() == '(' { cycles.parse(line, degree) } else { parse_list(line, degree) }
+}
+
+fn parse_list(line: [u8], degree: Degree) -> Permutation {
   claim never panics
   claim succeeds == lists_each_point_once(numbers_on(line), degree)
   claim if succeeds { is_listing(numbers_on(line), degree, result) }

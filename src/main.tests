@@ -188,16 +188,20 @@ test "with a swap and a turn of sixteen points, 20 steps is near" with scenarios
   expect_words(generators, claims, lines)
 }
 
-table BadTarget | text: Str                    | message: Str {
-  repeats       | "1 2 2 4"                    | "point 2 is repeated"
-  too_long      | "1 2 3 4 1"                  | "point 1 is repeated"
-  omits         | "2 1 3"                      | "point 4 is omitted"
-  commented     | "2 1 # 3 4"                  | "point 3 is omitted"
-  from_zero     | "0 1 2 3"                    | "there is no point 0"
-  too_high      | "1 2 3 260"                  | "there is no point 260"
-  negative      | "1 2 3 -4"                   | "expected point numbers, with spaces between them"
-  huge          | "1 2 3 18446744073709551620" | "expected point numbers, with spaces between them"
-  cycle         | "(1 2 3 4)"                  | "expected point numbers, with spaces between them"
+table BadTarget  | text: Str                    | message: Str {
+  repeats        | "1 2 2 4"                    | "point 2 is repeated"
+  too_long       | "1 2 3 4 1"                  | "point 1 is repeated"
+  omits          | "2 1 3"                      | "point 4 is omitted"
+  commented      | "2 1 # 3 4"                  | "point 3 is omitted"
+  from_zero      | "0 1 2 3"                    | "there is no point 0"
+  too_high       | "1 2 3 260"                  | "there is no point 260"
+  negative       | "1 2 3 -4"                   | "expected point numbers, with spaces between them"
+  huge           | "1 2 3 18446744073709551620" | "expected point numbers, with spaces between them"
+  list_and_cycle | "1 2 (3 4)"                  | "expected point numbers, with spaces between them"
+  open_cycle     | "(1,2)(3,4 # )"              | "expected cycles such as (1,2)(3,4), or () alone"
+  short_cycle    | "(1,2)(3)"                   | "a cycle needs at least two points"
+  cycle_repeats  | "(1,2,1)"                    | "point 1 is repeated"
+  cycle_too_high | "(4,5)(4,5)"                 | "there is no point 5"
 }
 
 test "one bad line rejects its whole file, and nothing is printed" (bad: BadTarget) with scenarios {
@@ -238,6 +242,7 @@ test "a carriage return can't hide a line, or join two" with scenarios {
     ("count", "points 4 # a square\r2 3 4 1\r4 3 2 1\r", 1),
     ("test square", "1 2 3 4\n# a note\r1 2 2 4\n", 2),
     ("certify square", "1 2\r3 4\r", 1),
+    ("test square", "(1,2)\r(3,4)\n", 1),
     ("check", "{start}unreachable 2\r1\nend\n", 5),
     ("check", "{start}unreachable 2 1\r  \nend\n", 5),
   ]
@@ -408,6 +413,75 @@ test "check names the first target that differs, unless a generator does" with s
     expect run_on(check_targets, "# claims\n2 1 4 3\n\n2 1 3 4\n") == differs("target 2")
     write_file("c", "{square_head}\nend\n")
     expect run_on(check_targets, "1 2 3 4\n") == differs("target 1")
+  })
+}
+
+test "generators and targets may be cycles, among lists" with scenarios {
+  mathieu = """
+    points 12
+    # The Mathieu group M12
+    ( 1, 2, 3, 4, 5, 6, 7, 8, 9,10,11)
+    ( 3, 7,11, 8)( 4,10, 5, 6)
+    (1 12)(2 11)(3 6)(4 8)(5 9)(7 10)
+    """
+  claims = "(15,16)\n\t( 01 , 16 ) (9\t10)  # two swaps\r\n\n"
+    + "2 1 3 4 5 6 7 8 9 10 11 12 13 14 15 16\n()\n(16,1,8)"
+  with_tool(() => {
+    expect run_on("count", "{mathieu}\n") == printed("95040\n")
+    write_file("g", "points 16\n(1,2,3)\n(2,3,4,5,6,7,8,9,10,11,12,13,14,15,16)\n")
+    expect run_command("test g -", input: claims)
+      == printed("unreachable\nreachable\nunreachable\nreachable\nreachable\n")
+  })
+}
+
+const square_cycles = "points 4\n(1,2,3,4)\n(1,4)(2,3)\n"
+
+test "cycles get the words that their lists do" with scenarios {
+  lines = """
+    shortest 1: g1
+    shortest 1: g1
+    shortest 1: g1'
+    shortest 3: g1 g1 g2
+    shortest 0:
+    unreachable
+    """
+  expect_words(square_cycles, "2 3 4 1\n(3,4,1,2)\n(4 3 2 1)\n(3,4)(1,2)\n()\n(1,2)\n", lines)
+}
+
+test "cycles are certified as lists, and match them" with scenarios {
+  with_tool(() => {
+    write_file("square", square_cycles)
+    expect run_on("certify square", "(1,2)(3,4)\n(1,2)\n") == printed(square_certificate)
+    write_file("square", "points 4\n(2 3 4 1)\n4 3 2 1\n")
+    expect run_on(check_targets, "(4,3) (2,1)\n(1,2)\n")
+      == printed("{square_summary}\ngenerators match\ntargets match\n")
+    expect run_on(check_targets, "(4,3) (2,1)\n(3,4)\n") == differs("target 2")
+  })
+}
+
+test "a certificate can't have cycles" with scenarios {
+  (list, cycles, line) = each(
+    ("g1: 2 3 4 1", "g1: (1,2,3,4)", 3),
+    ("e1: 2 3 4 1", "e1: (2 3 4 1)", 6),
+    ("2 1 4 3", "(1,2)(3,4)", 11),
+    ("2 1 3 4", "(1,2)", 12),
+  )
+  with_tool(() => {
+    outcome = run_on("check", square_certificate.replace(list, cycles))
+    expect (outcome.exit_code, outcome.stdout) == (1, "")
+    expect outcome.stderr.contains("in:{line}: ")
+  })
+}
+
+test "bad cycles reject their file, with the line's number" with scenarios {
+  with_tool(() => {
+    write_file("g", square_cycles)
+    expect run_on("test g", "(1,3)\n# beyond the square\n(4,5)\n")
+      == rejected("in:3: there is no point 5")
+    expect run_on("count", "points 16\n(1,2,3)\n(12)\n")
+      == rejected("in:3: a cycle needs at least two points")
+    expect run_on("certify --words g", "(1,3)\n(1,2)(3,4\n")
+      == rejected("in:2: expected cycles such as (1,2)(3,4), or () alone")
   })
 }
 

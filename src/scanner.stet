@@ -28,7 +28,7 @@ pub fn Scanner.new() -> Scanner { Scanner {} }
 pub fn Scanner.targets(self) -> [Permutation] { @permutations[..@count] }
 
 // Reads whole lines, and returns how many line feeds they have. Returns none unless each line is
-// blank or a permutation, with no comment, stray return or number of more than two digits.
+// blank or a list of images, with no comment, stray return or number of more than two digits.
 pub fn Scanner.scan(edit self, text: [u8], degree: Degree) -> Int? {
   claim if result is not none {
     every target in @targets() { is_permutation_of(target, degree) }

@@ -1,0 +1,32 @@
+import ./permutation { from_images }
+
+test "empty brackets move nothing, but have to be alone" {
+  expect parse(each("()", "( \t)"), each(1, 16)) == identity
+  expect parse(each("()()", "()(1,2)", "(1,2)()"), 4) fails SyntaxError(:not_cycles)
+}
+
+test "cycles are applied from left to right" {
+  expect parse("(1,2)(2,3)", 3) == from_images([3, 1, 2], 3)
+  expect parse("(2,3)(1,2)", 3) == from_images([2, 3, 1], 3)
+  expect parse("(1,2)(1,2)", 3) == identity
+}
+
+test "points are separated by one comma or by spaces" {
+  line = each("(1,2,3)(4,5)", "(1 2 3)(4 5)", "( 1, 2 3 ) ( 4 ,5)", "(01\t2\u{c}0003)\u{c}(4,\t5)")
+  expect parse(line, 6) == from_images([2, 3, 1, 5, 4, 6], 6)
+}
+
+test "an unmatched or nested bracket is rejected" {
+  line = each("(", "(1,2", "(1,2))", "(1,2)3,4)", "((1,2))", "(1,(2,3))", "(1 2(3 4)", "(())")
+  expect parse(line, 4) fails SyntaxError(:not_cycles)
+}
+
+test "a stray comma is rejected" {
+  line = each("(,)", "(,1,2)", "(1,2,)", "(1,,2)", "(1, ,2)", "(1,2),(3,4)", "(1,2),")
+  expect parse(line, 4) fails SyntaxError(:not_cycles)
+}
+
+test "other text is rejected" {
+  line = each("(1,2) 3 4", "(1,2)*(3,4)", "(1,2);", "(1,+2)", "(1,18446744073709551618)")
+  expect parse(line, 4) fails SyntaxError(:not_cycles)
+}
