@@ -1,0 +1,97 @@
+#!/usr/bin/env python3
+"""Compares how the built program, $PROGRAM, reads cycles with a plain model that follows
+README.md, and sees that no command's output depends on the notation."""
+import os
+import random
+import re
+import subprocess
+from pathlib import Path
+
+PROGRAM = os.environ["PROGRAM"]
+CYCLE = r"\( *[0-9]+(( *, *| +)[0-9]+)+ *\)"
+
+
+def as_list(line, degree):
+    """The line's cycles as a list of images, or None if it's a bad line."""
+    if "\r" in line.rstrip("\r"):
+        return None
+    text = re.sub("[\t\f\r]", " ", line.partition("#")[0])
+    if not re.fullmatch(rf" *\( *\) *|( *{CYCLE})+ *", text):
+        return None
+    points = images = range(1, degree + 1)
+    for part in text.split(")"):
+        cycle = list(map(int, re.findall("[0-9]+", part)))
+        if len(set(cycle) & set(points)) < len(cycle):
+            return None
+        moves = dict(zip(cycle, cycle[1:] + cycle[:1]))
+        images = [moves.get(image, image) for image in images]
+    return " ".join(map(str, images))
+
+
+def some_cycles(degree):
+    def gap():
+        return random.choice(["", "", "", " ", "\t", " \f"])
+
+    def spell(cycle):
+        first, *rest = (gap() + str(point).zfill(random.randrange(4)) + gap() for point in cycle)
+        return gap() + "(" + first + "".join(random.choice(", ") + each for each in rest) + ")"
+
+    count = random.randrange(min(degree, 5))
+    cycles = [random.sample(range(1, degree + 1), random.randint(2, degree)) for _ in range(count)]
+    return ("".join(map(spell, cycles)) or f"({gap()})") + random.choice(["", " ", "\r", "# (1,"])
+
+
+def text_of(lines):
+    return "".join(line + "\n" for line in lines).encode()
+
+
+def run(command, piped=b""):
+    return subprocess.run([PROGRAM, *command.split()], input=piped, capture_output=True)
+
+
+def outputs(degree, generators, targets, commands):
+    Path("g").write_bytes(text_of([f"points {degree}", *generators]))
+    Path("t").write_bytes(targets)
+    for command in commands:
+        result = run(command, targets if command.endswith("-") else b"")
+        assert result.returncode == 0, (command, result.stderr)
+        yield result.stdout
+
+
+def compare_notations(degree, generators, targets, repeats=1):
+    generator_lists = [as_list(line, degree) for line in generators]
+    lists = [as_list(line, degree) for line in targets]
+    plain, mixed = text_of(lists + lists) * repeats, text_of(targets + lists) * repeats
+    Path("c").write_bytes(*outputs(degree, generator_lists, plain, ["certify g t"]))
+    readers = "test g", "words g", "certify g", "certify --words g", "check c --generators g --targets"
+    commands = ["count g"] + [f"{reader} {file}" for reader in readers for file in "t-"]
+    expected = list(outputs(degree, generator_lists, plain, commands))
+    assert list(outputs(degree, generators, mixed, commands)) == expected, generators
+
+
+def compare_slips(line):
+    """Tries the line with a character removed, changed or added, at each place but the first."""
+    Path("g").write_text("points 12\n")
+    for at in range(1, len(line) + 1):
+        for other in ["", *"(), \t\f\v\r013#+x"]:
+            for slip in line[:at] + other + line[at + 1:], line[:at] + other + line[at:]:
+                result = run("certify g -", text_of(["()", slip]))
+                if images := as_list(slip, 12):
+                    verdict = result.stdout.decode().splitlines()[-2]
+                    assert verdict in (f"unreachable {images}", f"reachable {images} ="), slip
+                else:
+                    assert (result.returncode, result.stdout) == (1, b""), slip
+                    assert b":2: " in result.stderr, slip
+
+
+random.seed(1)
+for degree in range(1, 17):
+    generators = [some_cycles(degree) for _ in range(3 if degree <= 8 else 1)]
+    compare_notations(degree, generators, [some_cycles(degree) for _ in range(200)])
+
+# These have many pieces. In the second, a piece has far more targets than lists could give it.
+compare_notations(16, ["(1,2)", "(1,2,3,4)"], [some_cycles(16) for _ in range(2_000)], 125)
+compare_notations(16, ["(1,2)", "(1,2,3,4)"], ["()"] * 100_000 + ["(1,3)", "(1,9)"] * 25_000)
+
+for line in "()", "(1,2)", "(1 12)(2, 3,1)":
+    compare_slips(line)
