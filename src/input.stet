@@ -42,8 +42,13 @@ pub simd fn finds_stray_return(text: [u8]) -> Bool {
 pub fn content(line: [u8]) -> [u8]? {
   claim never panics
   claim fails == has_stray_return(line)
-  claim if succeeds { (result is none) == row_on(line).is_empty() }
-  claim if succeeds and result is some(said) { numbers_on(said) == row_on(line) }
+  claim if succeeds {
+    every degree: Degree { (result is none) == row_on(line, degree).is_empty() }
+  }
+
+  claim if succeeds and result is some(said) {
+    every degree: Degree { images_on(said, degree) == row_on(line, degree) }
+  }
 
   if finds_stray_return(line) { fail SyntaxError.stray_return }
   text = line[..line.find_or_end('#')].trim()
@@ -70,23 +75,42 @@ pub spec fn numbers_on(line: [u8]) -> [Int] {
   line.word_list().map(word => word.parse_digits(10) else 0)
 }
 
-// A line's *row* is the numbers before its comment.
-pub spec fn row_on(line: [u8]) -> [Int] { numbers_on(line[..line.find_or_end('#')]) }
-
-pub spec fn rows_on(lines: [[u8]]) -> [[Int]] {
-  lines.map(line => row_on(line)).filter(row => row.size > 0)
+spec fn images_on(said: [u8], degree: Degree) -> [Int] {
+  if said.first() == '(' { cycles.as_list(said, degree) } else { numbers_on(said) }
 }
 
-pub spec fn rows_in(text: [u8]) -> [[Int]] { rows_on(text.parts('\n')) }
+// A line's *row* is the images that it gives before its comment, as a list or as cycles.
+pub spec fn row_on(line: [u8], degree: Degree) -> [Int] {
+  images_on(line[..line.find_or_end('#')].trim(), degree)
+}
+
+pub spec fn rows_on(lines: [[u8]], degree: Degree) -> [[Int]] {
+  lines.map(line => row_on(line, degree)).filter(row => row.size > 0)
+}
+
+pub spec fn rows_in(text: [u8], degree: Degree) -> [[Int]] { rows_on(text.parts('\n'), degree) }
 
 // Each row lists every point once, and these are their permutations, in order.
 pub spec fn are_listings(rows: [[Int]], degree: Degree, targets: [Permutation]) -> Bool {
   rows.size == targets.size and every at, target in targets { is_listing(rows[at], degree, target) }
 }
 
+// The commands are given only permutations, so they can't tell how a row was written.
+pub proof fn notation_is_ignored(
+  rows: [[Int]],
+  degree: Degree,
+  a: [Permutation],
+  b: [Permutation],
+) {
+  require are_listings(rows, degree, a), are_listings(rows, degree, b)
+  claim a == b
+}
+
 // Reads a line's content, such as "2 3 1" or "(1,2,3)".
 pub fn parse_permutation(line: [u8], degree: Degree) -> Permutation {
   claim never panics
+  claim succeeds == lists_each_point_once(images_on(line, degree), degree)
+  claim if succeeds { is_listing(images_on(line, degree), degree, result) }
 
   if line.first() == '(' { cycles.parse(line, degree) } else { parse_list(line, degree) }
 }

@@ -1,4 +1,5 @@
 // Permutations of up to sixteen points, each held in one 16-byte vector.
+import ./checker/arrangement { no_point_repeats }
 
 pub const max_points = 16
 
@@ -126,11 +127,49 @@ proof fn listing_is_permutation(images: [Int], degree: Degree, permutation: Perm
   }
 }
 
+pub spec fn row_of(target: Permutation, degree: Degree) -> [Int] {
+  target[..degree].map(image => Int(image) + 1)
+}
+
+pub proof fn row_is_read_back(target: Permutation, degree: Degree) {
+  require is_permutation_of(target, degree)
+  claim is_listing(row_of(target, degree), degree, target)
+
+  row = row_of(target, degree)
+  no_point_repeats(target)
+  prove every at in 0..degree { target[at] < degree } by { prove target[target[at]] == target[at] }
+  prove every point in 1..=degree { row.has(point) } by {
+    prove any at in 0..degree { target[at] == point - 1 }
+  }
+}
+
+pub spec fn is_cycle(points: [Int], degree: Int) -> Bool {
+  points.size >= 2
+    and points.all(point => 1 <= point <= degree)
+    and points.all_distinct(point => point)
+}
+
+// Where a cycle sends a point.
+pub spec fn next_in(cycle: [Int], point: Int) -> Int {
+  at = cycle.find(point) else return point
+  if at == cycle.size - 1 { cycle[0] } else { cycle[at + 1] }
+}
+
 // Makes the permutation that sends each of these points to the next, and the last to the first.
 pub fn from_cycle(points: [Int], degree: Degree) -> Permutation {
+  claim succeeds == is_cycle(points, degree)
+  claim if succeeds { is_permutation_of(result, degree) }
+  claim if succeeds {
+    every at, image in result { image + 1 == next_in(points, at + 1) }
+  }
+
   if points.size < 2 { fail Flaw.short_cycle }
   var is_listed = [false; max_points]
-  for point in points {
+  for at, point in points {
+    invariant points[..at].all(other => 1 <= other <= degree),
+      points[..at].all_distinct(other => other)
+    invariant every other in 1..=max_points { is_listed[other - 1] == points[..at].has(other) }
+
     if not (1 <= point <= degree) { fail Flaw.no_such_point(point) }
     if is_listed[point - 1] { fail Flaw.repeated(point) }
     is_listed[point - 1] = true
@@ -138,9 +177,33 @@ pub fn from_cycle(points: [Int], degree: Degree) -> Permutation {
 
   var permutation = identity
   for at, point in points {
+    invariant every k, image in permutation {
+      image + 1 == if points[..at].has(k + 1) { next_in(points, k + 1) } else { k + 1 }
+    }
+
+    prove points.find(point) == at
     next = points.get(at + 1) else points[0]
     permutation[point - 1] = u8(next - 1)
   }
 
+  proof cycle_is_permutation(points, degree, permutation)
   permutation
+}
+
+proof fn cycle_is_permutation(points: [Int], degree: Degree, permutation: Permutation) {
+  require is_cycle(points, degree)
+  require every at, image in permutation { image + 1 == next_in(points, at + 1) }
+  claim is_permutation_of(permutation, degree)
+
+  // A point of the cycle comes from the one before it.
+  prove every point in 0..max_points {
+    any at in 0..max_points { permutation[at] == point }
+  } by {
+    if points.find(point + 1) is some(found) {
+      before = points[if found == 0 { points.size - 1 } else { found - 1 }]
+      prove permutation[before - 1] == point
+    } else {
+      prove permutation[point] == point
+    }
+  }
 }

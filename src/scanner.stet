@@ -6,12 +6,12 @@
 part proofs/scanning, proofs/cutting, proofs/rows
 
 import masks
-import ./checker/arrangement { no_point_repeats }
 import ./checker/proofs/packing { kept, rank }
 import ./checker/proofs/words { has_stray_return }
 import ./input { are_listings, numbers_on, rows_in }
 import ./permutation {
   Degree, Permutation, Point, has_every_point, identity, is_listing, is_permutation_of, max_points,
+  row_of,
 }
 
 // It's kept from one text to the next, so that its lists are reused.
@@ -35,7 +35,7 @@ pub fn Scanner.scan(edit self, text: [u8], degree: Degree) -> Int? {
   }
 
   claim if result is some(total) { total == text.count(byte => byte == '\n') }
-  claim if result is not none { are_listings(rows_in(text), degree, @targets()) }
+  claim if result is not none { are_listings(rows_in(text, degree), degree, @targets()) }
   claim if result is not none { not has_stray_return(text) }
 
   if input.finds_stray_return(text) { return none }

@@ -85,7 +85,8 @@ pub fn TargetReader.new(degree: Degree) -> TargetReader {
 }
 
 spec fn has_only_permutations(text: [u8], degree: Degree) -> Bool {
-  not has_stray_return(text) and every row in rows_in(text) { lists_each_point_once(row, degree) }
+  not has_stray_return(text)
+    and every row in rows_in(text, degree) { lists_each_point_once(row, degree) }
 }
 
 // The targets on the lines that were read last.
@@ -97,7 +98,7 @@ pub fn TargetReader.targets(self) -> [Permutation] {
 pub fn TargetReader.read(edit self, text: [u8]) {
   // The text is rejected just when a line repeats or omits a point, or has anything else.
   claim succeeds == has_only_permutations(text, @degree)
-  claim if succeeds { are_listings(rows_in(text), @degree, @targets()) }
+  claim if succeeds { are_listings(rows_in(text, @degree), @degree, @targets()) }
   claim if succeeds {
     @line_feeds == old @line_feeds + text.count(byte => byte == '\n')
   }
@@ -105,7 +106,7 @@ pub fn TargetReader.read(edit self, text: [u8]) {
   // A comment could hide a stray return, so that's ruled out before comments are dropped.
   var scanned = @scanner.scan(text, @degree)
   if scanned is none and not input.finds_stray_return(text) {
-    scanned = @scanner.scan(without_comments(text), @degree)
+    scanned = @scanner.scan(without_comments(text, proof_only(@degree)), @degree)
   }
 
   if scanned is some(line_feeds) {
@@ -118,8 +119,8 @@ pub fn TargetReader.read(edit self, text: [u8]) {
   @line_feeds += text.count(byte => byte == '\n')
 }
 
-fn without_comments(text: [u8]) -> List<u8> {
-  claim rows_in(result) == rows_in(text)
+fn without_comments(text: [u8], degree: ProofOnly<Degree>) -> List<u8> {
+  claim rows_in(result, degree) == rows_in(text, degree)
   claim result.count(byte => byte == '\n') == text.count(byte => byte == '\n')
 
   var kept = List<u8>(), rest = text
@@ -127,7 +128,7 @@ fn without_comments(text: [u8]) -> List<u8> {
     end = start + rest[start..].find_or_end('\n')
     prove kept + rest == kept + rest[..start] + rest[start..end] + rest[end..]
     prove rest[start..end].count(byte => byte == '\n') == 0
-    proof input.comment_says_nothing(kept + rest[..start], rest[start..end], rest[end..])
+    proof input.comment_says_nothing(kept + rest[..start], rest[start..end], rest[end..], degree)
     kept.extend(rest[..start])
     rest = rest[end..]
   }
@@ -138,13 +139,13 @@ fn without_comments(text: [u8]) -> List<u8> {
 
 fn TargetReader.read_plainly(self, text: [u8]) -> List<Permutation> {
   claim succeeds == has_only_permutations(text, @degree)
-  claim if succeeds { are_listings(rows_in(text), @degree, result) }
+  claim if succeeds { are_listings(rows_in(text, @degree), @degree, result) }
 
   var targets = List<Permutation>()
   lines = text.split('\n').list()
   proof input.stray_return_is_on_a_line(text)
   for at, line in lines {
-    invariant are_listings(rows_on(lines[..at]), @degree, targets)
+    invariant are_listings(rows_on(lines[..at], @degree), @degree, targets)
 
     number = @line_feeds + at + 1
     content = input.on_line(number, () => input.content(line)) else continue

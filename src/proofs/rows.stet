@@ -51,20 +51,21 @@ proof fn line_has_values(text: [u8], at: Int, end: Int) {
   }
 }
 
-proof fn lines_have_values(text: [u8], start: Int) {
+proof fn lines_have_values(text: [u8], start: Int, degree: Degree) {
   require is_all_expected(text), 0 <= start <= text.size, start == 0 or text[start - 1] == '\n'
   decreases text.size - start
 
-  spec rows = rows_in(text[start..])
+  spec rows = rows_in(text[start..], degree)
   claim are_small(rows), values_from(text, start) == all_marked(rows)
 
   rest = text[start..]
   end = start + rest.find_or_end('\n')
-  prove every at in start..end { text[at] != '\n' and text[at] != '#' }
+  prove every at in start..end { text[at] != '\n' and text[at] != '#' and text[at] != '(' }
 
   line_has_values(text, start, end)
-  input.first_row(rest)
-  if end < text.size { lines_have_values(text, end + 1) }
+  input.list_is_its_row(text[start..end], degree)
+  input.first_row(rest, degree)
+  if end < text.size { lines_have_values(text, end + 1, degree) }
 }
 
 proof fn marks_find_first_row(rows: [[Int]]) {
@@ -88,10 +89,6 @@ proof fn marks_decide_rows(a: [[Int]], b: [[Int]]) {
   if a.size > 0 and b.size > 0 { marks_decide_rows(a[1..], b[1..]) }
 }
 
-spec fn row_of(target: Permutation, degree: Degree) -> [Int] {
-  target[..degree].map(image => Int(image) + 1)
-}
-
 proof fn cuts_have_values(numbers: [u8], degree: Degree, targets: [Permutation], first: Int) {
   require 0 <= first <= targets.size, targets.size * degree <= numbers.size
   require every line, target in targets { is_cut_from(numbers, line * degree, degree, target) }
@@ -102,28 +99,16 @@ proof fn cuts_have_values(numbers: [u8], degree: Degree, targets: [Permutation],
   if first < targets.size { cuts_have_values(numbers, degree, targets, first + 1) }
 }
 
-proof fn row_is_read_back(target: Permutation, degree: Degree) {
-  require is_permutation_of(target, degree)
-  claim is_listing(row_of(target, degree), degree, target)
-
-  row = row_of(target, degree)
-  no_point_repeats(target)
-  prove every at in 0..degree { target[at] < degree } by { prove target[target[at]] == target[at] }
-  prove every point in 1..=degree { row.has(point) } by {
-    prove any at in 0..degree { target[at] == point - 1 }
-  }
-}
-
 proof fn cuts_are_the_rows(text: [u8], numbers: [u8], degree: Degree, targets: [Permutation]) {
   require is_all_expected(text), targets.size * degree <= numbers.size
   require numbers[..targets.size * degree] == values_from(text, 0)
   require every line, target in targets { is_cut_from(numbers, line * degree, degree, target) }
-  claim are_listings(rows_in(text), degree, targets)
+  claim are_listings(rows_in(text, degree), degree, targets)
 
-  lines_have_values(text, 0)
+  lines_have_values(text, 0, degree)
   cuts_have_values(numbers, degree, targets, 0)
-  marks_decide_rows(rows_in(text), targets.map(target => row_of(target, degree)))
-  prove every at, target in targets { is_listing(rows_in(text)[at], degree, target) } by {
-    row_is_read_back(target, degree)
+  marks_decide_rows(rows_in(text, degree), targets.map(target => row_of(target, degree)))
+  prove every at, target in targets { is_listing(rows_in(text, degree)[at], degree, target) } by {
+    permutation.row_is_read_back(target, degree)
   }
 }
