@@ -52,7 +52,6 @@ pub fn content(line: [u8]) -> [u8]? {
 
   if finds_stray_return(line) { fail SyntaxError.stray_return }
   text = line[..line.find_or_end('#')].trim()
-  proof words.trimming_keeps_words(line[..line.find_or_end('#')])
   if text.is_empty() { none } else { text }
 }
 

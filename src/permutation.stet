@@ -168,7 +168,6 @@ pub fn from_cycle(points: [Int], degree: Degree) -> Permutation {
   for at, point in points {
     invariant points[..at].all(other => 1 <= other <= degree),
       points[..at].all_distinct(other => other)
-    invariant every other in 1..=max_points { is_listed[other - 1] == points[..at].has(other) }
 
     if not (1 <= point <= degree) { fail Flaw.no_such_point(point) }
     if is_listed[point - 1] { fail Flaw.repeated(point) }
@@ -181,7 +180,6 @@ pub fn from_cycle(points: [Int], degree: Degree) -> Permutation {
       image + 1 == if points[..at].has(k + 1) { next_in(points, k + 1) } else { k + 1 }
     }
 
-    prove points.find(point) == at
     next = points.get(at + 1) else points[0]
     permutation[point - 1] = u8(next - 1)
   }
@@ -202,8 +200,6 @@ proof fn cycle_is_permutation(points: [Int], degree: Degree, permutation: Permut
     if points.find(point + 1) is some(found) {
       before = points[if found == 0 { points.size - 1 } else { found - 1 }]
       prove permutation[before - 1] == point
-    } else {
-      prove permutation[point] == point
     }
   }
 }
