@@ -9,8 +9,8 @@ permutations with 16-byte SIMD shuffles.
 
     stet build -o tmp/permproof
 
-    printf 'points 4\n2 3 4 1\n4 3 2 1\n' > tmp/square
-    printf '2 1 4 3\n2 1 3 4\n' > tmp/targets
+    printf 'points 4\n(1,2,3,4)\n(1,4)(2,3)\n' > tmp/square
+    printf '(1,2)(3,4)\n2 1 3 4\n' > tmp/targets
 
     tmp/permproof count tmp/square               # 8
     tmp/permproof test tmp/square tmp/targets    # reachable, then unreachable
@@ -18,7 +18,15 @@ permutations with 16-byte SIMD shuffles.
     tmp/permproof certify tmp/square tmp/targets > tmp/certificate
     tmp/permproof check tmp/certificate --generators tmp/square --targets tmp/targets
 
-A permutation is a line that lists where points 1, 2, … go, so `2 3 4 1` sends 1 to 2 and 4 to 1.
+A permutation is one line, written as a list or as cycles, and a file may have both. A list says where
+points 1, 2, … go, so `2 3 4 1` sends 1 to 2 and 4 to 1. The cycle `(1,2,3,4)` does the same: it sends
+each of its points to the next, and the last to the first.
+
+- Points outside a line's cycles stay where they are, and `()` alone moves nothing.
+- Cycles are applied from left to right, and may share points, so `(1,2)(2,3)` is `(1,3,2)`.
+- A cycle has at least two points, each from 1 to N and none twice. So `(12)` is rejected.
+- Points are separated by one comma or by spaces. Spaces may also stand around any bracket or comma.
+
 A generators file begins with `points N`, and a targets file has only permutations. Both may have
 blank lines and `#` comments. For the targets or a certificate, `-` means standard input. In every
 file, lines end with LF or CR LF, and a line that goes on after a CR is rejected.
@@ -50,6 +58,9 @@ Files and pipes add their own time: saving the 3.8 GB certificate brings `certif
 though runs on one machine took from 1 to 4.5 s. If its targets come from a pipe, it also needs about
 9 bytes of memory for each. `check --targets` needs 8, from a file or a pipe. slow/load.py makes
 these batches, and times them with the output saved.
+
+Those times are for lists. Cycles are read without vector code, and so are any lists within about
+16 KB of one. For shuffles of 16 points, that makes `test` and `certify` about twenty times slower.
 
 Each generator takes over 100 bytes of memory. A line is held whole, and can take ten times
 its size, so limit the memory of a `check` whose certificate you don't trust.
@@ -88,7 +99,7 @@ with a swap of two others take over a minute.
 
 ## Certificates
 
-The example writes this:
+A certificate has only lists, and never cycles. The example writes this:
 
     permproof certificate 1
     points 4
@@ -135,9 +146,14 @@ src/checker/arrangement.stet, says nothing of chains.
 **Proved,** of the code that the commands run, for calls that return. A *batch* is some whole lines
 of the input.
 - **Reading targets** (`TargetReader.read`, `Scanner.scan`). A batch is accepted just when each line
-  that isn't blank or a comment lists each point once, and no line goes on after a CR. The targets
-  are then those lines' permutations, in order. The same goes for a generator's line (`content`,
-  `parse_permutation`). `points N` is read as N, just when that's from 1 to 16 (`parse_header`).
+  that isn't blank or a comment lists each point once or is well-formed cycles, and no line goes on
+  after a CR. The targets are then those lines' permutations, in order. The same goes for a
+  generator's line (`content`, `parse_permutation`). `points N` is read as N, just when that's from
+  1 to 16 (`parse_header`).
+- **Reading cycles** (`cycles.parse`, `notation_is_ignored`). A line of cycles is accepted just when
+  it follows the rules above, which src/cycles.stet states as `cycles_on` and `are_cycles`. Each
+  point then goes where the cycles send it from left to right, and no two go to the same place. The
+  line is read as the same permutation as its list of images is.
 - **The count** (`Certified`) is exactly the number of reachable arrangements, and so is the same
   for any order of the generators.
 - **The answers of `test`** (`Sieve.test_batch`, `Answers.write`). Each target of a batch gets one
@@ -174,6 +190,7 @@ replayed before it's printed, and the program panics if it's wrong or missing.
   in order. So it isn't proved that every line of a file is passed on exactly once. That includes
   the targets that `words` and `certify` hold, though packing one is proved to lose nothing.
 - That each command hands the proved parts the generators and the number of points that it read.
+- That a command's whole output is the same for cycles as for their lists.
 - That `check` hands the checker all your targets, and prints `match` only if it found no difference.
 - That the searches always find a chain and a word, and that no input makes the rest panic, or
   anything hang.
