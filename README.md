@@ -143,61 +143,57 @@ them without `--words`. It reads any other batch line by line, which is about tw
 *Reachable* means made by some sequence of the generators and their inverses. That definition, in
 src/checker/arrangement.stet, says nothing of chains.
 
-**Proved,** of the code that the commands run, for calls that return. A *batch* is some whole lines
-of the input.
-- **Reading targets** (`TargetReader.read`, `Scanner.scan`). A batch is accepted just when each line
-  that isn't blank or a comment lists each point once or is well-formed cycles, and no line goes on
-  after a CR. The targets are then those lines' permutations, in order. The same goes for a
-  generator's line (`content`, `parse_permutation`). `points N` is read as N, just when that's from
-  1 to 16 (`parse_header`).
-- **Reading cycles** (`cycles.parse`, `notation_is_ignored`). A line of cycles is accepted just when
-  it follows the rules above, which src/cycles.stet states as `cycles_on` and `are_cycles`. Each
-  point then goes where the cycles send it from left to right, and no two go to the same place. The
-  line is read as the same permutation as its list of images is.
+**Proved,** of the code that the commands run, unless it panics or hangs. The proofs cover the lines
+that this code is given. That it's given every line of your files, and that its answers are all
+printed, is only tested.
+- **Reading your files** (`TargetReader.read`, `content`, `parse_permutation`, `parse_header`). A
+  generator or a target is accepted just when it lists each point once or is well-formed cycles. It's
+  read as it's written, and targets keep their order. Blank lines and comments are skipped, but any
+  line that goes on after a CR is rejected. `points N` is read as N, just when that's from 1 to 16.
+- **Reading cycles** (`cycles.parse`, `notation_is_ignored`). Cycles are accepted just when they follow
+  the rules under "Using it". They're applied from left to right, and give the same permutation as
+  their list does.
 - **The count** (`Certified`) is exactly the number of reachable arrangements, and so is the same
   for any order of the generators.
-- **The answers of `test`** (`Sieve.test_batch`, `Answers.write`). Each target of a batch gets one
-  line, in order, which says `reachable` just when it is.
-- **The lines of `certify`** (`VerdictWriter.write`, `checker_confirms_line`). Each permutation of a
-  batch gets one line, in order, which the checker's parser reads as being about that target. If the
-  target is reachable, the line has a recipe that produces it exactly. If not, it says `unreachable`.
-- **A line of `words`** (`Finder.answer_line`). A target gets a word just when it's reachable, and
-  otherwise `unreachable`. The word names only generators, the number counts its steps, and it gives
-  the target exactly when the checker reads and replays it. If it's called `shortest`, no shorter
-  word gives that target. For a target that isn't near, this rests on the check below.
-- **A line of `certify --words`** (`Finder.certificate_line`). The checker's parser reads it as being
-  about its target, and it's true.
+- **The answers of `test`** (`Sieve.test_batch`, `Answers.write`). Each target gets one line, in
+  order, which says `reachable` just when it is.
+- **The answers of `certify`** (`VerdictWriter.write`, `checker_confirms_line`,
+  `Finder.certificate_line`). A reachable target gets a recipe that produces it exactly, when the
+  checker reads and replays it. Any other target is called `unreachable`. This holds with `--words`
+  too. Without it, each target is also proved to get one line, in order.
+- **The answers of `words`** (`Finder.answer_line`). A reachable target gets a word in your generators
+  that produces it exactly, and the number counts its steps. If it's called `shortest`, no shorter
+  word gives that target. Any other target is called `unreachable`.
 - **What `check` accepts** (`Checker.finish`, and `is_true` in src/checker/truth.stet). Every line
-  that it accepts, alone or in a batch, was read as it's written, and is true of the listed
-  generators. So each list of images has each point once, each recipe gives its line's images when
-  applied from left to right, the count is exact, and no unreachable target can be reached. The last
-  line was `end`, and the summary has those lines' numbers and totals. No line of a core's results is
-  passed over when they're added up (`Progress.add`).
+  that it accepts was read as it's written, and is true of the certificate's generators. So each list
+  has each point once, each recipe gives its line's list, the count is exact, and no target that's
+  called unreachable can be reached. The last line was `end`, and the totals are those of the lines.
 - **Whether it's about your problem** (`Checker.difference`). The checker finds no difference just
-  when the lines that it accepted have the number of points, the generators and any targets that it
-  was given, in order and with the same repeats. Otherwise it gives the first difference.
-- **No line makes a plain parser panic** (`content`, `parse_header`, `parse_permutation`, `parse`).
+  when the certificate has your number of points, your generators and any targets that you gave, in
+  order and with the same repeats. Otherwise it gives the first difference.
 
-**Checked on every run:** the search for a chain isn't proved, and nor is the writing of a
-certificate's lines down to `count`. Before any command but `check` answers, the checker has to
-accept those lines, and find the same number of points, generators and entries in them as are in
-memory. Otherwise the program panics. The proofs of those commands' answers rest on that check.
-Nor is the search for a word proved, if its target isn't near (src/stages.stet). Each such word is
-replayed before it's printed, and the program panics if it's wrong or missing.
+**Checked on every run.** Two searches aren't proved. The program checks what they find, and panics
+if it's wrong. The proofs about `count`, `test`, `certify` and `words` rest on these checks.
+- **The chain.** Before those commands answer, they write out a certificate's lines down to `count`,
+  in memory. The checker has to accept those lines, and find in them the number of points, the
+  generators and the chain that the command is using.
+- **The word for a target that isn't near.** A reachable target has to have one, and it's replayed
+  before `words` or `certify --words` prints it.
 
 **Only tested:**
-- Reading files, cutting them into batches, sharing those among the cores, and printing the results
-  in order. So it isn't proved that every line of a file is passed on exactly once. That includes
-  the targets that `words` and `certify` hold, though packing one is proved to lose nothing.
-- That each command hands the proved parts the generators and the number of points that it read.
+- That every line of a file is used exactly once and in order, as it's read, held and shared among
+  the cores. So it isn't proved that `check` sees every line of a certificate.
+- That each command hands the proved code the number of points, generators and targets that it read.
+- That the count, the answers and the totals are printed as they were found, and that `check` prints
+  `match` only if it found no difference.
 - That a command's whole output is the same for cycles as for their lists.
-- That `check` hands the checker all your targets, and prints `match` only if it found no difference.
-- That the searches always find a chain and a word, and that no input makes the rest panic, or
-  anything hang.
+- That the searches always succeed, and that no input makes the program panic or hang. The parsers
+  that take one line at a time are proved never to panic, but most lines go through faster ones,
+  which aren't.
 - That just the near targets are called `shortest`, and get the first word in dictionary order.
-- That other words are short, that no step undoes the one before it, and that `certify --words` has
-  the same words as `words`.
-- That `check` accepts the whole of a true certificate, and that the fast readers take ordinary
-  input themselves. Of those readers, the proofs say only that what they accept is right.
-- The command line, the exit codes, the wording of messages and of the summary, the line numbers in
-  messages, and a file that's overwritten while a command runs.
+- That other words are short, and that no step undoes the one before it.
+- That `words` and `certify --words` give the same words, and put each answer on a line of its own.
+- That `check` accepts a true certificate, such as one from `certify`.
+- That ordinary input goes through the faster parsers.
+- The command line, the exit codes, the wording and line numbers of messages, and a file that's
+  overwritten while a command runs.
