@@ -485,6 +485,23 @@ test "bad cycles reject their file, with the line's number" with scenarios {
   })
 }
 
+test "a point can't be in two cycles of a line" with scenarios {
+  mistyped_mathieu = """
+    points 12
+    (1,2,3,4,5,6,7,8,9,10,11)
+    (3,7,11,8)(4,10,5,6)
+    (1,12)(2,1)(3,6)(4,8)(5,9)(7,10)
+    """
+  with_tool(() => {
+    expect run_on("count", "{mistyped_mathieu}\n") == rejected("in:4: point 1 is repeated")
+    write_file("square", square_cycles)
+    expect run_command("test square -", input: "(1,3)\n( 1 2 ) (3,4) (02,1)\n")
+      == rejected("standard input:2: point 2 is repeated")
+    expect run_on(check_targets, "(1,2)(3,4)\n(1,2)(3,4)(3,4)\n")
+      == rejected("in:2: point 3 is repeated")
+  })
+}
+
 test "a bad line is reported in place of an earlier difference" with scenarios {
   with_tool(() => {
     for generators in [square, "points 4\n"] {
