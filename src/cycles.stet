@@ -25,6 +25,9 @@ spec fn points_among(fields: [[u8]]) -> [Int] {
   fields.flat_map(field => if numbers_on(field).is_empty() { malformed } else { numbers_on(field) })
 }
 
+// All the points that a line's cycles name, in order.
+pub spec fn points_on(line: [u8]) -> [Int] { cycles_on(line).flat_map(cycle => cycle) }
+
 // Where the cycles send a point, if they're applied from left to right.
 spec fn image_under(cycles: [[Int]], point: Int) -> Int {
   last = cycles.last() else return point

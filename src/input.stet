@@ -105,11 +105,18 @@ pub proof fn notation_is_ignored(
   claim a == b
 }
 
+spec fn points_written(said: [u8]) -> [Int] {
+  if said.first() == '(' { cycles.points_on(said) } else { numbers_on(said) }
+}
+
 // Reads a line's content, such as "2 3 1" or "(1,2,3)".
 pub fn parse_permutation(line: [u8], degree: Degree) -> Permutation {
   claim never panics
   claim succeeds == lists_each_point_once(images_on(line, degree), degree)
   claim if succeeds { is_listing(images_on(line, degree), degree, result) }
+
+  // No point is written twice, whatever permutation the line might be taken to mean.
+  claim if succeeds { points_written(line).all_distinct(point => point) }
 
   if line.first() == '(' { cycles.parse(line, degree) } else { parse_list(line, degree) }
 }

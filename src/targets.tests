@@ -1,3 +1,4 @@
+import random
 import ./samples
 
 fn read_all(text: [u8], degree: Degree) -> List<Permutation> {
@@ -5,6 +6,11 @@ fn read_all(text: [u8], degree: Degree) -> List<Permutation> {
   reader.read(text)
   expect reader.line_feeds == text.count(byte => byte == '\n')
   reader.targets().list()
+}
+
+fn bad_line(text: [u8], degree: Degree) -> BadLine? {
+  _ = read_all(text, degree) catch line { return line }
+  none
 }
 
 test "comments and long numbers don't change the targets" (seed: u64, degree: Degree) {
@@ -15,6 +21,27 @@ test "comments and long numbers don't change the targets" (seed: u64, degree: De
 }
 
 expect read_all("1 2\n\n# 3\n2 2\n1\n", 2) fails BadLine { number: 4, .. }
+
+test "a line is rejected just when it repeats a point, and its first repeat is named" (seed: u64) {
+  var rng = random.new(seed)
+  for degree in 2..=16 {
+    // These are all the points, with up to three slips.
+    var points = samples.shuffles(seed, degree, 1)[0][..degree].map(point => point + 1)
+    for _ in 0..rng.below(4) { points[rng.below(degree)] = u8(1 + rng.below(degree)) }
+    repeat = List.filled_by(degree, at => at).find_where(at => points[..at].has(points[at]))
+
+    numbers = points.map(point => Int(point).zero_pad(1 + rng.below(2)))
+    var cycles = "", rest = numbers[..]
+    while not rest.is_empty() {
+      size = if rest.size < 5 { rest.size } else { 2 + rng.below(rest.size - 3) }
+      cycles.add("({rest[..size].join(",")})")
+      rest = rest[size..]
+    }
+
+    expected = repeat.map(at => BadLine { number: 1, message: "point {points[at]} is repeated" })
+    for line in [numbers.join(" "), cycles] { expect bad_line(line, degree) == expected }
+  }
+}
 
 test "an accepted text has the same targets if each carriage return ends a line" {
   // This tries every text of five such bytes.
