@@ -1,16 +1,14 @@
 # Notes
 
 ## Open questions
-- **May two cycles of a line share a point, as in `(1,2)(2,3)`?** The spec rejects input that repeats
-  a point, but the ticket applies cycles from left to right, which matters only if they share one. So
-  such a line is read as a product, here `3 1 2`. A repeat within one cycle is rejected.
+None.
 
 ## Rules that must always hold
 1. Every recipe, replayed by a plain checker, produces its target exactly.
 2. A target is called unreachable only if no sequence of the starting permutations produces it.
 3. The count of reachable arrangements is exact, and doesn't depend on the order of the input.
-4. Any input that repeats or omits a point is rejected. A list has each point once, and no cycle has
-   one twice. A point outside a line's cycles isn't omitted, since it's its own image.
+4. Any input that repeats or omits a point is rejected. No point appears twice on a line, even in
+   different cycles. A point outside a line's cycles isn't omitted, since it's its own image.
 5. The checker accepts no certificate that says something false. This rule and the one above hold
    whichever options are given.
 6. `check` says that generators or targets match only if the certificate lists exactly the user's, in

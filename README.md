@@ -23,8 +23,9 @@ points 1, 2, … go, so `2 3 4 1` sends 1 to 2 and 4 to 1. The cycle `(1,2,3,4)`
 each of its points to the next, and the last to the first.
 
 - Points outside a line's cycles stay where they are, and `()` alone moves nothing.
-- Cycles are applied from left to right, and may share points, so `(1,2)(2,3)` is `(1,3,2)`.
-- A cycle has at least two points, each from 1 to N and none twice. So `(12)` is rejected.
+- No point may appear twice on a line, even in different cycles. So `(1,2)(2,3)` is rejected, and isn't
+  a product. Of several repeats, the message names the point whose second appearance comes first.
+- A cycle has at least two points, each from 1 to N. So `(12)` is rejected.
 - Points are separated by one comma or by spaces. Spaces may also stand around any bracket or comma.
 
 A generators file begins with `points N`, and a targets file has only permutations. Both may have
@@ -151,8 +152,8 @@ printed, is only tested.
   read as it's written, and targets keep their order. Blank lines and comments are skipped, but any
   line that goes on after a CR is rejected. `points N` is read as N, just when that's from 1 to 16.
 - **Reading cycles** (`cycles.parse`, `notation_is_ignored`). Cycles are accepted just when they follow
-  the rules under "Using it". They're applied from left to right, and give the same permutation as
-  their list does.
+  the rules under "Using it". So no accepted line has a point twice, even in different cycles. They
+  give the same permutation as their list does.
 - **The count** (`Certified`) is exactly the number of reachable arrangements, and so is the same
   for any order of the generators.
 - **The answers of `test`** (`Sieve.test_batch`, `Answers.write`). Each target gets one line, in

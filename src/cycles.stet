@@ -1,8 +1,8 @@
 // Reads a permutation that's written as cycles.
 import ./input { SyntaxError, numbers_on }
 import ./permutation {
-  Degree, Permutation, compose, from_cycle, identity, is_cycle, is_listing, is_permutation_of,
-  max_points, next_in,
+  Degree, Permutation, identity, is_cycle, is_listing, is_permutation_of, max_points, next_in,
+  with_cycle,
 }
 
 // What the claims make of text that's malformed. It's no cycle, and no list of images.
@@ -25,17 +25,19 @@ spec fn points_among(fields: [[u8]]) -> [Int] {
   fields.flat_map(field => if numbers_on(field).is_empty() { malformed } else { numbers_on(field) })
 }
 
-// All the points that a line's cycles name, in order.
-pub spec fn points_on(line: [u8]) -> [Int] { cycles_on(line).flat_map(cycle => cycle) }
+spec fn joined(cycles: [[Int]]) -> [Int] { cycles.flat_map(cycle => cycle) }
 
-// Where the cycles send a point, if they're applied from left to right.
+// All the points that a line's cycles name, in order.
+pub spec fn points_on(line: [u8]) -> [Int] { joined(cycles_on(line)) }
+
+// Where a point is sent by the cycle that has it, if any does.
 spec fn image_under(cycles: [[Int]], point: Int) -> Int {
   last = cycles.last() else return point
-  next_in(last, image_under(cycles[..cycles.size - 1], point))
+  if last.has(point) { next_in(last, point) } else { image_under(cycles[..cycles.size - 1], point) }
 }
 
 spec fn are_cycles(cycles: [[Int]], degree: Degree) -> Bool {
-  every cycle in cycles { is_cycle(cycle, degree) }
+  joined(cycles).all_distinct(point => point) and every cycle in cycles { is_cycle(cycle, degree) }
 }
 
 // The list of images that a line of cycles stands for.
@@ -67,14 +69,51 @@ pub fn parse(line: [u8], degree: Degree) -> Permutation {
     invariant 0 <= done <= cycles_on(line).size, _rest.remaining() == body.parts(')')[done..]
     invariant are_cycles(cycles_on(line)[..done], degree), is_permutation_of(product, degree)
     invariant every k, image in product { image + 1 == image_under(cycles_on(line)[..done], k + 1) }
+    invariant moves_just(product, joined(cycles_on(line)[..done]))
 
-    product = compose(product, from_cycle(parse_points(part), degree))
+    proof repeats_are_moved(cycles_on(line)[..done], cycles_on(line)[done], degree, product)
+    proof first_are_cycles(cycles_on(line), done + 1, degree)
+    prove cycles_on(line)[..done + 1] == cycles_on(line)[..done] + [cycles_on(line)[done]]
+    prove points_in(part) == cycles_on(line)[done]
+    product = with_cycle(product, parse_points(part), degree)
     spec done += 1
   }
 
   proof permutation.row_is_read_back(product, degree)
   prove as_list(line, degree) == permutation.row_of(product, degree)
   product
+}
+
+spec fn moves_just(product: Permutation, points: [Int]) -> Bool {
+  every k, image in product { (image != k) == points.has(k + 1) }
+}
+
+proof fn repeats_are_moved(earlier: [[Int]], cycle: [Int], degree: Degree, product: Permutation) {
+  require are_cycles(earlier, degree), moves_just(product, joined(earlier))
+  claim are_cycles(earlier + [cycle], degree) == permutation.is_new_cycle(product, cycle, degree)
+
+  prove joined(earlier + [cycle]) == joined(earlier) + cycle
+
+  distinct_parts(joined(earlier), cycle)
+}
+
+proof fn distinct_parts(a: [Int], b: [Int]) {
+  claim (a + b).all_distinct(point => point)
+    == (a.all_distinct(point => point)
+      and b.all_distinct(point => point)
+      and every point in b { not a.has(point) })
+
+  prove every at, point in b { (a + b)[a.size + at] == point }
+  prove every at, point in a { (a + b)[at] == point }
+}
+
+proof fn first_are_cycles(cycles: [[Int]], count: Int, degree: Degree) {
+  require 0 <= count <= cycles.size
+  claim if are_cycles(cycles, degree) { are_cycles(cycles[..count], degree) }
+
+  prove joined(cycles) == joined(cycles[..count]) + joined(cycles[count..])
+
+  distinct_parts(joined(cycles[..count]), joined(cycles[count..]))
 }
 
 // Reads a cycle as far as its closing bracket, as in " (1, 2 3".

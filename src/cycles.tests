@@ -1,14 +1,18 @@
-import ./permutation { from_images }
+import ./permutation { Flaw, from_images }
 
 test "empty brackets move nothing, but have to be alone" {
   expect parse(each("()", "( \t)"), each(1, 16)) == identity
   expect parse(each("()()", "()(1,2)", "(1,2)()"), 4) fails SyntaxError(:not_cycles)
 }
 
-test "cycles are applied from left to right" {
-  expect parse("(1,2)(2,3)", 3) == from_images([3, 1, 2], 3)
-  expect parse("(2,3)(1,2)", 3) == from_images([2, 3, 1], 3)
-  expect parse("(1,2)(1,2)", 3) == identity
+test "cycles that share a point are rejected" {
+  expect parse(each("(1,2)(2,3)", "(2,3)(1,2)"), 3) fails Flaw(:repeated(2))
+  expect parse("(1,2)(1,2)", 3) fails Flaw(:repeated(1))
+}
+
+test "of several repeats, the one whose second appearance comes first is named" {
+  line = each("(1,2)(2,1)", "(1,2)(2,3,3)", "(1,3)(2,2,1)", "(2,3)(1,4,2)(1,3)")
+  expect parse(line, 4) fails Flaw(:repeated(2))
 }
 
 test "points are separated by one comma or by spaces" {

@@ -201,6 +201,7 @@ table BadTarget  | text: Str                    | message: Str {
   open_cycle     | "(1,2)(3,4 # )"              | "expected cycles such as (1,2)(3,4), or () alone"
   short_cycle    | "(1,2)(3)"                   | "a cycle needs at least two points"
   cycle_repeats  | "(1,2,1)"                    | "point 1 is repeated"
+  cycles_share   | "(1,2)(2,3)"                 | "point 2 is repeated"
   cycle_too_high | "(4,5)(4,5)"                 | "there is no point 5"
 }
 

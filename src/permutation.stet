@@ -155,47 +155,62 @@ pub spec fn next_in(cycle: [Int], point: Int) -> Int {
   if at == cycle.size - 1 { cycle[0] } else { cycle[at + 1] }
 }
 
-// Makes the permutation that sends each of these points to the next, and the last to the first.
-pub fn from_cycle(points: [Int], degree: Degree) -> Permutation {
-  claim succeeds == is_cycle(points, degree)
-  claim if succeeds { is_permutation_of(result, degree) }
-  claim if succeeds {
-    every at, image in result { image + 1 == next_in(points, at + 1) }
-  }
+// Makes a permutation also send each of these points to the next, and the last to the first. A
+// cycle moves all of its points, so any that `earlier` moves is a repeat.
+pub fn with_cycle(earlier: Permutation, points: [Int], degree: Degree) -> Permutation {
+  claim succeeds == is_new_cycle(earlier, points, degree)
+  claim if succeeds and is_permutation_of(earlier, degree) { is_permutation_of(result, degree) }
+  claim if succeeds { adds_cycle(earlier, points, result) }
 
   if points.size < 2 { fail Flaw.short_cycle }
   var is_listed = [false; max_points]
   for at, point in points {
-    invariant points[..at].all(other => 1 <= other <= degree),
+    invariant points[..at].all(other => 1 <= other <= degree and earlier[other - 1] == other - 1),
       points[..at].all_distinct(other => other)
 
     if not (1 <= point <= degree) { fail Flaw.no_such_point(point) }
-    if is_listed[point - 1] { fail Flaw.repeated(point) }
+    if is_listed[point - 1] or earlier[point - 1] != point - 1 { fail Flaw.repeated(point) }
     is_listed[point - 1] = true
   }
 
-  var permutation = identity
+  var permutation = earlier
   for at, point in points {
     invariant every k, image in permutation {
-      image + 1 == if points[..at].has(k + 1) { next_in(points, k + 1) } else { k + 1 }
+      image + 1 == if points[..at].has(k + 1) { next_in(points, k + 1) } else { earlier[k] + 1 }
     }
 
     next = points.get(at + 1) else points[0]
     permutation[point - 1] = u8(next - 1)
   }
 
-  proof cycle_is_permutation(points, degree, permutation)
+  proof cycle_keeps_permutation(earlier, points, degree, permutation)
   permutation
 }
 
-proof fn cycle_is_permutation(points: [Int], degree: Degree, permutation: Permutation) {
-  require is_cycle(points, degree)
-  require every at, image in permutation { image + 1 == next_in(points, at + 1) }
-  claim is_permutation_of(permutation, degree)
+pub spec fn is_new_cycle(earlier: Permutation, points: [Int], degree: Degree) -> Bool {
+  is_cycle(points, degree) and every point in points { earlier[point - 1] == point - 1 }
+}
+
+spec fn adds_cycle(earlier: Permutation, points: [Int], later: Permutation) -> Bool {
+  every at, image in later {
+    image + 1 == if points.has(at + 1) { next_in(points, at + 1) } else { earlier[at] + 1 }
+  }
+}
+
+proof fn cycle_keeps_permutation(
+  earlier: Permutation,
+  points: [Int],
+  degree: Degree,
+  permutation: Permutation,
+) {
+  require is_new_cycle(earlier, points, degree), adds_cycle(earlier, points, permutation)
+  claim if is_permutation_of(earlier, degree) { is_permutation_of(permutation, degree) }
 
   // A point of the cycle comes from the one before it.
   prove every point in 0..max_points {
-    any at in 0..max_points { permutation[at] == point }
+    if points.has(point + 1) {
+      any at in 0..max_points { permutation[at] == point }
+    }
   } by {
     if points.find(point + 1) is some(found) {
       before = points[if found == 0 { points.size - 1 } else { found - 1 }]

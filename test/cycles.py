@@ -19,10 +19,11 @@ def as_list(line, degree):
     if not re.fullmatch(rf" *\( *\) *|( *{CYCLE})+ *", text):
         return None
     points = images = range(1, degree + 1)
+    written = list(map(int, re.findall("[0-9]+", text)))
+    if len(set(written) & set(points)) < len(written):
+        return None
     for part in text.split(")"):
         cycle = list(map(int, re.findall("[0-9]+", part)))
-        if len(set(cycle) & set(points)) < len(cycle):
-            return None
         moves = dict(zip(cycle, cycle[1:] + cycle[:1]))
         images = [moves.get(image, image) for image in images]
     return " ".join(map(str, images))
@@ -36,8 +37,9 @@ def some_cycles(degree):
         first, *rest = (gap() + str(point).zfill(random.randrange(4)) + gap() for point in cycle)
         return gap() + "(" + first + "".join(random.choice(", ") + each for each in rest) + ")"
 
-    count = random.randrange(min(degree, 5))
-    cycles = [random.sample(range(1, degree + 1), random.randint(2, degree)) for _ in range(count)]
+    unused, cycles = random.sample(range(1, degree + 1), random.randint(0, degree)), []
+    while len(unused) >= 2:
+        cycles.append([unused.pop() for _ in range(random.randint(2, len(unused)))])
     return ("".join(map(spell, cycles)) or f"({gap()})") + random.choice(["", " ", "\r", "# (1,"])
 
 
@@ -93,5 +95,5 @@ for degree in range(1, 17):
 compare_notations(16, ["(1,2)", "(1,2,3,4)"], [some_cycles(16) for _ in range(2_000)], 125)
 compare_notations(16, ["(1,2)", "(1,2,3,4)"], ["()"] * 100_000 + ["(1,3)", "(1,9)"] * 25_000)
 
-for line in "()", "(1,2)", "(1 12)(2, 3,1)":
+for line in "()", "(1,2)", "(1 12)(2, 3,1)", "(1 12)(2, 3,10)":
     compare_slips(line)
