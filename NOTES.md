@@ -23,6 +23,7 @@ None.
 10. No word is called `shortest` if a shorter one gives its target.
 11. No answer, word or certificate depends on whether a permutation was given as cycles or as a list.
 12. A file of lists that was accepted before cycles could be read gets the same output as it did then.
+13. No command answers from one pipe that was given for two of its inputs.
 
 ## Other rules
 - Points are labeled 1 to n.
@@ -58,3 +59,5 @@ None.
 - `check` reads the generators, then the targets, then the certificate, each once and to its end, and
   names the first file that's at fault. The targets are read on the generators file's number of points.
 - Giving `--generators` or `--targets` twice is a wrong command line, so no file is silently ignored.
+- A file or a terminal may be given for two inputs, and is read for each in turn.
+- A named pipe that's given twice is never opened, so its writer may be left waiting.

@@ -39,6 +39,10 @@ message gives the first difference, looking at points, then generators, then tar
 `target 2 differs`. That number counts permutations from 1, and not lines. You can leave out
 `--targets`, or both options. The certificate and the targets can't both be `-`.
 
+Any input may be a pipe, such as `/dev/stdin` or a named pipe, but each needs its own. Giving one pipe
+for two inputs, under any names, is a wrong command line, and nothing is read. To tell which pipe `-`
+is, the program looks at `/dev/stdin`, so it can't on a system that lacks that name.
+
 The exit code is 0 for success, even if targets are unreachable, 1 for rejected input or a
 certificate that's false or differs from your files, 2 for a wrong command line or a file that's
 unreadable or changes as it's read, and 3 if output was lost. A closed pipe, as after `| head`,
@@ -196,5 +200,6 @@ if it's wrong. The proofs about `count`, `test`, `certify` and `words` rest on t
 - That `words` and `certify --words` give the same words, and put each answer on a line of its own.
 - That `check` accepts a true certificate, such as one from `certify`.
 - That ordinary input goes through the faster parsers.
+- That one pipe is refused for two inputs.
 - The command line, the exit codes, the wording and line numbers of messages, and a file that's
   overwritten while a command runs.

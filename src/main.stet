@@ -45,6 +45,35 @@ Check is cli.Cli {
   certificate as "CERTIFICATE", generators as "--generators FILE", targets as "--targets FILE"
 }
 
+// All that a command reads, each with its name in messages. Standard input has no path.
+fn Command.inputs(self) -> List<(Text, Path?)> {
+  match self {
+    :count(generators) => [("generators", generators.path())]
+    :test(generators, file) | :certify(generators, file, _) | :words(generators, file) => [
+      ("generators", generators.path()),
+      ("targets", file.path()),
+    ]
+    :check(options) => {
+      var inputs: List<(Text, Path?)> = [("certificate", options.certificate.path())]
+      if options.generators is some(file) { inputs.push(("generators", file.path())) }
+      if options.targets is some(file) { inputs.push(("targets", file.path())) }
+      inputs
+    }
+  }
+}
+
+// Names two inputs that are the same pipe. The one that's read first would take the other's lines.
+fn Command.shared_pipe(self) -> (Text, Text)? {
+  inputs = @inputs()
+  for at, (second, path) in inputs {
+    for (first, earlier) in inputs[..at] {
+      if pieces.are_one_pipe(earlier, path) { return (first, second) }
+    }
+  }
+
+  none
+}
+
 // The ways that a run can fail. Each one holds the message for the user.
 type Failure = rejected(Text) | read_failed(Text) | write_failed(Text)
 
@@ -299,6 +328,10 @@ fn report_error(exit_code: u8, message: Str) -> u8 {
 
 fn main() -> u8 {
   command = cli.read<Command>("permproof", reject_repeats: true) catch e { return cli.report(e) }
+  if command.shared_pipe() is some((first, second)) {
+    return report_error(2, "the {first} and the {second} can't both be the same pipe")
+  }
+
   run(command) catch failure {
     return match failure {
       :rejected(message) => report_error(1, message)

@@ -13,6 +13,17 @@ pub fn Input.open(path: Path?) -> Input {
   Input { file: if path is some(named) { io.open(named) } else { io.open_stdin() } }
 }
 
+// Neither is opened, so a pipe's writer isn't disturbed. `none` is standard input.
+pub fn are_one_pipe(first: Path?, second: Path?) -> Bool {
+  pipe_at(first) is some(a) and pipe_at(second) is some(b) and a.is_same_file(b)
+}
+
+// A name that can't be looked up is left for `Input.open` to report in its turn.
+fn pipe_at(path: Path?) -> io.Stat? {
+  stat = try (io.stat(path else "/dev/stdin") catch _ { none })
+  if stat.kind is :pipe { stat } else { none }
+}
+
 // Returns none for a pipe or a terminal, which can be read only once.
 pub fn Input.stat(self) -> io.Stat? {
   stat = (try @file).stat()
