@@ -253,6 +253,19 @@ test "a carriage return can't hide a line, or join two" with scenarios {
   })
 }
 
+test "a comment can't hide a line, but may hold other text" with scenarios {
+  message = "a comment can't hold a vertical tab, a form feed, U+0085, U+2028 or U+2029"
+  with_tool(() => {
+    expect run_on("count", "points 4\n(1,2,3,4)\n# flip\u{2028}(1,4)(2,3)\n")
+      == rejected("in:3: {message}")
+    write_file("g", square_cycles)
+    expect run_on("certify g", "2 3 4 1\n4 3 2 1 # next page\u{c}2 1 3 4\n")
+      == rejected("in:2: {message}")
+    expect run_on("words g", "4 3\u{c}2 1 # Å… (1,2)(2,3)\n\u{c}\n(4, 3, 2, 1)\n(1,4)\n  (2,3)\n")
+      == printed("shortest 1: g2\nshortest 1: g1'\nunreachable\nunreachable\n")
+  })
+}
+
 test "the generators begin with their number of points" with scenarios {
   with_tool(() => {
     message = "expected \"points N\", with N from 1 to 16"
