@@ -38,10 +38,26 @@ pub simd fn finds_stray_return(text: [u8]) -> Bool {
   found
 }
 
+// A *break* is a character, besides LF and CR, that some viewers show as the end of a line.
+spec fn starts_with_break(text: [u8]) -> Bool {
+  text.starts_with("\u{b}")
+    or text.starts_with("\u{c}")
+    or text.starts_with("\u{85}")
+    or text.starts_with("\u{2028}")
+    or text.starts_with("\u{2029}")
+}
+
+pub spec fn has_break(text: [u8]) -> Bool {
+  any at in 0..text.size { starts_with_break(text[at..]) }
+}
+
+// What follows the break would look like a line of its own, and yet be skipped.
+pub spec fn has_break_in_comment(line: [u8]) -> Bool { has_break(line[line.find_or_end('#')..]) }
+
 // Returns what a line says without its comment, or none if it says nothing.
 pub fn content(line: [u8]) -> [u8]? {
   claim never panics
-  claim fails == has_stray_return(line)
+  claim fails == (has_stray_return(line) or has_break_in_comment(line))
   claim if succeeds {
     every degree: Degree { (result is none) == row_on(line, degree).is_empty() }
   }

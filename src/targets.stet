@@ -86,6 +86,7 @@ pub fn TargetReader.new(degree: Degree) -> TargetReader {
 
 spec fn has_only_permutations(text: [u8], degree: Degree) -> Bool {
   not has_stray_return(text)
+    and (every line in text.parts('\n') { not input.has_break_in_comment(line) })
     and every row in rows_in(text, degree) { lists_each_point_once(row, degree) }
 }
 

@@ -52,3 +52,24 @@ test "an accepted text has the same targets if each carriage return ends a line"
     expect read_all(text.replace("\r", "\n"), 2) == targets
   }
 }
+
+const breaks: List<Text> = ["\u{b}", "\u{c}", "\u{85}", "\u{2028}", "\u{2029}"]
+
+test "a comment is rejected just when it holds a break" {
+  // This tries every comment of three bytes that are in a break, or are nearly so.
+  bytes: List<u8> = [
+    9, 11, 12, 14, 0x80, 0x81, 0x85, 0xa6, 0xa8, 0xa9, 0xaa, 0xc2, 0xc3, 0xe2, 0xe3,
+  ]
+  for number in 0..bytes.size.pow(3) {
+    comment = List.filled_by(3, at => bytes[number / bytes.size.pow(at) % bytes.size])
+    has_break = breaks.any(each_break => comment.contains(each_break))
+    expect (bad_line(concat(["2 1 #", comment]), 2) is not none) == has_break
+  }
+}
+
+test "a break is seen in any line's comment, wherever it falls" {
+  (start, character, end) = (each("", "2 1", "(1,2)"), each(breaks), each("", "2 1\r\n1 2\n"))
+  for indent in 0..=130 {
+    expect bad_line("1 2 # one\n{start}#{" ".repeat(indent)}{character}{end}", 2)?.number == 2
+  }
+}
