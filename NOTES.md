@@ -22,7 +22,8 @@ None.
    just when it's reachable.
 10. No word is called `shortest` if a shorter one gives its target.
 11. No answer, word or certificate depends on whether a permutation was given as cycles or as a list.
-12. A file of lists that was accepted before cycles could be read gets the same output as it did then.
+12. A file of lists that was accepted before cycles could be read gets the same output as it did then,
+    unless a comment holds a vertical tab, a form feed, U+0085, U+2028 or U+2029.
 13. No command answers from one pipe that was given for two of its inputs.
 
 ## Other rules

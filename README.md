@@ -32,6 +32,10 @@ A generators file begins with `points N`, and a targets file has only permutatio
 blank lines and `#` comments. For the targets or a certificate, `-` means standard input. In every
 file, lines end with LF or CR LF, and a line that goes on after a CR is rejected.
 
+A comment can't hold a vertical tab, a form feed, or U+0085, U+2028 or U+2029 in UTF-8, since some
+viewers show those *breaks* as a new line. Other text, such as `Å` or `…`, is fine. Outside a comment,
+a form feed is a space.
+
 That `check` prints `valid certificate` and its totals, then `generators match` and `targets match`.
 The certificate has to have your number of points, and list just your generators and targets, in your
 order and with your repeats. Any true chain and recipes will do. If nothing else is wrong, the
@@ -154,7 +158,8 @@ printed, is only tested.
 - **Reading your files** (`TargetReader.read`, `content`, `parse_permutation`, `parse_header`). A
   generator or a target is accepted just when it lists each point once or is well-formed cycles. It's
   read as it's written, and targets keep their order. Blank lines and comments are skipped, but any
-  line that goes on after a CR is rejected. `points N` is read as N, just when that's from 1 to 16.
+  line that goes on after a CR, or has a break in its comment, is rejected. `points N` is read as N,
+  just when that's from 1 to 16.
 - **Reading cycles** (`cycles.parse`, `notation_is_ignored`). Cycles are accepted just when they follow
   the rules under "Using it". So no accepted line has a point twice, even in different cycles. They
   give the same permutation as their list does.

@@ -1,6 +1,7 @@
 // The lines of a generators file and a targets file.
 part proofs/input
 
+import cpu/simd512
 import ./checker/proofs/words { has_stray_return }
 import ./cycles
 import ./permutation { Degree, Flaw, Permutation, from_images, is_listing, lists_each_point_once }
@@ -13,6 +14,7 @@ pub table SyntaxError | message: Str {
   not_a_point         | "expected point numbers, with spaces between them"
   not_cycles          | "expected cycles such as (1,2)(3,4), or () alone"
   stray_return        | "lines have to end with LF or CR LF, and not with CR alone"
+  break_in_comment    | "a comment can't hold a vertical tab, a form feed, U+0085, U+2028 or U+2029"
 }
 
 // Calls `parse`, and blames any failure on the line with this number.
@@ -54,8 +56,41 @@ pub spec fn has_break(text: [u8]) -> Bool {
 // What follows the break would look like a line of its own, and yet be skipped.
 pub spec fn has_break_in_comment(line: [u8]) -> Bool { has_break(line[line.find_or_end('#')..]) }
 
-// Returns what a line says without its comment, or none if it says nothing.
-pub fn content(line: [u8]) -> [u8]? {
+pub simd fn finds_break(text: [u8]) -> Bool {
+  claim result == has_break(text)
+
+  simd512.enable()
+  var found = false
+  tail = max(text.size - 2, 0)
+  for at in 0..tail {
+    invariant found == any done in 0..at { starts_with_break(text[done..]) }
+
+    found |= begins_break(text[at], text[at + 1], text[at + 2])
+  }
+
+  for at in tail..text.size {
+    invariant found == any done in 0..at { starts_with_break(text[done..]) }
+
+    found |= begins_break(text[at], text.get(at + 1) else 0, 0)
+  }
+
+  found
+}
+
+inline fn begins_break(first: u8, second: u8, third: u8) -> Bool {
+  (first == 0x0b)
+    | (first == 0x0c)
+    | ((first == 0xc2) & (second == 0x85))
+    | ((first == 0xe2) & (second == 0x80) & ((third == 0xa8) | (third == 0xa9)))
+}
+
+// Returns what a line says without its comment, or none if it says nothing. A text is *clean* if it
+// has no stray return and no break, which is quicker to find out for many lines at once.
+pub fn content(line: [u8], is_known_clean: Bool = false) -> [u8]? {
+  proved require if is_known_clean {
+    not has_stray_return(line) and not has_break_in_comment(line)
+  }
+
   claim never panics
   claim fails == (has_stray_return(line) or has_break_in_comment(line))
   claim if succeeds {
@@ -66,8 +101,13 @@ pub fn content(line: [u8]) -> [u8]? {
     every degree: Degree { images_on(said, degree) == row_on(line, degree) }
   }
 
-  if finds_stray_return(line) { fail SyntaxError.stray_return }
-  text = line[..line.find_or_end('#')].trim()
+  if not is_known_clean and finds_stray_return(line) { fail SyntaxError.stray_return }
+  comment_at = line.find_or_end('#')
+  if not is_known_clean and comment_at < line.size and finds_break(line[comment_at..]) {
+    fail SyntaxError.break_in_comment
+  }
+
+  text = line[..comment_at].trim()
   if text.is_empty() { none } else { text }
 }
 

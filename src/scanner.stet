@@ -37,10 +37,10 @@ pub fn Scanner.scan(edit self, text: [u8], degree: Degree) -> Int? {
   claim if result is some(total) { total == text.count(byte => byte == '\n') }
   claim if result is not none { are_listings(rows_in(text, degree), degree, @targets()) }
   claim if result is not none { not has_stray_return(text) }
+  claim if result is not none { not input.has_break(text) }
 
-  if input.finds_stray_return(text) { return none }
   (number_count, line_feeds) = try @find_numbers(text)
-  if number_count % degree != 0 { return none }
+  if number_count % degree != 0 or input.finds_stray_return(text) { return none }
 
   // The last target is repeated, to fill its block.
   count = number_count / degree

@@ -104,9 +104,12 @@ pub fn TargetReader.read(edit self, text: [u8]) {
     @line_feeds == old @line_feeds + text.count(byte => byte == '\n')
   }
 
-  // A comment could hide a stray return, so that's ruled out before comments are dropped.
+  // A comment could hide a stray return or a break, so those are ruled out before comments are
+  // dropped.
   var scanned = @scanner.scan(text, @degree)
-  if scanned is none and not input.finds_stray_return(text) {
+  is_clean = scanned is not none or not (input.finds_stray_return(text) or input.finds_break(text))
+  proof input.break_in_comment_is_in_text(text)
+  if scanned is none and is_clean {
     scanned = @scanner.scan(without_comments(text, proof_only(@degree)), @degree)
   }
 
@@ -116,7 +119,7 @@ pub fn TargetReader.read(edit self, text: [u8]) {
     return
   }
 
-  @unscanned = @read_plainly(text)
+  @unscanned = @read_plainly(text, is_clean)
   @line_feeds += text.count(byte => byte == '\n')
 }
 
@@ -125,6 +128,7 @@ fn without_comments(text: [u8], degree: ProofOnly<Degree>) -> List<u8> {
   claim result.count(byte => byte == '\n') == text.count(byte => byte == '\n')
 
   var kept = List<u8>(), rest = text
+  kept.reserve(text.size)
   while rest.find('#') is some(start) {
     end = start + rest[start..].find_or_end('\n')
     prove kept + rest == kept + rest[..start] + rest[start..end] + rest[end..]
@@ -138,18 +142,20 @@ fn without_comments(text: [u8], degree: ProofOnly<Degree>) -> List<u8> {
   kept
 }
 
-fn TargetReader.read_plainly(self, text: [u8]) -> List<Permutation> {
+fn TargetReader.read_plainly(self, text: [u8], is_clean: Bool) -> List<Permutation> {
+  proved require if is_clean { not has_stray_return(text) and not input.has_break(text) }
   claim succeeds == has_only_permutations(text, @degree)
   claim if succeeds { are_listings(rows_in(text, @degree), @degree, result) }
 
   var targets = List<Permutation>()
   lines = text.split('\n').list()
   proof input.stray_return_is_on_a_line(text)
+  proof input.break_in_comment_is_in_text(text)
   for at, line in lines {
     invariant are_listings(rows_on(lines[..at], @degree), @degree, targets)
 
     number = @line_feeds + at + 1
-    content = input.on_line(number, () => input.content(line)) else continue
+    content = input.on_line(number, () => input.content(line, is_clean)) else continue
     targets.push(input.on_line(number, () => input.parse_permutation(content, @degree)))
   }
 

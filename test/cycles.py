@@ -13,7 +13,7 @@ CYCLE = r"\( *[0-9]+(( *, *| +)[0-9]+)+ *\)"
 
 def as_list(line, degree):
     """The line's cycles as a list of images, or None if it's a bad line."""
-    if "\r" in line.rstrip("\r"):
+    if "\r" in line.rstrip("\r") or re.search("#.*[\v\f\x85\u2028\u2029]", line):
         return None
     text = re.sub("[\t\f\r]", " ", line.partition("#")[0])
     if not re.fullmatch(rf" *\( *\) *|( *{CYCLE})+ *", text):
@@ -95,5 +95,5 @@ for degree in range(1, 17):
 compare_notations(16, ["(1,2)", "(1,2,3,4)"], [some_cycles(16) for _ in range(2_000)], 125)
 compare_notations(16, ["(1,2)", "(1,2,3,4)"], ["()"] * 100_000 + ["(1,3)", "(1,9)"] * 25_000)
 
-for line in "()", "(1,2)", "(1 12)(2, 3,1)", "(1 12)(2, 3,10)":
+for line in "()", "(1,2)", "(1 12)(2, 3,1)", "(1 12)(2, 3,10)", "()#Å…":
     compare_slips(line)

@@ -47,3 +47,24 @@ pub proof fn stray_return_is_on_a_line(text: [u8]) {
     prove has_stray_return(text) == (has_stray_return(first) or has_stray_return(rest))
   }
 }
+
+pub proof fn break_in_comment_is_in_text(text: [u8]) {
+  decreases text.size
+  claim has_break(text) or every line in text.parts('\n') { not has_break_in_comment(line) }
+
+  end = text.find_or_end('\n')
+  break_in_part_is_in_text(text, text[..end].find_or_end('#'), end)
+  if end < text.size {
+    break_in_comment_is_in_text(text[end + 1..])
+    break_in_part_is_in_text(text, end + 1, text.size)
+  }
+}
+
+proof fn break_in_part_is_in_text(text: [u8], start: Int, end: Int) {
+  require 0 <= start <= end <= text.size
+  claim if has_break(text[start..end]) { has_break(text) }
+
+  prove every at in 0..end - start {
+    if starts_with_break(text[start..end][at..]) { starts_with_break(text[start + at..]) }
+  }
+}
