@@ -28,6 +28,15 @@ each of its points to the next, and the last to the first.
 - A cycle has at least two points, each from 1 to N. So `(12)` is rejected.
 - Points are separated by one comma or by spaces. Spaces may also stand around any bracket or comma.
 
+**Round brackets always mean cycles,** so write a list without them, and don't paste a tuple. The list
+`4 3 2 1` swaps 1 with 4, and 2 with 3. But `(4, 3, 2, 1)` is the cycle that sends 4 to 3, 3 to 2,
+2 to 1 and 1 to 4, whose list is `4 1 2 3`.
+
+**Each line is one whole permutation,** so a line that's broken just after a `)` isn't noticed. If the
+square's `(2,3)` is wrapped onto the next line, or cut off the end of the file, `count` prints 24.
+
+A certificate shows each generator and target as it was read, as a list, so look there for either slip.
+
 A generators file begins with `points N`, and a targets file has only permutations. Both may have
 blank lines and `#` comments. For the targets or a certificate, `-` means standard input. In every
 file, lines end with LF or CR LF, and a line that goes on after a CR is rejected.

@@ -473,6 +473,18 @@ test "cycles are certified as lists, and match them" with scenarios {
   })
 }
 
+test "round brackets always mean cycles, and each line is one whole permutation" with scenarios {
+  (text, count, shown) = each(
+    ("(2, 3, 4, 1)\n(4, 3, 2, 1)\n", 4, "g2: 4 1 2 3"),
+    ("(1,2,3,4)\n(1,4)\n  (2,3)\n", 24, "g2: 4 2 3 1\ngenerator g3: 1 3 2 4"),
+    ("(1,2,3,4)\n(1,4)", 24, "g2: 4 2 3 1"),
+  )
+  with_tool(() => {
+    expect run_on("count", "points 4\n{text}") == printed("{count}\n")
+    expect run_command("certify in targets").stdout.contains("\ngenerator {shown}\nchain\n")
+  })
+}
+
 test "a certificate can't have cycles" with scenarios {
   (list, cycles, line) = each(
     ("g1: 2 3 4 1", "g1: (1,2,3,4)", 3),
