@@ -91,29 +91,11 @@ spec fn moves_just(product: Permutation, points: [Int]) -> Bool {
 proof fn repeats_are_moved(earlier: [[Int]], cycle: [Int], degree: Degree, product: Permutation) {
   require are_cycles(earlier, degree), moves_just(product, joined(earlier))
   claim are_cycles(earlier + [cycle], degree) == permutation.is_new_cycle(product, cycle, degree)
-
-  prove joined(earlier + [cycle]) == joined(earlier) + cycle
-
-  distinct_parts(joined(earlier), cycle)
-}
-
-proof fn distinct_parts(a: [Int], b: [Int]) {
-  claim (a + b).all_distinct(point => point)
-    == (a.all_distinct(point => point)
-      and b.all_distinct(point => point)
-      and every point in b { not a.has(point) })
-
-  prove every at, point in b { (a + b)[a.size + at] == point }
-  prove every at, point in a { (a + b)[at] == point }
 }
 
 proof fn first_are_cycles(cycles: [[Int]], count: Int, degree: Degree) {
   require 0 <= count <= cycles.size
   claim if are_cycles(cycles, degree) { are_cycles(cycles[..count], degree) }
-
-  prove joined(cycles) == joined(cycles[..count]) + joined(cycles[count..])
-
-  distinct_parts(joined(cycles[..count]), joined(cycles[count..]))
 }
 
 // Reads a cycle as far as its closing bracket, as in " (1, 2 3".

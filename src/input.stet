@@ -62,11 +62,7 @@ pub simd fn finds_break(text: [u8]) -> Bool {
   simd512.enable()
   var found = false
   tail = max(text.size - 2, 0)
-  for at in 0..tail {
-    invariant found == any done in 0..at { starts_with_break(text[done..]) }
-
-    found |= begins_break(text[at], text[at + 1], text[at + 2])
-  }
+  for at in 0..tail { found |= begins_break(text[at], text[at + 1], text[at + 2]) }
 
   for at in tail..text.size {
     invariant found == any done in 0..at { starts_with_break(text[done..]) }

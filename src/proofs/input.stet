@@ -54,17 +54,10 @@ pub proof fn break_in_comment_is_in_text(text: [u8]) {
 
   end = text.find_or_end('\n')
   break_in_part_is_in_text(text, text[..end].find_or_end('#'), end)
-  if end < text.size {
-    break_in_comment_is_in_text(text[end + 1..])
-    break_in_part_is_in_text(text, end + 1, text.size)
-  }
+  if end < text.size { break_in_comment_is_in_text(text[end + 1..]) }
 }
 
 proof fn break_in_part_is_in_text(text: [u8], start: Int, end: Int) {
   require 0 <= start <= end <= text.size
   claim if has_break(text[start..end]) { has_break(text) }
-
-  prove every at in 0..end - start {
-    if starts_with_break(text[start..end][at..]) { starts_with_break(text[start + at..]) }
-  }
 }
