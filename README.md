@@ -45,7 +45,7 @@ A comment can't hold a vertical tab, a form feed, or U+0085, U+2028 or U+2029 in
 viewers show those *breaks* as a new line. Other text, such as `Å` or `…`, is fine. Outside a comment,
 a form feed is a space.
 
-That `check` prints `valid certificate` and its totals, then `generators match` and `targets match`.
+The `check` above prints `valid certificate` and its totals, then `generators match` and `targets match`.
 The certificate has to have your number of points, and list just your generators and targets, in your
 order and with your repeats. Any true chain and recipes will do. If nothing else is wrong, the
 message gives the first difference, looking at points, then generators, then targets, as in
@@ -214,6 +214,6 @@ if it's wrong. The proofs about `count`, `test`, `certify` and `words` rest on t
 - That `words` and `certify --words` give the same words, and put each answer on a line of its own.
 - That `check` accepts a true certificate, such as one from `certify`.
 - That ordinary input goes through the faster parsers.
-- That one pipe is refused for two inputs.
+- That one pipe is refused for two inputs, and which of several repeats a message names.
 - The command line, the exit codes, the wording and line numbers of messages, and a file that's
   overwritten while a command runs.
