@@ -32,6 +32,8 @@ test "count prints an exact integer" with scenarios {
     expect run_on("count", "points 1") == printed("1\n")
     rest = "3 4 5 6 7 8 9 10 11 12 13 14 15 16"
     expect run_on("count", "points 16\n2 1 {rest}\n2 {rest} 1\n") == printed("20922789888000\n")
+    expect run_on("count", "points 16\n(1,2)\n(1,2,3,4,5,6,7,8,9,10,11,12,13,14,15,16)\n")
+      == printed("20922789888000\n")
   })
 }
 
@@ -236,6 +238,21 @@ test "tidy and untidy lines mix, and are counted alike" with scenarios {
   })
 }
 
+test "separators mix, and a line may end with several returns or with nothing" with scenarios {
+  with_tool(() => {
+    write_file("g", "points 4\n(1,2 3)\n(2 3,4)\n")
+    expect run_command("test g -", input: "( )\n(1,2)(3,4)\r\r\n(1,2 3,4)\n003 1 2 4")
+      == printed("reachable\nreachable\nunreachable\nreachable\n")
+  })
+}
+
+test "a blank line is counted, and a point in a comment isn't" with scenarios {
+  with_tool(() => {
+    write_file("g", square_cycles)
+    expect run_on("certify g", "2 3 4 1\n\n2 1 3 # 4\n") == rejected("in:3: point 4 is omitted")
+  })
+}
+
 test "a carriage return can't hide a line, or join two" with scenarios {
   message = "lines have to end with LF or CR LF, and not with CR alone"
   start = "permproof certificate 1\npoints 2\nchain\ncount 1\n"
@@ -285,6 +302,46 @@ test "check sums up a certificate, or names its first wrong line" with scenarios
     )
     expect run_on("check", "{start}count 2\nend\n") == rejected("in:4: the count is wrong")
     expect run_on("check", start) == rejected("in: the certificate stops before its \"end\" line")
+  })
+}
+
+// This is true, though `certify` would choose other entries and recipes.
+const triangle_certificate = """
+  permproof certificate 1
+  points 3
+  generator g1: 2 3 1
+  chain
+  entry e1: 3 1 2 = g1'
+  entry e2: 2 3 1 = e1 e1
+  count 3
+  reachable 1 2 3 =
+  reachable 3 1 2 = g1 e1'
+  unreachable 2 1 3
+  end
+  """
+
+test "check accepts any true chain and recipes, and lines that end with CR LF" with scenarios {
+  with_tool(() => {
+    expect run_command("check -", input: "{triangle_certificate}\n".replace("\n", "\r\n"))
+      == printed(
+        "valid certificate\npoints: 3\ngenerators: 1\narrangements: 3\n"
+          + "reachable targets: 2\nunreachable targets: 1\n"
+      )
+  })
+}
+
+test "check rejects a false refusal, a chain that lacks an entry and a missing end" with scenarios {
+  (from, to, message) = each(
+    (
+      "reachable 1 2 3 =\nreachable 3 1 2 = g1 e1'\nunreachable 2 1 3",
+      "unreachable 2 1 3\nunreachable 3 1 2",
+      "in:9: this target is reachable",
+    ),
+    ("chain", "generator g2: 2 1 3\nchain", "in:8: the chain above this line lacks an entry"),
+    ("\nend", "", "in: the certificate stops before its \"end\" line"),
+  )
+  with_tool(() => {
+    expect run_on("check", triangle_certificate.replace(from, to) + "\n") == rejected(message)
   })
 }
 
