@@ -8,13 +8,15 @@ import ./certificate { Certified }
 import ./checker/comparison { TargetList }
 import ./checking
 import ./finder { Finder }
-import ./input { BadLine }
+import ./failure { Failure }
+import ./generators_file { read_problem }
+import ./reading { open, with_reader }
 import ./output { Output, SpareOutputs, Spares }
 import ./packed { Packed }
 import ./permutation { Degree, Permutation }
-import ./pieces { Input }
+import ./pieces
 import ./sieve { Sieve }
-import ./targets
+import ./targets_file { TargetsFile }
 import ./verdicts { VerdictWriter }
 
 // Decides which rearrangements of up to sixteen points some starting permutations can produce.
@@ -74,48 +76,9 @@ fn Command.shared_pipe(self) -> (Text, Text)? {
   none
 }
 
-// The ways that a run can fail. Each one holds the message for the user.
-type Failure = rejected(Text) | read_failed(Text) | write_failed(Text)
-
-data Problem { degree: Degree, generators: List<Permutation> }
-
-fn read_problem(file: cli.File) -> Problem {
-  var problem: Problem? = none, number = 0
-  with_reader(open(file.path()), (take reader) => reader.each_line(line => {
-    number += 1
-    text = input.on_line(number, () => input.content(line)) else return
-    input.on_line(number, () => if edit problem is some(started) {
-      started.generators.push(input.parse_permutation(text, started.degree))
-    } else {
-      problem = Problem { degree: input.parse_header(text), generators: [] }
-    })
-  }))
-
-  problem else fail Failure.rejected("{file.text()}: {input.SyntaxError.no_header.message}")
-}
-
 fn read_group(file: cli.File) -> Certified {
   problem = read_problem(file)
   Certified(problem.degree, problem.generators)
-}
-
-fn open(path: Path?) -> Input {
-  Input.open(path) catch e { fail Failure.read_failed("{e}") }
-}
-
-// Lets `use` make one reading of the input, and words any failure for the user.
-fn with_reader<R: Owned>(
-  source: Input,
-  use: fn(take io.Reader) -> R fails io.Error | BadLine | Failure,
-) -> R {
-  source.read((take reader) => {
-    name = copy reader.name
-    use(reader) catch BadLine(line) {
-      fail Failure.rejected("{name}:{line.number}: {line.message}")
-    }
-  }) catch io.Error(error) {
-    fail Failure.read_failed("{error}")
-  }
 }
 
 fn print(fill: fn(fn([u8]) fails io.Error) fails io.Error) {
@@ -129,16 +92,8 @@ fn print_count(group: Certified) { print_bytes("{group.count}\n") }
 // Every target is read before any answer is printed, so a rejected file prints nothing.
 fn print_answers(group: Certified, file: cli.FileOrDash) {
   sieve = Sieve(group)
-  source = open(file.path())
-  parts = with_reader(source, (take reader) => {
-    targets.gather(
-      source,
-      reader,
-      group.degree,
-      Answers.new,
-      (edit answers, batch) => sieve.test_batch(batch, edit answers),
-    )
-  })
+  parts = TargetsFile.open(file, group.degree)
+    .gather(Answers.new, (edit answers, batch) => sieve.test_batch(batch, edit answers))
 
   var output = Output()
   print(
@@ -151,13 +106,12 @@ fn print_answers(group: Certified, file: cli.FileOrDash) {
 }
 
 fn print_certificate(group: Certified, file: cli.FileOrDash) {
-  source = open(file.path())
-  stat = source.stat() catch e { fail Failure.read_failed("{e}") }
+  targets = TargetsFile.open(file, group.degree)
   with Spares = SpareOutputs() {
-    if stat?.size is some(size) and size > pieces.short_span {
-      certify_file(group, source)
+    if targets.size() is some(size) and size > pieces.short_span {
+      certify_file(group, targets)
     } else {
-      certify_stream(group, source)
+      certify_stream(group, targets)
     }
   }
 
@@ -165,32 +119,21 @@ fn print_certificate(group: Certified, file: cli.FileOrDash) {
 }
 
 // Reads the targets twice, to look for a bad line and then to answer, and so keeps none of them.
-fn certify_file(group: Certified, source: Input) {
-  _ = with_reader(source, (take reader) => {
-    targets.gather(source, reader, group.degree, () => (), (edit _, _) => {})
-  })
-
+fn certify_file(group: Certified, targets: TargetsFile) {
+  targets.validate()
   print_bytes(group.head)
   writer = VerdictWriter(group)
-  with_reader(source, (take reader) => {
-    targets.fold(
-      source,
-      reader,
-      pieces.short_span,
-      group.degree,
-      () => Spares.take_one(),
-      (edit lines, batch) => writer.write(batch, edit lines),
-      (),
-      (edit _, take lines) => print_and_reuse(lines),
-    )
-  })
+  targets.fold(
+    pieces.short_span,
+    new_part: () => Spares.take_one(),
+    add_batch: (edit lines, batch) => writer.write(batch, edit lines),
+    initial: (),
+    add_part: (edit _, take lines) => print_and_reuse(lines),
+  )
 }
 
-fn certify_stream(group: Certified, source: Input) {
-  parts = with_reader(source, (take reader) => {
-    targets.gather(source, reader, group.degree, Packed.new, Packed.extend)
-  })
-
+fn certify_stream(group: Certified, targets: TargetsFile) {
+  parts = targets.gather(Packed.new, Packed.extend)
   print_bytes(group.head)
   writer = VerdictWriter(group)
   cores.fold(
@@ -215,19 +158,13 @@ fn print_and_reuse(take lines: Output) {
 // can be far longer than its target, so the parts are small.
 fn prepare_words(generators: cli.File, file: cli.FileOrDash) -> (Finder, List<Packed>) {
   problem = read_problem(generators)
-  source = open(file.path())
-  parts = with_reader(source, (take reader) => {
-    targets.fold(
-      source,
-      reader,
-      pieces.short_span,
-      problem.degree,
-      Packed.new,
-      Packed.extend,
-      List<Packed>(),
-      (edit all, take part) => all.append(part.split()),
-    )
-  })
+  parts = TargetsFile.open(file, problem.degree).fold(
+    pieces.short_span,
+    new_part: Packed.new,
+    add_batch: Packed.extend,
+    initial: List<Packed>(),
+    add_part: (edit all, take part) => all.append(part.split()),
+  )
 
   (Finder(problem.degree, problem.generators), parts)
 }
@@ -262,19 +199,13 @@ fn certify_words(generators: cli.File, file: cli.FileOrDash) {
 fn comparing_span(degree: Degree) -> Size { 16 * 1024 * degree }
 
 fn read_expected(file: cli.FileOrDash, degree: Degree) -> TargetList {
-  source = open(file.path())
-  with_reader(source, (take reader) => {
-    targets.fold(
-      source,
-      reader,
-      comparing_span(degree),
-      degree,
-      TargetList.new,
-      (edit part, batch) => part.extend(checking.as_images(batch)),
-      TargetList(),
-      (edit whole, take part) => whole.append(part),
-    )
-  })
+  TargetsFile.open(file, degree).fold(
+    comparing_span(degree),
+    new_part: TargetList.new,
+    add_batch: (edit part, batch) => part.extend(checking.as_images(batch)),
+    initial: TargetList(),
+    add_part: (edit whole, take part) => whole.append(part),
+  )
 }
 
 fn check_certificate(options: Check) {

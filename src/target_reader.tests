@@ -1,4 +1,5 @@
 import random
+import ./input { BadLine }
 import ./samples
 
 fn read_all(text: [u8], degree: Degree) -> List<Permutation> {

@@ -1,77 +1,8 @@
 // Turns the text of a targets file into batches of permutations.
-import io
 import ./checker/proofs/words { has_stray_return }
-import ./input { BadLine, are_listings, rows_in, rows_on }
+import ./input { are_listings, rows_in, rows_on }
 import ./permutation { Degree, Permutation, lists_each_point_once }
-import ./pieces { Input }
 import ./scanner { Scanner }
-
-// What one core made of its piece. A bad line's number counts from the start of the piece.
-type Outcome<R> = read(R, line_feeds: Int) | rejected(BadLine)
-
-const byte_order_mark = "\u{feff}"
-
-// Reads all the targets, on all cores. Each piece of the input has its batches added to a new
-// part, and the parts are passed to `add_part` in order.
-pub inline fn fold<R: Copy + Owned, S: Owned, E: Copy>(
-  source: Input,
-  take reader: io.Reader,
-  span_size: Size,
-  degree: Degree,
-  new_part: concurrent fn() -> R,
-  add_batch: concurrent fn(edit R, [Permutation]),
-  take initial: S,
-  add_part: concurrent fn(edit S, take R) fails E,
-) -> S {
-  _ = reader.fill(byte_order_mark.size)
-  if reader.buffered().starts_with(byte_order_mark) { reader.skip(byte_order_mark.size) }
-
-  (total, _) = source.fold(
-    reader,
-    span_size,
-    (initial, 0),
-    (take piece) => {
-      var lines = TargetReader(degree), part = new_part()
-      source.each_batch(piece, text => {
-        lines.read(text)
-        add_batch(edit part, lines.targets())
-      }) catch BadLine(line) {
-        return Outcome<R>.rejected(line)
-      }
-
-      Outcome<R>.read(part, lines.line_feeds)
-    },
-    (edit so_far, take outcome) => match take outcome {
-      :read(part, line_feeds) => {
-        add_part(edit so_far.0, part)
-        so_far.1 += line_feeds
-      }
-      :rejected(line) => fail BadLine { ..line, number: so_far.1 + line.number }
-    },
-  )
-
-  total
-}
-
-// The same, but it returns all the parts.
-pub inline fn gather<R: Copy + Owned>(
-  source: Input,
-  take reader: io.Reader,
-  degree: Degree,
-  new_part: concurrent fn() -> R,
-  add_batch: concurrent fn(edit R, [Permutation]),
-) -> List<R> {
-  fold(
-    source,
-    reader,
-    pieces.long_span,
-    degree,
-    new_part,
-    add_batch,
-    List<R>(),
-    (edit parts, take part) => parts.push(copy part),  // A copy has no spare capacity.
-  )
-}
 
 pub type TargetReader {
   degree: Degree,

@@ -1,0 +1,23 @@
+// Reads a generators file, which has a "points N" line and then the generators.
+import cli
+import ./failure { Failure }
+import ./input
+import ./permutation { Degree, Permutation }
+import ./reading { open, with_reader }
+
+pub data Problem { degree: Degree, generators: List<Permutation> }
+
+pub fn read_problem(file: cli.File) -> Problem {
+  var problem: Problem? = none, number = 0
+  with_reader(open(file.path()), (take reader) => reader.each_line(line => {
+    number += 1
+    text = input.on_line(number, () => input.content(line)) else return
+    input.on_line(number, () => if edit problem is some(started) {
+      started.generators.push(input.parse_permutation(text, started.degree))
+    } else {
+      problem = Problem { degree: input.parse_header(text), generators: [] }
+    })
+  }))
+
+  problem else fail Failure.rejected("{file.text()}: {input.SyntaxError.no_header.message}")
+}
