@@ -1,6 +1,5 @@
 // The command line. Only this module prints, and it reads files through pieces.stet.
 import cli
-import cores
 import io
 import system
 import ./answers { Answers }
@@ -11,7 +10,8 @@ import ./finder { Finder }
 import ./failure { Failure }
 import ./generators_file { read_problem }
 import ./reading { open, with_reader }
-import ./output { Output, SpareOutputs, Spares }
+import ./output { Output, Spares }
+import ./printing { print, print_and_reuse, print_bytes, print_line_for_each, print_lines }
 import ./packed { Packed }
 import ./permutation { Degree, Permutation }
 import ./pieces
@@ -81,12 +81,6 @@ fn read_group(file: cli.File) -> Certified {
   Certified(problem.degree, problem.generators)
 }
 
-fn print(fill: fn(fn([u8]) fails io.Error) fails io.Error) {
-  io.with_stdout(fill) catch e { fail Failure.write_failed("the output is incomplete: {e}") }
-}
-
-fn print_bytes(bytes: [u8]) { print(add => add(bytes)) }
-
 fn print_count(group: Certified) { print_bytes("{group.count}\n") }
 
 // Every target is read before any answer is printed, so a rejected file prints nothing.
@@ -105,24 +99,29 @@ fn print_answers(group: Certified, file: cli.FileOrDash) {
   )
 }
 
-fn print_certificate(group: Certified, file: cli.FileOrDash) {
-  targets = TargetsFile.open(file, group.degree)
-  with Spares = SpareOutputs() {
-    if targets.size() is some(size) and size > pieces.short_span {
-      certify_file(group, targets)
-    } else {
-      certify_stream(group, targets)
-    }
-  }
-
+// Call this only once the targets have been read, so that a rejected file prints nothing.
+fn print_certificate(group: Certified, print_verdicts: fn() fails Failure) {
+  print_bytes(group.head)
+  print_verdicts()
   print_bytes(certificate.last_line)
 }
 
-// Reads the targets twice, to look for a bad line and then to answer, and so keeps none of them.
-fn certify_file(group: Certified, targets: TargetsFile) {
-  targets.validate()
-  print_bytes(group.head)
+fn certify(group: Certified, file: cli.FileOrDash) {
+  targets = TargetsFile.open(file, group.degree)
   writer = VerdictWriter(group)
+  if targets.size() is some(size) and size > pieces.short_span {
+    // A large file is read twice, to look for a bad line and then to answer, so no target is kept.
+    targets.validate()
+    print_certificate(group, () => print_while_reading(targets, writer))
+  } else {
+    parts = targets.gather(Packed.new, Packed.extend)
+    print_certificate(group, () => {
+      print_lines(parts, (edit lines, batch) => writer.write(batch, edit lines))
+    })
+  }
+}
+
+fn print_while_reading(targets: TargetsFile, writer: VerdictWriter) {
   targets.fold(
     pieces.short_span,
     new_part: () => Spares.take_one(),
@@ -130,28 +129,6 @@ fn certify_file(group: Certified, targets: TargetsFile) {
     initial: (),
     add_part: (edit _, take lines) => print_and_reuse(lines),
   )
-}
-
-fn certify_stream(group: Certified, targets: TargetsFile) {
-  parts = targets.gather(Packed.new, Packed.extend)
-  print_bytes(group.head)
-  writer = VerdictWriter(group)
-  cores.fold(
-    parts,
-    :in_order,
-    (),
-    part => {
-      var lines = Spares.take_one()
-      part.each_batch(batch => writer.write(batch, edit lines))
-      lines
-    },
-    (edit _, take lines) => print_and_reuse(lines),
-  )
-}
-
-fn print_and_reuse(take lines: Output) {
-  print_bytes(lines.bytes())
-  Spares.give_back(lines)
 }
 
 // Reads every target before the search for words starts, so a rejected file costs little. A line
@@ -169,30 +146,16 @@ fn prepare_words(generators: cli.File, file: cli.FileOrDash) -> (Finder, List<Pa
   (Finder(problem.degree, problem.generators), parts)
 }
 
-inline fn print_lines(parts: [Packed], line_for: concurrent fn(Permutation) -> List<u8>) {
-  cores.fold(
-    parts,
-    :in_order,
-    (),
-    part => {
-      var lines = List<u8>()
-      part.each_batch(batch => for target in batch { lines.extend(line_for(target)) })
-      lines
-    },
-    (edit _, take lines) => print_bytes(lines),
-  )
-}
-
 fn print_words(generators: cli.File, file: cli.FileOrDash) {
   (finder, parts) = prepare_words(generators, file)
-  print_lines(parts, target => finder.answer_line(target))
+  print_line_for_each(parts, target => finder.answer_line(target))
 }
 
 fn certify_words(generators: cli.File, file: cli.FileOrDash) {
   (finder, parts) = prepare_words(generators, file)
-  print_bytes(finder.group.head)
-  print_lines(parts, target => finder.certificate_line(target))
-  print_bytes(certificate.last_line)
+  print_certificate(finder.group, () => {
+    print_line_for_each(parts, target => finder.certificate_line(target))
+  })
 }
 
 // A piece's targets are held until its turn comes, so this keeps them to about 8,000.
@@ -247,7 +210,7 @@ fn run(command: Command) {
     :test(generators, file) => print_answers(read_group(generators), file)
     :words(generators, file) => print_words(generators, file)
     :certify(generators, file, options) if options.words => certify_words(generators, file)
-    :certify(generators, file, _) => print_certificate(read_group(generators), file)
+    :certify(generators, file, _) => certify(read_group(generators), file)
     :check(options) => check_certificate(options)
   }
 }

@@ -29,6 +29,8 @@ pub fn Output.add(edit self, text: [u8]) {
 // Outputs that have been printed. Any core can reuse one, which saves zeroing and growing its own.
 pub locked port Spares = SpareOutputs { take_one, give_back }
 
+default Spares = SpareOutputs.new()
+
 pub type SpareOutputs { outputs: List<Output> = [] }
   claim every output in @outputs { output.bytes().is_empty() }
 
