@@ -1,5 +1,6 @@
 // Reads a generators file, which has a "points N" line and then the generators.
 import cli
+import ./certificate { Certified }
 import ./failure { Failure }
 import ./input
 import ./permutation { Degree, Permutation }
@@ -20,4 +21,10 @@ pub fn read_problem(file: cli.File) -> Problem {
   }))
 
   problem else fail Failure.rejected("{file.text()}: {input.SyntaxError.no_header.message}")
+}
+
+// Reads the generators, and builds and checks their chain.
+pub fn read_certified(file: cli.File) -> Certified {
+  problem = read_problem(file)
+  Certified(problem.degree, problem.generators)
 }
