@@ -7,7 +7,7 @@ import ./checker/lookup { Images }
 import ./checker/statement { lines_in, meanings }
 import ./checker/target_checker { Stretch, TargetChecker }
 import ./checker/tidy { TidyLines }
-import ./input { BadLine }
+import ./syntax { BadLine }
 import ./permutation { Permutation }
 import ./pieces { Input, Piece }
 

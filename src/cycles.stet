@@ -1,9 +1,10 @@
-// Reads a permutation that's written as cycles.
-import ./input { SyntaxError, numbers_on }
+// What a line of cycles means, and how it's read.
+part proofs/cycles
+
 import ./permutation {
-  Degree, Permutation, identity, is_cycle, is_listing, is_permutation_of, max_points, next_in,
-  with_cycle,
+  Degree, Flaw, Permutation, identity, is_listing, is_permutation_of, max_points,
 }
+import ./syntax { SyntaxError, numbers_on }
 
 // What the claims make of text that's malformed. It's no cycle, and no list of images.
 const malformed: [Int; 1] = [0]
@@ -29,6 +30,18 @@ spec fn joined(cycles: [[Int]]) -> [Int] { cycles.flat_map(cycle => cycle) }
 
 // All the points that a line's cycles name, in order.
 pub spec fn points_on(line: [u8]) -> [Int] { joined(cycles_on(line)) }
+
+spec fn is_cycle(points: [Int], degree: Int) -> Bool {
+  points.size >= 2
+    and points.all(point => 1 <= point <= degree)
+    and points.all_distinct(point => point)
+}
+
+// Where a cycle sends a point.
+spec fn next_in(cycle: [Int], point: Int) -> Int {
+  at = cycle.find(point) else return point
+  if at == cycle.size - 1 { cycle[0] } else { cycle[at + 1] }
+}
 
 // Where a point is sent by the cycle that has it, if any does.
 spec fn image_under(cycles: [[Int]], point: Int) -> Int {
@@ -63,39 +76,25 @@ pub fn parse(line: [u8], degree: Degree) -> Permutation {
   body = line.strip_suffix(")") else fail SyntaxError.not_cycles
   if body.trim() == "(" { return identity }
 
-  var product = identity
+  var so_far = identity
   spec var done = 0
   for part in body.split(')') {
     invariant 0 <= done <= cycles_on(line).size, _rest.remaining() == body.parts(')')[done..]
-    invariant are_cycles(cycles_on(line)[..done], degree), is_permutation_of(product, degree)
-    invariant every k, image in product { image + 1 == image_under(cycles_on(line)[..done], k + 1) }
-    invariant moves_just(product, joined(cycles_on(line)[..done]))
+    invariant are_cycles(cycles_on(line)[..done], degree), is_permutation_of(so_far, degree)
+    invariant every k, image in so_far { image + 1 == image_under(cycles_on(line)[..done], k + 1) }
+    invariant moves_just(so_far, joined(cycles_on(line)[..done]))
 
-    proof repeats_are_moved(cycles_on(line)[..done], cycles_on(line)[done], degree, product)
+    proof repeats_are_moved(cycles_on(line)[..done], cycles_on(line)[done], degree, so_far)
     proof first_are_cycles(cycles_on(line), done + 1, degree)
     prove cycles_on(line)[..done + 1] == cycles_on(line)[..done] + [cycles_on(line)[done]]
     prove points_in(part) == cycles_on(line)[done]
-    product = with_cycle(product, parse_points(part), degree)
+    so_far = with_cycle(so_far, parse_points(part), degree)
     spec done += 1
   }
 
-  proof permutation.row_is_read_back(product, degree)
-  prove as_list(line, degree) == permutation.row_of(product, degree)
-  product
-}
-
-spec fn moves_just(product: Permutation, points: [Int]) -> Bool {
-  every k, image in product { (image != k) == points.has(k + 1) }
-}
-
-proof fn repeats_are_moved(earlier: [[Int]], cycle: [Int], degree: Degree, product: Permutation) {
-  require are_cycles(earlier, degree), moves_just(product, joined(earlier))
-  claim are_cycles(earlier + [cycle], degree) == permutation.is_new_cycle(product, cycle, degree)
-}
-
-proof fn first_are_cycles(cycles: [[Int]], count: Int, degree: Degree) {
-  require 0 <= count <= cycles.size
-  claim if are_cycles(cycles, degree) { are_cycles(cycles[..count], degree) }
+  proof permutation.row_is_read_back(so_far, degree)
+  prove as_list(line, degree) == permutation.row_of(so_far, degree)
+  so_far
 }
 
 // Reads a cycle as far as its closing bracket, as in " (1, 2 3".
@@ -113,4 +112,46 @@ fn parse_points(part: [u8]) -> List<Int> {
   }
 
   points
+}
+
+// Makes a permutation also send each of these points to the next, and the last to the first. A
+// cycle moves all of its points, so any that `earlier` moves is a repeat.
+fn with_cycle(earlier: Permutation, points: [Int], degree: Degree) -> Permutation {
+  claim succeeds == is_new_cycle(earlier, points, degree)
+  claim if succeeds and is_permutation_of(earlier, degree) { is_permutation_of(result, degree) }
+  claim if succeeds { adds_cycle(earlier, points, result) }
+
+  if points.size < 2 { fail SyntaxError.short_cycle }
+  var is_listed = [false; max_points]
+  for at, point in points {
+    invariant points[..at].all(other => 1 <= other <= degree and earlier[other - 1] == other - 1),
+      points[..at].all_distinct(other => other)
+
+    if not (1 <= point <= degree) { fail Flaw.no_such_point(point) }
+    if is_listed[point - 1] or earlier[point - 1] != point - 1 { fail Flaw.repeated(point) }
+    is_listed[point - 1] = true
+  }
+
+  var later = earlier
+  for at, point in points {
+    invariant every k, image in later {
+      image + 1 == if points[..at].has(k + 1) { next_in(points, k + 1) } else { earlier[k] + 1 }
+    }
+
+    next = points.get(at + 1) else points[0]
+    later[point - 1] = u8(next - 1)
+  }
+
+  proof cycle_keeps_permutation(earlier, points, degree, later)
+  later
+}
+
+spec fn is_new_cycle(earlier: Permutation, points: [Int], degree: Degree) -> Bool {
+  is_cycle(points, degree) and every point in points { earlier[point - 1] == point - 1 }
+}
+
+spec fn adds_cycle(earlier: Permutation, points: [Int], later: Permutation) -> Bool {
+  every at, image in later {
+    image + 1 == if points.has(at + 1) { next_in(points, at + 1) } else { earlier[at] + 1 }
+  }
 }

@@ -1,4 +1,20 @@
-import ./permutation { Flaw, from_images }
+import ./permutation { from_images }
+
+test "a cycle sends each point to the next, and leaves the others where they are" {
+  expect with_cycle(identity, [1, 2, 3, 4], 4) == from_images([2, 3, 4, 1], 4)
+  expect with_cycle(identity, [3, 4, 1, 2], 4) == from_images([2, 3, 4, 1], 4)
+  expect with_cycle(identity, [1, 3], 4) == from_images([3, 2, 1, 4], 4)
+}
+
+test "a cycle that's too short, or repeats or invents a point, is rejected" {
+  expect with_cycle(identity, [], 4) fails SyntaxError(:short_cycle)
+  expect with_cycle(identity, [12], each(4, 16)) fails SyntaxError(:short_cycle)
+  expect with_cycle(identity, [1, 1], 4) fails Flaw(:repeated(1))
+  expect with_cycle(identity, [1, 2, 1, 2], 4) fails Flaw(:repeated(1))
+  expect with_cycle(identity, List.filled_by(17, at => at % 16 + 1), 16) fails Flaw(:repeated(1))
+  expect with_cycle(identity, [0, 1], 4) fails Flaw(:no_such_point(0))
+  expect with_cycle(identity, [4, 5], 4) fails Flaw(:no_such_point(5))
+}
 
 test "empty brackets move nothing, but have to be alone" {
   expect parse(each("()", "( \t)"), each(1, 16)) == identity

@@ -3,6 +3,7 @@ import cli
 import ./certificate { Certified }
 import ./failure { Failure }
 import ./input
+import ./syntax { SyntaxError, on_line }
 import ./permutation { Degree, Permutation }
 import ./reading { open, with_reader }
 
@@ -12,15 +13,15 @@ pub fn read_problem(file: cli.File) -> Problem {
   var problem: Problem? = none, number = 0
   with_reader(open(file.path()), (take reader) => reader.each_line(line => {
     number += 1
-    text = input.on_line(number, () => input.content(line)) else return
-    input.on_line(number, () => if edit problem is some(started) {
+    text = on_line(number, () => input.content(line)) else return
+    on_line(number, () => if edit problem is some(started) {
       started.generators.push(input.parse_permutation(text, started.degree))
     } else {
       problem = Problem { degree: input.parse_header(text), generators: [] }
     })
   }))
 
-  problem else fail Failure.rejected("{file.text()}: {input.SyntaxError.no_header.message}")
+  problem else fail Failure.rejected("{file.text()}: {SyntaxError.no_header.message}")
 }
 
 // Reads the generators, and builds and checks their chain.

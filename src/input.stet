@@ -4,30 +4,8 @@ part proofs/input
 import cpu/simd512
 import ./checker/proofs/words { has_stray_return }
 import ./cycles
-import ./permutation { Degree, Flaw, Permutation, from_images, is_listing, lists_each_point_once }
-
-// A line that rejects its file. The first line that its reader was given is number 1.
-pub data BadLine { number: Int, message: Text }
-
-pub table SyntaxError | message: Str {
-  no_header           | "expected \"points N\", with N from 1 to 16"
-  not_a_point         | "expected point numbers, with spaces between them"
-  not_cycles          | "expected cycles such as (1,2)(3,4), or () alone"
-  stray_return        | "lines have to end with LF or CR LF, and not with CR alone"
-  break_in_comment    | "a comment can't hold a vertical tab, a form feed, U+0085, U+2028 or U+2029"
-}
-
-// Calls `parse`, and blames any failure on the line with this number.
-pub fn on_line<R>(number: Int, parse: fn() -> R fails SyntaxError | Flaw) -> R {
-  parse() catch e {
-    message: Text = match e {
-      SyntaxError(error) => error.message
-      Flaw(flaw) => flaw.message()
-    }
-
-    fail BadLine { number, message }
-  }
-}
+import ./permutation { Degree, Permutation, from_images, is_listing, lists_each_point_once }
+import ./syntax { SyntaxError, numbers_on }
 
 pub simd fn finds_stray_return(text: [u8]) -> Bool {
   claim result == has_stray_return(text)
@@ -119,11 +97,6 @@ pub fn parse_header(line: [u8]) -> Degree {
   ["points", digits] = line.words().list() else fail SyntaxError.no_header
   number = digits.parse_digits(10) else fail SyntaxError.no_header
   Degree.of(number) else fail SyntaxError.no_header
-}
-
-// The number that each word of a line spells. Any other word counts as 0, which is no point.
-pub spec fn numbers_on(line: [u8]) -> [Int] {
-  line.word_list().map(word => word.parse_digits(10) else 0)
 }
 
 spec fn images_on(said: [u8], degree: Degree) -> [Int] {

@@ -14,15 +14,14 @@ pub type Permutation = [Point; max_points]
 
 pub const identity: Permutation = [0, 1, 2, 3, 4, 5, 6, 7, 8, 9, 10, 11, 12, 13, 14, 15]
 
-// Why a list of numbers isn't a permutation's images, or isn't a cycle.
-pub type Flaw = no_such_point(Int) | repeated(Int) | omitted(Int) | short_cycle
+// Why a list of numbers doesn't have each point once.
+pub type Flaw = no_such_point(Int) | repeated(Int) | omitted(Int)
 
 pub fn Flaw.message(self) -> Text {
   match self {
     :no_such_point(number) => "there is no point {number}"
     :repeated(point) => "point {point} is repeated"
     :omitted(point) => "point {point} is omitted"
-    :short_cycle => "a cycle needs at least two points"
   }
 }
 
@@ -140,81 +139,5 @@ pub proof fn row_is_read_back(target: Permutation, degree: Degree) {
   prove every at in 0..degree { target[at] < degree } by { prove target[target[at]] == target[at] }
   prove every point in 1..=degree { row.has(point) } by {
     prove any at in 0..degree { target[at] == point - 1 }
-  }
-}
-
-pub spec fn is_cycle(points: [Int], degree: Int) -> Bool {
-  points.size >= 2
-    and points.all(point => 1 <= point <= degree)
-    and points.all_distinct(point => point)
-}
-
-// Where a cycle sends a point.
-pub spec fn next_in(cycle: [Int], point: Int) -> Int {
-  at = cycle.find(point) else return point
-  if at == cycle.size - 1 { cycle[0] } else { cycle[at + 1] }
-}
-
-// Makes a permutation also send each of these points to the next, and the last to the first. A
-// cycle moves all of its points, so any that `earlier` moves is a repeat.
-pub fn with_cycle(earlier: Permutation, points: [Int], degree: Degree) -> Permutation {
-  claim succeeds == is_new_cycle(earlier, points, degree)
-  claim if succeeds and is_permutation_of(earlier, degree) { is_permutation_of(result, degree) }
-  claim if succeeds { adds_cycle(earlier, points, result) }
-
-  if points.size < 2 { fail Flaw.short_cycle }
-  var is_listed = [false; max_points]
-  for at, point in points {
-    invariant points[..at].all(other => 1 <= other <= degree and earlier[other - 1] == other - 1),
-      points[..at].all_distinct(other => other)
-
-    if not (1 <= point <= degree) { fail Flaw.no_such_point(point) }
-    if is_listed[point - 1] or earlier[point - 1] != point - 1 { fail Flaw.repeated(point) }
-    is_listed[point - 1] = true
-  }
-
-  var permutation = earlier
-  for at, point in points {
-    invariant every k, image in permutation {
-      image + 1 == if points[..at].has(k + 1) { next_in(points, k + 1) } else { earlier[k] + 1 }
-    }
-
-    next = points.get(at + 1) else points[0]
-    permutation[point - 1] = u8(next - 1)
-  }
-
-  proof cycle_keeps_permutation(earlier, points, degree, permutation)
-  permutation
-}
-
-pub spec fn is_new_cycle(earlier: Permutation, points: [Int], degree: Degree) -> Bool {
-  is_cycle(points, degree) and every point in points { earlier[point - 1] == point - 1 }
-}
-
-spec fn adds_cycle(earlier: Permutation, points: [Int], later: Permutation) -> Bool {
-  every at, image in later {
-    image + 1 == if points.has(at + 1) { next_in(points, at + 1) } else { earlier[at] + 1 }
-  }
-}
-
-proof fn cycle_keeps_permutation(
-  earlier: Permutation,
-  points: [Int],
-  degree: Degree,
-  permutation: Permutation,
-) {
-  require is_new_cycle(earlier, points, degree), adds_cycle(earlier, points, permutation)
-  claim if is_permutation_of(earlier, degree) { is_permutation_of(permutation, degree) }
-
-  // A point of the cycle comes from the one before it.
-  prove every point in 0..max_points {
-    if points.has(point + 1) {
-      any at in 0..max_points { permutation[at] == point }
-    }
-  } by {
-    if points.find(point + 1) is some(found) {
-      before = points[if found == 0 { points.size - 1 } else { found - 1 }]
-      prove permutation[before - 1] == point
-    }
   }
 }

@@ -30,19 +30,3 @@ test "a list is accepted just when it sorts to the points" (images: List<SmallNu
   is_accepted = (from_images(numbers, degree).size > 0) catch _ { false }
   expect is_accepted == (numbers.sorted() == List.filled_by(degree, at => at + 1))
 }
-
-test "a cycle sends each point to the next, and leaves the others where they are" {
-  expect with_cycle(identity, [1, 2, 3, 4], 4) == from_images([2, 3, 4, 1], 4)
-  expect with_cycle(identity, [3, 4, 1, 2], 4) == from_images([2, 3, 4, 1], 4)
-  expect with_cycle(identity, [1, 3], 4) == from_images([3, 2, 1, 4], 4)
-}
-
-test "a cycle that's too short, or repeats or invents a point, is rejected" {
-  expect with_cycle(identity, [], 4) fails :short_cycle
-  expect with_cycle(identity, [12], each(4, 16)) fails :short_cycle
-  expect with_cycle(identity, [1, 1], 4) fails :repeated(1)
-  expect with_cycle(identity, [1, 2, 1, 2], 4) fails :repeated(1)
-  expect with_cycle(identity, List.filled_by(17, at => at % 16 + 1), 16) fails :repeated(1)
-  expect with_cycle(identity, [0, 1], 4) fails :no_such_point(0)
-  expect with_cycle(identity, [4, 5], 4) fails :no_such_point(5)
-}

@@ -1,7 +1,7 @@
 // Opens and reads the user's files, and words any failure for the user.
 import io
 import ./failure { Failure }
-import ./input { BadLine }
+import ./syntax { BadLine }
 import ./pieces { Input }
 
 // Standard input has no path.

@@ -8,7 +8,8 @@ part proofs/scanning, proofs/cutting, proofs/rows
 import masks
 import ./checker/proofs/packing { kept, rank }
 import ./checker/proofs/words { has_stray_return }
-import ./input { are_listings, numbers_on, rows_in }
+import ./input { are_listings, rows_in }
+import ./syntax { numbers_on }
 import ./permutation {
   Degree, Permutation, Point, has_every_point, identity, is_listing, is_permutation_of, max_points,
   row_of,

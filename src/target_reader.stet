@@ -2,6 +2,7 @@
 import ./checker/proofs/words { has_stray_return }
 import ./input { are_listings, rows_in, rows_on }
 import ./permutation { Degree, Permutation, lists_each_point_once }
+import ./syntax { on_line }
 import ./scanner { Scanner }
 
 pub type TargetReader {
@@ -86,8 +87,8 @@ fn TargetReader.read_plainly(self, text: [u8], is_clean: Bool) -> List<Permutati
     invariant are_listings(rows_on(lines[..at], @degree), @degree, targets)
 
     number = @line_feeds + at + 1
-    content = input.on_line(number, () => input.content(line, is_clean)) else continue
-    targets.push(input.on_line(number, () => input.parse_permutation(content, @degree)))
+    content = on_line(number, () => input.content(line, is_clean)) else continue
+    targets.push(on_line(number, () => input.parse_permutation(content, @degree)))
   }
 
   targets

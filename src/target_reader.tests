@@ -1,5 +1,5 @@
 import random
-import ./input { BadLine }
+import ./syntax { BadLine }
 import ./samples
 
 fn read_all(text: [u8], degree: Degree) -> List<Permutation> {

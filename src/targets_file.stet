@@ -3,7 +3,7 @@
 import cli
 import io
 import ./failure { Failure }
-import ./input { BadLine }
+import ./syntax { BadLine }
 import ./permutation { Degree, Permutation }
 import ./pieces { Input }
 import ./reading
