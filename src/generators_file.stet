@@ -2,6 +2,7 @@
 import cli
 import ./certificate { Certified }
 import ./failure { Failure }
+import ./hidden_lines { fail_if_hiding }
 import ./input
 import ./syntax { SyntaxError, on_line }
 import ./permutation { Degree, Permutation }
@@ -13,7 +14,8 @@ pub fn read_problem(file: cli.File) -> Problem {
   var problem: Problem? = none, number = 0
   with_reader(open(file.path()), (take reader) => reader.each_line(line => {
     number += 1
-    text = on_line(number, () => input.content(line)) else return
+    on_line(number, () => fail_if_hiding(line))
+    text = input.content(line) else return
     on_line(number, () => if edit problem is some(started) {
       started.generators.push(input.parse_permutation(text, started.degree))
     } else {

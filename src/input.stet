@@ -1,88 +1,46 @@
-// The lines of a generators file and a targets file.
+// What the lines of a generators file and a targets file say, and how one is parsed.
 part proofs/input
 
-import cpu/simd512
-import ./checker/proofs/words { has_stray_return }
+import ./checker/proofs/words
 import ./cycles
-import ./permutation { Degree, Permutation, from_images, is_listing, lists_each_point_once }
+import ./hidden_lines { hides_a_line }
+import ./permutation {
+  Degree, Permutation, from_images, is_listing, lists_each_point_once, max_points,
+}
 import ./syntax { SyntaxError, numbers_on }
 
-pub simd fn finds_stray_return(text: [u8]) -> Bool {
-  claim result == has_stray_return(text)
-
-  var found = false
-  for at in 0..text.size - 1 {
-    found |= (text[at] == '\r') & (text[at + 1] != '\r') & (text[at + 1] != '\n')
-  }
-
-  found
-}
-
-// A *break* is a character, besides LF and CR, that some viewers show as the end of a line.
-spec fn starts_with_break(text: [u8]) -> Bool {
-  text.starts_with("\u{b}")
-    or text.starts_with("\u{c}")
-    or text.starts_with("\u{85}")
-    or text.starts_with("\u{2028}")
-    or text.starts_with("\u{2029}")
-}
-
-pub spec fn has_break(text: [u8]) -> Bool {
-  any at in 0..text.size { starts_with_break(text[at..]) }
-}
-
-// What follows the break would look like a line of its own, and yet be skipped.
-pub spec fn has_break_in_comment(line: [u8]) -> Bool { has_break(line[line.find_or_end('#')..]) }
-
-pub simd fn finds_break(text: [u8]) -> Bool {
-  claim result == has_break(text)
-
-  simd512.enable()
-  var found = false
-  tail = max(text.size - 2, 0)
-  for at in 0..tail { found |= begins_break(text[at], text[at + 1], text[at + 2]) }
-
-  for at in tail..text.size {
-    invariant found == any done in 0..at { starts_with_break(text[done..]) }
-
-    found |= begins_break(text[at], text.get(at + 1) else 0, 0)
-  }
-
-  found
-}
-
-inline fn begins_break(first: u8, second: u8, third: u8) -> Bool {
-  (first == 0x0b)
-    | (first == 0x0c)
-    | ((first == 0xc2) & (second == 0x85))
-    | ((first == 0xe2) & (second == 0x80) & ((third == 0xa8) | (third == 0xa9)))
-}
-
-// Returns what a line says without its comment, or none if it says nothing. A text is *clean* if it
-// has no stray return and no break, which is quicker to find out for many lines at once.
-pub fn content(line: [u8], is_known_clean: Bool = false) -> [u8]? {
-  proved require if is_known_clean {
-    not has_stray_return(line) and not has_break_in_comment(line)
-  }
-
+// Returns what a line says without its comment, or none if it says nothing. A comment could hide a
+// line, so that has to be ruled out first.
+pub fn content(line: [u8]) -> [u8]? {
+  proved require not hides_a_line(line)
   claim never panics
-  claim fails == (has_stray_return(line) or has_break_in_comment(line))
-  claim if succeeds {
-    every degree: Degree { (result is none) == row_on(line, degree).is_empty() }
-  }
-
-  claim if succeeds and result is some(said) {
+  claim every degree: Degree { (result is none) == row_on(line, degree).is_empty() }
+  claim if result is some(said) {
     every degree: Degree { images_on(said, degree) == row_on(line, degree) }
   }
 
-  if not is_known_clean and finds_stray_return(line) { fail SyntaxError.stray_return }
-  comment_at = line.find_or_end('#')
-  if not is_known_clean and comment_at < line.size and finds_break(line[comment_at..]) {
-    fail SyntaxError.break_in_comment
+  text = line[..line.find_or_end('#')].trim()
+  if text.is_empty() { none } else { text }
+}
+
+// Drops the comments of many lines at once.
+pub fn without_comments(text: [u8], degree: ProofOnly<Degree>) -> List<u8> {
+  claim rows_in(result, degree) == rows_in(text, degree)
+  claim result.count(byte => byte == '\n') == text.count(byte => byte == '\n')
+
+  var kept = List<u8>(), rest = text
+  kept.reserve(text.size)
+  while rest.find('#') is some(start) {
+    end = start + rest[start..].find_or_end('\n')
+    prove kept + rest == kept + rest[..start] + rest[start..end] + rest[end..]
+    prove rest[start..end].count(byte => byte == '\n') == 0
+    proof comment_says_nothing(kept + rest[..start], rest[start..end], rest[end..], degree)
+    kept.extend(rest[..start])
+    rest = rest[end..]
   }
 
-  text = line[..comment_at].trim()
-  if text.is_empty() { none } else { text }
+  kept.extend(rest)
+  kept
 }
 
 // Reads a line such as "points 12".
@@ -151,7 +109,12 @@ fn parse_list(line: [u8], degree: Degree) -> Permutation {
   claim succeeds == lists_each_point_once(numbers_on(line), degree)
   claim if succeeds { is_listing(numbers_on(line), degree, result) }
 
-  images = line.words().map(word => word.parse_digits(10) else fail SyntaxError.not_a_point)
+  var images = List<Int>()
+  images.reserve(max_points)
+  for word in line.words() {
+    images.push(word.parse_digits(10) else fail SyntaxError.not_a_point)
+  }
+
   prove images == numbers_on(line)
   from_images(images, degree)
 }

@@ -8,6 +8,7 @@ part proofs/scanning, proofs/cutting, proofs/rows
 import masks
 import ./checker/proofs/packing { kept, rank }
 import ./checker/proofs/words { has_stray_return }
+import ./hidden_lines { finds_stray_return, has_break }
 import ./input { are_listings, rows_in }
 import ./syntax { numbers_on }
 import ./permutation {
@@ -38,10 +39,10 @@ pub fn Scanner.scan(edit self, text: [u8], degree: Degree) -> Int? {
   claim if result is some(total) { total == text.count(byte => byte == '\n') }
   claim if result is not none { are_listings(rows_in(text, degree), degree, @targets()) }
   claim if result is not none { not has_stray_return(text) }
-  claim if result is not none { not input.has_break(text) }
+  claim if result is not none { not has_break(text) }
 
   (number_count, line_feeds) = try @find_numbers(text)
-  if number_count % degree != 0 or input.finds_stray_return(text) { return none }
+  if number_count % degree != 0 or finds_stray_return(text) { return none }
 
   // The last target is repeated, to fill its block.
   count = number_count / degree

@@ -2,7 +2,11 @@ import ./samples
 
 // What the plain reader makes of the lines, or none if it rejects one.
 fn plain_targets(text: [u8], degree: Degree) -> List<Permutation>? {
-  lines = text.split('\n').filter_map(line => input.content(line)) catch _ { return none }
+  for line in text.split('\n') {
+    hidden_lines.fail_if_hiding(line) catch _ { return none }
+  }
+
+  lines = text.split('\n').filter_map(line => input.content(line))
   lines.map(line => input.parse_permutation(line, degree)) catch _ { none }
 }
 

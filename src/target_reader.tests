@@ -74,3 +74,9 @@ test "a break is seen in any line's comment, wherever it falls" {
     expect bad_line("1 2 # one\n{start}#{" ".repeat(indent)}{character}{end}", 2)?.number == 2
   }
 }
+
+test "of a line that hides another and one that's bad in another way, the first is named" {
+  hiding = each("1\r2", "2 1 #\u{c}")
+  (first, second) = each((hiding, "2 2"), ("2 2", hiding))
+  expect bad_line("1 2\n{first}\n{second}\n", 2)?.number == 2
+}
