@@ -1,6 +1,4 @@
-fn arranged(labels: [Int]) -> Arrangement {
-  Arrangement.from_labels(labels) else panic("a bad sample")
-}
+import ./sample_arrangements { arranged }
 
 test "arrangements apply from left to right" {
   expect arranged([2, 1]).then(arranged([1, 3, 2])) == arranged([3, 1, 2])

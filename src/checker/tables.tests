@@ -1,6 +1,4 @@
-fn arranged(labels: [Int]) -> Arrangement {
-  Arrangement.from_labels(labels) else panic("a bad sample")
-}
+import ./sample_arrangements { arranged }
 
 // Each word is a list of generators' positions, and makes one entry.
 fn tables_with(generators: [Arrangement], words: [List<Int>]) -> Tables {
