@@ -1,13 +1,12 @@
 #!/usr/bin/env python3
 """Compares how the built program, $PROGRAM, reads cycles with a plain model that follows
 README.md, and sees that no command's output depends on the notation."""
-import os
 import random
 import re
-import subprocess
 from pathlib import Path
 
-PROGRAM = os.environ["PROGRAM"]
+from program import run
+
 CYCLE = r"\( *[0-9]+(( *, *| +)[0-9]+)+ *\)"
 
 
@@ -47,15 +46,11 @@ def text_of(lines):
     return "".join(line + "\n" for line in lines).encode()
 
 
-def run(command, piped=b""):
-    return subprocess.run([PROGRAM, *command.split()], input=piped, capture_output=True)
-
-
 def outputs(degree, generators, targets, commands):
     Path("g").write_bytes(text_of([f"points {degree}", *generators]))
     Path("t").write_bytes(targets)
     for command in commands:
-        result = run(command, targets if command.endswith("-") else b"")
+        result = run(command, input=targets if command.endswith("-") else b"")
         assert result.returncode == 0, (command, result.stderr)
         yield result.stdout
 
@@ -77,7 +72,7 @@ def compare_slips(line):
     for at in range(1, len(line) + 1):
         for other in ["", *"(), \t\f\v\r013#+x"]:
             for slip in line[:at] + other + line[at + 1:], line[:at] + other + line[at:]:
-                result = run("certify g -", text_of(["()", slip]))
+                result = run("certify g -", input=text_of(["()", slip]))
                 if images := as_list(slip, 12):
                     verdict = result.stdout.decode().splitlines()[-2]
                     assert verdict in (f"unreachable {images}", f"reachable {images} ="), slip

@@ -3,11 +3,11 @@
 checker in another language, which follows README.md. Then compares that checker with the
 program's own, on certificates that have been tampered with."""
 import math
-import os
 import random
 import re
-import subprocess
 from concurrent.futures import ThreadPoolExecutor
+
+from program import output_of, run
 
 # The first word of each line.
 ORDER = "permproof points( generator)* chain( entry)* count( reachable| unreachable)* end"
@@ -112,10 +112,6 @@ def check(certificate):
     return generators, count, verdicts
 
 
-def run(*arguments):
-    return subprocess.check_output([os.environ["PROGRAM"], *arguments], text=True)
-
-
 def save(path, header, permutations):
     with open(path, "w") as file:
         file.write(header + "".join(" ".join(map(str, each)) + "\n" for each in permutations))
@@ -140,10 +136,10 @@ def check_true_certificates():
         save("reordered", f"points {degree}\n", reversed(generators))
         save("targets", "", targets)
 
-        listed, count, verdicts = check(run("certify", "generators", "targets"))
+        listed, count, verdicts = check(output_of("certify generators targets"))
         assert listed == generators
-        assert verdicts == list(zip(targets, run("test", "generators", "targets").split(), strict=True))
-        assert run("count", "reordered") == f"{count}\n"
+        assert verdicts == list(zip(targets, output_of("test generators targets").split(), strict=True))
+        assert output_of("count reordered") == f"{count}\n"
 
 
 EXAMPLE = """\
@@ -165,8 +161,7 @@ end
 
 def is_accepted(certificate):
     """Returns both checkers' verdict, after seeing that they agree on it and on the totals."""
-    command = [os.environ["PROGRAM"], "check", "-"]
-    result = subprocess.run(command, input=certificate.encode(), capture_output=True)
+    result = run("check -", input=certificate.encode())
     try:
         generators, count, verdicts = check(certificate)
     except Rejected:

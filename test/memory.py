@@ -1,21 +1,14 @@
 #!/usr/bin/env python3
 """Sees that $PROGRAM checks a certificate against fifty million targets in no more memory than
 `certify` needs for them from a pipe. They and the certificate only ever go through pipes."""
-import os
 from pathlib import Path
 from subprocess import PIPE, Popen
 
-PROGRAM = os.environ["PROGRAM"]
+from program import PROGRAM, cost_of
 
 
 def targets():
     return Popen("yes '2 3 4 5 6 7 8 9 1' | head -n 50000000", shell=True, stdout=PIPE).stdout
-
-
-def peak_memory(process):
-    _, status, usage = os.wait4(process.pid, 0)
-    assert status == 0
-    return usage.ru_maxrss
 
 
 Path("generators").write_text("points 9\n2 3 4 5 6 7 8 9 1\n")
@@ -30,5 +23,5 @@ assert check.stdout.read().decode().splitlines()[4:] == [
     "generators match",
     "targets match",
 ]
-used, allowed = peak_memory(check), peak_memory(certify)
+(_, used), (_, allowed) = cost_of(check), cost_of(certify)
 assert used <= allowed, (used, allowed)

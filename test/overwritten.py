@@ -5,7 +5,9 @@ import os
 import subprocess
 from pathlib import Path
 
-COMMAND = [os.environ["PROGRAM"], "certify", "generators"]
+from program import PROGRAM
+
+COMMAND = [PROGRAM, "certify", "generators"]
 ORIGINAL = b"3 4 1 2\n" * 100_000
 
 # certify prints its generators between the readings. These overfill a pipe, so it has to wait there.

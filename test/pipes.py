@@ -2,12 +2,14 @@
 """Gives pipes to each command of $PROGRAM, for any of its inputs and under many names. It has to
 refuse one pipe for two inputs, with nothing read, and otherwise answer as it does from files."""
 import os
-import subprocess
 from itertools import combinations, product
 from pathlib import Path
 from threading import Thread
 
-PROGRAM = os.environ["PROGRAM"]
+from program import run
+
+# A command that takes this many seconds is stuck on a pipe.
+STUCK = 30
 
 # The inputs are the files g, t and c, unless a run gives other names for them.
 COMMANDS = [
@@ -22,9 +24,8 @@ COMMANDS = [
 ]
 
 
-def run(command, names, **options):
-    words = [names.get(word, word) for word in command.split()]
-    return subprocess.run([PROGRAM, *words], capture_output=True, timeout=30, **options)
+def renamed(command, names):
+    return " ".join(names.get(word, word) for word in command.split())
 
 
 def pipe_of(text):
@@ -35,13 +36,15 @@ def pipe_of(text):
 
 
 def expect_refused(command, inputs, spellings, pipe=None):
+    kept_open = [pipe] if pipe else []
     for chosen in product(spellings, repeat=len(inputs)):
         names = dict(zip(inputs, chosen))
-        result = run(command, names, stdin=pipe, pass_fds=[pipe] if pipe else [])
+        result = run(renamed(command, names), timeout=STUCK, stdin=pipe, pass_fds=kept_open)
         assert (result.returncode, result.stdout) == (2, b""), result
 
         # The generators can never be "-", which has its own message.
-        assert names.get("g") == "-" or b"can't both be" in result.stderr, result
+        both = b"standard input" if names.get("c") == names.get("t") == "-" else b"the same pipe"
+        assert names.get("g") == "-" or b"can't both be " + both in result.stderr, result
 
 
 def share_a_pipe(command, inputs):
@@ -62,7 +65,7 @@ def share_a_pipe(command, inputs):
 
 
 def use_separate_pipes(command, inputs):
-    expected = run(command, {}, check=True).stdout
+    expected = run(command, timeout=STUCK, check=True).stdout
     for kinds in product(["file", "named", "numbered", "/dev/stdin", "-"], repeat=len(inputs)):
         if kinds.count("/dev/stdin") + kinds.count("-") > 1 or ("g", "-") in zip(inputs, kinds):
             continue
@@ -77,7 +80,7 @@ def use_separate_pipes(command, inputs):
                 names[each] = f"/dev/fd/{pipes[-1]}"
             elif kind != "file":
                 names[each], piped = kind, text
-        result = run(command, names, input=piped, pass_fds=pipes)
+        result = run(renamed(command, names), timeout=STUCK, input=piped, pass_fds=pipes)
         assert (result.returncode, result.stdout) == (0, expected), result
         for pipe in pipes:
             os.close(pipe)
@@ -85,7 +88,7 @@ def use_separate_pipes(command, inputs):
 
 Path("g").write_text("points 4\n(1,2,3,4)\n(1,4)(2,3)\n")
 Path("t").write_text("(1,2)(3,4)\n2 1 3 4\n")
-Path("c").write_bytes(run("certify g t", {}, check=True).stdout)
+Path("c").write_bytes(run("certify g t", timeout=STUCK, check=True).stdout)
 for name in "fifo", "g.fifo", "t.fifo", "c.fifo":
     os.mkfifo(name)
 os.symlink("fifo", "soft")
@@ -98,14 +101,14 @@ for command in COMMANDS:
         share_a_pipe(command, shared)
 
 # The third input isn't read first, though it would be rejected.
-result = run("check fifo --generators t --targets fifo", {})
+result = run("check fifo --generators t --targets fifo", timeout=STUCK)
 assert result.returncode == 2 and b"can't both be" in result.stderr, result
 
 # Anything but a pipe may still be given twice, and is judged by what it holds.
 for name in "g", "/dev/null":
-    assert run(f"test {name} {name}", {}).returncode == 1
+    assert run(f"test {name} {name}", timeout=STUCK).returncode == 1
 
 # A name that leads nowhere is still reported in its turn, after a bad line of an earlier input.
 os.symlink("loop", "loop")
 for name in "missing", "loop":
-    assert [run(f"test {first} {name}", {}).returncode for first in "tg"] == [1, 2]
+    assert [run(f"test {first} {name}", timeout=STUCK).returncode for first in "tg"] == [1, 2]

@@ -37,16 +37,6 @@ expect_text err 'no such file or folder'
 expect_exit 0 "$PROGRAM" --help
 expect_text out usage
 
-# Read as generators alone, this text has a true certificate with no targets.
-printf 'points 4\n(1,2,3,4)\n(1,4)(2,3)\n(1,2)(3,4)\n2 1 3 4\n' > both
-"$PROGRAM" certify both /dev/null > mistaken
-pipe_both() { cat both | "$PROGRAM" "$@"; }
-for command in 'certify /dev/stdin -' 'check mistaken --generators /dev/stdin --targets -'; do
-  expect_exit 2 pipe_both $command
-  expect_text err "can't both be the same pipe"
-  test ! -s out
-done
-
 # Every write to /dev/full fails, as on a full disk. certify reads the large file twice.
 "$PROGRAM" certify square targets > certificate
 yes '3 4 1 2' | head -n 100000 > large

@@ -1,12 +1,12 @@
 #!/usr/bin/env python3
 """Runs 100,000 targets through `words`, `certify --words` and `check` in $PROGRAM. It replays the
 words, and sees that they're as short, and take as little time and memory, as README.md says."""
-import os
 import random
-import subprocess
 from pathlib import Path
+from subprocess import Popen, check_call
 
-PROGRAM = os.environ["PROGRAM"]
+from program import cost_of, output_of
+
 UNMOVED = bytes(range(16))
 
 
@@ -39,14 +39,6 @@ def named_steps(generators):
     return steps
 
 
-def run(command):
-    """Returns the processor time in seconds, and the peak memory in bytes."""
-    process = subprocess.Popen(command, shell=True)
-    _, status, usage = os.wait4(process.pid, 0)
-    assert status == 0, command
-    return usage.ru_utime + usage.ru_stime, usage.ru_maxrss * 1024
-
-
 def replay(steps, word):
     before, made = None, UNMOVED
     for name in word:
@@ -64,7 +56,7 @@ def try_batch(generators, wanted_average):
         "certify g t --words > certificate",
         "check certificate --generators g --targets t > summary",
     ):
-        seconds, memory = run(f'"$PROGRAM" {command}')
+        seconds, memory = cost_of(Popen(f'"$PROGRAM" {command}', shell=True))
         assert seconds < 10 and memory < 200e6, (command, seconds, memory)
 
     steps, total = named_steps(generators), 0
@@ -78,15 +70,16 @@ def try_batch(generators, wanted_average):
     assert total / len(targets) <= wanted_average, total
 
     # A line doesn't depend on the other targets, the cores or a pipe.
-    run('tac t | STET_CORES=1 "$PROGRAM" words g - | tac | cmp - words')
+    check_call('tac t | STET_CORES=1 "$PROGRAM" words g - | tac | cmp - words', shell=True)
 
 
 def try_further_targets(generators):
     target = spell(turn(0, 1))
     save(generators, [])
     for command in "words g -", "certify g - --words":
+        reader = f'"$PROGRAM" {command} > /dev/null'
         few, many = (
-            run(f'yes {target} | head -n {count} | "$PROGRAM" {command} > /dev/null')[1]
+            cost_of(Popen(f"yes {target} | head -n {count} | {reader}", shell=True))[1]
             for count in (100_000, 10_100_000)
         )
         assert many - few < 10 * 10_000_000, (command, few, many)
@@ -106,7 +99,7 @@ def try_edge_of_near(generators, radius):
     near, far = layers[radius:]
     far = random.sample(list(far), 10_000)
     save(generators, [*near, *far])
-    lines = subprocess.check_output([PROGRAM, "words", "g", "t"], text=True).splitlines()
+    lines = output_of("words g t").splitlines()
     assert lines[: len(near)] == [f"shortest {radius}:{word}" for word in near.values()]
     for target, line in zip(far, lines[len(near) :], strict=True):
         assert line.startswith("word ") and replay(steps, line.split()[2:]) == target, line
