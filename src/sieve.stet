@@ -1,5 +1,5 @@
 // Sifts batches of targets. It skips the chain's levels that have no entries, and undoes the others
-// two at a time, with one shuffle.
+// two at a time. Each such *stride* takes one shuffle.
 part proofs/sieve
 
 import masks
@@ -8,41 +8,41 @@ import ./certificate { Certified }
 import ./chain { Chain, EntryPosition, listed, sifting_decides }
 import ./permutation { Permutation, Point, compose, has_every_point, identity, max_points }
 
-// A step has a *cell* for each two places that its levels' points could have gone to.
+// A stride has a *cell* for each two places that its levels' points could have gone to.
 pub const cell_count = max_points * max_points
 
-pub const max_steps = max_points / 2
+pub const max_strides = max_points / 2
 
 pub type Sieve {
   order: Permutation,                     // The levels that have entries, and then the others.
-  undo: List<[Permutation; cell_count]>,  // By step, and then by cell.
+  undo: List<[Permutation; cell_count]>,  // By stride, and then by cell.
   pub readonly group: ProofOnly<Certified>,
-} where undo.size <= max_steps
+} where undo.size <= max_strides
   claim has_every_point(@order)
   claim busy(@group.chain, @order[..2 * @undo.size]) == busy(@group.chain, identity)
-  claim every step, inverses in @undo {
+  claim every stride, inverses in @undo {
     every cell in 0..cell_count {
-      inverses[cell] == inverse_for(@group.chain, @order, step, cell)
+      inverses[cell] == inverse_for(@group.chain, @order, stride, cell)
     }
   }
 
 pub fn Sieve.new(group: Certified) -> Sieve {
   claim result.group == group
 
-  (order, step_count) = plan_steps(group.chain)
-  var undo = List.filled(step_count, [identity; cell_count])
-  for step in 0..step_count {
+  (order, stride_count) = plan_strides(group.chain)
+  var undo = List.filled(stride_count, [identity; cell_count])
+  for stride in 0..stride_count {
     for cell in 0..cell_count {
-      undo[step][cell] = inverse_for(group.chain, order, step, cell)
+      undo[stride][cell] = inverse_for(group.chain, order, stride, cell)
     }
   }
 
   Sieve { order, undo, group: proof_only(group) }
 }
 
-// Returns the sieve's order, and how many steps it takes to undo the levels that have entries.
-fn plan_steps(chain: Chain) -> (Permutation, Size) {
-  claim has_every_point(result.0), result.1 <= max_steps
+// Returns the sieve's order, and how many strides it takes to undo the levels that have entries.
+fn plan_strides(chain: Chain) -> (Permutation, Size) {
+  claim has_every_point(result.0), result.1 <= max_strides
   claim busy(chain, result.0[..2 * result.1]) == busy(chain, identity)
 
   front = identity.filter(level => chain.has_entries(level))
@@ -51,44 +51,45 @@ fn plan_steps(chain: Chain) -> (Permutation, Size) {
   order[..front.size].copy_from(front)
   order[front.size..].copy_from(back)
   prove order[..] == front + back
-  step_count = front.size.ceil_div(2)
+  stride_count = front.size.ceil_div(2)
   prove every point in 0..max_points { (front + back).has(identity[point]) }
-  prove order[..2 * step_count] == front + back[..front.size % 2]
+  prove order[..2 * stride_count] == front + back[..front.size % 2]
   prove busy(chain, front) == front, busy(chain, back[..front.size % 2]) == []
-  (order, step_count)
+  (order, stride_count)
 }
 
-fn inverse_for(chain: Chain, order: Permutation, step: Int, cell: Int) -> Permutation {
-  require 0 <= step < max_steps, 0 <= cell < cell_count
+fn inverse_for(chain: Chain, order: Permutation, stride: Int, cell: Int) -> Permutation {
+  require 0 <= stride < max_strides, 0 <= cell < cell_count
 
-  [first, second] = places(chain, order, step, cell)
+  [first, second] = places(chain, order, stride, cell)
   compose(chain.undo[Int(first.0)][Int(first.1)], chain.undo[Int(second.0)][Int(second.1)])
 }
 
-// Returns a step's two levels, each with where the cell has its point when that level's turn comes.
-fn places(chain: Chain, order: Permutation, step: Int, cell: Int) -> [(Point, Point); 2] {
-  require 0 <= step < max_steps, 0 <= cell < cell_count
+// Returns a stride's two levels, each with where the cell has its point when that level's turn
+// comes.
+fn places(chain: Chain, order: Permutation, stride: Int, cell: Int) -> [(Point, Point); 2] {
+  require 0 <= stride < max_strides, 0 <= cell < cell_count
 
-  (first, second) = (order[2 * step], order[2 * step + 1])
+  (first, second) = (order[2 * stride], order[2 * stride + 1])
   second_image = chain.undo[Int(first)][cell / max_points][cell % max_points]
   [(first, Point(cell / max_points)), (second, second_image)]
 }
 
-pub fn Sieve.step_count(self) -> Int { @undo.size }
+pub fn Sieve.stride_count(self) -> Int { @undo.size }
 
 // The positions of the entries that a cell undoes, in a recipe's order.
-pub fn Sieve.entries_in(self, chain: Chain, step: Int, cell: Int) -> [EntryPosition?; 2] {
-  require 0 <= step < max_steps, 0 <= cell < cell_count
+pub fn Sieve.entries_in(self, chain: Chain, stride: Int, cell: Int) -> [EntryPosition?; 2] {
+  require 0 <= stride < max_strides, 0 <= cell < cell_count
   claim never panics
 
-  [first, second] = places(chain, @order, step, cell)
+  [first, second] = places(chain, @order, stride, cell)
   [chain.entry_for(second.0, second.1), chain.entry_for(first.0, first.1)]
 }
 
-pub spec fn Sieve.undone_in(self, step: Int, cell: Int) -> [u8] {
-  require 0 <= step < max_steps, 0 <= cell < cell_count
+pub spec fn Sieve.undone_in(self, stride: Int, cell: Int) -> [u8] {
+  require 0 <= stride < max_strides, 0 <= cell < cell_count
 
-  entries = @entries_in(@group.chain, step, cell)
+  entries = @entries_in(@group.chain, stride, cell)
   listed(entries[0]) + listed(entries[1])
 }
 
@@ -96,38 +97,40 @@ pub spec fn Sieve.undone_in(self, step: Int, cell: Int) -> [u8] {
 pub const side_by_side = 32
 
 // Two permutations, which one instruction shuffles separately.
-type Row = [Point; 32]
+type Pair = [Point; 32]
 
-const row_count = side_by_side / 2
+const pair_count = side_by_side / 2
 
-// The cells that some targets went through. Only one byte in sixteen is used, so that a whole row
+// The cells that some targets went through. Only one byte in sixteen is used, so that a whole pair
 // can be stored at once.
-pub type Trails { steps: [[u8; 32 * row_count]; max_steps] = [[0; 32 * row_count]; max_steps] }
+pub type Trails {
+  strides: [[u8; 32 * pair_count]; max_strides] = [[0; 32 * pair_count]; max_strides],
+}
 
 pub fn Trails.new() -> Trails { Trails {} }
 
-pub inline fn Trails.cell(self, step: Int, position: Int) -> Int {
-  require 0 <= step < max_steps, 0 <= position < side_by_side
+pub inline fn Trails.cell(self, stride: Int, position: Int) -> Int {
+  require 0 <= stride < max_strides, 0 <= position < side_by_side
   claim never panics
 
-  cell_in(@steps[step], step, position)
+  cell_in(@strides[stride], stride, position)
 }
 
-inline fn cell_in(cells: [u8; 32 * row_count], step: Int, position: Int) -> Int {
-  cells[max_points * position + 2 * step + 1]
+inline fn cell_in(cells: [u8; 32 * pair_count], stride: Int, position: Int) -> Int {
+  cells[max_points * position + 2 * stride + 1]
 }
 
-// The entries along a trail, from this step on, in a recipe's order.
-pub spec fn Sieve.recipe_from(self, trails: Trails, position: Int, step: Int) -> [u8] {
-  require 0 <= position < side_by_side, 0 <= step
-  decreases max_steps - step
+// The entries along a trail, from this stride on, in a recipe's order.
+pub spec fn Sieve.recipe_from(self, trails: Trails, position: Int, stride: Int) -> [u8] {
+  require 0 <= position < side_by_side, 0 <= stride
+  decreases max_strides - stride
 
-  if step >= @step_count() { return [] }
-  @recipe_from(trails, position, step + 1) + @undone_in(step, trails.cell(step, position))
+  if stride >= @stride_count() { return [] }
+  @recipe_from(trails, position, stride + 1) + @undone_in(stride, trails.cell(stride, position))
 }
 
 // Puts each two neighboring images together in the second one's byte.
-inline fn store_cells(rests: Row, edit cells: [u8]) {
+inline fn store_cells(rests: Pair, edit cells: [u8]) {
   require cells.size == 32
   claim every k in 0..16 {
     cells[2 * k + 1] == max_points * rests[2 * k] + rests[2 * k + 1]
@@ -141,23 +144,23 @@ inline fn store_cells(rests: Row, edit cells: [u8]) {
   for k in 0..32 { cells[k] = u8.wrap(products[k / 2] >> (8 * (k % 2))) }
 }
 
-inline fn row_of(low: Permutation, high: Permutation) -> Row {
+inline fn pair_of(low: Permutation, high: Permutation) -> Pair {
   claim every k in 0..32 {
     result[k] == if k < 16 { low[k] } else { high[k - 16] }
   }
 
-  var row: Row = [0; 32]
-  for k in 0..16 { row[k] = low[k] }
-  for k in 0..16 { row[16 + k] = high[k] }
-  row
+  var pair: Pair = [0; 32]
+  for k in 0..16 { pair[k] = low[k] }
+  for k in 0..16 { pair[16 + k] = high[k] }
+  pair
 }
 
-inline fn compose_rows(first: Row, second: Row) -> Row {
+inline fn compose_pairs(first: Pair, second: Pair) -> Pair {
   claim every k in 0..32 {
     result[k] == second[first[k] + if k < 16 { 0 } else { 16 }]
   }
 
-  var products: Row = [0; 32]
+  var products: Pair = [0; 32]
   for k in 0..32 { products[k] = second[(k & 16) + Int(first[k] & 15)] }
   products
 }
@@ -193,20 +196,20 @@ simd fn Sieve.sift_full(self, targets: [Permutation], edit trails: Trails) -> u3
   require targets.size == side_by_side
   claim @has_sifted(targets, result, trails)
 
-  // Each rest lists its images in the sieve's order, which puts a step's two next to each other.
-  orders = row_of(@order, @order)
-  var rests: [Row; row_count] = [[0; 32]; row_count]
-  for row in 0..row_count {
-    proof row_starts(self, targets, row)
-    rests[row] = compose_rows(orders, row_of(targets[2 * row], targets[2 * row + 1]))
+  // Each rest lists its images in the sieve's order, which puts a stride's two next to each other.
+  orders = pair_of(@order, @order)
+  var rests: [Pair; pair_count] = [[0; 32]; pair_count]
+  for pair in 0..pair_count {
+    proof pair_starts(self, targets, pair)
+    rests[pair] = compose_pairs(orders, pair_of(targets[2 * pair], targets[2 * pair + 1]))
   }
 
-  for step in 0..@undo.size {
-    // Each row has what the plain sift would have left of its two targets.
-    invariant every row in 0..row_count { rests[row] == @row_at(step, targets, row) }
-    invariant every k, target in targets { @has_traced(trails, k, target, step) }
+  for stride in 0..@undo.size {
+    // Each pair has what the plain sift would have left of its two targets.
+    invariant every pair in 0..pair_count { rests[pair] == @pair_at(stride, targets, pair) }
+    invariant every k, target in targets { @has_traced(trails, k, target, stride) }
 
-    @take_step(step, proof_only(targets), edit rests, edit trails.steps[step])
+    @take_stride(stride, proof_only(targets), edit rests, edit trails.strides[stride])
   }
 
   prove every k, target in targets {
@@ -229,58 +232,59 @@ simd fn Sieve.sift_full(self, targets: [Permutation], edit trails: Trails) -> u3
   same_halves(rests, orders)
 }
 
-inline fn Sieve.take_step(
+inline fn Sieve.take_stride(
   self,
-  step: Int,
+  stride: Int,
   targets: ProofOnly<List<Permutation>>,
-  edit rests: [Row; row_count],
-  edit cells: [u8; 32 * row_count],
+  edit rests: [Pair; pair_count],
+  edit cells: [u8; 32 * pair_count],
 ) {
-  require 0 <= step < @undo.size
+  require 0 <= stride < @undo.size
   proved require targets.size == side_by_side
-  proved require every row in 0..row_count { rests[row] == @row_at(step, targets, row) }
-  claim every row in 0..row_count { rests[row] == @row_at(step + 1, targets, row) }
-  claim every k, target in targets { cell_in(cells, step, k) == @cell_at(step, target) }
+  proved require every pair in 0..pair_count { rests[pair] == @pair_at(stride, targets, pair) }
+  claim every pair in 0..pair_count { rests[pair] == @pair_at(stride + 1, targets, pair) }
+  claim every k, target in targets { cell_in(cells, stride, k) == @cell_at(stride, target) }
 
-  for row in 0..row_count {
-    invariant every k in 0..2 * row { cell_in(cells, step, k) == @cell_at(step, targets[k]) }
+  for pair in 0..pair_count {
+    invariant every k in 0..2 * pair { cell_in(cells, stride, k) == @cell_at(stride, targets[k]) }
 
-    store_cells(rests[row], edit cells[32 * row..][..32])
+    store_cells(rests[pair], edit cells[32 * pair..][..32])
   }
 
-  undo = @undo[step]
-  for row in 0..row_count {
-    proof row_advances(self, step, targets, row)
-    inverses = row_of(undo[cell_in(cells, step, 2 * row)], undo[cell_in(cells, step, 2 * row + 1)])
-    rests[row] = compose_rows(rests[row], inverses)
+  undo = @undo[stride]
+  for pair in 0..pair_count {
+    proof pair_advances(self, stride, targets, pair)
+    inverses =
+      pair_of(undo[cell_in(cells, stride, 2 * pair)], undo[cell_in(cells, stride, 2 * pair + 1)])
+    rests[pair] = compose_pairs(rests[pair], inverses)
   }
 }
 
-spec fn is_same_half(row: Row, other: Row, half: Int) -> Bool {
+spec fn is_same_half(pair: Pair, other: Pair, half: Int) -> Bool {
   require 0 <= half < 2
 
-  every k in 16 * half..16 * half + 16 { row[k] == other[k] }
+  every k in 16 * half..16 * half + 16 { pair[k] == other[k] }
 }
 
-// Returns a bit for each half of a row that's the same as the other's.
-inline fn same_halves(rows: [Row; row_count], other: Row) -> u32 {
+// Returns a bit for each half of a pair that's the same as the other's.
+inline fn same_halves(pairs: [Pair; pair_count], other: Pair) -> u32 {
   claim every k in 0..32 {
-    has_bit(result, k) == is_same_half(rows[k / 2], other, k % 2)
+    has_bit(result, k) == is_same_half(pairs[k / 2], other, k % 2)
   }
 
   var bits: u32 = 0
-  for pair in reverse 0..row_count / 2 {
-    invariant every k in 4 * pair..32 {
-      has_bit(bits, k - 4 * pair) == is_same_half(rows[k / 2], other, k % 2)
+  for quartet in reverse 0..pair_count / 2 {
+    invariant every k in 4 * quartet..32 {
+      has_bit(bits, k - 4 * quartet) == is_same_half(pairs[k / 2], other, k % 2)
     }
 
-    bits = with_four_more(bits, rows[2 * pair], rows[2 * pair + 1], other)
+    bits = with_four_more(bits, pairs[2 * quartet], pairs[2 * quartet + 1], other)
   }
 
   bits
 }
 
-inline fn with_four_more(bits: u32, first: Row, second: Row, other: Row) -> u32 {
+inline fn with_four_more(bits: u32, first: Pair, second: Pair, other: Pair) -> u32 {
   claim every k in 4..32 { has_bit(result, k) == has_bit(bits, k - 4) }
   claim every half in 0..2 { has_bit(result, half) == is_same_half(first, other, half) }
   claim every half in 0..2 {

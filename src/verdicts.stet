@@ -13,7 +13,7 @@ import ./checker/statement { meaning }
 import ./checker/target_checker { is_true_verdict }
 import ./output { Output }
 import ./permutation { Degree, Permutation, Point, is_permutation_of, max_points }
-import ./sieve { Sieve, Trails, cell_count, max_steps, side_by_side }
+import ./sieve { Sieve, Trails, cell_count, max_strides, side_by_side }
 
 pub spec fn verdict_line(group: Certified, target: Permutation) -> [u8] {
   opaque
@@ -58,14 +58,14 @@ pub type VerdictWriter {
   degree: Degree,
   sieve: Sieve,
 
-  // By step and then by cell: the names of up to two entries, which one store can write.
-  names: [[[u8; 16]; cell_count]; max_steps],
-  name_sizes: [[NamesSize; cell_count]; max_steps],
+  // By stride and then by cell: the names of up to two entries, which one store can write.
+  names: [[[u8; 16]; cell_count]; max_strides],
+  name_sizes: [[NamesSize; cell_count]; max_strides],
 }
   claim @degree == @sieve.group.degree
-  claim every step in 0..@sieve.step_count() {
+  claim every stride in 0..@sieve.stride_count() {
     every cell in 0..cell_count {
-      @names[step][cell][..@name_sizes[step][cell]] == names_of(@sieve.undone_in(step, cell))
+      @names[stride][cell][..@name_sizes[stride][cell]] == names_of(@sieve.undone_in(stride, cell))
     }
   }
 
@@ -73,12 +73,12 @@ pub fn VerdictWriter.new(group: Certified) -> VerdictWriter {
   claim result.group() == group
 
   sieve = Sieve(group)
-  var names = [[[u8(0); 16]; cell_count]; max_steps]
-  var name_sizes = [[NamesSize(0); cell_count]; max_steps]
-  for step in 0..sieve.step_count() {
+  var names = [[[u8(0); 16]; cell_count]; max_strides]
+  var name_sizes = [[NamesSize(0); cell_count]; max_strides]
+  for stride in 0..sieve.stride_count() {
     for cell in 0..cell_count {
-      (names[step][cell], name_sizes[step][cell]) =
-        name_entries(sieve.entries_in(group.chain, step, cell))
+      (names[stride][cell], name_sizes[stride][cell]) =
+        name_entries(sieve.entries_in(group.chain, stride, cell))
     }
   }
 
@@ -219,18 +219,21 @@ inline fn VerdictWriter.write_recipe(
 
   out[..2].copy_from(" =")
   var size = 0
-  for step in reverse 0..max_steps {
-    // Each step adds at most ten bytes, so every store fits.
-    invariant 0 <= size <= 10 * (max_steps - step)
-    invariant out[..2 + size] == " =" + names_of(@sieve.recipe_from(trails, position, step))
+  for stride in reverse 0..max_strides {
+    // Each stride adds at most ten bytes, so every store fits.
+    invariant 0 <= size <= 10 * (max_strides - stride)
+    invariant out[..2 + size] == " =" + names_of(@sieve.recipe_from(trails, position, stride))
 
-    if step < @sieve.step_count() {
-      cell = trails.cell(step, position)
+    if stride < @sieve.stride_count() {
+      cell = trails.cell(stride, position)
       spec before = out[..2 + size]
-      out[2 + size..][..16].copy_from(@names[step][cell])
-      size += @name_sizes[step][cell]
-      prove out[..2 + size] == before + @names[step][cell][..@name_sizes[step][cell]]
-      proof names_join(@sieve.recipe_from(trails, position, step + 1), @sieve.undone_in(step, cell))
+      out[2 + size..][..16].copy_from(@names[stride][cell])
+      size += @name_sizes[stride][cell]
+      prove out[..2 + size] == before + @names[stride][cell][..@name_sizes[stride][cell]]
+      proof names_join(
+        @sieve.recipe_from(trails, position, stride + 1),
+        @sieve.undone_in(stride, cell),
+      )
     }
   }
 

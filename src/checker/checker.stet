@@ -72,7 +72,7 @@ pub fn Checker.read(edit self, line: [u8]) {
   next = parse(line, @summary.degree)
   proof unfold meaning(line, @summary.degree)
   @stage.accept(next)
-  proof step_keeps_truth(@said, @summary, old @stage, next, @stage)
+  proof transition_keeps_truth(@said, @summary, old @stage, next, @stage)
   @said = proof_only(@said + [some(next)])
   if edit @comparison is some(comparison) and next.target() is some(target) {
     var alone = TargetList()
@@ -214,7 +214,7 @@ spec fn Stage.entries(self) -> [Arrangement] {
 fn Stage.accept(edit self, line: Statement) {
   // Every line that's accepted is true, of the generators and entries that have been listed.
   claim if succeeds { is_true(line, @generators(), @entries()) }
-  claim if succeeds { is_step(old self, line, self) } else { self == old self }
+  claim if succeeds { is_transition(old self, line, self) } else { self == old self }
   claim if old self is :in_targets(group) | :ended(group) {
     self == :in_targets(group) or self == :ended(group)
   }

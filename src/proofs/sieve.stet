@@ -1,4 +1,4 @@
-// Why the sieve's steps do what the plain sift does.
+// Why the sieve's strides do what the plain sift does.
 part of sieve
 
 // The levels that have entries.
@@ -16,83 +16,83 @@ proof fn empty_levels_do_nothing(chain: Chain, levels: [Point], target: Permutat
   }
 }
 
-spec fn Sieve.levels_before(self, step: Int) -> [Point] {
-  require 0 <= step <= max_steps
+spec fn Sieve.levels_before(self, stride: Int) -> [Point] {
+  require 0 <= stride <= max_strides
 
-  @order[..2 * step]
+  @order[..2 * stride]
 }
 
-// What's left of a target when a step begins, with its images in the sieve's order.
-spec fn Sieve.rest_at(self, step: Int, target: Permutation) -> Permutation {
+// What's left of a target when a stride begins, with its images in the sieve's order.
+spec fn Sieve.rest_at(self, stride: Int, target: Permutation) -> Permutation {
   opaque
 
-  require 0 <= step <= max_steps
+  require 0 <= stride <= max_strides
 
-  compose(@order, @group.chain.rest_after(@levels_before(step), target))
+  compose(@order, @group.chain.rest_after(@levels_before(stride), target))
 }
 
-spec fn Sieve.cell_at(self, step: Int, target: Permutation) -> Int {
-  require 0 <= step < max_steps
+spec fn Sieve.cell_at(self, stride: Int, target: Permutation) -> Int {
+  require 0 <= stride < max_strides
 
-  rest = @rest_at(step, target)
-  max_points * Int(rest[2 * step]) + rest[2 * step + 1]
+  rest = @rest_at(stride, target)
+  max_points * Int(rest[2 * stride]) + rest[2 * stride + 1]
 }
 
-spec fn Sieve.row_at(self, step: Int, targets: [Permutation], row: Int) -> Row {
-  require 0 <= step <= max_steps, targets.size == side_by_side, 0 <= row < row_count
+spec fn Sieve.pair_at(self, stride: Int, targets: [Permutation], pair: Int) -> Pair {
+  require 0 <= stride <= max_strides, targets.size == side_by_side, 0 <= pair < pair_count
 
-  row_of(@rest_at(step, targets[2 * row]), @rest_at(step, targets[2 * row + 1]))
+  pair_of(@rest_at(stride, targets[2 * pair]), @rest_at(stride, targets[2 * pair + 1]))
 }
 
-proof fn step_undoes_two_levels(sieve: Sieve, step: Int, target: Permutation) {
-  require 0 <= step < sieve.undo.size
+proof fn stride_undoes_two_levels(sieve: Sieve, stride: Int, target: Permutation) {
+  require 0 <= stride < sieve.undo.size
 
-  spec (chain, cell) = (sieve.group.chain, sieve.cell_at(step, target))
-  claim sieve.rest_at(step + 1, target)
-    == compose(sieve.rest_at(step, target), sieve.undo[step][cell])
-  claim chain.undone_by(sieve.levels_before(step + 1), target)
-    == sieve.undone_in(step, cell) + chain.undone_by(sieve.levels_before(step), target)
+  spec (chain, cell) = (sieve.group.chain, sieve.cell_at(stride, target))
+  claim sieve.rest_at(stride + 1, target)
+    == compose(sieve.rest_at(stride, target), sieve.undo[stride][cell])
+  claim chain.undone_by(sieve.levels_before(stride + 1), target)
+    == sieve.undone_in(stride, cell) + chain.undone_by(sieve.levels_before(stride), target)
 
   (before, middle, after) =
-    (sieve.levels_before(step), sieve.order[..2 * step + 1], sieve.levels_before(step + 1))
-  (first, second) = (sieve.order[2 * step], sieve.order[2 * step + 1])
+    (sieve.levels_before(stride), sieve.order[..2 * stride + 1], sieve.levels_before(stride + 1))
+  (first, second) = (sieve.order[2 * stride], sieve.order[2 * stride + 1])
   rest = chain.rest_after(before, target)
   next = chain.rest_after(middle, target)
-  prove places(chain, sieve.order, step, cell) == [(first, rest[first]), (second, next[second])]
-  prove sieve.undo[step][cell]
+  prove places(chain, sieve.order, stride, cell) == [(first, rest[first]), (second, next[second])]
+  prove sieve.undo[stride][cell]
     == compose(chain.undo[first][rest[first]], chain.undo[second][next[second]])
 }
 
-proof fn row_starts(sieve: Sieve, targets: [Permutation], row: Int) {
-  require targets.size == side_by_side, 0 <= row < row_count
-  claim sieve.row_at(0, targets, row) == compose_rows(
-    row_of(sieve.order, sieve.order),
-    row_of(targets[2 * row], targets[2 * row + 1]),
+proof fn pair_starts(sieve: Sieve, targets: [Permutation], pair: Int) {
+  require targets.size == side_by_side, 0 <= pair < pair_count
+  claim sieve.pair_at(0, targets, pair) == compose_pairs(
+    pair_of(sieve.order, sieve.order),
+    pair_of(targets[2 * pair], targets[2 * pair + 1]),
   )
 }
 
 proof fn halves_compare(low: Permutation, high: Permutation, other: Permutation) {
-  claim is_same_half(row_of(low, high), row_of(other, other), 0) == (low == other)
-  claim is_same_half(row_of(low, high), row_of(other, other), 1) == (high == other)
+  claim is_same_half(pair_of(low, high), pair_of(other, other), 0) == (low == other)
+  claim is_same_half(pair_of(low, high), pair_of(other, other), 1) == (high == other)
 }
 
-proof fn mask_compares_halves(row: Row, other: Row, mask: u32) {
-  require every k in 0..32 { has_bit(mask, k) == (row[k] == other[k]) }
-  claim is_same_half(row, other, 0) == (u16.wrap(mask) == 0xffff)
-  claim is_same_half(row, other, 1) == (mask >> 16 == 0xffff)
+proof fn mask_compares_halves(pair: Pair, other: Pair, mask: u32) {
+  require every k in 0..32 { has_bit(mask, k) == (pair[k] == other[k]) }
+  claim is_same_half(pair, other, 0) == (u16.wrap(mask) == 0xffff)
+  claim is_same_half(pair, other, 1) == (mask >> 16 == 0xffff)
 }
 
-proof fn row_advances(sieve: Sieve, step: Int, targets: [Permutation], row: Int) {
-  require 0 <= step < sieve.undo.size, targets.size == side_by_side, 0 <= row < row_count
+proof fn pair_advances(sieve: Sieve, stride: Int, targets: [Permutation], pair: Int) {
+  require 0 <= stride < sieve.undo.size, targets.size == side_by_side, 0 <= pair < pair_count
 
-  spec (low, high) = (targets[2 * row], targets[2 * row + 1])
-  spec undo_low = sieve.undo[step][sieve.cell_at(step, low)]
-  spec undo_high = sieve.undo[step][sieve.cell_at(step, high)]
-  claim sieve.row_at(step + 1, targets, row)
-    == compose_rows(sieve.row_at(step, targets, row), row_of(undo_low, undo_high))
+  spec (low, high) = (targets[2 * pair], targets[2 * pair + 1])
+  spec undo_low = sieve.undo[stride][sieve.cell_at(stride, low)]
+  spec undo_high = sieve.undo[stride][sieve.cell_at(stride, high)]
+  claim sieve.pair_at(stride + 1, targets, pair)
+    == compose_pairs(sieve.pair_at(stride, targets, pair), pair_of(undo_low, undo_high))
 
-  step_undoes_two_levels(sieve, step, low)
-  step_undoes_two_levels(sieve, step, high)
+  stride_undoes_two_levels(sieve, stride, low)
+  stride_undoes_two_levels(sieve, stride, high)
 }
 
 proof fn last_rest_decides(sieve: Sieve, target: Permutation) {
@@ -108,17 +108,17 @@ proof fn last_rest_decides(sieve: Sieve, target: Permutation) {
   }
 }
 
-// The trails have the cells that this target went through in its first few steps.
+// The trails have the cells that this target went through in its first few strides.
 spec fn Sieve.has_traced(
   self,
   trails: Trails,
   position: Int,
   target: Permutation,
-  steps: Int,
+  strides: Int,
 ) -> Bool {
-  require 0 <= position < side_by_side, steps <= max_steps
+  require 0 <= position < side_by_side, strides <= max_strides
 
-  every step in 0..steps { trails.cell(step, position) == @cell_at(step, target) }
+  every stride in 0..strides { trails.cell(stride, position) == @cell_at(stride, target) }
 }
 
 proof fn trail_has_recipe(
@@ -126,22 +126,22 @@ proof fn trail_has_recipe(
   trails: Trails,
   position: Int,
   target: Permutation,
-  step: Int,
+  stride: Int,
 ) {
-  require 0 <= position < side_by_side, 0 <= step <= sieve.undo.size
+  require 0 <= position < side_by_side, 0 <= stride <= sieve.undo.size
   require sieve.has_traced(trails, position, target, sieve.undo.size)
-  decreases sieve.undo.size - step
+  decreases sieve.undo.size - stride
 
   spec chain = sieve.group.chain
-  claim sieve.recipe_from(trails, position, step)
-      + chain.undone_by(sieve.levels_before(step), target)
+  claim sieve.recipe_from(trails, position, stride)
+      + chain.undone_by(sieve.levels_before(stride), target)
     == chain.recipe(target)
 
-  if step < sieve.undo.size {
-    trail_has_recipe(sieve, trails, position, target, step + 1)
-    step_undoes_two_levels(sieve, step, target)
+  if stride < sieve.undo.size {
+    trail_has_recipe(sieve, trails, position, target, stride + 1)
+    stride_undoes_two_levels(sieve, stride, target)
   } else {
     empty_levels_do_nothing(chain, identity, target)
-    empty_levels_do_nothing(chain, sieve.levels_before(step), target)
+    empty_levels_do_nothing(chain, sieve.levels_before(stride), target)
   }
 }

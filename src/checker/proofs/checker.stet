@@ -25,7 +25,7 @@ spec fn Stage.section(self) -> Int {
 }
 
 // What accepting a line does to a stage.
-spec fn is_step(before: Stage, line: Statement, after: Stage) -> Bool {
+spec fn is_transition(before: Stage, line: Statement, after: Stage) -> Bool {
   starts_section = line is :title | :points(_) | :chain | :count(_) | :end
   after.section() == section_of(line)
     and after.section() == before.section() + Int(starts_section)
@@ -46,14 +46,14 @@ spec fn Stage.follows(self, said: [Statement?], summary: Summary) -> Bool {
     and (self is :ended(_)) == has_ended(said)
 }
 
-proof fn step_keeps_truth(
+proof fn transition_keeps_truth(
   said: [Statement?],
   summary: Summary,
   before: Stage,
   line: Statement,
   after: Stage,
 ) {
-  require before.follows(said, summary), is_step(before, line, after)
+  require before.follows(said, summary), is_transition(before, line, after)
   require is_true(line, after.generators(), after.entries())
 
   spec longer = said + [some(line)]
