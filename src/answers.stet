@@ -3,17 +3,17 @@ part proofs/answers
 
 import ./output { Output }
 
-// The bits past `size` are zero.
-pub type Answers { words: List<u32> = [], size: Size = 0 }
-  claim @words.size == @size.ceil_div(32)
-  claim every at in @size..32 * @words.size { not bit_at(@words, at) }
+// Each mask holds 32 answers. The bits past `size` are zero.
+pub type Answers { masks: List<u32> = [], size: Size = 0 }
+  claim @masks.size == @size.ceil_div(32)
+  claim every at in @size..32 * @masks.size { not bit_at(@masks, at) }
 
-spec fn bit_at(words: [u32], at: Int) -> Bool { has_bit(words.get(at / 32) else 0, at % 32) }
+spec fn bit_at(masks: [u32], at: Int) -> Bool { has_bit(masks.get(at / 32) else 0, at % 32) }
 
-pub spec fn Answers.list(self) -> [Bool] { range_list(0, @size).map(at => bit_at(@words, at)) }
+pub spec fn Answers.list(self) -> [Bool] { range_list(0, @size).map(at => bit_at(@masks, at)) }
 
-pub spec fn bits_in(word: u32, count: Int) -> [Bool] {
-  range_list(0, count).map(bit => has_bit(word, bit))
+pub spec fn bits_in(mask: u32, count: Int) -> [Bool] {
+  range_list(0, count).map(bit => has_bit(mask, bit))
 }
 
 pub fn Answers.new() -> Answers {
@@ -29,19 +29,19 @@ pub fn Answers.add(edit self, bits: u32, count: Int) {
 
   used = @size % 32
   (low, high) = shifted(bits, count, used)
-  if used == 0 { @words.push(0) }
-  @words[@size / 32] |= low
-  if used + count > 32 { @words.push(high) }
+  if used == 0 { @masks.push(0) }
+  @masks[@size / 32] |= low
+  if used + count > 32 { @masks.push(high) }
 
   // The new bits follow the old ones, and zeros follow those.
-  prove every at in @size..32 * @words.size {
-    bit_at(@words, at) == (at < @size + count and has_bit(bits, at - @size))
+  prove every at in @size..32 * @masks.size {
+    bit_at(@masks, at) == (at < @size + count and has_bit(bits, at - @size))
   }
 
   @size += count
 }
 
-// Moves the lowest `count` bits up, into two words.
+// Moves the lowest `count` bits up, into two masks.
 inline fn shifted(bits: u32, count: Int, distance: Int) -> (u32, u32) {
   require 1 <= count <= 32, 0 <= distance < 32
   claim every k in 0..32 {
@@ -83,27 +83,27 @@ pub fn Answers.write(self, edit output: Output) {
   claim output.bytes() == (old output).bytes() + answer_lines(@list())
 
   whole = @size / 32
-  output.write(@size * longest_line, (edit out) => write_words(@words, whole, edit out))
+  output.write(@size * longest_line, (edit out) => write_masks(@masks, whole, edit out))
   for bit in 0..@size % 32 {
-    invariant output.bytes() == (old output).bytes() + lines_before(@words, 32 * whole + bit)
+    invariant output.bytes() == (old output).bytes() + lines_before(@masks, 32 * whole + bit)
 
-    output.add(line_for((@words[whole] >> bit) & 1))
+    output.add(line_for((@masks[whole] >> bit) & 1))
   }
 
-  proof lines_are_the_answers(@words, @size)
+  proof lines_are_the_answers(@masks, @size)
 }
 
-// Writes the lines for the first few words.
-simd fn write_words(words: [u32], count: Size, edit out: [u8]) -> Size {
-  claim result <= out.size and out[..result] == lines_before(words, 32 * count)
+// Writes the lines for the first few masks.
+simd fn write_masks(masks: [u32], count: Size, edit out: [u8]) -> Size {
+  claim result <= out.size and out[..result] == lines_before(masks, 32 * count)
 
   var at: Size = 0
-  for number, word in words[..count] {
+  for number, mask in masks[..count] {
     for part in 0..8 {
-      invariant at <= out.size and out[..at] == lines_before(words, 32 * number + 4 * part)
+      invariant at <= out.size and out[..at] == lines_before(masks, 32 * number + 4 * part)
 
-      (text, size) = four_lines[Int((word >> (4 * part)) & 15)]
-      proof four_more_lines(words, number, part)
+      (text, size) = four_lines[Int((mask >> (4 * part)) & 15)]
+      proof four_more_lines(masks, number, part)
       out[at..][..text.size].copy_from(text)
       at += size
     }

@@ -1,24 +1,25 @@
 // Targets that have to be kept, in half a byte for each point.
 import ./permutation { Permutation, identity }
 
-pub type Packed { words: List<u64> = [] }
+// A target's *code* holds all sixteen of its images.
+pub type Packed { codes: List<u64> = [] }
 
-spec fn holds(word: u64, target: Permutation) -> Bool {
+spec fn holds(code: u64, target: Permutation) -> Bool {
   every k in 0..16 {
-    target[k] == u8.wrap(word >> (8 * (k % 8) + 4 * (k / 8))) & 15
+    target[k] == u8.wrap(code >> (8 * (k % 8) + 4 * (k / 8))) & 15
   }
 }
 
-spec fn hold_all(words: [u64], targets: [Permutation]) -> Bool {
-  words.size == targets.size and every at, word in words { holds(word, targets[at]) }
+spec fn hold_all(codes: [u64], targets: [Permutation]) -> Bool {
+  codes.size == targets.size and every at, code in codes { holds(code, targets[at]) }
 }
 
 pub fn Packed.new() -> Packed { Packed {} }
 
 pub simd fn Packed.extend(edit self, targets: [Permutation]) {
-  claim (old @words).is_prefix_of(@words) and hold_all(@words[old @words.size..], targets)
+  claim (old @codes).is_prefix_of(@codes) and hold_all(@codes[old @codes.size..], targets)
 
-  for target in targets { @words.push(pack(target)) }
+  for target in targets { @codes.push(pack(target)) }
 }
 
 inline fn pack(target: Permutation) -> u64 {
@@ -34,27 +35,27 @@ const batch_size = 512
 
 // The same targets, in parts of one batch each.
 pub fn Packed.split(self) -> List<Packed> {
-  @words.chunks(batch_size).map(words => Packed { words })
+  @codes.chunks(batch_size).map(codes => Packed { codes })
 }
 
 pub fn Packed.each_batch(self, handle: fn([Permutation])) {
   var batch = [identity; batch_size]
-  for words in @words.chunks(batch_size) {
-    unpack(words, edit batch[..words.size])
-    handle(batch[..words.size])
+  for codes in @codes.chunks(batch_size) {
+    unpack(codes, edit batch[..codes.size])
+    handle(batch[..codes.size])
   }
 }
 
-simd fn unpack(words: [u64], edit targets: [Permutation]) {
-  require targets.size == words.size
-  claim hold_all(words, targets)
+simd fn unpack(codes: [u64], edit targets: [Permutation]) {
+  require targets.size == codes.size
+  claim hold_all(codes, targets)
 
-  for at, word in words { unpack_word(word, edit targets[at]) }
+  for at, code in codes { unpack_code(code, edit targets[at]) }
 }
 
-inline fn unpack_word(word: u64, edit target: Permutation) {
-  claim holds(word, target)
+inline fn unpack_code(code: u64, edit target: Permutation) {
+  claim holds(code, target)
 
-  halves = [word, word >> 4]
+  halves = [code, code >> 4]
   for k in 0..16 { target[k] = u8.wrap(halves[k / 8] >> (8 * (k % 8))) & 15 }
 }

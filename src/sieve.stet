@@ -298,12 +298,12 @@ inline fn with_four_more(bits: u32, first: Pair, second: Pair, other: Pair) -> u
   (bits <<% 4) | u32(full_quarters((u64(high) << 32) | u64(low)))
 }
 
-// Returns a bit for each 16-bit quarter of the word that's all ones.
-inline fn full_quarters(word: u64) -> u64 {
+// Returns a bit for each 16-bit quarter of the mask that's all ones.
+inline fn full_quarters(mask: u64) -> u64 {
   claim result < 16,
-    every k in 0..4 { has_bit(result, k) == (u16.wrap(word >> (16 * k)) == 0xffff) } by bits
+    every k in 0..4 { has_bit(result, k) == (u16.wrap(mask >> (16 * k)) == 0xffff) } by bits
 
-  carries = ((word & 0x7fff_7fff_7fff_7fff) + 0x0001_0001_0001_0001) & word & 0x8000_8000_8000_8000
+  carries = ((mask & 0x7fff_7fff_7fff_7fff) + 0x0001_0001_0001_0001) & mask & 0x8000_8000_8000_8000
   (carries *% 0x2000_4000_8001) >> 60  // This moves the four bits next to each other.
 }
 

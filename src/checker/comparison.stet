@@ -31,22 +31,22 @@ pub fn common_size<T: Equal>(a: [T], b: [T]) -> Size {
 
 // Targets in order, in half a byte for each point. It's apart from the list that `certify` keeps,
 // so that one slip can't change a target both as it's written and as it's compared.
-pub type TargetList { words: List<u64> = [] }
+pub type TargetList { codes: List<u64> = [] }
 
-pub spec fn TargetList.items(self) -> [Images] { @words.map(word => unpacked(word)) }
+pub spec fn TargetList.items(self) -> [Images] { @codes.map(code => unpacked(code)) }
 
-spec fn unpacked(word: u64) -> Images {
-  claim every k in 0..16 { result[k] == image_in(word, k) }
+spec fn unpacked(code: u64) -> Images {
+  claim every k in 0..16 { result[k] == image_in(code, k) }
 
   var images = unmoved.images
-  for k in 0..16 { images[k] = image_in(word, k) }
+  for k in 0..16 { images[k] = image_in(code, k) }
   images
 }
 
-spec fn image_in(word: u64, point: Int) -> u8 {
+spec fn image_in(code: u64, point: Int) -> u8 {
   require 0 <= point < 16
 
-  u8.wrap(word >> (8 * (point % 8) + 4 * (point / 8))) & 15
+  u8.wrap(code >> (8 * (point % 8) + 4 * (point / 8))) & 15
 }
 
 pub fn TargetList.new() -> TargetList {
@@ -58,13 +58,13 @@ pub fn TargetList.new() -> TargetList {
 pub simd fn TargetList.extend(edit self, targets: [Images]) {
   claim @items() == old @items() + targets
 
-  for target in targets { @words.push(pack(target)) }
+  for target in targets { @codes.push(pack(target)) }
 }
 
 pub fn TargetList.append(edit self, more: TargetList) {
   claim @items() == old @items() + more.items()
 
-  @words.extend(more.words)
+  @codes.extend(more.codes)
 }
 
 inline fn pack(target: Images) -> u64 {
@@ -97,14 +97,14 @@ pub fn Comparison.new(take expected: TargetList) -> Comparison {
 pub fn Comparison.add(edit self, more: TargetList) {
   claim @expected == old @expected, @listed == old @listed + more.items()
 
-  prove every a in @expected.words {
-    every b in more.words {
+  prove every a in @expected.codes {
+    every b in more.codes {
       if unpacked(a) == unpacked(b) { a == b }
     }
   }
 
-  if @agreed == @seen { @agreed += common_size(@expected.words[@seen..], more.words) }
-  @seen += more.words.size
+  if @agreed == @seen { @agreed += common_size(@expected.codes[@seen..], more.codes) }
+  @seen += more.codes.size
   @listed = proof_only(@listed + more.items())
 }
 
@@ -113,5 +113,5 @@ pub fn Comparison.first_difference(self) -> Int? {
   claim (result is none) == (@listed == @expected.items())
   claim if result is some(number) { first_differ_at(@listed, @expected.items(), number) }
 
-  if @agreed == @seen and @seen == @expected.words.size { none } else { @agreed + 1 }
+  if @agreed == @seen and @seen == @expected.codes.size { none } else { @agreed + 1 }
 }

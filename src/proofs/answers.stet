@@ -6,18 +6,18 @@ spec fn line_of(is_reachable: Bool) -> [u8] {
 }
 
 // The lines for the first few bits.
-spec fn lines_before(words: [u32], size: Int) -> [u8] {
+spec fn lines_before(masks: [u32], size: Int) -> [u8] {
   if size <= 0 {
     []
   } else {
-    lines_before(words, size - 1) + line_of(bit_at(words, size - 1))
+    lines_before(masks, size - 1) + line_of(bit_at(masks, size - 1))
   }
 }
 
-proof fn lines_are_the_answers(words: [u32], size: Int) {
-  claim lines_before(words, size) == answer_lines(range_list(0, size).map(at => bit_at(words, at)))
+proof fn lines_are_the_answers(masks: [u32], size: Int) {
+  claim lines_before(masks, size) == answer_lines(range_list(0, size).map(at => bit_at(masks, at)))
 
-  if size > 0 { lines_are_the_answers(words, size - 1) }
+  if size > 0 { lines_are_the_answers(masks, size - 1) }
 }
 
 proof fn table_is_right(bits: u32) {
@@ -34,14 +34,14 @@ proof fn table_is_right(bits: u32) {
   cases bits
 }
 
-proof fn four_more_lines(words: [u32], number: Int, part: Int) {
-  require 0 <= number < words.size, 0 <= part < 8
+proof fn four_more_lines(masks: [u32], number: Int, part: Int) {
+  require 0 <= number < masks.size, 0 <= part < 8
 
-  spec bits = (words[number] >> (4 * part)) & 15
+  spec bits = (masks[number] >> (4 * part)) & 15
   spec (text, size) = (four_lines[bits].0, four_lines[bits].1)
   spec at = 32 * number + 4 * part
-  claim size <= text.size and lines_before(words, at + 4) == lines_before(words, at) + text[..size]
+  claim size <= text.size and lines_before(masks, at + 4) == lines_before(masks, at) + text[..size]
 
   table_is_right(bits)
-  prove every k in 0..4 { has_bit(bits, k) == bit_at(words, at + k) }
+  prove every k in 0..4 { has_bit(bits, k) == bit_at(masks, at + k) }
 }
