@@ -1,6 +1,6 @@
-test "answers that are added in groups of any size print in order" (groups: List<(u32, u8)>) {
+test "answers that are added in chunks of any size print in order" (chunks: List<(u32, u8)>) {
   var answers = Answers(), expected = "", output = Output()
-  for (bits, size) in groups {
+  for (bits, size) in chunks {
     count = 1 + Int(size) % 32
     answers.add(bits, count)
     for at in 0..count {

@@ -7,10 +7,10 @@ import ./verdicts { VerdictWriter }
 
 // Writes a certificate, and returns what the plain checker makes of it.
 fn checked(degree: Degree, generators: [Permutation], targets: [Permutation]) -> Summary {
-  group = Certified(degree, generators)
+  certified = Certified(degree, generators)
   var checker = Checker(), output = Output()
-  output.add(group.head)
-  VerdictWriter(group).write(targets, edit output)
+  output.add(certified.head)
+  VerdictWriter(certified).write(targets, edit output)
   output.add(last_line)
   for line in output.bytes().lines() { checker.read(line) }
   checker.finish()

@@ -89,9 +89,10 @@ test "the first target that differs is found, in pieces or line by line" (
   position: u8,
 ) {
   generators = samples.generators(seed, degree)
-  group = Certified(degree, generators)
+  certified = Certified(degree, generators)
   theirs = samples.mixed(seed, degree, generators, 20)
-  text = concat([group.head, plain_verdicts(group.chain, degree, theirs), certificate.last_line])
+  text =
+    concat([certified.head, plain_verdicts(certified.chain, degree, theirs), certificate.last_line])
   Fs.files["in"] = text
   source = Input.open("in")
   for change in Change.all {

@@ -21,7 +21,7 @@ const stage_width = 50_000
 
 pub type Finding = shortest(Word) | far(Word) | unreachable
 
-pub type Finder { pub readonly group: Certified, near: Neighborhood, stages: Stages }
+pub type Finder { pub readonly certified: Certified, near: Neighborhood, stages: Stages }
   claim @near.alphabet.matches(@generators())
 
 // The recipe names only generators, and the checker's replay of it is the target.
@@ -41,21 +41,21 @@ pub fn Finder.new(
   near_limit: Int = max_near,
   width: Width = stage_width,
 ) -> Finder {
-  claim result.group.degree == degree
+  claim result.certified.degree == degree
   claim result.generators().map(generator => images_of(generator)) == generators
 
-  group = Certified(degree, generators)
-  near = Neighborhood(Alphabet(generators), group.count, near_limit)
+  certified = Certified(degree, generators)
+  near = Neighborhood(Alphabet(generators), certified.count, near_limit)
   stages = Stages(near.alphabet, near.first_words(width), width)
-  Finder { group, near, stages }
+  Finder { certified, near, stages }
 }
 
 pub fn Finder.find(self, target: Permutation) -> Finding {
-  claim (result is :unreachable) == not @group.reaches(target)
+  claim (result is :unreachable) == not @certified.reaches(target)
   claim if result is :shortest(word) | :far(word) { @makes(word, target) }
   claim if result is :shortest(word) { @needs(target, word.size) }
 
-  if @group.chain.recipe_for(target) is none { return :unreachable }
+  if @certified.chain.recipe_for(target) is none { return :unreachable }
   if @near.word_for(target) is some(word) {
     prove every recipe: List<Term> {
       if @gives(recipe, target) { recipe.size >= word.size }
@@ -81,7 +81,7 @@ spec fn shows(line: [u8], kind: [u8], recipe: [Term]) -> Bool {
 
 // What `words` prints for a target.
 pub fn Finder.answer_line(self, target: Permutation) -> List<u8> {
-  claim if @group.reaches(target) {
+  claim if @certified.reaches(target) {
     any recipe: List<Term> {
       @gives(recipe, target)
         and (shows(result, "word ", recipe)
@@ -105,21 +105,21 @@ pub fn Finder.answer_line(self, target: Permutation) -> List<u8> {
 
 // The checker reads the line as being about this target, and finds it true.
 spec fn Finder.is_confirmed(self, line: [u8], target: Permutation) -> Bool {
-  said = meaning(line, @group.degree)
+  said = meaning(line, @certified.degree)
   said is some(:reachable(named, _) | :unreachable(named))
     and named.images == target
-    and is_true_verdict(@group.checked, said)
+    and is_true_verdict(@certified.checked, said)
 }
 
 // What `certify --words` prints for a target.
 pub fn Finder.certificate_line(self, target: Permutation) -> List<u8> {
-  claim if is_permutation_of(target, @group.degree) { @is_confirmed(result, target) }
+  claim if is_permutation_of(target, @certified.degree) { @is_confirmed(result, target) }
 
   var images = List<u8>()
-  add_images(edit images, target, @group.degree)
+  add_images(edit images, target, @certified.degree)
   finding = @find(target)
-  proof if is_permutation_of(target, @group.degree) {
-    spelling.unreachable_reads_back(with_images(target), @group.degree)
+  proof if is_permutation_of(target, @certified.degree) {
+    spelling.unreachable_reads_back(with_images(target), @certified.degree)
     if finding is :shortest(word) | :far(word) { word_is_confirmed(self, word, target) }
   }
 

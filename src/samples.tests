@@ -178,9 +178,9 @@ pub fn untidy_text(seed: u64, targets: [Permutation], degree: Degree) -> List<u8
 }
 
 // What a batch test prints for each target.
-pub fn verdicts(group: Certified, targets: [Permutation]) -> List<Bool> {
+pub fn verdicts(certified: Certified, targets: [Permutation]) -> List<Bool> {
   var answers = Answers(), output = Output()
-  Sieve(group).test_batch(targets, edit answers)
+  Sieve(certified).test_batch(targets, edit answers)
   answers.write(edit output)
   output.bytes().lines().map(line => line == "reachable")
 }
@@ -188,7 +188,7 @@ pub fn verdicts(group: Certified, targets: [Permutation]) -> List<Bool> {
 // A true certificate, from the plain writer.
 pub fn certificate(seed: u64, degree: Degree, count: Size) -> List<u8> {
   starts = generators(seed, degree)
-  group = Certified(degree, starts)
-  lines = format.plain_verdicts(group.chain, degree, mixed(seed, degree, starts, count))
-  concat([group.head, lines, format.last_line])
+  certified = Certified(degree, starts)
+  lines = format.plain_verdicts(certified.chain, degree, mixed(seed, degree, starts, count))
+  concat([certified.head, lines, format.last_line])
 }

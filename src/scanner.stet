@@ -215,14 +215,14 @@ simd fn pack_slots(slots: [u8], edit numbers: [u8]) -> Size {
   claim result <= numbers.size and numbers[..result] == kept(slots, no_number)
 
   var count: Size = 0
-  for group in 0..slots.size / 32 {
-    count += pack_group(slots[32 * group..32 * group + 32], edit numbers[count..count + 48])
+  for block in 0..slots.size / 32 {
+    count += pack_block(slots[32 * block..32 * block + 32], edit numbers[count..count + 48])
   }
 
   count
 }
 
-inline fn pack_group(slots: [u8], edit out: [u8]) -> Size {
+inline fn pack_block(slots: [u8], edit out: [u8]) -> Size {
   require slots.size == 32, out.size == 48
   claim result <= 32 and out[..result] == kept(slots, no_number)
 

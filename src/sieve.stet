@@ -16,28 +16,28 @@ pub const max_strides = max_points / 2
 pub type Sieve {
   order: Permutation,                     // The levels that have entries, and then the others.
   undo: List<[Permutation; cell_count]>,  // By stride, and then by cell.
-  pub readonly group: ProofOnly<Certified>,
+  pub readonly certified: ProofOnly<Certified>,
 } where undo.size <= max_strides
   claim has_every_point(@order)
-  claim busy(@group.chain, @order[..2 * @undo.size]) == busy(@group.chain, identity)
+  claim busy(@certified.chain, @order[..2 * @undo.size]) == busy(@certified.chain, identity)
   claim every stride, inverses in @undo {
     every cell in 0..cell_count {
-      inverses[cell] == inverse_for(@group.chain, @order, stride, cell)
+      inverses[cell] == inverse_for(@certified.chain, @order, stride, cell)
     }
   }
 
-pub fn Sieve.new(group: Certified) -> Sieve {
-  claim result.group == group
+pub fn Sieve.new(certified: Certified) -> Sieve {
+  claim result.certified == certified
 
-  (order, stride_count) = plan_strides(group.chain)
+  (order, stride_count) = plan_strides(certified.chain)
   var undo = List.filled(stride_count, [identity; cell_count])
   for stride in 0..stride_count {
     for cell in 0..cell_count {
-      undo[stride][cell] = inverse_for(group.chain, order, stride, cell)
+      undo[stride][cell] = inverse_for(certified.chain, order, stride, cell)
     }
   }
 
-  Sieve { order, undo, group: proof_only(group) }
+  Sieve { order, undo, certified: proof_only(certified) }
 }
 
 // Returns the sieve's order, and how many strides it takes to undo the levels that have entries.
@@ -89,7 +89,7 @@ pub fn Sieve.entries_in(self, chain: Chain, stride: Int, cell: Int) -> [EntryPos
 pub spec fn Sieve.undone_in(self, stride: Int, cell: Int) -> [u8] {
   require 0 <= stride < max_strides, 0 <= cell < cell_count
 
-  entries = @entries_in(@group.chain, stride, cell)
+  entries = @entries_in(@certified.chain, stride, cell)
   listed(entries[0]) + listed(entries[1])
 }
 
@@ -169,9 +169,11 @@ inline fn compose_pairs(first: Pair, second: Pair) -> Pair {
 pub spec fn Sieve.has_sifted(self, targets: [Permutation], reachable: u32, trails: Trails) -> Bool {
   targets.size <= side_by_side
     and (every k in 0..side_by_side {
-      has_bit(reachable, k) == (k < targets.size and @group.reaches(targets[k]))
+      has_bit(reachable, k) == (k < targets.size and @certified.reaches(targets[k]))
     })
-    and every k, target in targets { @recipe_from(trails, k, 0) == @group.chain.recipe(target) }
+    and every k, target in targets {
+      @recipe_from(trails, k, 0) == @certified.chain.recipe(target)
+    }
 }
 
 // Returns a bit for each target that's reachable.
@@ -213,13 +215,13 @@ simd fn Sieve.sift_full(self, targets: [Permutation], edit trails: Trails) -> u3
   }
 
   prove every k, target in targets {
-    @recipe_from(trails, k, 0) == @group.chain.recipe(target)
+    @recipe_from(trails, k, 0) == @certified.chain.recipe(target)
   } by {
     trail_has_recipe(self, trails, k, target, 0)
   }
 
   prove every k, target in targets {
-    is_same_half(rests[k / 2], orders, k % 2) == @group.reaches(target)
+    is_same_half(rests[k / 2], orders, k % 2) == @certified.reaches(target)
   } by {
     last_rest_decides(self, target)
     halves_compare(
@@ -313,17 +315,17 @@ pub fn Sieve.test_batch(self, targets: [Permutation], edit answers: Answers) {
 
   var trails = Trails()
   spec var done = 0
-  for group in targets.chunks(side_by_side) {
+  for chunk in targets.chunks(side_by_side) {
     invariant 0 <= done <= targets.size
       and _rest.remaining().flat_map(later => later) == targets[done..]
     invariant answers.list() == (old answers).list() + @verdicts(targets[..done])
 
-    reachable = @sift(group, edit trails)
-    answers.add(reachable, group.size)
-    spec done += group.size
+    reachable = @sift(chunk, edit trails)
+    answers.add(reachable, chunk.size)
+    spec done += chunk.size
   }
 }
 
 pub spec fn Sieve.verdicts(self, targets: [Permutation]) -> [Bool] {
-  targets.map(target => @group.reaches(target))
+  targets.map(target => @certified.reaches(target))
 }

@@ -15,12 +15,12 @@ import ./output { Output }
 import ./permutation { Degree, Permutation, Point, is_permutation_of, max_points }
 import ./sieve { Sieve, Trails, cell_count, max_strides, side_by_side }
 
-pub spec fn verdict_line(group: Certified, target: Permutation) -> [u8] {
+pub spec fn verdict_line(certified: Certified, target: Permutation) -> [u8] {
   opaque
 
-  labels = labels_of(target, group.degree)
-  if group.reaches(target) {
-    reachable_line(labels, numbers_of(group.chain.recipe(target)))
+  labels = labels_of(target, certified.degree)
+  if certified.reaches(target) {
+    reachable_line(labels, numbers_of(certified.chain.recipe(target)))
   } else {
     unreachable_line(labels)
   }
@@ -28,24 +28,24 @@ pub spec fn verdict_line(group: Certified, target: Permutation) -> [u8] {
 
 // The checker reads that line as being about the same target, and finds it true. So any recipe on
 // it, replayed by the checker, produces the target exactly.
-pub proof fn checker_confirms_line(group: Certified, target: Permutation) {
-  require is_permutation_of(target, group.degree)
+pub proof fn checker_confirms_line(certified: Certified, target: Permutation) {
+  require is_permutation_of(target, certified.degree)
 
-  spec said = meaning(verdict_line(group, target), group.degree)
+  spec said = meaning(verdict_line(certified, target), certified.degree)
   claim said is some(:reachable(named, _) | :unreachable(named)) and named.images == target
-  claim is_true_verdict(group.checked, said)
+  claim is_true_verdict(certified.checked, said)
 
-  recipe = group.chain.recipe(target)
-  sifting_decides(group.chain, group.checked, target)
-  spelling.unreachable_reads_back(with_images(target), group.degree)
-  spelling.reachable_reads_back(with_images(target), group.degree, numbers_of(recipe))
+  recipe = certified.chain.recipe(target)
+  sifting_decides(certified.chain, certified.checked, target)
+  spelling.unreachable_reads_back(with_images(target), certified.degree)
+  spelling.reachable_reads_back(with_images(target), certified.degree, numbers_of(recipe))
   prove numbers_of(recipe).map(number => entry_term(number)) == terms_for(recipe)
 }
 
-spec fn VerdictWriter.group(self) -> Certified { @sieve.group }
+spec fn VerdictWriter.certified(self) -> Certified { @sieve.certified }
 
 spec fn VerdictWriter.lines_for(self, targets: [Permutation]) -> [u8] {
-  targets.flat_map(target => verdict_line(@group(), target))
+  targets.flat_map(target => verdict_line(@certified(), target))
 }
 
 spec fn VerdictWriter.can_write(self, targets: [Permutation]) -> Bool {
@@ -62,27 +62,27 @@ pub type VerdictWriter {
   names: [[[u8; 16]; cell_count]; max_strides],
   name_sizes: [[NamesSize; cell_count]; max_strides],
 }
-  claim @degree == @sieve.group.degree
+  claim @degree == @sieve.certified.degree
   claim every stride in 0..@sieve.stride_count() {
     every cell in 0..cell_count {
       @names[stride][cell][..@name_sizes[stride][cell]] == names_of(@sieve.undone_in(stride, cell))
     }
   }
 
-pub fn VerdictWriter.new(group: Certified) -> VerdictWriter {
-  claim result.group() == group
+pub fn VerdictWriter.new(certified: Certified) -> VerdictWriter {
+  claim result.certified() == certified
 
-  sieve = Sieve(group)
+  sieve = Sieve(certified)
   var names = [[[u8(0); 16]; cell_count]; max_strides]
   var name_sizes = [[NamesSize(0); cell_count]; max_strides]
   for stride in 0..sieve.stride_count() {
     for cell in 0..cell_count {
       (names[stride][cell], name_sizes[stride][cell]) =
-        name_entries(sieve.entries_in(group.chain, stride, cell))
+        name_entries(sieve.entries_in(certified.chain, stride, cell))
     }
   }
 
-  VerdictWriter { degree: group.degree, sieve, names, name_sizes }
+  VerdictWriter { degree: certified.degree, sieve, names, name_sizes }
 }
 
 fn name_entries(entries: [EntryPosition?; 2]) -> ([u8; 16], NamesSize) {
@@ -116,14 +116,14 @@ simd fn VerdictWriter.write_lines(self, targets: [Permutation], edit out: [u8]) 
 
   var trails = Trails(), recipes = [[u8(0); recipe_room]; side_by_side], at: Size = 0
   spec var done = 0
-  for group in targets.chunks(side_by_side) {
+  for chunk in targets.chunks(side_by_side) {
     invariant 0 <= done <= targets.size
       and _rest.remaining().flat_map(later => later) == targets[done..]
     invariant if @can_write(targets) { at <= out.size and out[..at] == @lines_for(targets[..done]) }
 
-    reachable = @sieve.sift(group, edit trails)
-    names_sizes = @write_recipes(proof_only(group), reachable, trails, edit recipes)
-    for k, target in group {
+    reachable = @sieve.sift(chunk, edit trails)
+    names_sizes = @write_recipes(proof_only(chunk), reachable, trails, edit recipes)
+    for k, target in chunk {
       invariant if @can_write(targets) {
         at <= out.size and out[..at] == @lines_for(targets[..done + k])
       }
@@ -138,7 +138,7 @@ simd fn VerdictWriter.write_lines(self, targets: [Permutation], edit out: [u8]) 
       at += size
     }
 
-    spec done += group.size
+    spec done += chunk.size
   }
 
   at
@@ -158,9 +158,12 @@ inline fn VerdictWriter.write_line(
   edit line: [u8],
 ) -> Size {
   require line.size == line_room, 0 <= refusals <= 1
-  proved require (refusals == 0) == @group().reaches(target), @is_ready(target, recipe, names_size)
+  proved require (refusals == 0) == @certified().reaches(target),
+    @is_ready(target, recipe, names_size)
   claim result <= line.size
-  claim if is_permutation_of(target, @degree) { line[..result] == verdict_line(@group(), target) }
+  claim if is_permutation_of(target, @degree) {
+    line[..result] == verdict_line(@certified(), target)
+  }
 
   images_end = "reachable".size + images_size(@degree)
   line.store_le16(0, "un".bytes.load_le16(0))

@@ -2,10 +2,10 @@ import ./certificate { plain_verdicts }
 import ./samples
 
 fn expect_plain_lines(degree: Degree, generators: [Permutation], targets: [Permutation]) {
-  group = Certified(degree, generators)
+  certified = Certified(degree, generators)
   var output = Output()
-  VerdictWriter(group).write(targets, edit output)
-  expect output.bytes() == plain_verdicts(group.chain, degree, targets)
+  VerdictWriter(certified).write(targets, edit output)
+  expect output.bytes() == plain_verdicts(certified.chain, degree, targets)
 }
 
 test "the lines are those that the plain writer makes" (seed: u64, degree: Degree, count: u8) {

@@ -4,11 +4,11 @@ import ../permutation { Degree, Permutation }
 import ../samples
 import ./checker { Checker }
 
-fn checker_for(group: Certified) -> TargetChecker {
+fn checker_for(certified: Certified) -> TargetChecker {
   var whole = Checker()
-  for line in group.head.lines() { whole.read(line) }
+  for line in certified.head.lines() { whole.read(line) }
   checked = whole.group() else panic("the head has no count")
-  TargetChecker(checked, group.degree, lists_targets: true)
+  TargetChecker(checked, certified.degree, lists_targets: true)
 }
 
 fn TargetChecker.accepts_batch(self, text: [u8]) -> Bool {
@@ -25,9 +25,9 @@ fn TargetChecker.accepts_batch(self, text: [u8]) -> Bool {
 
 test "what certify writes is accepted as a batch" (seed: u64, degree: Degree, count: u8) {
   generators = samples.generators(seed, degree)
-  group = Certified(degree, generators)
+  certified = Certified(degree, generators)
   targets = samples.mixed(seed, degree, generators, 1 + count % 40)
-  expect checker_for(group).accepts_batch(plain_verdicts(group.chain, degree, targets))
+  expect checker_for(certified).accepts_batch(plain_verdicts(certified.chain, degree, targets))
 }
 
 test "a stretch lists its targets in order, tidy or not" (
@@ -36,12 +36,12 @@ test "a stretch lists its targets in order, tidy or not" (
   are_tidy: [Bool; 4],
 ) {
   generators = samples.generators(seed, degree)
-  group = Certified(degree, generators)
+  certified = Certified(degree, generators)
   targets = samples.mixed(seed, degree, generators, 40)
-  lister = checker_for(group)
+  lister = checker_for(certified)
   var stretch = lister.new_stretch(), scratch = TidyLines(), expected = TargetList()
   for at, batch in targets.chunks(10) {
-    text = plain_verdicts(group.chain, degree, batch)
+    text = plain_verdicts(certified.chain, degree, batch)
     lister.read(
       text.replace("\n", if are_tidy[at] { "\n" } else { " \r\n" }),
       edit stretch,
@@ -54,9 +54,9 @@ test "a stretch lists its targets in order, tidy or not" (
 
 test "a batch is never accepted with a reachable target that's called unreachable" {
   (generators, _) = each(samples.known_groups())
-  group = Certified(16, generators)
-  targets = checker_for(group)
-  honest = plain_verdicts(group.chain, 16, samples.mixed(1, 16, generators, 20))
+  certified = Certified(16, generators)
+  targets = checker_for(certified)
+  honest = plain_verdicts(certified.chain, 16, samples.mixed(1, 16, generators, 20))
   expect targets.accepts_batch(honest)
   for target in samples.walk(2, generators, 30) {
     expect not targets.accepts_batch(concat([
@@ -69,9 +69,10 @@ test "a batch is never accepted with a reachable target that's called unreachabl
 
 // A checker for the even permutations, and a true line of each kind.
 fn even_sample() -> (TargetChecker, List<u8>) {
-  group = Certified(16, samples.alternating_16())
-  targets = samples.shuffles(1, 16, 20).sorted_by(target => group.chain.recipe_for(target) is none)
-  (checker_for(group), plain_verdicts(group.chain, 16, [targets[0], targets[19]]))
+  certified = Certified(16, samples.alternating_16())
+  targets =
+    samples.shuffles(1, 16, 20).sorted_by(target => certified.chain.recipe_for(target) is none)
+  (checker_for(certified), plain_verdicts(certified.chain, 16, [targets[0], targets[19]]))
 }
 
 test "a batch with a byte changed, added or removed is accepted only if each line is" {
@@ -86,14 +87,14 @@ test "a batch with a byte changed, added or removed is accepted only if each lin
 }
 
 test "recipes of up to sixteen names are read, whatever their widths" {
-  group = Certified(16, samples.alternating_16())
-  targets = checker_for(group)
+  certified = Certified(16, samples.alternating_16())
+  targets = checker_for(certified)
   for count in 0..=40 {
     for narrow in 0..=min(count, 8) {
       numbers = List.filled_by(count, at => if at < narrow { 7 + at } else { 100 + at % 20 })
       var product = permutation.identity
       for number in numbers {
-        product = permutation.compose(product, group.chain.entries[number - 1].permutation)
+        product = permutation.compose(product, certified.chain.entries[number - 1].permutation)
       }
 
       names = numbers.map(number => " e{number}").join("")

@@ -11,16 +11,16 @@ import ../targets_file { TargetsFile }
 import ../verdicts { VerdictWriter }
 import ./words { prepare_words }
 
-pub fn certify_with_entries(group: Certified, file: cli.FileOrDash) {
-  targets = TargetsFile.open(file, group.degree)
-  writer = VerdictWriter(group)
+pub fn certify_with_entries(certified: Certified, file: cli.FileOrDash) {
+  targets = TargetsFile.open(file, certified.degree)
+  writer = VerdictWriter(certified)
   if targets.size() is some(size) and size > pieces.short_span {
     // A large file is read twice, to look for a bad line and then to answer, so no target is kept.
     targets.validate()
-    print_certificate(group, () => print_while_reading(targets, writer))
+    print_certificate(certified, () => print_while_reading(targets, writer))
   } else {
     parts = targets.gather(Packed.new, Packed.extend)
-    print_certificate(group, () => {
+    print_certificate(certified, () => {
       print_lines(parts, (edit lines, batch) => writer.write(batch, edit lines))
     })
   }
@@ -28,14 +28,14 @@ pub fn certify_with_entries(group: Certified, file: cli.FileOrDash) {
 
 pub fn certify_with_words(problem: Problem, file: cli.FileOrDash) {
   (finder, parts) = prepare_words(problem, file)
-  print_certificate(finder.group, () => {
+  print_certificate(finder.certified, () => {
     print_line_for_each(parts, target => finder.certificate_line(target))
   })
 }
 
 // Call this only once the targets have been read, so that a rejected file prints nothing.
-fn print_certificate(group: Certified, print_verdicts: fn() fails Failure) {
-  print_bytes(group.head)
+fn print_certificate(certified: Certified, print_verdicts: fn() fails Failure) {
+  print_bytes(certified.head)
   print_verdicts()
   print_bytes(certificate.last_line)
 }

@@ -2,4 +2,4 @@
 import ../certificate { Certified }
 import ../printing { print_bytes }
 
-pub fn print_count(group: Certified) { print_bytes("{group.count}\n") }
+pub fn print_count(certified: Certified) { print_bytes("{certified.count}\n") }

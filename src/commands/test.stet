@@ -8,9 +8,9 @@ import ../sieve { Sieve }
 import ../targets_file { TargetsFile }
 
 // Every target is read before any answer is printed, so a rejected file prints nothing.
-pub fn print_answers(group: Certified, file: cli.FileOrDash) {
-  sieve = Sieve(group)
-  parts = TargetsFile.open(file, group.degree)
+pub fn print_answers(certified: Certified, file: cli.FileOrDash) {
+  sieve = Sieve(certified)
+  parts = TargetsFile.open(file, certified.degree)
     .gather(Answers.new, (edit answers, batch) => sieve.test_batch(batch, edit answers))
 
   var output = Output()

@@ -1,7 +1,7 @@
 // Why a finding is true, and why the checker's parser reads its lines as they're meant.
 part of finder
 
-spec fn Finder.generators(self) -> [Arrangement] { @group.checked.tables.generators }
+spec fn Finder.generators(self) -> [Arrangement] { @certified.checked.tables.generators }
 
 spec fn Finder.makes(self, word: [Step], target: Permutation) -> Bool {
   @near.alphabet.has_steps(word) and @near.alphabet.product(word) == target
@@ -19,21 +19,26 @@ proof fn word_is_shown(finder: Finder, kind: [u8], word: Word, target: Permutati
 }
 
 proof fn word_is_confirmed(finder: Finder, word: Word, target: Permutation) {
-  require finder.makes(word, target), is_permutation_of(target, finder.group.degree)
+  require finder.makes(word, target), is_permutation_of(target, finder.certified.degree)
   require word.size <= Size.max_items()
 
   spec alphabet = finder.near.alphabet
-  spec left = "reachable" + spelled("", labels_of(target, finder.group.degree)) + " "
+  spec left = "reachable" + spelled("", labels_of(target, finder.certified.degree)) + " "
   spec right = alphabet.spelling(word) + "\n"
   spec line = left + "=" + right
   claim if line.size <= Size.max_items() { finder.is_confirmed(line, target) }
 
-  checker_replays_alike(alphabet, finder.generators(), finder.group.checked.tables.entries, word)
-  spelling.verdict_reads_back("reachable", with_images(target), finder.group.degree, " ")
+  checker_replays_alike(
+    alphabet,
+    finder.generators(),
+    finder.certified.checked.tables.entries,
+    word,
+  )
+  spelling.verdict_reads_back("reachable", with_images(target), finder.certified.degree, " ")
   word_reads_back(alphabet, word)
   cut_join(left, '=', right)
   if line.size <= Size.max_items() {
-    parser_accepts(line, finder.group.degree, with_images(target), alphabet.terms(word))
+    parser_accepts(line, finder.certified.degree, with_images(target), alphabet.terms(word))
   }
 }
 

@@ -28,7 +28,7 @@ spec fn Sieve.rest_at(self, stride: Int, target: Permutation) -> Permutation {
 
   require 0 <= stride <= max_strides
 
-  compose(@order, @group.chain.rest_after(@levels_before(stride), target))
+  compose(@order, @certified.chain.rest_after(@levels_before(stride), target))
 }
 
 spec fn Sieve.cell_at(self, stride: Int, target: Permutation) -> Int {
@@ -47,7 +47,7 @@ spec fn Sieve.pair_at(self, stride: Int, targets: [Permutation], pair: Int) -> P
 proof fn stride_undoes_two_levels(sieve: Sieve, stride: Int, target: Permutation) {
   require 0 <= stride < sieve.undo.size
 
-  spec (chain, cell) = (sieve.group.chain, sieve.cell_at(stride, target))
+  spec (chain, cell) = (sieve.certified.chain, sieve.cell_at(stride, target))
   claim sieve.rest_at(stride + 1, target)
     == compose(sieve.rest_at(stride, target), sieve.undo[stride][cell])
   claim chain.undone_by(sieve.levels_before(stride + 1), target)
@@ -96,13 +96,13 @@ proof fn pair_advances(sieve: Sieve, stride: Int, targets: [Permutation], pair: 
 }
 
 proof fn last_rest_decides(sieve: Sieve, target: Permutation) {
-  claim (sieve.rest_at(sieve.undo.size, target) == sieve.order) == sieve.group.reaches(target)
+  claim (sieve.rest_at(sieve.undo.size, target) == sieve.order) == sieve.certified.reaches(target)
 
-  chain = sieve.group.chain
+  chain = sieve.certified.chain
   rest = chain.rest_after(identity, target)
   empty_levels_do_nothing(chain, identity, target)
   empty_levels_do_nothing(chain, sieve.levels_before(sieve.undo.size), target)
-  sifting_decides(chain, sieve.group.checked, target)
+  sifting_decides(chain, sieve.certified.checked, target)
   if compose(sieve.order, rest) == sieve.order {
     prove every point in 0..max_points { rest[point] == point }
   }
@@ -132,7 +132,7 @@ proof fn trail_has_recipe(
   require sieve.has_traced(trails, position, target, sieve.undo.size)
   decreases sieve.undo.size - stride
 
-  spec chain = sieve.group.chain
+  spec chain = sieve.certified.chain
   claim sieve.recipe_from(trails, position, stride)
       + chain.undone_by(sieve.levels_before(stride), target)
     == chain.recipe(target)

@@ -89,6 +89,7 @@ spec fn VerdictWriter.is_ready(
   recipe: [u8; recipe_room],
   size: u8,
 ) -> Bool {
-  if not @group().reaches(target) { return size == 0 }
-  2 + size <= recipe_room and recipe[..2 + size] == " =" + names_of(@group().chain.recipe(target))
+  if not @certified().reaches(target) { return size == 0 }
+  2 + size <= recipe_room
+    and recipe[..2 + size] == " =" + names_of(@certified().chain.recipe(target))
 }
