@@ -82,22 +82,4 @@ pub fn add_images(edit out: List<u8>, permutation: Permutation, degree: Degree) 
   for image in permutation[..degree] { out.extend(" {image + 1}") }
 }
 
-// The plain version of what verdicts.stet writes: a line for each target.
-pub fn plain_verdicts(chain: Chain, degree: Degree, targets: [Permutation]) -> List<u8> {
-  var out = List<u8>()
-  for target in targets {
-    recipe = chain.recipe_for(target)
-    out.extend(if recipe is none { "unreachable" } else { "reachable" })
-    add_images(edit out, target, degree)
-    if recipe is some(found) {
-      out.extend(" =")
-      for position in found.entries() { out.extend(factor_text(:entry(position))) }
-    }
-
-    out.push('\n')
-  }
-
-  out
-}
-
 pub const last_line = "end\n"

@@ -1,9 +1,9 @@
 import system { FakeDisk }
-import ./certificate { Certified, plain_verdicts }
+import ./certificate { Certified }
 import ./checker/checker { Summary }
 import ./checker/comparison { Difference }
 import ./permutation { Degree }
-import ./samples
+import ./samples { plain_verdicts }
 
 with Fs, Disk, FileInfo, FileControl = FakeDisk.new()
 

@@ -2,6 +2,7 @@
 import random
 import ./answers { Answers }
 import ./certificate as format { Certified }
+import ./chain { Chain }
 import ./output { Output }
 import ./permutation { Degree, Permutation, identity }
 import ./sieve { Sieve }
@@ -185,10 +186,28 @@ pub fn verdicts(certified: Certified, targets: [Permutation]) -> List<Bool> {
   output.bytes().lines().map(line => line == "reachable")
 }
 
+// The plain model of what verdicts.stet writes: a line for each target.
+pub fn plain_verdicts(chain: Chain, degree: Degree, targets: [Permutation]) -> List<u8> {
+  var out = List<u8>()
+  for target in targets {
+    recipe = chain.recipe_for(target)
+    out.extend(if recipe is none { "unreachable" } else { "reachable" })
+    format.add_images(edit out, target, degree)
+    if recipe is some(found) {
+      out.extend(" =")
+      for position in found.entries() { out.extend(format.factor_text(:entry(position))) }
+    }
+
+    out.push('\n')
+  }
+
+  out
+}
+
 // A true certificate, from the plain writer.
 pub fn certificate(seed: u64, degree: Degree, count: Size) -> List<u8> {
   starts = generators(seed, degree)
   certified = Certified(degree, starts)
-  lines = format.plain_verdicts(certified.chain, degree, mixed(seed, degree, starts, count))
+  lines = plain_verdicts(certified.chain, degree, mixed(seed, degree, starts, count))
   concat([certified.head, lines, format.last_line])
 }

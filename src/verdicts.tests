@@ -1,5 +1,4 @@
-import ./certificate { plain_verdicts }
-import ./samples
+import ./samples { plain_verdicts }
 
 fn expect_plain_lines(degree: Degree, generators: [Permutation], targets: [Permutation]) {
   certified = Certified(degree, generators)

@@ -1,7 +1,7 @@
-import ../certificate { Certified, plain_verdicts }
+import ../certificate { Certified }
 import ../checking { as_images }
 import ../permutation { Degree, Permutation }
-import ../samples
+import ../samples { plain_verdicts }
 import ./checker { Checker }
 
 fn checker_for(certified: Certified) -> TargetChecker {

@@ -17,13 +17,6 @@ pub proof fn rank_counts_bits(mask: u8) {
   } by bits
 }
 
-pub proof fn byte_has_bits(mask: u32, byte: Int) {
-  require 0 <= byte < 4
-  claim every bit in 0..8 {
-    has_bit(u8.wrap(mask >> (8 * byte)), bit) == has_bit(mask, 8 * byte + bit)
-  } by bits
-}
-
 pub proof fn shuffle_keeps(items: [u8], empty: u8, mask: u8, shuffled: [u8], size: Int) {
   require items.size == 8, shuffled.size == 16, 0 <= size <= 8
   require every bit in 0..8 { has_bit(mask, bit) == (items[bit] != empty) }
