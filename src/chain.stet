@@ -150,7 +150,8 @@ pub spec fn produces(group: Group, positions: [u8], target: Permutation) -> Bool
     and made.images == target
 }
 
-// The plain sift, which the batches are compared with. Returns none if the target is unreachable.
+// Sifts one target, and returns none if it's unreachable. `Finder.find` and `Toolkit.offer` rely on
+// it to tell what's reachable, and the tests compare the sieve's batches with it.
 pub fn Chain.recipe_for(self, target: Permutation) -> Recipe? {
   // The recipe takes every point to where the target has it.
   claim if result is some(recipe) {

@@ -74,7 +74,7 @@ fn changed(
   targets
 }
 
-// The plain model, from the ticket's words.
+// The plain model: the first target that differs, or that only one side has, counting from 1.
 fn plain_difference(mine: [Permutation], theirs: [Permutation]) -> Difference? {
   for at in 0..max(mine.size, theirs.size) {
     if mine.get(at) != theirs.get(at) { return :target(at + 1) }

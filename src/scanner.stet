@@ -209,6 +209,9 @@ fn all_set_bits() -> [[u8; 16]; 256] {
   rows
 }
 
+// Room for a block's 32 slots, and for the overhang of a 16-byte store.
+const pack_room = 32 + 16
+
 // Copies the slots that hold numbers, and returns how many do. It may write past them.
 simd fn pack_slots(slots: [u8], edit numbers: [u8]) -> Size {
   proved require slots.size % 32 == 0
@@ -216,14 +219,14 @@ simd fn pack_slots(slots: [u8], edit numbers: [u8]) -> Size {
 
   var count: Size = 0
   for block in 0..slots.size / 32 {
-    count += pack_block(slots[32 * block..32 * block + 32], edit numbers[count..count + 48])
+    count += pack_block(slots[32 * block..32 * block + 32], edit numbers[count..count + pack_room])
   }
 
   count
 }
 
 inline fn pack_block(slots: [u8], edit out: [u8]) -> Size {
-  require slots.size == 32, out.size == 48
+  require slots.size == 32, out.size == pack_room
   claim result <= 32 and out[..result] == kept(slots, no_number)
 
   filled = ~masks.bitmask_x32(k => slots[k] == no_number)

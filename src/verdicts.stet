@@ -178,6 +178,8 @@ inline fn VerdictWriter.write_line(
   size
 }
 
+// A recipe needs 88 bytes: two for " =", ten for each of seven strides, and sixteen for the last
+// stride's store. That's rounded up to three 32-byte vectors, since it's always copied whole.
 const recipe_room = 96
 
 // Writes each reachable target's recipe, and returns the sizes of their names.

@@ -1,4 +1,6 @@
-// The plain checker. It reads a certificate a line at a time, and keeps only the chain.
+// The plain checker. It reads a certificate a line at a time, or takes whole stretches of lines
+// about targets that a TargetChecker has accepted. It keeps the generators, the chain and any
+// targets that the user expects, but none of the certificate's own targets.
 part proofs/checker
 
 import ./arrangement { Arrangement, reaches_exactly }

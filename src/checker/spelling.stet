@@ -1,4 +1,5 @@
-// How `certify` spells a line about a target. This module is only for claims and proofs.
+// How a tidy line about a target is spelled, as `certify` writes it without `--words`. This module
+// is only for claims and proofs.
 part proofs/spelling
 
 import ./arrangement { Arrangement, point_count }

@@ -23,7 +23,7 @@ fn TargetChecker.accepts_batch(self, text: [u8]) -> Bool {
   is_accepted
 }
 
-test "what certify writes is accepted as a batch" (seed: u64, degree: Degree, count: u8) {
+test "tidy lines are accepted as a batch" (seed: u64, degree: Degree, count: u8) {
   generators = samples.generators(seed, degree)
   certified = Certified(degree, generators)
   targets = samples.mixed(seed, degree, generators, 1 + count % 40)

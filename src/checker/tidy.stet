@@ -1,5 +1,6 @@
-// Reads a batch of *tidy* lines about targets, which is how `certify` writes them: with single
-// spaces, a line feed, and a recipe of at most sixteen entries, none of them inverted.
+// Reads a batch of *tidy* lines about targets. Those have single spaces, a line feed, and a recipe
+// of at most sixteen entries, none of them inverted. `certify` writes them so without `--words`.
+// With it, recipes name generators, and their batches are left for the plain parser.
 part proofs/tidy
 
 import masks
