@@ -7,9 +7,9 @@ import ./checker/lookup { Images }
 import ./checker/statement { lines_in, meanings }
 import ./checker/target_checker { Stretch, TargetChecker }
 import ./checker/tidy { TidyLines }
-import ./syntax { BadLine }
 import ./permutation { Permutation }
 import ./pieces { Input, Piece }
+import ./syntax { BadLine }
 
 // The checker has its own type for a point.
 pub simd fn as_images(permutations: [Permutation]) -> List<Images> {

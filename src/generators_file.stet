@@ -4,9 +4,9 @@ import ./certificate { Certified }
 import ./failure { Failure }
 import ./hidden_lines { fail_if_hiding }
 import ./input
-import ./syntax { SyntaxError, on_line }
 import ./permutation { Degree, Permutation }
 import ./reading { open, with_reader }
+import ./syntax { SyntaxError, on_line }
 
 pub data Problem { degree: Degree, generators: List<Permutation> }
 

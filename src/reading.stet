@@ -1,8 +1,8 @@
 // Opens and reads the user's files, and words any failure for the user.
 import io
 import ./failure { Failure }
-import ./syntax { BadLine }
 import ./pieces { Input }
+import ./syntax { BadLine }
 
 // Standard input has no path.
 pub fn open(path: Path?) -> Input {

@@ -10,11 +10,11 @@ import ./checker/proofs/packing { kept, rank }
 import ./checker/proofs/words { has_stray_return }
 import ./hidden_lines { finds_stray_return, has_break }
 import ./input { are_listings, rows_in }
-import ./syntax { numbers_on }
 import ./permutation {
   Degree, Permutation, Point, has_every_point, identity, is_listing, is_permutation_of, max_points,
   row_of,
 }
+import ./syntax { numbers_on }
 
 // It's kept from one text to the next, so that its lists are reused.
 pub type Scanner {

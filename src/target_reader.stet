@@ -3,8 +3,8 @@ import ./checker/proofs/words { has_stray_return }
 import ./hidden_lines { fail_if_hiding, has_break_in_comment, hides_a_line, may_hide_a_line }
 import ./input { are_listings, rows_in, rows_on }
 import ./permutation { Degree, Permutation, lists_each_point_once }
-import ./syntax { on_line }
 import ./scanner { Scanner }
+import ./syntax { on_line }
 
 pub type TargetReader {
   degree: Degree,

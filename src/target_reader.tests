@@ -1,6 +1,6 @@
 import random
-import ./syntax { BadLine }
 import ./samples
+import ./syntax { BadLine }
 
 fn read_all(text: [u8], degree: Degree) -> List<Permutation> {
   var reader = TargetReader(degree)

@@ -3,10 +3,10 @@
 import cli
 import io
 import ./failure { Failure }
-import ./syntax { BadLine }
 import ./permutation { Degree, Permutation }
 import ./pieces { Input }
 import ./reading
+import ./syntax { BadLine }
 import ./target_reader { TargetReader }
 
 pub type TargetsFile { source: Input, degree: Degree }
