@@ -25,7 +25,6 @@ pub fn fail_if_hiding(line: [u8]) {
 pub fn may_hide_a_line(text: [u8]) -> Bool {
   claim result or every line in text.parts('\n') { not hides_a_line(line) }
 
-  proof stray_return_is_on_a_line(text)
   proof break_in_comment_is_in_text(text)
   finds_stray_return(text) or finds_break(text)
 }
