@@ -1,22 +1,54 @@
 # permproof
 
-Given some starting permutations (*generators*) of up to sixteen points, permproof counts the
-arrangements that they can reach, decides which targets are among them, gives a short word for each,
-and writes a certificate that anyone can check. It builds a stabilizer chain, and composes
-permutations with 16-byte SIMD shuffles.
+permproof is for mathematicians who share claims about permutations of up to sixteen points. You give
+it some starting permutations, called *generators*, and some *targets*. It counts the arrangements
+that the generators can reach, and says which targets are among them. It can also write a
+*certificate* of those answers, which a collaborator can check with or without this program.
 
-## Using it
+## A first example
+
+Run these commands at the top of a checkout. You need the Stet toolchain, `stet`.
 
     stet build -o tmp/permproof
 
     printf 'points 4\n(1,2,3,4)\n(1,4)(2,3)\n' > tmp/square
     printf '(1,2)(3,4)\n2 1 3 4\n' > tmp/targets
 
+    tmp/permproof certify tmp/square tmp/targets > tmp/certificate
+    tmp/permproof check tmp/certificate --generators tmp/square --targets tmp/targets
+
+The generators turn and flip the four corners of a square. They can reach the first target, which is
+another flip, but not the second, which swaps only corners 1 and 2. `certify` writes a certificate
+that says so. `check` confirms that it's true and is about your files, and prints this:
+
+    valid certificate
+    points: 4
+    generators: 2
+    arrangements: 8
+    reachable targets: 1
+    unreachable targets: 1
+    generators match
+    targets match
+
+Three more commands answer without a certificate. `count` counts the reachable arrangements, `test`
+says whether each target is reachable, and `words` shows how to make each one from your generators.
+
     tmp/permproof count tmp/square               # 8
     tmp/permproof test tmp/square tmp/targets    # reachable, then unreachable
     tmp/permproof words tmp/square tmp/targets   # shortest 3: g1 g1 g2, then unreachable
-    tmp/permproof certify tmp/square tmp/targets > tmp/certificate
-    tmp/permproof check tmp/certificate --generators tmp/square --targets tmp/targets
+
+## How far you can trust it
+
+It's proved that the count is exact, that a target is called reachable just when it is, and that each
+way given to make a target produces it exactly. It's also proved that every line that `check` accepts
+is true. The searches behind the answers aren't proved, so the program checks what they find on every
+run. It's only tested that every line of your files reaches the proved code, and that every answer is
+printed. [The last section](#whats-proved-and-whats-tested) has the whole list.
+
+## Writing your files
+
+A generators file begins with `points N`, where N is from 1 to 16, and the points are labeled 1 to N.
+The generators follow. A targets file has only permutations. Both may have blank lines and `#` comments.
 
 A permutation is one line, written as a list or as cycles, and a file may have both. A list says where
 points 1, 2, … go, so `2 3 4 1` sends 1 to 2 and 4 to 1. The cycle `(1,2,3,4)` does the same: it sends
@@ -37,51 +69,44 @@ square's `(2,3)` is wrapped onto the next line, or cut off the end of the file, 
 
 A certificate shows each generator and target as it was read, as a list, so look there for either slip.
 
-A generators file begins with `points N`, and a targets file has only permutations. Both may have
-blank lines and `#` comments. For the targets or a certificate, `-` means standard input. In every
-file, lines end with LF or CR LF, and a line that goes on after a CR is rejected.
+In every file, lines end with LF or CR LF. A line that goes on after a CR is rejected, even in a comment.
 
 A comment can't hold a vertical tab, a form feed, or U+0085, U+2028 or U+2029 in UTF-8, since some
 viewers show those *breaks* as a new line. Other text, such as `Å` or `…`, is fine. Outside a comment,
 a form feed is a space.
 
-The `check` above prints `valid certificate` and its totals, then `generators match` and `targets match`.
-The certificate has to have your number of points, and list just your generators and targets, in your
-order and with your repeats. Any true chain and recipes will do. If nothing else is wrong, the
-message gives the first difference, looking at points, then generators, then targets, as in
-`target 2 differs`. That number counts permutations from 1, and not lines. You can leave out
-`--targets`, or both options. The certificate and the targets can't both be `-`.
+## Checking a certificate against your files
+
+With `--generators` and `--targets`, the certificate has to have your number of points, and list just
+your generators and targets, in your order and with your repeats. It needn't have come from `certify`,
+since any true chain and recipes will do. You can leave out `--targets`, or both options.
+
+If nothing else is wrong, the message gives the first difference, as in `target 2 differs`. `check`
+looks at the points, then the generators, then the targets. The number counts permutations from 1, and
+not lines.
+
+**Limit the memory of a `check` whose certificate you don't trust.** A line of any file may be of any
+length. It's held whole, and can take ten times its size. Several long lines in a certificate add up:
+`check` took 1 GB for one line of 100 MB, and 2.1 GB on four cores for eight such lines.
+
+## Pipes
+
+For the targets or a certificate, `-` means standard input, but they can't both be `-`.
 
 Any input may be a pipe, such as `/dev/stdin` or a named pipe, but each needs its own. Giving one pipe
 for two inputs, under any names, is a wrong command line, and nothing is read. To tell which pipe `-`
 is, the program looks at `/dev/stdin`, so it can't on a system that lacks that name.
 
-The exit code is 0 for success, even if targets are unreachable, 1 for rejected input or a
-certificate that's false or differs from your files, 2 for a wrong command line or a file that's
-unreadable or changes as it's read, and 3 if output was lost. A closed pipe, as after `| head`,
-gives 141.
+## Exit codes
 
-It uses every core, unless `STET_CORES` sets a limit. These times are for 50 million targets in a
-cached file, on four cores with AVX-512, with the output discarded. With only AVX2 (a build with
-`--no-avx512`) they're 1.1 to 1.4 times as long.
-
-| Targets                          | `test` | `certify` | `check` | with `--targets` |
-|----------------------------------|--------|-----------|---------|------------------|
-| 16 points                        | 0.22 s | 0.48 s    | 0.50 s  | 0.69 s           |
-| 16 points, in columns with CR LF | 0.29 s | 0.63 s    | 0.50 s  | 0.74 s           |
-| 12 points                        | 0.16 s | 0.37 s    | 0.37 s  | 0.59 s           |
-| Peak memory                      | 13 MB  | 12 MB     | 5 MB    | 415 MB           |
-
-Files and pipes add their own time: saving the 3.8 GB certificate brings `certify` to about 3 s,
-though runs on one machine took from 1 to 4.5 s. If its targets come from a pipe, it also needs about
-9 bytes of memory for each. `check --targets` needs 8, from a file or a pipe. slow/load.py makes
-these batches, and times them with the output saved.
-
-Those times are for lists. Cycles are read without vector code, and so are any lists within about
-16 KB of one. For shuffles of 16 points, that makes `test` and `certify` about twenty times slower.
-
-Each generator takes over 100 bytes of memory. A line is held whole, and can take ten times
-its size, so limit the memory of a `check` whose certificate you don't trust.
+| Code | Meaning                                                                     |
+|------|-----------------------------------------------------------------------------|
+| 0    | The command succeeded, even if some targets are unreachable.                |
+| 1    | Input was rejected, or the certificate is false or differs from your files. |
+| 2    | The command line is wrong, or a file is unreadable or changes as it's read. |
+| 3    | Output was lost.                                                            |
+| 102  | The program ran out of memory.                                              |
+| 141  | The output's pipe was closed, as it is by `head`.                           |
 
 ## Words
 
@@ -93,27 +118,11 @@ and the generators:
   arrangements take L steps or fewer. Of its shortest words, this is the first in dictionary order,
   with steps ordered `g1`, `g1'`, `g2` and so on. The unmoved arrangement gets `shortest 0:`.
 - `word 172: g2 g1' …` for any other reachable target. No step undoes the one before it, but the word
-  can be several times as long as the shortest.
+  can be several times as long as the shortest. It isn't called `shortest`, even if it is.
 - `unreachable` otherwise.
 
 `certify GENERATORS TARGETS --words` uses those words as the targets' recipes. The certificate is
 otherwise the same, and doesn't say that any word is shortest.
-
-These are for 100,000 random targets of 16 points, as in test/words.py:
-
-| Generators                                  | Average steps | Peak memory |
-|---------------------------------------------|---------------|-------------|
-| Swap 1 and 2; turn all sixteen points       | 122           | 100 MB      |
-| Turn a row or a column of a 4 by 4 grid     | 22            | 90 MB       |
-| Two shuffles                                | 56            | 90 MB       |
-
-`words` and `certify --words` each take about a second, much of it to build their tables, and `check`
-takes under 0.2 s. Further targets add about 9 bytes each, from a file or a pipe. With the first row's
-generators, `words` takes about 40 s for 50 million.
-
-The search for near arrangements tries every step from each of them, so it's slow if many generators
-keep making the same few. A million shuffles of 16 points take 3 s, but 1,000 shuffles of nine points
-with a swap of two others take over a minute.
 
 ## Certificates
 
@@ -133,6 +142,7 @@ A certificate has only lists, and never cycles. The example writes this:
     unreachable 2 1 3 4
     end
 
+The entries form a stabilizer *chain*, which is a set of tables that fixes one point at a time.
 A *recipe* follows each `=`. Apply its names from left to right, where `e3'` is the inverse of `e3`.
 An empty recipe moves nothing. Only `entry` and `reachable` lines have an `=`. Lines come in the
 order shown, and only generators, entries and targets may be absent. Names are numbered from 1, with
@@ -152,68 +162,113 @@ are the ones you mean, as `check`'s options do. To check the rest without this p
 7. Each unreachable target has to fail to sift.
 
 src/checker/ does this, and uses none of the code outside it. So does `check` in
-test/independent.py, which compares the two on about 9,000 certificates that have been tampered
-with. The first takes lines about targets a batch at a time, if they're spelled as `certify` writes
-them without `--words`. It reads any other batch line by line, which is about twenty times slower.
+test/independent.py, which compares the two on about 9,000 certificates that have been tampered with.
+
+## Time and memory
+
+The program composes permutations with 16-byte SIMD shuffles. It uses every core, unless `STET_CORES`
+sets a limit. Each generator takes over 100 bytes of memory.
+
+### Large batches
+
+These times are for 50 million targets in a cached file, on four cores with AVX-512, with the output
+discarded. With only AVX2 (a build with `--no-avx512`) they're 1.1 to 1.4 times as long.
+
+| Targets                          | `test` | `certify` | `check` | with `--targets` |
+|----------------------------------|--------|-----------|---------|------------------|
+| 16 points                        | 0.22 s | 0.48 s    | 0.50 s  | 0.69 s           |
+| 16 points, in columns with CR LF | 0.29 s | 0.63 s    | 0.50 s  | 0.74 s           |
+| 12 points                        | 0.16 s | 0.37 s    | 0.37 s  | 0.59 s           |
+| Peak memory                      | 13 MB  | 12 MB     | 5 MB    | 415 MB           |
+
+Files and pipes add their own time: saving the 3.8 GB certificate brings `certify` to about 3 s,
+though runs on one machine took from 1 to 4.5 s. If its targets come from a pipe, it also needs about
+9 bytes of memory for each. `check --targets` needs 8, from a file or a pipe. slow/load.py makes
+these batches, and times them with the output saved.
+
+Those times are for lists. Cycles are read without vector code, and so are any lists within about
+16 KB of one. For shuffles of 16 points, that makes `test` and `certify` about twenty times slower.
+
+`check` takes lines about targets a batch at a time, if they're spelled as `certify` writes them
+without `--words`. It reads any other batch line by line, which is about twenty times slower.
+
+### Finding words
+
+These figures are for 100,000 random targets of 16 points, as in test/words.py:
+
+| Generators                                  | Average steps | Peak memory |
+|---------------------------------------------|---------------|-------------|
+| Swap 1 and 2; turn all sixteen points       | 122           | 100 MB      |
+| Turn a row or a column of a 4 by 4 grid     | 22            | 90 MB       |
+| Two shuffles                                | 56            | 90 MB       |
+
+`words` and `certify --words` each take about a second, much of it to build their tables, and `check`
+takes under 0.2 s. Further targets add about 9 bytes each, from a file or a pipe. With the first row's
+generators, `words` takes about 40 s for 50 million.
+
+The search for near arrangements tries every step from each of them, so it's slow if many generators
+keep making the same few. A million shuffles of 16 points take 3 s, but 1,000 shuffles of nine points
+with a swap of two others take over a minute.
 
 ## What's proved, and what's tested
 
 *Reachable* means made by some sequence of the generators and their inverses. That definition, in
 src/checker/arrangement.stet, says nothing of chains.
 
-**Proved,** of the code that the commands run, unless it panics or hangs. The proofs cover the lines
-that this code is given. That it's given every line of your files, and that its answers are all
-printed, is only tested.
-- **Reading your files** (`TargetReader.read`, `content`, `parse_permutation`, `parse_header`). A
-  generator or a target is accepted just when it lists each point once or is well-formed cycles. It's
-  read as it's written, and targets keep their order. Blank lines and comments are skipped, but any
-  line that goes on after a CR, or has a break in its comment, is rejected. `points N` is read as N,
-  just when that's from 1 to 16.
-- **Reading cycles** (`cycles.parse`, `notation_is_ignored`). Cycles are accepted just when they follow
-  the rules under "Using it". So no accepted line has a point twice, even in different cycles. They
-  give the same permutation as their list does.
-- **The count** (`Certified`) is exactly the number of reachable arrangements, and so is the same
-  for any order of the generators.
-- **The answers of `test`** (`Sieve.test_batch`, `Answers.write`). Each target gets one line, in
-  order, which says `reachable` just when it is.
-- **The answers of `certify`** (`VerdictWriter.write`, `checker_confirms_line`,
-  `Finder.certificate_line`). A reachable target gets a recipe that produces it exactly, when the
-  checker reads and replays it. Any other target is called `unreachable`. This holds with `--words`
-  too. Without it, each target is also proved to get one line, in order.
-- **The answers of `words`** (`Finder.answer_line`). A reachable target gets a word in your generators
-  that produces it exactly, and the number counts its steps. If it's called `shortest`, no shorter
-  word gives that target. Any other target is called `unreachable`.
-- **What `check` accepts** (`Checker.finish`, and `is_true` in src/checker/truth.stet). Every line
-  that it accepts was read as it's written, and is true of the certificate's generators. So each list
-  has each point once, each recipe gives its line's list, the count is exact, and no target that's
-  called unreachable can be reached. The last line was `end`, and the totals are those of the lines.
-- **Whether it's about your problem** (`Checker.difference`). The checker finds no difference just
-  when the certificate has your number of points, your generators and any targets that you gave, in
-  order and with the same repeats. Otherwise it gives the first difference.
+### Proved
 
-**Checked on every run.** Two searches aren't proved. The program checks what they find, and panics
-if it's wrong. The proofs about `count`, `test`, `certify` and `words` rest on these checks.
-- **The chain.** Before those commands answer, they write out a certificate's lines down to `count`,
+These hold of the code that the commands run, unless it panics or hangs. The proofs cover the lines
+that this code is given. That it's given every line of your files, and that its answers are all
+printed, is only tested. `stet prove --thorough` checks the proofs.
+- **Your files are read as they're written.** A generator or a target is accepted just when it lists
+  each point once or is well-formed cycles, and targets keep their order. Blank lines and comments are
+  skipped, but any line that goes on after a CR, or has a break in its comment, is rejected.
+  `points N` is read as N, just when that's from 1 to 16.
+- **Cycles give the same permutation as their list does.** They're accepted just when they follow the
+  rules under "Writing your files". So no accepted line has a point twice, even in different cycles.
+- **The count is exactly the number of reachable arrangements.** So it's the same for any order of the
+  generators.
+- **`test` calls a target `reachable` just when it is.** Each target gets one line, in order.
+- **`certify` gives each reachable target a recipe that produces it exactly,** when the checker reads
+  and replays it. Any other target is called `unreachable`. This holds with `--words` too. Without it,
+  each target is also proved to get one line, in order.
+- **`words` gives each reachable target a word in your generators that produces it exactly.** The
+  number counts its steps. If it's called `shortest`, no shorter word gives that target. Any other
+  target is called `unreachable`.
+- **Every line that `check` accepts is true** of the certificate's generators, and was read as it's
+  written. So each list has each point once, each recipe gives its line's list, the count is exact,
+  and no target that's called unreachable can be reached. The last line was `end`, and the totals are
+  those of the lines.
+- **`check` finds no difference just when the certificate is about your problem.** That means that it
+  has your number of points, your generators and any targets that you gave, in order and with the same
+  repeats. Otherwise `check` finds the first difference.
+
+### Checked on every run
+
+Two searches aren't proved. The program checks what they find, and panics if it's wrong. The proofs
+about `count`, `test`, `certify` and `words` rest on these checks.
+- **The chain is checked first.** Before those commands answer, they write out a certificate's lines down to `count`,
   in memory. The checker has to accept those lines, and find in them the number of points, the
   generators and the chain that the command is using.
-- **The word for a target that isn't near.** A reachable target has to have one, and it's replayed
-  before `words` or `certify --words` prints it.
+- **The word for a target that isn't near is replayed** before `words` or `certify --words` prints it.
+  A reachable target has to have one.
 
-**Only tested:**
-- That every line of a file is used exactly once and in order, as it's read, held and shared among
-  the cores. So it isn't proved that `check` sees every line of a certificate.
-- That each command hands the proved code the number of points, generators and targets that it read.
-- That the count, the answers and the totals are printed as they were found, and that `check` prints
-  `match` only if it found no difference.
-- That a command's whole output is the same for cycles as for their lists.
-- That the searches always succeed, and that no input makes the program panic or hang. The parsers
-  that take one line at a time are proved never to panic, but most lines go through faster ones,
-  which aren't.
-- That just the near targets are called `shortest`, and get the first word in dictionary order.
-- That other words are short, and that no step undoes the one before it.
-- That `words` and `certify --words` give the same words, and put each answer on a line of its own.
-- That `check` accepts a true certificate, such as one from `certify`.
-- That ordinary input goes through the faster parsers.
-- That one pipe is refused for two inputs, and which of several repeats a message names.
-- The command line, the exit codes, the wording and line numbers of messages, and a file that's
-  overwritten while a command runs.
+### Only tested
+
+`stet test --thorough --scripts` runs the tests. They're the only evidence for these statements:
+- Every line of a file is used exactly once and in order, as it's read, held and shared among the
+  cores. So it isn't proved that `check` sees every line of a certificate.
+- Each command hands the proved code the number of points, generators and targets that it read.
+- The count, the answers and the totals are printed as they were found, and `check` prints `match`
+  only if it found no difference.
+- A command's whole output is the same for cycles as for their lists.
+- The searches always succeed, and no input makes the program panic or hang. The parsers that take one
+  line at a time are proved never to panic, but most lines go through faster ones, which aren't.
+- Just the near targets are called `shortest`, and they get the first word in dictionary order.
+- Other words are short, and no step undoes the one before it.
+- `words` and `certify --words` give the same words, and put each answer on a line of its own.
+- `check` accepts a true certificate, such as one from `certify`.
+- Ordinary input goes through the faster parsers.
+- One pipe is refused for two inputs, and a message names the right one of several repeats.
+- The command line, the exit codes, and the wording and line numbers of messages are right, and so is
+  the handling of a file that's overwritten while a command runs.
